@@ -1,0 +1,50 @@
+// A supplier's quote for an improvement, and what a sum of money buys of it.
+import ./amounts { Capacity, Energy, Funds, Money, Name, Percent, Price, Tariff, UnitLimit }
+
+// Measures act in this order.
+pub type Stage = use_less | switch_fuel | clean_supply
+
+pub type Effect = use_less(Saving) | switch_fuel(Switch) | clean_supply(Supply)
+
+// All of the quote's units together save this percentage of what's left of one use of energy.
+pub data Saving { use_id: Int, percent: Percent }
+
+// Each unit replaces up to this much of one use's fuel, and draws this many kWh at that full load.
+pub data Switch { use_id: Int, replaces: Capacity, draws: Energy }
+
+// Each unit supplies up to this many kWh without carbon, and the tariff is paid on those used.
+pub data Supply { supplies: Capacity, tariff: Tariff = 0 }
+
+// The price and the yearly upkeep are for one unit.
+pub data Quote { name: Name, price: Price, max_units: UnitLimit, upkeep: Funds = 0, effect: Effect }
+
+pub fn Quote.stage(self) -> Stage {
+  match @effect {
+    :use_less(_) => :use_less
+    :switch_fuel(_) => :switch_fuel
+    :clean_supply(_) => :clean_supply
+  }
+}
+
+pub fn Quote.full_cost(self) -> Money { @price * @max_units }
+
+// A quote, and the money that has been slid to it.
+pub data Measure { key id: Int, quote: Quote, money: Funds = 0 } where money <= quote.full_cost()
+
+pub fn Measure.units(self) -> Int {
+  // The money covers the units that are bought, and wouldn't cover another.
+  claim @quote.price * result <= @money < @quote.price * (result + 1)
+  claim 0 <= result <= @quote.max_units
+
+  @money.units / @quote.price.units
+}
+
+pub fn Measure.spent(self) -> Money { @quote.price * @units() }
+
+// The money that's too small for another unit.
+pub fn Measure.leftover(self) -> Money {
+  claim 0 <= result < @quote.price
+  claim @spent() + result == @money
+
+  Money.units(@money.units % @quote.price.units)
+}
