@@ -48,3 +48,11 @@ pub fn Measure.leftover(self) -> Money {
 
   Money.units(@money.units % @quote.price.units)
 }
+
+pub fn Measure.give_up_leftover(edit self, wanted: Money) {
+  require wanted >= 0
+  claim @money == old @money - min(wanted, old @leftover())
+  claim @id == old @id and @quote == old @quote and @units() == old @units()
+
+  @money -= min(wanted, @leftover())
+}

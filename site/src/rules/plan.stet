@@ -1,0 +1,134 @@
+// One pot of money, divided among the measures. Only this file can change a plan.
+import ./amounts { Funds, Money }
+import ./quote { Measure, Quote }
+
+pub type Plan { pub readonly budget: Funds, pub readonly measures: List<Measure> }
+  claim total_money(@measures) <= @budget
+  // The measures are in the order in which they act.
+  claim every later in 0..@measures.size {
+    every earlier in 0..later {
+      stage_rank(@measures[earlier]) <= stage_rank(@measures[later])
+    }
+  }
+
+spec fn total_money(measures: [Measure]) -> Money { measures.sum(measure => measure.money) }
+
+spec fn total_spent(measures: [Measure]) -> Money { measures.sum(measure => measure.spent()) }
+
+fn stage_rank(measure: Measure) -> Int { Int(measure.quote.stage()) }
+
+spec fn has_same_quote(a: Measure, b: Measure) -> Bool { a.id == b.id and a.quote == b.quote }
+
+spec fn buys_the_same(a: Measure, b: Measure) -> Bool {
+  has_same_quote(a, b) and a.units() == b.units()
+}
+
+pub fn Plan.new(budget: Funds) -> Plan { Plan { budget, measures: [] } }
+
+pub fn Plan.position_of(self, id: Int) -> Size? {
+  @measures.find_where(measure => measure.id == id)
+}
+
+// The money that hasn't been slid to any measure.
+pub fn Plan.unassigned(self) -> Money { @budget - @measures.sum(measure => measure.money) }
+
+pub fn Plan.leftovers(self) -> Money { @measures.sum(measure => measure.leftover()) }
+
+pub fn Plan.spent(self) -> Money {
+  // Spending never exceeds the budget.
+  claim 0 <= result <= @budget
+
+  @measures.sum(measure => measure.spent())
+}
+
+pub fn Plan.unspent(self) -> Money {
+  // Every cent of the budget is either spent or shown as unspent.
+  claim result >= 0 and @spent() + result == @budget
+
+  @unassigned() + @leftovers()
+}
+
+// The most money that a measure can be given without costing another measure a unit.
+pub fn Plan.reach(self, at: Size) -> Money {
+  require at < @measures.size
+
+  measure = @measures[at]
+  min(measure.quote.full_cost(), measure.spent() + @unspent())
+}
+
+// Gives a measure the sum that's wanted, or as much of it as is in reach. Unassigned money goes
+// first, and then the other measures' leftovers.
+pub fn Plan.slide(edit self, at: Size, wanted: Money) {
+  require at < @measures.size and wanted >= 0
+  claim @budget == old @budget and @measures.size == old @measures.size
+  claim @measures[at].money == min(wanted, old @reach(at))
+  claim has_same_quote(@measures[at], old @measures[at])
+  claim every i, other in old @measures { i == at or buys_the_same(@measures[i], other) }
+
+  money = min(wanted, @reach(at))
+  @measures[at].money = 0
+  give_up_leftovers(edit @measures, @budget - money)
+  @measures[at].money = money
+}
+
+// If the new budget is too small, leftovers are given up first, and then the last measures' units.
+pub fn Plan.set_budget(edit self, budget: Funds) {
+  claim @budget == budget and @measures.size == old @measures.size
+  claim if old @spent() <= budget {
+    every i, measure in old @measures { buys_the_same(@measures[i], measure) }
+  }
+
+  give_up_leftovers(edit @measures, budget)
+  if @measures.sum(measure => measure.money) > budget { give_up_units(edit @measures, budget) }
+  @budget = budget
+}
+
+// Takes leftovers back until the measures' money is within the limit, or there are none.
+fn give_up_leftovers(edit measures: List<Measure>, limit: Money) {
+  claim measures.size == old measures.size
+  claim every i, measure in old measures { buys_the_same(measures[i], measure) }
+  claim total_money(measures) <= max(limit, total_spent(old measures))
+
+  for at in reverse 0..measures.size {
+    invariant measures.size == old measures.size
+    invariant every i, measure in old measures { buys_the_same(measures[i], measure) }
+    invariant total_money(measures) <= limit
+      or every i in at..measures.size { measures[i].money == old measures[i].spent() }
+
+    excess = measures.sum(measure => measure.money) - limit
+    if excess > 0 { measures[at].give_up_leftover(excess) }
+  }
+}
+
+fn give_up_units(edit measures: List<Measure>, limit: Funds) {
+  claim measures.size == old measures.size
+  claim every i, measure in old measures { has_same_quote(measures[i], measure) }
+  claim total_money(measures) <= limit
+
+  var available: Money = limit
+  for at in 0..measures.size {
+    invariant measures.size == old measures.size
+    invariant every i, measure in old measures { has_same_quote(measures[i], measure) }
+    invariant available >= 0 and total_money(measures[..at]) + available == limit
+
+    measures[at].money = min(measures[at].money, available)
+    available -= measures[at].money
+  }
+}
+
+// Adds a quote with no money yet, or changes the one that has this id. A changed quote keeps its
+// money, up to the cost of all its units.
+pub fn Plan.put_quote(edit self, id: Int, quote: Quote) {
+  if @position_of(id) is some(at) {
+    @measures[at] = Measure { id, quote, money: min(@measures[at].money, quote.full_cost()) }
+  } else {
+    @measures.push(Measure { id, quote })
+  }
+
+  @measures.sort_by(stage_rank)
+}
+
+pub fn Plan.remove(edit self, id: Int) {
+  at = @position_of(id) else return
+  _ = @measures.remove(at)
+}
