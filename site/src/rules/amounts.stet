@@ -20,3 +20,6 @@ pub type Tariff = Decimal(5) where 0 <= it <= 10_000, "Enter a price from 0 to 1
 pub type Percent = Decimal(1) where 0 <= it <= 100, "Enter a percentage from 0 to 100."
 pub type UnitLimit = Int where 1 <= it <= 10_000, "Enter a whole number from 1 to 10,000."
 pub type Name = Text where not it.is_blank(), "Enter a name."
+
+// CO₂e in the last place of a Factor, which is 0.00001 kg, so that nothing has to be rounded.
+pub type Carbon = i128

@@ -1,0 +1,54 @@
+// A small office and its quotes, with numbers that are easy to follow by hand.
+import ./office { Office, Rate, Use }
+import ./plan { Plan }
+import ./quote { Quote, Saving, Supply, Switch }
+
+// Heating gives off 50 tons, and lighting 10.
+pub fn small_office() -> Office {
+  var sample = Office {}
+  sample.uses.push(Use { id: 1, name: "Heating", fuel: :natural_gas, amount: 10_000 })
+  sample.uses.push(Use { id: 2, name: "Lighting", fuel: :electricity, amount: 20_000 })
+  sample.rates[:natural_gas] = Rate { unit: :therm, factor: 5, tariff: 2 }
+  sample.rates[:electricity] = Rate { unit: :kwh, factor: 0.5, tariff: 0.1 }
+  sample
+}
+
+pub const insulation = Quote {
+  name: "Insulation",
+  price: 100,
+  max_units: 4,
+  effect: :use_less(Saving { use_id: 1, percent: 40 }),
+}
+
+pub const lamps = Quote {
+  name: "Lamps",
+  price: 50,
+  max_units: 2,
+  effect: :use_less(Saving { use_id: 2, percent: 50 }),
+}
+
+pub const heat_pump = Quote {
+  name: "Heat pump",
+  price: 300,
+  max_units: 3,
+  upkeep: 25,
+  effect: :switch_fuel(Switch { use_id: 1, replaces: 4000, draws: 24_000 }),
+}
+
+pub const solar = Quote {
+  name: "Solar",
+  price: 200,
+  max_units: 5,
+  effect: :clean_supply(Supply { supplies: 12_000, tariff: 0.02 }),
+}
+
+// Returns a plan that buys this many units of each quote.
+pub fn buying(orders: [(Quote, Int)]) -> Plan {
+  var sample = Plan(10_000)
+  for id, (wanted, units) in orders {
+    sample.put_quote(id, wanted)
+    sample.slide(sample.position_of(id) else panic("it was just added"), wanted.price * units)
+  }
+
+  sample
+}
