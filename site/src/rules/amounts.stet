@@ -23,3 +23,11 @@ pub type Name = Text where not it.is_blank(), "Enter a name."
 
 // CO₂e in the last place of a Factor, which is 0.00001 kg, so that nothing has to be rounded.
 pub type Carbon = i128
+
+// Metric tons of CO₂e, as they're shown.
+pub type Tons = Decimal(2)
+
+// Rounds to the nearest hundredth of a ton, which is a million of Carbon's units.
+pub fn tons(carbon: Carbon) -> Tons { Tons.units(Int((carbon + 500_000).floor_div(1_000_000))) }
+
+expect tons(499_999) == 0 and tons(500_000) == 0.01 and tons(123_456_789) == 1.23
