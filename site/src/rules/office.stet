@@ -1,4 +1,5 @@
 // The energy that an office uses in a year, before any measure.
+import json { Json }
 import ./amounts { Carbon, Energy, Factor, Name, Tariff }
 
 pub table Unit | singular: Str | plural: Str {
@@ -22,12 +23,15 @@ pub table Fuel  | label: Str      | unit: Unit | factor: Factor | tariff: Tariff
   other         | "Other fuel"    | :kilogram  | 0              | 0
 }
 
-pub data Rate { unit: Unit, factor: Factor, tariff: Tariff }
+pub Unit is Json
+pub Fuel is Json
+
+pub data Rate is Json { unit: Unit, factor: Factor, tariff: Tariff }
 
 // One thing that the office uses energy for, such as heating or lighting.
-pub data Use { key id: Int, name: Name, fuel: Fuel, amount: Energy }
+pub data Use is Json { key id: Int, name: Name, fuel: Fuel, amount: Energy }
 
-pub data Office { uses: List<Use> = [], rates: Map<Fuel, Rate> = Map() }
+pub data Office is Json { uses: List<Use> = [], rates: Map<Fuel, Rate> = Map() }
 
 pub fn Office.rate(self, fuel: Fuel) -> Rate {
   @rates.get(fuel) else Rate { unit: fuel.unit, factor: fuel.factor, tariff: fuel.tariff }

@@ -1,4 +1,5 @@
 // One pot of money, divided among the measures. Only this file can change a plan.
+import json { Json }
 import ./amounts { Funds, Money }
 import ./quote { Measure, Quote }
 
@@ -10,6 +11,9 @@ pub type Plan { pub readonly budget: Funds, pub readonly measures: List<Measure>
       stage_rank(@measures[earlier]) <= stage_rank(@measures[later])
     }
   }
+
+// Saved text that breaks those claims doesn't read as a Plan.
+pub Plan is Json
 
 spec fn total_money(measures: [Measure]) -> Money { measures.sum(measure => measure.money) }
 

@@ -1,22 +1,30 @@
 // A supplier's quote for an improvement, and what a sum of money buys of it.
+import json { Json }
 import ./amounts { Capacity, Energy, Funds, Money, Name, Percent, Price, Tariff, UnitLimit }
 
 // Measures act in this order.
 pub type Stage = use_less | switch_fuel | clean_supply
 
 pub type Effect = use_less(Saving) | switch_fuel(Switch) | clean_supply(Supply)
+pub Effect is Json { tag = :member("stage") }
 
 // All of the quote's units together save this percentage of what's left of one use of energy.
-pub data Saving { use_id: Int, percent: Percent }
+pub data Saving is Json { use_id: Int, percent: Percent }
 
 // Each unit replaces up to this much of one use's fuel, and draws this many kWh at that full load.
-pub data Switch { use_id: Int, replaces: Capacity, draws: Energy }
+pub data Switch is Json { use_id: Int, replaces: Capacity, draws: Energy }
 
 // Each unit supplies up to this many kWh without carbon, and the tariff is paid on those used.
-pub data Supply { supplies: Capacity, tariff: Tariff = 0 }
+pub data Supply is Json { supplies: Capacity, tariff: Tariff = 0 }
 
 // The price and the yearly upkeep are for one unit.
-pub data Quote { name: Name, price: Price, max_units: UnitLimit, upkeep: Funds = 0, effect: Effect }
+pub data Quote is Json {
+  name: Name,
+  price: Price,
+  max_units: UnitLimit,
+  upkeep: Funds = 0,
+  effect: Effect,
+}
 
 pub fn Quote.stage(self) -> Stage {
   match @effect {
@@ -26,10 +34,20 @@ pub fn Quote.stage(self) -> Stage {
   }
 }
 
+// The use of energy that it works on. A clean supply serves them all.
+pub fn Quote.use_id(self) -> Int? {
+  match @effect {
+    :use_less(saving) => saving.use_id
+    :switch_fuel(switch) => switch.use_id
+    :clean_supply(_) => none
+  }
+}
+
 pub fn Quote.full_cost(self) -> Money { @price * @max_units }
 
 // A quote, and the money that has been slid to it.
-pub data Measure { key id: Int, quote: Quote, money: Funds = 0 } where money <= quote.full_cost()
+pub data Measure is Json { key id: Int, quote: Quote, money: Funds = 0 }
+  where money <= quote.full_cost()
 
 pub fn Measure.units(self) -> Int {
   // The money covers the units that are bought, and wouldn't cover another.
