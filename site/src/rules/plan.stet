@@ -6,6 +6,7 @@ import ./quote { Measure, Quote }
 pub type Plan { pub readonly budget: Funds, pub readonly measures: List<Measure> }
   claim total_money(@measures) <= @budget
   // The measures are in the order in which they act.
+  // allow(slow-guard): an office has a few dozen quotes at most.
   claim every later in 0..@measures.size {
     every earlier in 0..later {
       stage_rank(@measures[earlier]) <= stage_rank(@measures[later])

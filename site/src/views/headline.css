@@ -1,0 +1,2 @@
+.short { color: var(--goal) }
+.met { color: var(--success) }

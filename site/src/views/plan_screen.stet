@@ -1,0 +1,27 @@
+// The screen where money is slid among the measures, beside what that does.
+import ../state
+import ./headline { Headline }
+import ./step_chart { StepChart }
+import ./wording
+
+pub view PlanScreen() {
+  <div class="planning">
+    <div class="results stack">
+      <section class="card stack" aria-label="What this plan does">
+        <Headline figures={state.figures}/>
+        <hgroup>
+          <h2>"Step by step"</h2>
+          <p class="overlap-note">{overlap_note()}</p>
+        </hgroup>
+        <StepChart figures={state.figures}/>
+      </section>
+    </div>
+  </div>
+}
+
+fn overlap_note() -> Text {
+  lead = "Each measure works on what the earlier ones leave."
+  overlap = state.figures.overlap()
+  if overlap == 0 { return lead }
+  "{lead} Taken one by one, they would claim {wording.tons(overlap)} twice."
+}
