@@ -6,6 +6,7 @@
   --radius: 10px;
   --emitted: light-dark(#47565c, #8d9ba1);
   --goal: light-dark(#b5305b, #ff8fb0);
+  --leftover: repeating-linear-gradient(135deg, var(--warning) 0 1.5px, var(--warning-soft) 1.5px 4px);
   font-variant-numeric: tabular-nums;
   print-color-adjust: exact;
 }
@@ -15,7 +16,7 @@
 .stage-switch_fuel { --stage: light-dark(#4a6bd6, #87a2f7) }
 .stage-clean_supply { --stage: light-dark(#cc8400, #f2b93b) }
 
-body { background: light-dark(#f2f4ef, #0e1311) }
+html, body { background: light-dark(#f2f4ef, #0e1311) }
 h2 { font-size: 1.05rem }
 hgroup p { margin-top: .15rem; color: var(--muted-foreground); font-size: .875rem }
 

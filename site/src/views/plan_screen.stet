@@ -1,11 +1,13 @@
 // The screen where money is slid among the measures, beside what that does.
 import ../state
 import ./headline { Headline }
+import ./measures { Measures }
 import ./step_chart { StepChart }
 import ./wording
 
 pub view PlanScreen() {
   <div class="planning">
+    <div class="stack"><Measures/></div>
     <div class="results stack">
       <section class="card stack" aria-label="What this plan does">
         <Headline figures={state.figures}/>

@@ -1,10 +1,10 @@
 /* Each column gives the ends of its bar as --low and --high, and the top of its overlap as --peak. */
 .chart { overflow-x: auto }
-.drawing { --plot-height: clamp(11rem, 29vh, 20rem); position: relative; min-width: min-content; padding: 1.6rem 0 0 2rem }
+.drawing { --plot-height: clamp(12rem, 100vh - 33rem, 26rem); position: relative; min-width: min-content; padding: 1.6rem 0 0 2rem }
 ol { display: grid; grid-auto-flow: column; grid-auto-columns: minmax(4rem, 1fr); margin: 0; padding: 0; list-style: none }
 ol > li { --end: var(--low); display: flex; flex-direction: column; margin: 0 }
 ol > .rises { --end: var(--high); --stage: var(--destructive) }
-.total { --stage: var(--emitted) }
+ol > .total { --end: var(--high); --stage: var(--emitted) }
 .idle { color: var(--muted-foreground) }
 .idle b { font-weight: 400 }
 

@@ -1,6 +1,7 @@
 // How the page writes its amounts, and what it calls the stages.
 import locale
 import ../rules/amounts { Money, Tons }
+import ../rules/office { Fuel }
 import ../rules/quote { Stage }
 import ../state
 
@@ -30,3 +31,8 @@ pub fn money(amount: Money) -> Text {
 }
 
 pub fn whole_money(amount: Int) -> Text { locale.money(amount, currency_code(), decimals: 0) }
+
+pub fn energy(amount: Int, fuel: Fuel) -> Text {
+  unit = state.current.office.rate(fuel).unit
+  "{locale.number(amount)} {if amount == 1 { unit.singular } else { unit.plural }}"
+}

@@ -1,0 +1,11 @@
+.measure { flex: 1; min-width: 0; padding: .2rem .4rem .4rem }
+.line { display: flex; align-items: center; gap: .5rem; min-height: 1.8rem }
+h4 { margin: 0; font-size: .92rem; overflow-wrap: anywhere }
+.buys { color: var(--muted-foreground); font-size: .8rem }
+.cut { margin-inline-start: auto; white-space: nowrap }
+.cut.muted { font-weight: 400 }
+.sum { width: 6.2rem; height: 1.8rem; min-height: 0; padding: 0 .5rem; text-align: end }
+
+/* The line keeps its height when it's empty, so that sliders don't jump during a drag. */
+.notes { display: flex; flex-wrap: wrap; gap: 0 .75rem; min-height: 1lh; margin: .15rem 0 0; color: var(--muted-foreground); font-size: .76rem }
+.notes .warning { font-weight: 600 }

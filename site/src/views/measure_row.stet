@@ -1,0 +1,70 @@
+// One measure: its money, what that buys, and what it cuts.
+import ../rules/report { Stair }
+import ../rules/sequence { Step }
+import ../state
+import ./money_slider { MoneySlider }
+import ./wording
+
+pub view MeasureRow(stair: Stair) {
+  live measure = stair.step.measure
+  live plan = state.current.plan
+  live reach = if @plan.position_of(@measure.id) is some(at) { @plan.reach(at) } else { 0 }
+
+  <div class="measure" data-measure={@measure.id}>
+    <div class="line">
+      <h4>{@measure.quote.name}</h4>
+      <span class="buys">
+        "{@measure.units()} of {@measure.quote.max_units} at {wording.money(@measure.quote.price)}"
+      </span>
+      <b class="cut" class.muted={stair.cut() == 0} class.danger={stair.cut() < 0}>
+        {wording.change(stair.cut())}
+      </b>
+    </div>
+    <div class="line">
+      <MoneySlider
+        measure={@measure}
+        budget={@plan.budget}
+        reach={@reach}
+        on.slide={state.slide(@measure.id, value)}
+      />
+      <input
+        class="sum"
+        aria-label="Money for {@measure.quote.name}"
+        inputmode="decimal"
+        value={@measure.money}
+        on.change={state.slide(@measure.id, value)}
+      />
+    </div>
+    <p class="notes">
+      if @measure.leftover() > 0 {
+        <span class="warning">"{wording.money(@measure.leftover())} unspent"</span>
+      }
+      if stair.cut() < 0 { <span class="danger">"Adds carbon on this grid"</span> }
+      if stair.cut() > 0 {
+        <span>"{wording.whole_money(cost_per_ton(stair))} per yearly ton"</span>
+      }
+      if stair.overlap > 0 {
+        <span>"{wording.tons(stair.overlap)} already saved"</span>
+      } else if spare_percent(stair.step) > 0 {
+        <span>"{spare_percent(stair.step)}% not needed"</span>
+      }
+    </p>
+  </div>
+}
+
+// Money and tons are both kept in hundredths, which cancel.
+fn cost_per_ton(stair: Stair) -> Int {
+  (stair.step.measure.spent().units + stair.cut().units / 2) / stair.cut().units
+}
+
+// How much of the equipment that's bought has no energy left to work on.
+fn spare_percent(step: Step) -> Int {
+  (used, per_unit) = match step.measure.quote.effect {
+    :use_less(_) => return 0
+    :switch_fuel(switch) => (step.saved, switch.replaces)
+    :clean_supply(supply) => (step.supplied, supply.supplies)
+  }
+
+  capacity = per_unit * step.measure.units()
+  if capacity == 0 { 0 } else { (capacity - used) * 100 / capacity }
+}

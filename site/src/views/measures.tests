@@ -1,0 +1,72 @@
+import test_tabs { BrowserTab, css, open_tab }
+
+with test_tabs
+
+fn buys(tab: BrowserTab) -> List<Text> { tab.texts(css(".buys")).map(text => text.cut(' ').0) }
+
+test "each measure says what its money buys and cuts" {
+  tab = open_tab("/")
+  expect buys(tab) == ["4", "5", "3", "3", "0", "0", "30"]
+  expect tab.texts(css(".cut"))
+    == ["−14.31 t", "−2.00 t", "−4.62 t", "−14.81 t", "0.00 t", "0.00 t", "−5.88 t"]
+  expect tab.texts(css("[data-measure='9'] .buys")) == ["3 of 4 at $16,000"]
+  expect tab.texts(css("[data-measure='9'] .notes span"))
+    == ["$5,000 unspent", "$3,241 per yearly ton", "2.07 t already saved"]
+}
+
+test "sliding money away from insulation leaves more for the later measures to cut" {
+  tab = open_tab("/")
+  tab.type("Slide money to Insulation", "6900")
+  expect tab.texts(css("[data-measure='6'] .notes span")) == ["$6,900 unspent"]
+  expect tab.texts(css(".cut"))[..4] == ["0.00 t", "−2.86 t", "−4.62 t", "−16.88 t"]
+  expect tab.texts(css(".headline dd"))[0] == "30.24 t"
+}
+
+test "a slider stops where the money runs out, however often it's pushed" {
+  tab = open_tab("/")
+  for _ in 0..2 {
+    tab.type("Slide money to Solar panels", "100000")
+    expect tab.value("Slide money to Solar panels") == "34550"
+  }
+
+  expect buys(tab) == ["4", "5", "3", "3", "0", "0", "40"]
+  expect tab.value("Slide money to Heat pumps") == "48000"
+  expect tab.is_disabled("One more of Solar panels")
+}
+
+test "the buttons and the arrow keys go by whole units" {
+  tab = open_tab("/")
+  tab.click("Less for Heat pumps")
+  expect tab.value("Slide money to Heat pumps") == "48000"
+  tab.press_in("Slide money to Heat pumps", "left")
+  expect tab.value("Slide money to Heat pumps") == "32000"
+  tab.click("One more of LED lighting")
+  tab.press_in("Slide money to Electric cars", "right")
+  tab.press_in("Slide money to Electric cars", "right")
+  expect tab.value("Slide money to Electric cars") == "21000"
+  expect buys(tab) == ["4", "5", "4", "2", "0", "1", "30"]
+}
+
+test "a sum can be typed, and one that makes no sense changes nothing" {
+  tab = open_tab("/")
+  tab.type("Money for LED lighting", "4799.99")
+  tab.press("enter")
+  expect buys(tab)[2] == "1" and tab.is_visible("$2,399.99 unspent")
+  tab.type("Money for LED lighting", each("-5", "lots", ""))
+  tab.press("enter")
+  expect buys(tab)[2] == "1" and tab.is_visible("$2,399.99 unspent")
+}
+
+test "the track shows what's spent, left over and in reach" {
+  tab = open_tab("/")
+  expect tab.attribute("Slide money to Heat pumps", "style")
+    == "--unit: 25%; --spent: 75%; --money: 82.81%; --reach: 89.14%;"
+}
+
+test "a plan outlasts a reload, and two tabs can't spend the same money" {
+  (first, second) = (open_tab("/"), open_tab("/"))
+  first.click("One more of Electric water heater")
+  second.type("Slide money to Solar panels", "100000")
+  first.reload()
+  expect buys(first) == ["4", "5", "3", "3", "1", "0", "33"] and buys(second) == buys(first)
+}
