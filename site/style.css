@@ -4,6 +4,7 @@
 
 :root {
   --radius: 10px;
+  --page: light-dark(#f2f4ef, #0e1311);
   --emitted: light-dark(#47565c, #8d9ba1);
   --goal: light-dark(#b5305b, #ff8fb0);
   --leftover: repeating-linear-gradient(135deg, var(--warning) 0 1.5px, var(--warning-soft) 1.5px 4px);
@@ -16,7 +17,7 @@
 .stage-switch_fuel { --stage: light-dark(#4a6bd6, #87a2f7) }
 .stage-clean_supply { --stage: light-dark(#cc8400, #f2b93b) }
 
-html, body { background: light-dark(#f2f4ef, #0e1311) }
+html, body { background: var(--page) }
 h2 { font-size: 1.05rem }
 hgroup p { margin-top: .15rem; color: var(--muted-foreground); font-size: .875rem }
 
@@ -30,3 +31,9 @@ hgroup p { margin-top: .15rem; color: var(--muted-foreground); font-size: .875re
 .legend { display: flex; flex-wrap: wrap; gap: .25rem 1rem; margin: 0; padding: 0; color: var(--muted-foreground); font-size: .78rem; list-style: none }
 .legend li { display: flex; align-items: center; gap: .35rem; margin: 0 }
 :where(.swatch) { display: inline-block; width: .7rem; height: .7rem; border-radius: 2px; background: var(--stage, var(--accent)) }
+
+/* A bar that's divided into parts. */
+.shares { display: flex; height: 1rem; overflow: hidden; border-radius: 5px; background: var(--accent) }
+:where(.shares i) { background: var(--stage); box-shadow: inset -2px 0 var(--card) }
+
+.unit { color: var(--muted-foreground); font-size: .85rem; white-space: nowrap }

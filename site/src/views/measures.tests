@@ -1,12 +1,11 @@
-import test_tabs { BrowserTab, css, open_tab }
+import test_tabs { css, open_tab }
+import ./helpers { enter, units_bought }
 
 with test_tabs
 
-fn buys(tab: BrowserTab) -> List<Text> { tab.texts(css(".buys")).map(text => text.cut(' ').0) }
-
 test "each measure says what its money buys and cuts" {
   tab = open_tab("/")
-  expect buys(tab) == ["4", "5", "3", "3", "0", "0", "30"]
+  expect units_bought(tab) == [4, 5, 3, 3, 0, 0, 30]
   expect tab.texts(css(".cut"))
     == ["−14.31 t", "−2.00 t", "−4.62 t", "−14.81 t", "0.00 t", "0.00 t", "−5.88 t"]
   expect tab.texts(css("[data-measure='9'] .buys")) == ["3 of 4 at $16,000"]
@@ -29,7 +28,7 @@ test "a slider stops where the money runs out, however often it's pushed" {
     expect tab.value("Slide money to Solar panels") == "34550"
   }
 
-  expect buys(tab) == ["4", "5", "3", "3", "0", "0", "40"]
+  expect units_bought(tab) == [4, 5, 3, 3, 0, 0, 40]
   expect tab.value("Slide money to Heat pumps") == "48000"
   expect tab.is_disabled("One more of Solar panels")
 }
@@ -44,17 +43,15 @@ test "the buttons and the arrow keys go by whole units" {
   tab.press_in("Slide money to Electric cars", "right")
   tab.press_in("Slide money to Electric cars", "right")
   expect tab.value("Slide money to Electric cars") == "21000"
-  expect buys(tab) == ["4", "5", "4", "2", "0", "1", "30"]
+  expect units_bought(tab) == [4, 5, 4, 2, 0, 1, 30]
 }
 
 test "a sum can be typed, and one that makes no sense changes nothing" {
   tab = open_tab("/")
-  tab.type("Money for LED lighting", "4799.99")
-  tab.press("enter")
-  expect buys(tab)[2] == "1" and tab.is_visible("$2,399.99 unspent")
-  tab.type("Money for LED lighting", each("-5", "lots", ""))
-  tab.press("enter")
-  expect buys(tab)[2] == "1" and tab.is_visible("$2,399.99 unspent")
+  enter(tab, "Money for LED lighting", "4799.99")
+  expect units_bought(tab)[2] == 1 and tab.is_visible("$2,399.99 unspent")
+  enter(tab, "Money for LED lighting", each("-5", "lots", ""))
+  expect units_bought(tab)[2] == 1 and tab.is_visible("$2,399.99 unspent")
 }
 
 test "the track shows what's spent, left over and in reach" {
@@ -68,5 +65,6 @@ test "a plan outlasts a reload, and two tabs can't spend the same money" {
   first.click("One more of Electric water heater")
   second.type("Slide money to Solar panels", "100000")
   first.reload()
-  expect buys(first) == ["4", "5", "3", "3", "1", "0", "33"] and buys(second) == buys(first)
+  expect units_bought(first) == [4, 5, 3, 3, 1, 0, 33]
+    and units_bought(second) == units_bought(first)
 }

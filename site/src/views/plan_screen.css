@@ -2,5 +2,8 @@
 
 @media screen and (width >= 70rem) {
   .planning { grid-template-columns: minmax(27rem, 5fr) minmax(0, 9fr) }
-  .results { position: sticky; top: 1rem }
+
+  /* The money and the chart stay in view while the measures scroll. */
+  .top { position: sticky; top: 0; z-index: 2; grid-column: 1 / -1; margin-block: -.5rem; padding-block: .5rem; background: var(--page) }
+  .results { position: sticky; top: 7.75rem }
 }

@@ -2,11 +2,13 @@
 import ../state
 import ./headline { Headline }
 import ./measures { Measures }
+import ./pot { Pot }
 import ./step_chart { StepChart }
 import ./wording
 
 pub view PlanScreen() {
   <div class="planning">
+    <div class="top"><Pot/></div>
     <div class="stack"><Measures/></div>
     <div class="results stack">
       <section class="card stack" aria-label="What this plan does">

@@ -36,3 +36,6 @@ pub fn energy(amount: Int, fuel: Fuel) -> Text {
   unit = state.current.office.rate(fuel).unit
   "{locale.number(amount)} {if amount == 1 { unit.singular } else { unit.plural }}"
 }
+
+// A number as it would be typed in a field.
+pub fn plain<D: Decimal>(number: D) -> Text { number.text().without_trailing_zeros() }
