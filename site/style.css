@@ -25,6 +25,7 @@ hgroup p { margin-top: .15rem; color: var(--muted-foreground); font-size: .875re
 .card { min-width: 0 }
 
 .masthead { display: flex; flex-wrap: wrap; align-items: center; gap: .5rem 2rem; padding: .9rem 0 }
+.masthead .tools { display: flex; margin-inline-start: auto }
 .masthead h1 { display: flex; align-items: center; gap: .6rem; font-size: 1.2rem }
 .masthead h1 svg { box-sizing: content-box; padding: .4rem; border-radius: 8px; background: var(--primary); color: var(--primary-foreground) }
 

@@ -25,7 +25,9 @@ pub view MeasureRow(stair: Stair) {
         measure={@measure}
         budget={@plan.budget}
         reach={@reach}
-        on.slide={state.slide(@measure.id, value)}
+        on.step={state.slide(@measure.id, value)}
+        on.drag={state.drag(@measure.id, value)}
+        on.release={state.end_drag()}
       />
       <input
         class="sum"

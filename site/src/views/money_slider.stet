@@ -9,7 +9,14 @@ import ./wording
 const most_marks = 40
 
 // `reach` is the most money that the measure can be given.
-pub view MoneySlider(measure: Measure, budget: Money, reach: Money, on.slide: Money) {
+pub view MoneySlider(
+  measure: Measure,
+  budget: Money,
+  reach: Money,
+  on.step: Money,
+  on.drag: Money,
+  on.release,
+) {
   live name = measure.quote.name
   live price = measure.quote.price
   live end = min(measure.quote.full_cost(), budget)
@@ -21,7 +28,7 @@ pub view MoneySlider(measure: Measure, budget: Money, reach: Money, on.slide: Mo
   }
 
   fn add_unit() {
-    if @one_more <= reach { on.slide(@one_more) }
+    if @one_more <= reach { on.step(@one_more) }
   }
 
   <div class="slider">
@@ -29,7 +36,7 @@ pub view MoneySlider(measure: Measure, budget: Money, reach: Money, on.slide: Mo
       class="icon small"
       aria-label="Less for {@name}"
       disabled={measure.money == 0}
-      on.click={on.slide(@one_fewer)}
+      on.click={on.step(@one_fewer)}
     >
       <Icon name={icons.minus}/>
     </button>
@@ -45,11 +52,13 @@ pub view MoneySlider(measure: Measure, budget: Money, reach: Money, on.slide: Mo
       style.--spent="{scale.percent(measure.spent().units, @end.units)}%"
       style.--money="{scale.percent(measure.money.units, @end.units)}%"
       style.--reach="{scale.percent(reach.units, @end.units)}%"
-      on.input={on.slide(round_sum(value, @end))}
+      on.input={on.drag(round_sum(value, @end))}
+      on.change={on.release()}
+      on.pointerup={on.release()}
       on.keydown.right.prevent={add_unit()}
       on.keydown.up.prevent={add_unit()}
-      on.keydown.left.prevent={on.slide(@one_fewer)}
-      on.keydown.down.prevent={on.slide(@one_fewer)}
+      on.keydown.left.prevent={on.step(@one_fewer)}
+      on.keydown.down.prevent={on.step(@one_fewer)}
     />
     <button
       class="icon small"

@@ -1,0 +1,45 @@
+import test_tabs { open_tab }
+import ./views/helpers { enter, units_bought }
+
+with test_tabs
+
+test "Undo brings back a plan that a smaller budget cut, and Redo cuts it again" {
+  tab = open_tab("/")
+  expect tab.is_disabled("Undo")
+  enter(tab, "Budget", "12000")
+  tab.click("Undo")
+  expect units_bought(tab) == [4, 5, 3, 3, 0, 0, 30] and tab.value("Budget") == "120000"
+  expect tab.is_disabled("Undo")
+  tab.press("ctrl+shift+z")
+  expect units_bought(tab) == [1, 0, 0, 0, 0, 0, 0]
+}
+
+test "each drag is one step to undo, even after one that ended where it began" {
+  tab = open_tab("/")
+  slider = "Slide money to Insulation"
+  end = tab.bounding_box(slider).width - 2.0
+  for stops in [[150.0, 60.0, end], [150.0, 60.0, 1.0]] {
+    tab.point_at(slider, end, 15.0)
+    tab.pointer_down()
+    for x in stops { tab.point_at(slider, x, 15.0) }
+    tab.pointer_up()
+  }
+
+  expect units_bought(tab)[0] == 0
+  tab.press("ctrl+z")
+  expect units_bought(tab)[0] == 4 and tab.is_enabled("Undo")
+}
+
+test "a slide that gets no more money isn't a step" {
+  tab = open_tab("/")
+  enter(tab, "Money for Insulation", "99999")
+  expect tab.value("Money for Insulation") == "28000.00" and tab.is_disabled("Undo")
+}
+
+test "Undo can't erase another tab's work" {
+  (first, second) = (open_tab("/"), open_tab("/"))
+  first.click("Less for Insulation")
+  expect first.is_enabled("Undo")
+  second.click("Less for Insulation")
+  expect first.is_disabled("Undo") and units_bought(first)[0] == 2
+}
