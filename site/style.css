@@ -22,6 +22,7 @@ h2 { font-size: 1.05rem }
 hgroup p { margin-top: .15rem; color: var(--muted-foreground); font-size: .875rem }
 
 .app { max-width: 90rem; margin: 0 auto; padding: 0 clamp(.6rem, 2vw, 1.5rem) 2rem }
+[role=tabpanel] { margin: 0; padding: 0 }
 .card { min-width: 0 }
 
 .masthead { display: flex; flex-wrap: wrap; align-items: center; gap: .5rem 2rem; padding: .9rem 0 }
@@ -38,3 +39,6 @@ hgroup p { margin-top: .15rem; color: var(--muted-foreground); font-size: .875re
 :where(.shares i) { background: var(--stage); box-shadow: inset -2px 0 var(--card) }
 
 .unit { color: var(--muted-foreground); font-size: .85rem; white-space: nowrap }
+.entry { min-width: 0 }
+.entry .field-error { display: block; margin: .25rem 0 0 }
+.input:has([aria-invalid=true]) { border-color: var(--destructive) }

@@ -1,9 +1,17 @@
 import icons { Icon }
+import widgets/dialog
 import widgets/shortcuts { Command }
+import widgets/tabs
 import widgets/toasts
 import widgets/tooltips
 import ./state
+import ./views/energy_screen { EnergyScreen }
 import ./views/plan_screen { PlanScreen }
+
+table Screen | title: Str {
+  energy     | "Energy"
+  plan       | "Plan"
+}
 
 type Shortcut = undo | redo
 
@@ -13,6 +21,7 @@ const commands = [
 ]
 
 view Page() {
+  var screen = Screen.plan
   var keys = shortcuts.Listener()
 
   <div
@@ -27,11 +36,28 @@ view Page() {
   >
     <header class="masthead">
       <h1><Icon name={icons.chart_no_axes_column_decreasing}/>"Emission Cut Planner"</h1>
+      <tabs.Tabs
+        id="screens"
+        aria-label="Screens"
+        items={Screen.all}
+        selected={@screen}
+        on.select={@screen = value}
+      >
+        view label(choice) { {choice.title} }
+      </tabs.Tabs>
       <div class="tools">
         <UndoButtons/>
       </div>
     </header>
-    <main><PlanScreen/></main>
+    <main>
+      <tabs.Panel id="screens">
+        match @screen {
+          :energy => <EnergyScreen/>
+          :plan => <PlanScreen/>
+        }
+      </tabs.Panel>
+    </main>
+    <dialog.ConfirmDialog/>
     <toasts.ToastList/>
     <tooltips.Tooltips/>
   </div>

@@ -2,9 +2,10 @@
 // undone.
 import storage
 import extra/undo { History }
-import ./rules/amounts { Funds, Money, Percent }
+import ./rules/amounts { Energy, Funds, Money, Name, Percent }
 import ./rules/example { example_project }
-import ./rules/project { Project, read_project }
+import ./rules/office { Fuel, Rate, Use }
+import ./rules/project { Currency, Project, read_project }
 import ./rules/report { Report }
 
 live slot = storage.slot(
@@ -59,3 +60,25 @@ pub fn end_drag() { @dragged_id = none }
 pub fn set_budget(budget: Funds) { change(it => it.plan.set_budget(budget)) }
 
 pub fn set_target(cut: Percent) { change(it => it.target_cut = cut) }
+
+pub fn set_currency(currency: Currency) { change(it => it.currency = currency) }
+
+pub fn add_use(name: Name, fuel: Fuel, amount: Energy) {
+  change(it => it.add_use(name, fuel, amount))
+}
+
+pub fn change_use(id: Int, make_change: pure fn(edit Use)) {
+  change(it => {
+    if edit it.office.uses.first_where(use => use.id == id) is some(use) { make_change(edit use) }
+  })
+}
+
+pub fn remove_use(id: Int) { change(it => it.remove_use(id)) }
+
+pub fn change_rate(fuel: Fuel, make_change: pure fn(edit Rate)) {
+  change(it => {
+    var rate = it.office.rate(fuel)
+    make_change(edit rate)
+    it.office.rates[fuel] = rate
+  })
+}

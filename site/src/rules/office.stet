@@ -1,4 +1,5 @@
 // The energy that an office uses in a year, before any measure.
+import fields { Fields }
 import json { Json }
 import ./amounts { Carbon, Energy, Factor, Name, Tariff }
 
@@ -29,7 +30,7 @@ pub Fuel is Json
 pub data Rate is Json { unit: Unit, factor: Factor, tariff: Tariff }
 
 // One thing that the office uses energy for, such as heating or lighting.
-pub data Use is Json { key id: Int, name: Name, fuel: Fuel, amount: Energy }
+pub data Use is Json, Fields { key id: Int, name: Name, fuel: Fuel, amount: Energy }
 
 pub data Office is Json { uses: List<Use> = [], rates: Map<Fuel, Rate> = Map() }
 

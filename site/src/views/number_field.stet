@@ -1,7 +1,12 @@
-// A form's field for a number, with its unit beside it.
-pub view NumberField(name: HtmlName, label: Str, shown: Str, unit: Str) {
-  <span class="input">
-    <input name={name} aria-label={label} inputmode="decimal" autocomplete="off" value={shown}/>
-    <span class="unit">{unit}</span>
-  </span>
+// A form's field for a number, with its unit beside it. A message about it appears below.
+pub view NumberField(name: HtmlName, label: Str, shown: Str, unit: Str, hides_label: Bool = false) {
+  <div class="entry">
+    <label>
+      <span class.sr-only={hides_label}>{label}</span>
+      <span class="input">
+        <input name={name} aria-label={label} inputmode="decimal" autocomplete="off" value={shown}/>
+        <span class="unit">{unit}</span>
+      </span>
+    </label>
+  </div>
 }

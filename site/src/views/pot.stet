@@ -16,15 +16,12 @@ pub view Pot() {
         form.reset()
       }
     >
-      <label>
-        "Target cut"
-        <NumberField
-          name="cut"
-          label="Target cut"
-          shown={wording.plain(state.current.target_cut)}
-          unit="%"
-        />
-      </label>
+      <NumberField
+        name="cut"
+        label="Target cut"
+        shown={wording.plain(state.current.target_cut)}
+        unit="%"
+      />
     </form>
     // This waits for the whole number, since a "1" on the way to "150000" would empty the plan.
     <form
@@ -34,15 +31,12 @@ pub view Pot() {
         form.reset()
       }
     >
-      <label>
-        "Budget"
-        <NumberField
-          name="budget"
-          label="Budget"
-          shown={wording.plain(state.current.plan.budget)}
-          unit={wording.currency_code()}
-        />
-      </label>
+      <NumberField
+        name="budget"
+        label="Budget"
+        shown={wording.plain(state.current.plan.budget)}
+        unit={wording.currency_code()}
+      />
     </form>
     <Spending plan={state.current.plan}/>
   </section>

@@ -1,0 +1,68 @@
+import test_tabs { BrowserTab, css, open_tab, role }
+import ./helpers { enter, headline, units_bought }
+
+with test_tabs
+
+fn open_energy() -> BrowserTab {
+  tab = open_tab("/")
+  tab.click("Energy")
+  tab
+}
+
+test "each use shows its emissions, by the person's own amounts and factors" {
+  tab = open_energy()
+  expect tab.texts(css(".emissions")) == ["47.70 t", "6.36 t", "13.20 t", "16.80 t", "32.20 t"]
+  enter(tab, "Yearly use for Heating", "10,000")
+  enter(tab, "Gasoline factor", "2.512")
+  tab.type("Electricity price", "0.2")
+  tab.press("tab")
+  expect tab.texts(css(".emissions")) == ["53.00 t", "6.36 t", "3.77 t", "16.80 t", "32.20 t"]
+  expect tab.texts(css(".total")) == ["Today that’s 112.13 t of CO₂e and $49,900 a year."]
+}
+
+test "an entry is kept when the person goes straight to another screen" {
+  tab = open_energy()
+  tab.type("Electricity factor", "0.9")
+  tab.click("Plan")
+  expect tab.texts(css(".chart .rises b")) == ["+11.25 t"]
+  expect tab.is_visible("Adds carbon on this grid")
+}
+
+test "a bad entry is explained, and changes nothing" {
+  tab = open_energy()
+  enter(tab, "Yearly use for Heating", "-3")
+  enter(tab, "Name of Lighting", " ")
+  expect tab.texts(css(".field-error"))
+    == ["Enter a whole number from 0 to 100,000,000.", "Enter a name."]
+  expect tab.is_disabled("Undo")
+}
+
+test "a new use needs an amount, is added once, and brings its fuel's rates" {
+  tab = open_energy()
+  tab.type("Another use", "Generator")
+  tab.type("Its fuel", "Diesel")
+  tab.click("Add use")
+  expect tab.count(css(".emissions")) == 5 and not tab.is_visible("Diesel factor")
+  tab.type("Its yearly use", "100")
+  tab.double_click("Add use")
+  expect tab.texts(css(".emissions"))[5..] == ["1.02 t"] and tab.value("Diesel factor") == "10.2"
+}
+
+test "removing a use asks first, and takes its quotes" {
+  tab = open_energy()
+  tab.click("Remove Heating")
+  expect tab.is_visible("That also removes “Insulation”, “Smart controls”, and “Heat pumps”.")
+  tab.click("Cancel")
+  tab.click("Remove Heating")
+  tab.click(role(:button, "Remove"))
+  tab.click("Plan")
+  expect units_bought(tab) == [3, 0, 0, 30] and headline(tab)[0] == "10.50 t"
+}
+
+test "a unit or a currency only changes the labels" {
+  tab = open_energy()
+  tab.type("Natural gas unit", "m³")
+  tab.type("Currency", "EUR")
+  expect tab.is_visible("kg/m³")
+  expect tab.texts(css(".total")) == ["Today that’s 116.26 t of CO₂e and €42,800 a year."]
+}

@@ -1,0 +1,132 @@
+// What the office uses energy for, and how much.
+import icons { Icon }
+import locale
+import extra/data_table { column }
+import widgets/dialog
+import ../rules/amounts { Energy, Name }
+import ../rules/office { Fuel, Use }
+import ../state
+import ./number_field { NumberField }
+import ./wording
+
+pub view Uses() {
+  live columns = [
+    column("name", "Used for", sortable: false, width: 210),
+    column("fuel", "Fuel", sortable: false, width: 105),
+    column("amount", "Each year", sortable: false, width: 170),
+    column("emissions", "Emissions", width: 100, numeric: true, has_data: false),
+    data_table.actions_column("Remove"),
+  ]
+  live table =
+    data_table.table(state.current.office.uses, use => "{use.id}", @columns, is_paged: false)
+
+  <section class="card stack uses">
+    <hgroup>
+      <h2>"Yearly energy use"</h2>
+      <p>
+        "Split your bills by what the energy is for, so that each measure only gets credit for the part that it works on."
+      </p>
+    </hgroup>
+    <data_table.Table
+      table={@table}
+      label="Yearly energy use"
+      empty="Nothing yet. Add heating, lighting or vehicles below."
+    >
+      view cell(use, field) { <UseCell use={use} field={field}/> }
+    </data_table.Table>
+    <NewUse/>
+    <p class="total">
+      "Today that’s " <b>{wording.tons(state.figures.today)}</b> " of CO₂e and "
+      <b>{wording.whole_money(state.figures.cost_today)}</b> " a year."
+    </p>
+  </section>
+}
+
+view UseCell(use: Use, field: Str) {
+  match field {
+    "name" => <form
+      on.change={form.submit()}
+      on.submit={
+        rename(use.id, form)
+        form.reset()
+      }
+    >
+      <input name="name" aria-label="Name of {use.name}" value={use.name}/>
+    </form>
+    "fuel" => "{use.fuel.label}"
+    "amount" => <form
+      on.change={form.submit()}
+      on.submit={
+        set_amount(use.id, form)
+        form.reset()
+      }
+    >
+      <NumberField
+        name="amount"
+        label="Yearly use for {use.name}"
+        shown="{use.amount}"
+        unit={state.current.office.rate(use.fuel).unit.plural}
+        hides_label
+      />
+    </form>
+    "emissions" => <span class="emissions">
+      {wording.tons(amounts.tons(state.current.office.carbon(use.fuel, use.amount)))}
+    </span>
+    else => <button class="icon ghost" aria-label="Remove {use.name}" on.click={remove(use)}>
+      <Icon name={icons.trash}/>
+    </button>
+  }
+}
+
+fn rename(id: Int, name: Name) { state.change_use(id, use => use.name = name) }
+
+fn set_amount(id: Int, amount: Energy) { state.change_use(id, use => use.amount = amount) }
+
+action remove(use: Use) {
+  skip if running
+
+  quotes = state.current.plan.measures.map(measure => measure.quote)
+  names = quotes.filter(quote => quote.use_id() == use.id).map(quote => "“{quote.name}”")
+  detail = if names.is_empty() { "" } else { "That also removes {locale.list(names)}." }
+  if await dialog.confirm(
+    "Remove {use.name}?",
+    detail: detail,
+    accept: "Remove",
+    is_destructive: true,
+  ) {
+    state.remove_use(use.id)
+  }
+}
+
+view NewUse() {
+  var fuel = Fuel.electricity
+
+  fn add(name: Name, amount: Energy) { state.add_use(name, @fuel, amount) }
+
+  <form
+    class="new-use"
+    on.submit={
+      add(form)
+      form.reset()
+    }
+  >
+    <div class="entry">
+      <label>
+        "Another use" <input name="name" placeholder="Such as Kitchen" autocomplete="off"/>
+      </label>
+    </div>
+    <label>
+      "Its fuel"
+      <select value={edit @fuel}>
+        for choice in Fuel.all { <option value={choice.name}>{choice.label}</option> }
+      </select>
+    </label>
+    <NumberField
+      name="amount"
+      label="Its yearly use"
+      shown=""
+      unit={state.current.office.rate(@fuel).unit.plural}
+    />
+    <button><Icon name={icons.plus}/>"Add use"</button>
+  </form>
+}
