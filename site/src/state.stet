@@ -6,6 +6,7 @@ import ./rules/amounts { Energy, Funds, Money, Name, Percent }
 import ./rules/example { example_project }
 import ./rules/office { Fuel, Rate, Use }
 import ./rules/project { Currency, Project, read_project }
+import ./rules/quote { Quote }
 import ./rules/report { Report }
 
 live slot = storage.slot(
@@ -82,3 +83,16 @@ pub fn change_rate(fuel: Fuel, make_change: pure fn(edit Rate)) {
     it.office.rates[fuel] = rate
   })
 }
+
+// Adds the quote if it has no id yet, or if another tab has removed it meanwhile.
+pub fn save_quote(id: Int?, quote: Quote) {
+  change(it => {
+    if id is some(known) and it.plan.position_of(known) is not none {
+      it.plan.put_quote(known, quote)
+    } else {
+      it.add_quote(quote)
+    }
+  })
+}
+
+pub fn remove_quote(id: Int) { change(it => it.plan.remove(id)) }

@@ -1,11 +1,12 @@
 // One measure: its money, what that buys, and what it cuts.
+import icons { Icon }
 import ../rules/report { Stair }
 import ../rules/sequence { Step }
 import ../state
 import ./money_slider { MoneySlider }
 import ./wording
 
-pub view MeasureRow(stair: Stair) {
+pub view MeasureRow(stair: Stair, on.edit) {
   live measure = stair.step.measure
   live plan = state.current.plan
   live reach = if @plan.position_of(@measure.id) is some(at) { @plan.reach(at) } else { 0 }
@@ -16,6 +17,14 @@ pub view MeasureRow(stair: Stair) {
       <span class="buys">
         "{@measure.units()} of {@measure.quote.max_units} at {wording.money(@measure.quote.price)}"
       </span>
+      <button
+        class="icon ghost small"
+        aria-label="Edit {@measure.quote.name}"
+        data-tip="Edit the quote"
+        on.click={on.edit()}
+      >
+        <Icon name={icons.pencil}/>
+      </button>
       <b class="cut" class.muted={stair.cut() == 0} class.danger={stair.cut() < 0}>
         {wording.change(stair.cut())}
       </b>

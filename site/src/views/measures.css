@@ -2,3 +2,4 @@
 .stage > header { display: flex; align-items: center; justify-content: space-between; min-height: 2.2rem; padding: 0 .2rem 0 .5rem; border-radius: 8px; background: color-mix(in srgb, var(--stage) 12%, var(--card)) }
 h3 { display: flex; align-items: center; gap: .55rem; margin: 0; font-size: .92rem }
 .order { display: grid; place-items: center; width: 1.3rem; height: 1.3rem; border: 2px solid var(--stage); border-radius: 50%; background: var(--card); font-size: .75rem }
+.hint { margin: .75rem .5rem; color: var(--muted-foreground); font-size: .85rem }

@@ -1,22 +1,46 @@
 // The measures, in their three stages.
-import ../rules/quote { Stage }
+import icons { Icon }
+import ../rules/quote { Measure, Stage }
 import ../state
 import ./measure_row { MeasureRow }
+import ./quote_dialog { QuoteDialog }
 import ./wording
 
+// What the quote dialog is open for.
+data Editing { stage: Stage, measure: Measure? }
+
 pub view Measures() {
+  var editing: Editing? = none
+
   <section class="card measures" aria-label="Measures">
-    for stage in Stage.all { <StageList stage={stage}/> }
+    for stage in Stage.all {
+      <StageList stage={stage} on.edit={@editing = Editing { stage, measure: value }}/>
+    }
   </section>
+  if @editing is some(editing) {
+    <QuoteDialog stage={editing.stage} measure={editing.measure} on.close={@editing = none}/>
+  }
 }
 
-view StageList(stage: Stage) {
+// `on.edit` is sent none for a new quote.
+view StageList(stage: Stage, on.edit: Measure?) {
   live stairs = state.figures.stairs.filter(stair => stair.step.measure.quote.stage() == stage)
 
   <section class="stage stage-{stage.name}">
     <header>
       <h3><span class="order">"{Int(stage) + 1}"</span>{wording.stage_title(stage)}</h3>
+      <button
+        class="ghost small"
+        aria-label="Add a quote: {wording.stage_title(stage)}"
+        disabled={state.current.office.uses.is_empty()}
+        on.click={on.edit(none)}
+      >
+        <Icon name={icons.plus}/>"Add a quote"
+      </button>
     </header>
-    for stair in @stairs key stair.step.measure.id { <MeasureRow stair={stair}/> }
+    if @stairs.is_empty() { <p class="hint">{quote_dialog.examples(stage)}</p> }
+    for stair in @stairs key stair.step.measure.id {
+      <MeasureRow stair={stair} on.edit={on.edit(stair.step.measure)}/>
+    }
   </section>
 }

@@ -1,0 +1,86 @@
+// The fields of a quote's form that say what it does, which differ from stage to stage.
+import ../rules/office { Use }
+import ../rules/quote { Effect, Quote, Stage }
+import ../state
+import ./number_field { NumberField }
+import ./wording
+
+pub view EffectFields(stage: Stage, given: Quote?) {
+  var use_id: Int? = if given is some(existing) {
+    existing.use_id()
+  } else {
+    state.current.office.uses.first()?.id
+  }
+
+  live chosen = state.current.office.uses.first_where(use => use.id == @use_id)
+
+  if stage != :clean_supply {
+    <label>
+      "Works on"
+      <select name="use_id" value={edit @use_id}>
+        for use in state.current.office.uses { <option value={use.id}>{use.name}</option> }
+      </select>
+    </label>
+  }
+  match stage {
+    :use_less => <SavingFields given={given?.effect}/>
+    :switch_fuel => <SwitchFields given={given?.effect} use={@chosen}/>
+    :clean_supply => <SupplyFields given={given?.effect}/>
+  }
+}
+
+view SavingFields(given: Effect?) {
+  percent = if given is some(:use_less(saving)) { wording.plain(saving.percent) } else { "" }
+
+  <NumberField name="percent" label="Saving with every unit bought" shown={percent} unit="%"/>
+  <small class="muted">
+    "Give the saving as if this were the only measure. Half of the units save half as much."
+  </small>
+}
+
+view SwitchFields(given: Effect?, use: Use?) {
+  (replaces, draws) = if given is some(:switch_fuel(switch)) {
+    ("{switch.replaces}", "{switch.draws}")
+  } else {
+    ("", "")
+  }
+
+  unit = state.current.office.rate(use?.fuel else :electricity).unit
+
+  <div class="entries">
+    <NumberField
+      name="replaces"
+      label="One unit replaces up to"
+      shown={replaces}
+      unit="{unit.plural}/year"
+    />
+    <NumberField name="draws" label="And for that it draws" shown={draws} unit="kWh/year"/>
+  </div>
+  <small class="muted">
+    if use is some(it) {
+      "“{it.name}” takes {wording.energy(it.amount, it.fuel)} today. "
+    }
+    "A unit that has less left to replace also draws less."
+  </small>
+}
+
+view SupplyFields(given: Effect?) {
+  (supplies, tariff) = if given is some(:clean_supply(supply)) {
+    ("{supply.supplies}", wording.plain(supply.tariff))
+  } else {
+    ("", "0")
+  }
+
+  <div class="entries">
+    <NumberField name="supplies" label="One unit supplies" shown={supplies} unit="kWh/year"/>
+    <NumberField
+      name="tariff"
+      label="Its power costs"
+      shown={tariff}
+      unit="{wording.currency_code()}/kWh"
+    />
+  </div>
+  <small class="muted">
+    "Power beyond what the office still needs in a year counts for nothing."
+  </small>
+}

@@ -1,0 +1,93 @@
+import test_tabs { css, open_tab }
+import ./helpers { headline, units_bought }
+
+with test_tabs
+
+test "a new saving acts before the heat pumps, and takes over some of their cut" {
+  tab = open_tab("/")
+  tab.click("Add a quote: Use less")
+  tab.type("Name", "Glazing")
+  tab.type("Price per unit", "1999.50")
+  tab.type("Room for", "2")
+  tab.type("Saving with every unit bought", "20")
+  tab.click("Save quote")
+  tab.click("One more of Glazing")
+
+  // It saves a tenth of the 5,922 therms that are left.
+  expect tab.texts(css(".cut"))[3..5] == ["−3.14 t", "−13.33 t"]
+  expect tab.is_visible("$112,949.50 spent")
+}
+
+test "a new switch is entered in its fuel's unit" {
+  tab = open_tab("/")
+  tab.click("Add a quote: Switch fuels")
+  tab.type("Name", "Cargo bike")
+  tab.type("Price per unit", "4000")
+  tab.type("Upkeep per unit", "100")
+  tab.type("Works on", "Pool cars")
+  expect tab.is_visible("gallons/year")
+  tab.type("One unit replaces up to", "100")
+  tab.type("And for that it draws", "200")
+  tab.click("Save quote")
+  tab.click("One more of Cargo bike")
+  expect headline(tab) == ["42.43 t", "4.07 t short", "$32,502"]
+}
+
+test "a half-filled quote isn't saved, and is kept until it's finished" {
+  tab = open_tab("/")
+  tab.click("Add a quote: Clean the supply")
+  tab.type("Name", "Wind share")
+  tab.type("Price per unit", "0")
+  tab.click("Save quote")
+  expect tab.texts(css(".field-error"))
+    == ["Enter a price from 0.01 to 1,000,000,000.", "This is required."]
+  tab.type("Price per unit", "1000")
+  tab.type("One unit supplies", "314752")
+  tab.type("Its power costs", "0.16")
+  tab.click("Save quote")
+  tab.click("One more of Wind share")
+
+  // The office still needed 157,376 kWh, which is half of what this supplies.
+  expect headline(tab) == ["96.70 t", "50.20 t past", "$32,710"]
+  expect tab.is_visible("50% not needed")
+}
+
+test "saving a quote as it was, or canceling an edit, changes nothing" {
+  tab = open_tab("/")
+  for name in ["LED lighting", "Heat pumps", "Electric cars", "Solar panels"] {
+    tab.click("Edit {name}")
+    tab.type("Price per unit", "1")
+    tab.click("Cancel")
+    tab.click("Edit {name}")
+    tab.click("Save quote")
+  }
+
+  expect tab.is_disabled("Undo")
+}
+
+test "a higher price buys fewer units with the same money" {
+  tab = open_tab("/")
+  tab.click("Edit Insulation")
+  tab.type("Price per unit", "10000")
+  tab.click("Save quote")
+  expect units_bought(tab)[0] == 2 and tab.is_visible("$8,000 unspent")
+}
+
+test "a removed quote comes back with Undo" {
+  tab = open_tab("/")
+  tab.click("Edit Heat pumps")
+  tab.click("Remove quote")
+  expect tab.is_visible("$57,050 not yet assigned")
+  tab.click("Undo")
+  expect units_bought(tab) == [4, 5, 3, 3, 0, 0, 30]
+}
+
+test "a quote that another tab removes during an edit is saved as a new one" {
+  (first, second) = (open_tab("/"), open_tab("/"))
+  first.click("Edit Insulation")
+  second.click("Edit Insulation")
+  second.click("Remove quote")
+  first.click("Save quote")
+  second.reload()
+  expect units_bought(second) == [5, 3, 0, 3, 0, 0, 30]
+}
