@@ -22,6 +22,8 @@ h2 { font-size: 1.05rem }
 hgroup p { margin-top: .15rem; color: var(--muted-foreground); font-size: .875rem }
 
 .app { max-width: 90rem; margin: 0 auto; padding: 0 clamp(.6rem, 2vw, 1.5rem) 2rem }
+.masthead [role=tablist] { margin: 0; border: 0; box-shadow: none }
+.masthead [role=tab] { font-size: 1rem; font-weight: 600 }
 [role=tabpanel] { margin: 0; padding: 0 }
 .card { min-width: 0 }
 

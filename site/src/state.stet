@@ -96,3 +96,5 @@ pub fn save_quote(id: Int?, quote: Quote) {
 }
 
 pub fn remove_quote(id: Int) { change(it => it.plan.remove(id)) }
+
+pub fn reorder(id: Int, before: Int?) { change(it => it.plan.reorder(id, before)) }

@@ -137,3 +137,12 @@ pub fn Plan.remove(edit self, id: Int) {
   at = @position_of(id) else return
   _ = @measures.remove(at)
 }
+
+// Puts a measure just before another one, or else last. It never leaves its own stage.
+pub fn Plan.reorder(edit self, id: Int, before: Int?) {
+  from = @position_of(id) else return
+  moved = @measures.remove(from)
+  to = @measures.find_where(measure => measure.id == before) else @measures.size
+  @measures.insert(to, moved)
+  @measures.sort_by(stage_rank)
+}

@@ -61,8 +61,11 @@ test "a removed measure's money goes back in the pot" {
   expect shares(plan) == [400] and plan.unassigned() == 600
 }
 
-test "a new quote joins its own stage" {
+test "a new quote joins its own stage, and can't be moved out of it" {
   var plan = two_measures(0, 0)
   plan.put_quote(3, Quote { ..supply(1, 1), effect: :use_less(Saving { use_id: 0, percent: 5 }) })
   expect plan.measures.map(measure => measure.id) == [3, 1, 2]
+  plan.reorder(2, 3)
+  plan.reorder(3, none)
+  expect plan.measures.map(measure => measure.id) == [3, 2, 1]
 }

@@ -9,3 +9,5 @@ h4 { margin: 0; font-size: .92rem; overflow-wrap: anywhere }
 /* The line keeps its height when it's empty, so that sliders don't jump during a drag. */
 .notes { display: flex; flex-wrap: wrap; gap: 0 .75rem; min-height: 1lh; margin: .15rem 0 0; color: var(--muted-foreground); font-size: .76rem }
 .notes .warning { font-weight: 600 }
+.buys + button { color: var(--muted-foreground) }
+.buys + button :global(svg) { width: .85rem; height: .85rem }

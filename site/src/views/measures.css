@@ -3,3 +3,6 @@
 h3 { display: flex; align-items: center; gap: .55rem; margin: 0; font-size: .92rem }
 .order { display: grid; place-items: center; width: 1.3rem; height: 1.3rem; border: 2px solid var(--stage); border-radius: 50%; background: var(--card); font-size: .75rem }
 .hint { margin: .75rem .5rem; color: var(--muted-foreground); font-size: .85rem }
+.stage :global(ul) { gap: 0; margin-bottom: .2rem }
+.stage :global(li) { gap: 0; padding: 0; border: 0; border-radius: 0 }
+.stage :global(li + li) { border-top: 1px solid var(--secondary) }

@@ -1,5 +1,6 @@
 // The measures, in their three stages.
 import icons { Icon }
+import extra/sortable { Sortable }
 import ../rules/quote { Measure, Stage }
 import ../state
 import ./measure_row { MeasureRow }
@@ -38,9 +39,21 @@ view StageList(stage: Stage, on.edit: Measure?) {
         <Icon name={icons.plus}/>"Add a quote"
       </button>
     </header>
-    if @stairs.is_empty() { <p class="hint">{quote_dialog.examples(stage)}</p> }
-    for stair in @stairs key stair.step.measure.id {
-      <MeasureRow stair={stair} on.edit={on.edit(stair.step.measure)}/>
+    if @stairs.is_empty() {
+      <p class="hint">{quote_dialog.examples(stage)}</p>
+    } else {
+      <Sortable
+        items={@stairs}
+        id={stair => stair.step.measure.id}
+        name={stair => stair.step.measure.quote.name}
+        label={wording.stage_title(stage)}
+        by_handle_only
+        on.move={state.reorder(value.id, value.before)}
+      >
+        view row(stair) {
+          <MeasureRow stair={stair} on.edit={on.edit(stair.step.measure)}/>
+        }
+      </Sortable>
     }
   </section>
 }

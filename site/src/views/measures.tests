@@ -1,5 +1,5 @@
 import test_tabs { css, open_tab }
-import ./helpers { enter, units_bought }
+import ./helpers { enter, headline, units_bought }
 
 with test_tabs
 
@@ -18,7 +18,7 @@ test "sliding money away from insulation leaves more for the later measures to c
   tab.type("Slide money to Insulation", "6900")
   expect tab.texts(css("[data-measure='6'] .notes span")) == ["$6,900 unspent"]
   expect tab.texts(css(".cut"))[..4] == ["0.00 t", "−2.86 t", "−4.62 t", "−16.88 t"]
-  expect tab.texts(css(".headline dd"))[0] == "30.24 t"
+  expect headline(tab)[0] == "30.24 t"
 }
 
 test "a slider stops where the money runs out, however often it's pushed" {
@@ -67,4 +67,13 @@ test "a plan outlasts a reload, and two tabs can't spend the same money" {
   first.reload()
   expect units_bought(first) == [4, 5, 3, 3, 1, 0, 33]
     and units_bought(second) == units_bought(first)
+}
+
+test "reordering two savings moves the credit between them, and the total stays" {
+  tab = open_tab("/")
+  tab.focus(css("li:has([data-measure='7']) > button"))
+  for key in ["space", "up", "space"] { tab.press(key) }
+  expect tab.texts(css(".chart .name"))[1..3] == ["Smart controls", "Insulation"]
+  expect tab.texts(css(".cut"))[..2] == ["−2.86 t", "−13.45 t"]
+  expect headline(tab)[0] == "41.62 t"
 }

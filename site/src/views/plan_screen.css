@@ -1,7 +1,7 @@
 .planning { display: grid; grid-template-columns: minmax(0, 1fr); gap: 1rem; align-items: start }
 
-@media screen and (width >= 70rem) {
-  .planning { grid-template-columns: minmax(27rem, 5fr) minmax(0, 9fr) }
+@media screen and (width >= 74rem) {
+  .planning { grid-template-columns: minmax(28rem, 5fr) minmax(0, 8fr) }
 
   /* The money and the chart stay in view while the measures scroll. */
   .top { position: sticky; top: 0; z-index: 2; grid-column: 1 / -1; margin-block: -.5rem; padding-block: .5rem; background: var(--page) }

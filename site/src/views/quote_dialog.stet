@@ -31,7 +31,7 @@ pub view QuoteDialog(stage: Stage, measure: Measure?, on.close) {
     on.close()
   }
 
-  <AlertDialog aria-label={@title} on.close={on.close()}>
+  <AlertDialog class="roomy" aria-label={@title} on.close={on.close()}>
     <form
       class="quote"
       on.submit={match stage {
