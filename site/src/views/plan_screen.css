@@ -1,4 +1,4 @@
-.planning { display: grid; grid-template-columns: minmax(0, 1fr); gap: 1rem; align-items: start }
+.planning { display: grid; grid-template-columns: minmax(0, 1fr); gap: 1rem; align-items: start; margin-bottom: 1rem }
 
 @media screen and (width >= 74rem) {
   .planning { grid-template-columns: minmax(28rem, 5fr) minmax(0, 8fr) }

@@ -1,6 +1,7 @@
 // The screen where money is slid among the measures, beside what that does.
 import ../state
 import ./headline { Headline }
+import ./ledger { Ledger }
 import ./measures { Measures }
 import ./pot { Pot }
 import ./step_chart { StepChart }
@@ -21,6 +22,7 @@ pub view PlanScreen() {
       </section>
     </div>
   </div>
+  <Ledger/>
 }
 
 fn overlap_note() -> Text {
