@@ -26,3 +26,12 @@ test "removing a use removes its quotes, and frees their money" {
     == ["LED lighting", "Electric water heater", "Electric cars", "Solar panels"]
   expect project.plan.unassigned() == 87_300
 }
+
+test "saving under a name that's taken replaces that plan" {
+  var project = example_project()
+  project.saved_plans.clear()
+  project.save_plan("Board’s pick")
+  project.slide(project.plan.measures[0].id, 0)
+  project.save_plan(" board’s PICK")
+  expect project.saved_plans.map(saved => saved.orders.size) == [4]
+}
