@@ -5,12 +5,14 @@ import widgets/tabs
 import widgets/toasts
 import widgets/tooltips
 import ./state
+import ./views/compare_screen { CompareScreen }
 import ./views/energy_screen { EnergyScreen }
 import ./views/plan_screen { PlanScreen }
 
 table Screen | title: Str {
   energy     | "Energy"
   plan       | "Plan"
+  compare    | "Compare"
 }
 
 type Shortcut = undo | redo
@@ -54,6 +56,7 @@ view Page() {
         match @screen {
           :energy => <EnergyScreen/>
           :plan => <PlanScreen/>
+          :compare => <CompareScreen on.open={@screen = :plan}/>
         }
       </tabs.Panel>
     </main>

@@ -8,6 +8,7 @@ import ./rules/office { Fuel, Rate, Use }
 import ./rules/project { Currency, Project, read_project }
 import ./rules/quote { Quote }
 import ./rules/report { Report }
+import ./rules/saved_plan { Order }
 
 live slot = storage.slot(
   "project",
@@ -98,3 +99,10 @@ pub fn save_quote(id: Int?, quote: Quote) {
 pub fn remove_quote(id: Int) { change(it => it.plan.remove(id)) }
 
 pub fn reorder(id: Int, before: Int?) { change(it => it.plan.reorder(id, before)) }
+
+pub fn save_plan(name: Name) { change(it => it.save_plan(name)) }
+
+pub fn delete_plan(id: Int) { change(it => it.saved_plans.retain(saved => saved.id != id)) }
+
+// Sets the sliders to buy just these.
+pub fn buy(orders: [Order]) { change(it => it.plan = saved_plan.filled(it.plan, orders)) }

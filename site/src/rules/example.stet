@@ -1,9 +1,9 @@
-// A made-up office for a first visit. Its plan falls short of a target that the budget can reach.
-import ./amounts { Funds, Money, Name, Price, UnitLimit }
+// A made-up office for a first visit. Its plans fall short of a target that the budget can reach.
+import ./amounts { Money }
 import ./office { Rate }
 import ./plan { Plan }
 import ./project { Project }
-import ./quote { Effect, Quote, Saving, Supply, Switch }
+import ./quote { Quote, Saving, Supply, Switch }
 
 pub fn example_project() -> Project {
   var example = Project { ..Project.blank(), target_cut: 40, plan: Plan(120_000) }
@@ -14,53 +14,66 @@ pub fn example_project() -> Project {
   cars = example.add_use("Pool cars", :gasoline, 1500)
   lighting = example.add_use("Lighting", :electricity, 48_000)
   example.add_use("Cooling and computers", :electricity, 92_000)
+  for offer in quotes(heating, water, cars, lighting) { example.add_quote(offer) }
 
-  offer(
-    edit example,
-    "Insulation",
-    7000,
-    4,
-    :use_less(Saving { use_id: heating, percent: 30 }),
-    money: 28_000,
-  )
-  offer(
-    edit example,
-    "Smart controls",
-    450,
-    10,
-    :use_less(Saving { use_id: heating, percent: 12 }),
-    money: 2250,
-  )
-  offer(
-    edit example,
-    "LED lighting",
-    2400,
-    6,
-    :use_less(Saving { use_id: lighting, percent: 55 }),
-    money: 7200,
-  )
-
-  pump = Switch { use_id: heating, replaces: 2250, draws: 18_000 }
-  heater = Switch { use_id: water, replaces: 1200, draws: 8000 }
-  car = Switch { use_id: cars, replaces: 500, draws: 4200 }
-  offer(edit example, "Heat pumps", 16_000, 4, :switch_fuel(pump), upkeep: 150, money: 53_000)
-  offer(edit example, "Electric water heater", 6500, 1, :switch_fuel(heater))
-  offer(edit example, "Electric cars", 21_000, 3, :switch_fuel(car))
-
-  panel = Supply { supplies: 560 }
-  offer(edit example, "Solar panels", 850, 120, :clean_supply(panel), upkeep: 6, money: 25_500)
+  divide(edit example.plan, [0, 0, 14_400, 0, 0, 0, 102_000])
+  example.save_plan("Solar first")
+  divide(edit example.plan, [0, 0, 0, 64_000, 6500, 42_000, 0])
+  example.save_plan("All electric")
+  divide(edit example.plan, [28_000, 2250, 7200, 53_000, 0, 0, 25_500])
   example
 }
 
-fn offer(
-  edit example: Project,
-  name: Name,
-  price: Price,
-  max_units: UnitLimit,
-  effect: Effect,
-  upkeep: Funds = 0,
-  money: Money = 0,
-) {
-  id = example.add_quote(Quote { name, price, max_units, upkeep, effect })
-  example.slide(id, money)
+fn divide(edit pot: Plan, shares: [Money]) {
+  for at in 0..shares.size { pot.slide(at, 0) }
+  for at, share in shares { pot.slide(at, share) }
+}
+
+fn quotes(heating: Int, water: Int, cars: Int, lighting: Int) -> List<Quote> {
+  [
+    Quote {
+      name: "Insulation",
+      price: 7000,
+      max_units: 4,
+      effect: :use_less(Saving { use_id: heating, percent: 30 }),
+    },
+    Quote {
+      name: "Smart controls",
+      price: 450,
+      max_units: 10,
+      effect: :use_less(Saving { use_id: heating, percent: 12 }),
+    },
+    Quote {
+      name: "LED lighting",
+      price: 2400,
+      max_units: 6,
+      effect: :use_less(Saving { use_id: lighting, percent: 55 }),
+    },
+    Quote {
+      name: "Heat pumps",
+      price: 16_000,
+      max_units: 4,
+      upkeep: 150,
+      effect: :switch_fuel(Switch { use_id: heating, replaces: 2250, draws: 18_000 }),
+    },
+    Quote {
+      name: "Electric water heater",
+      price: 6500,
+      max_units: 1,
+      effect: :switch_fuel(Switch { use_id: water, replaces: 1200, draws: 8000 }),
+    },
+    Quote {
+      name: "Electric cars",
+      price: 21_000,
+      max_units: 3,
+      effect: :switch_fuel(Switch { use_id: cars, replaces: 500, draws: 4200 }),
+    },
+    Quote {
+      name: "Solar panels",
+      price: 850,
+      max_units: 120,
+      upkeep: 6,
+      effect: :clean_supply(Supply { supplies: 560 }),
+    },
+  ]
 }

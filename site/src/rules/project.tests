@@ -12,7 +12,7 @@ test "text that breaks a rule is refused" {
     (`"price":450.00`, `"price":0`),
     (`"percent":30.0`, `"percent":130`),
     (`"id":7`, `"id":6`),
-    (`"next_id":13`, `"next_id":12`),
+    (`"next_id":15`, `"next_id":14`),
   )
   expect text.contains(sound)
   expect read_project(text.replace(sound, damaged)) is none

@@ -25,6 +25,8 @@ pub type Report {
 
 pub fn Report.cut(self) -> Tons { @today - @remaining }
 
+pub fn Report.target_cut(self) -> Tons { @today - @target }
+
 // How far the plan falls short of the target. It's negative if the plan goes beyond it.
 pub fn Report.gap(self) -> Tons { @remaining - @target }
 

@@ -20,7 +20,7 @@ pub view Headline(figures: Report) {
       <dd class={if figures.gap() > 0 { "short" } else { "met" }}>
         {wording.distance(figures.gap())}
       </dd>
-      <dd>"The target is a cut of {wording.tons(figures.today - figures.target)}"</dd>
+      <dd>"The target is a cut of {wording.tons(figures.target_cut())}"</dd>
     </div>
     <div>
       <dt>"Yearly running cost"</dt>

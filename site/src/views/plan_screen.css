@@ -1,4 +1,8 @@
 .planning { display: grid; grid-template-columns: minmax(0, 1fr); gap: 1rem; align-items: start; margin-bottom: 1rem }
+.results { --gap: .75rem }
+.results > header { display: flex; flex-wrap: wrap; align-items: start; gap: .5rem; padding-top: 1rem; border-top: 1px solid var(--border) }
+hgroup { flex: 1 1 18rem }
+.overlap-note { min-height: 2lh }
 
 @media screen and (width >= 74rem) {
   .planning { grid-template-columns: minmax(28rem, 5fr) minmax(0, 8fr) }

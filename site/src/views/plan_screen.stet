@@ -4,23 +4,25 @@ import ./headline { Headline }
 import ./ledger { Ledger }
 import ./measures { Measures }
 import ./pot { Pot }
+import ./save_plan { SavePlan }
 import ./step_chart { StepChart }
 import ./wording
 
 pub view PlanScreen() {
   <div class="planning">
     <div class="top"><Pot/></div>
-    <div class="stack"><Measures/></div>
-    <div class="results stack">
-      <section class="card stack" aria-label="What this plan does">
-        <Headline figures={state.figures}/>
+    <Measures/>
+    <section class="results card stack" aria-label="What this plan does">
+      <Headline figures={state.figures}/>
+      <header>
         <hgroup>
-          <h2>"Step by step"</h2>
+          <h2>"Yearly emissions, step by step"</h2>
           <p class="overlap-note">{overlap_note()}</p>
         </hgroup>
-        <StepChart figures={state.figures}/>
-      </section>
-    </div>
+        <SavePlan/>
+      </header>
+      <StepChart figures={state.figures}/>
+    </section>
   </div>
   <Ledger/>
 }

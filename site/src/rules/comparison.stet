@@ -1,0 +1,51 @@
+// The plan on the sliders and the saved plans, side by side.
+import fields { Fields }
+import ./amounts { Money, Tons }
+import ./plan { Plan }
+import ./project { Project }
+import ./report { Report }
+import ./saved_plan { SavedPlan }
+
+pub data Row is Fields {
+  // This is none for the plan on the sliders.
+  saved_id: Int?,
+  name: Text,
+  purchases: Text,
+  is_cut_back: Bool,
+  cut: Tons,
+  gap: Tons,
+  running_cost: Int,
+  spent: Money,
+  // This is none for a plan that doesn't lower the running cost.
+  payback_years: F64?,
+}
+
+pub fn rows(current: Project) -> List<Row> {
+  var all: List<Row> = [row_for(current, current.plan, none)]
+  for saved in current.saved_plans {
+    all.push(row_for(current, saved_plan.filled(current.plan, saved.orders), saved))
+  }
+
+  all
+}
+
+fn row_for(current: Project, bought: Plan, saved: SavedPlan?) -> Row {
+  figures = Report(current.office, bought, current.target_cut)
+  yearly_saving = figures.cost_today - figures.cost
+  funded = bought.measures.filter(measure => measure.units() > 0)
+  Row {
+    saved_id: saved?.id,
+    name: saved?.name else "On the sliders now",
+    purchases: funded.map(measure => "{measure.quote.name} ×{measure.units()}").join(", "),
+    is_cut_back: saved is some(it) and not it.is_filled_by(bought),
+    cut: figures.cut(),
+    gap: figures.gap(),
+    running_cost: figures.cost,
+    spent: bought.spent(),
+    payback_years: if yearly_saving > 0 {
+      F64(bought.spent().units) / 100.0 / F64(yearly_saving)
+    } else {
+      none
+    },
+  }
+}
