@@ -101,7 +101,8 @@ fn give_up_leftovers(edit measures: List<Measure>, limit: Money) {
       or every i in at..measures.size { measures[i].money == old measures[i].spent() }
 
     excess = measures.sum(measure => measure.money) - limit
-    if excess > 0 { measures[at].give_up_leftover(excess) }
+    if excess <= 0 { return }
+    measures[at].give_up_leftover(excess)
   }
 }
 

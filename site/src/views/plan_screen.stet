@@ -6,6 +6,7 @@ import ./measures { Measures }
 import ./pot { Pot }
 import ./save_plan { SavePlan }
 import ./step_chart { StepChart }
+import ./suggestions { Suggestions }
 import ./wording
 
 pub view PlanScreen() {
@@ -19,6 +20,7 @@ pub view PlanScreen() {
           <h2>"Yearly emissions, step by step"</h2>
           <p class="overlap-note">{overlap_note()}</p>
         </hgroup>
+        <Suggestions/>
         <SavePlan/>
       </header>
       <StepChart figures={state.figures}/>

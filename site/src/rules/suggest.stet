@@ -1,0 +1,70 @@
+// Searches for a good way to divide the budget. It only slides money as a person could, so whatever
+// it finds keeps a Plan's rules. It may miss the very best plan.
+import random
+import ./amounts { Money, Percent, Tons, tons }
+import ./office { Office }
+import ./plan { Plan }
+import ./report
+import ./sequence
+
+pub type Aim = biggest_cut | cheapest_on_target | lowest_running_cost
+
+const tries = 6000
+
+// The result is never worse for the aim than `start` is. The seed is fixed, so the same question
+// always gets the same answer.
+pub fn better_plan(site: Office, start: Plan, target_cut: Percent, aim: Aim) -> Plan {
+  target = report.target_level(site, target_cut)
+  var dice = random.new(1)
+  var best = copy start, best_score = score(site, start, target, aim)
+  if start.measures.is_empty() { return best }
+  for _ in 0..tries {
+    candidate = shaken(best, edit dice)
+    candidate_score = score(site, candidate, target, aim)
+    if candidate_score <= best_score { (best, best_score) = (candidate, candidate_score) }
+  }
+
+  best
+}
+
+// Lower is better, and a tie goes to the plan that spends less.
+fn score(site: Office, candidate: Plan, target: Tons, aim: Aim) -> (i128, Money) {
+  outcome = sequence.run(site, candidate)
+  badness = match aim {
+    :biggest_cut => outcome.emissions(site)
+    :cheapest_on_target => i128(max(tons(outcome.emissions(site)), target).units)
+    :lowest_running_cost => i128(report.running_cost(site, outcome))
+  }
+
+  (badness, candidate.spent())
+}
+
+// Takes some units from a few measures, and spends what's free on a few others.
+fn shaken(take pot: Plan, edit dice: random.Rng) -> Plan {
+  for _ in 0..dice.below(4) {
+    at = dice.below(pot.measures.size)
+    add_units(edit pot, at, -some_of(pot.measures[at].units(), edit dice))
+  }
+
+  for _ in 0..dice.below(4) {
+    at = dice.below(pot.measures.size)
+    room = pot.reach(at).units / pot.measures[at].quote.price.units - pot.measures[at].units()
+    add_units(edit pot, at, some_of(room, edit dice))
+  }
+
+  pot
+}
+
+fn add_units(edit pot: Plan, at: Size, count: Int) {
+  money = pot.measures[at].spent() + pot.measures[at].quote.price * count
+  pot.slide(at, money)
+}
+
+// This favors all and one, since the best plans mostly lie at a limit or a step from a good plan.
+fn some_of(count: Int, edit dice: random.Rng) -> Int {
+  match dice.below(3) {
+    0 => count
+    1 => min(count, 1)
+    else => dice.below(count + 1)
+  }
+}
