@@ -26,9 +26,11 @@ hgroup p { margin-top: .15rem; color: var(--muted-foreground); font-size: .875re
 .masthead [role=tab] { font-size: 1rem; font-weight: 600 }
 [role=tabpanel] { margin: 0; padding: 0 }
 .card { min-width: 0 }
+main > .alert { margin-bottom: 1rem }
 
 .masthead { display: flex; flex-wrap: wrap; align-items: center; gap: .5rem 2rem; padding: .9rem 0 }
-.masthead .tools { display: flex; margin-inline-start: auto }
+.masthead .example { margin: 0 .75rem 0 0; color: var(--muted-foreground); font-size: .875rem }
+.masthead .tools { display: flex; align-items: center; margin-inline-start: auto }
 .masthead h1 { display: flex; align-items: center; gap: .6rem; font-size: 1.2rem }
 .masthead h1 svg { box-sizing: content-box; padding: .4rem; border-radius: 8px; background: var(--primary); color: var(--primary-foreground) }
 

@@ -8,6 +8,7 @@ import ./state
 import ./views/compare_screen { CompareScreen }
 import ./views/energy_screen { EnergyScreen }
 import ./views/plan_screen { PlanScreen }
+import ./views/project_menu { ProjectMenu }
 
 table Screen | title: Str {
   energy     | "Energy"
@@ -48,13 +49,22 @@ view Page() {
         view label(choice) { {choice.title} }
       </tabs.Tabs>
       <div class="tools">
+        <ProjectMenu on.blank={@screen = :energy}/>
         <UndoButtons/>
       </div>
     </header>
     <main>
+      if state.is_unreadable {
+        <p class="alert warning">
+          "What this browser had saved couldn’t be read, so here is the example."
+        </p>
+      }
       <tabs.Panel id="screens">
         match @screen {
           :energy => <EnergyScreen/>
+          :plan if state.current.office.uses.is_empty() => <NoEnergyYet
+            on.begin={@screen = :energy}
+          />
           :plan => <PlanScreen/>
           :compare => <CompareScreen on.open={@screen = :plan}/>
         }
@@ -85,4 +95,12 @@ view UndoButtons() {
   >
     <Icon name={icons.redo_2}/>
   </button>
+}
+
+view NoEnergyYet(on.begin) {
+  <div class="card empty">
+    <h2>"There’s nothing to cut yet"</h2>
+    <p>"Begin with a year’s fuel and electricity. Then come back here to add your quotes."</p>
+    <button class="primary" on.click={on.begin()}>"Enter your energy use"</button>
+  </div>
 }

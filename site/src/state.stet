@@ -24,6 +24,8 @@ var dragged_id: Int? = none
 
 pub live current = @slot.value
 pub live figures = Report(@current.office, @current.plan, @current.target_cut)
+pub live is_example = @current.office == example_project().office
+pub live is_unreadable = @slot.is_unreadable
 pub live can_undo = @history.can_undo()
 pub live can_redo = @history.can_redo()
 
@@ -106,3 +108,5 @@ pub fn delete_plan(id: Int) { change(it => it.saved_plans.retain(saved => saved.
 
 // Sets the sliders to buy just these.
 pub fn buy(orders: [Order]) { change(it => it.plan = saved_plan.filled(it.plan, orders)) }
+
+pub fn open_project(opened: Project) { change(it => it = copy opened) }

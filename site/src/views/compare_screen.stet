@@ -23,7 +23,7 @@ pub view CompareScreen(on.open) {
   live rows = comparison.rows(state.current)
   live table = data_table.table(@rows, row => "{row.saved_id else 0}", @columns, is_paged: false)
 
-  <section class="card stack">
+  <div class="card stack">
     <header>
       <hgroup>
         <h2>"Compare plans"</h2>
@@ -50,7 +50,7 @@ pub view CompareScreen(on.open) {
         "Today’s running cost, {wording.whole_money(state.figures.cost_today)}"
       </li>
     </ul>
-  </section>
+  </div>
 }
 
 view Cell(row: Row, field: Str, rows: [Row], on.open) {

@@ -11,7 +11,7 @@ data Part { measure: Measure, amount: Int }
 pub view Ledger() {
   live outcome = state.figures.outcome
 
-  <section class="card stack">
+  <div class="card stack">
     <hgroup>
       <h2>"Who saves what"</h2>
       <p>"Each unit of energy is credited to one measure at most."</p>
@@ -37,7 +37,7 @@ pub view Ledger() {
         rest="From the grid {wording.energy(@outcome.from_grid(), :electricity)}"
       />
     </div>
-  </section>
+  </div>
 }
 
 view Account(title: Str, fuel: Fuel, whole: Int, parts: [Part], rest: Str) {

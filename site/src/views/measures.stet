@@ -33,7 +33,6 @@ view StageList(stage: Stage, on.edit: Measure?) {
       <button
         class="ghost small"
         aria-label="Add a quote: {wording.stage_title(stage)}"
-        disabled={state.current.office.uses.is_empty()}
         on.click={on.edit(none)}
       >
         <Icon name={icons.plus}/>"Add a quote"

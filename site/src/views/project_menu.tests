@@ -1,0 +1,63 @@
+import test_tabs { css, open_tab, role }
+import ./helpers { enter, headline, units_bought }
+
+with test_tabs
+
+test "a person can go from an empty office to a plan that meets their target" {
+  tab = open_tab("/")
+  tab.click("Start your own")
+  expect not tab.is_visible("Start your own")
+  tab.click(role(:tab, "Plan"))
+  tab.click("Enter your energy use")
+  tab.type("Another use", "Everything")
+  enter(tab, "Its yearly use", "10000")
+  enter(tab, "Electricity factor", "0.5")
+  tab.click(role(:tab, "Plan"))
+  expect headline(tab) == ["0.00 t", "1.50 t short", "$1,600"]
+
+  tab.click("Add a quote: Clean the supply")
+  tab.type("Name", "Panels")
+  tab.type("Price per unit", "900")
+  tab.type("Room for", "20")
+  enter(tab, "One unit supplies", "500")
+  tab.type("Slide money to Panels", "6000")
+  expect headline(tab) == ["1.50 t", "On target", "$1,120"]
+  expect tab.texts(css(".spending b")) == ["$5,400 spent", "$44,600 unspent"]
+}
+
+test "work isn't replaced without asking" {
+  tab = open_tab("/")
+  tab.click("Less for Insulation")
+  tab.click("Start your own")
+  tab.click("Cancel")
+  expect units_bought(tab)[0] == 3
+  tab.click("More")
+  tab.click("Go back to the example")
+  tab.click("Replace")
+  expect units_bought(tab)[0] == 4
+}
+
+test "a saved file opens in another browser" {
+  (office, home) = (open_tab("/"), open_tab("/", browser: "home"))
+  office.click("Less for Insulation")
+  office.click("More")
+  office.click("Save everything to a file")
+  home.add_file("plans.json", "application/json", office.downloads()[0].body)
+  home.type(css("input[type=file]"), "plans.json")
+  expect units_bought(home) == [3, 5, 3, 3, 0, 0, 30]
+}
+
+test "a file of some other kind is refused" {
+  tab = open_tab("/")
+  tab.add_file("other.json", "application/json", `{"budget": 5}`.bytes)
+  tab.type(css("input[type=file]"), "other.json")
+  expect tab.is_visible("That file wasn’t saved by this planner, or has been damaged.")
+  expect tab.is_disabled("Undo")
+}
+
+test "the page says so if what the browser kept can't be read" {
+  tab = open_tab("/")
+  tab.store(:local, "project", "damaged")
+  tab.reload()
+  expect tab.has_text(css(".alert"), "couldn’t be read")
+}
