@@ -34,6 +34,14 @@ main > .alert { margin-bottom: 1rem }
 .masthead h1 { display: flex; align-items: center; gap: .6rem; font-size: 1.2rem }
 .masthead h1 svg { box-sizing: content-box; padding: .4rem; border-radius: 8px; background: var(--primary); color: var(--primary-foreground) }
 
+@media (width < 42rem) {
+  .masthead { gap: 0; padding-block: .6rem }
+  .masthead h1 { width: 100% }
+  .masthead .tools { display: contents }
+  .masthead [role=tablist] { margin-inline-end: auto }
+  .masthead .example { order: 1; width: 100%; margin-top: .6rem }
+}
+
 .legend { display: flex; flex-wrap: wrap; gap: .25rem 1rem; margin: 0; padding: 0; color: var(--muted-foreground); font-size: .78rem; list-style: none }
 .legend li { display: flex; align-items: center; gap: .35rem; margin: 0 }
 :where(.swatch) { display: inline-block; width: .7rem; height: .7rem; border-radius: 2px; background: var(--stage, var(--accent)) }

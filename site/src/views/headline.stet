@@ -1,5 +1,6 @@
 // The three figures that a plan is judged by.
 import locale
+import ../rules/amounts { Money }
 import ../rules/report { Report }
 import ./scale
 import ./wording
@@ -28,6 +29,17 @@ pub view Headline(figures: Report) {
       <dd>{against_today(figures.cost - figures.cost_today)}</dd>
     </div>
   </dl>
+}
+
+// On a narrow screen the chart is far from the sliders, so this stays in view beside them.
+pub view Ticker(figures: Report, unspent: Money) {
+  <p class="card ticker">
+    <span>{wording.change(figures.cut())}</span>
+    <span class={if figures.gap() > 0 { "short" } else { "met" }}>
+      {wording.distance(figures.gap())}
+    </span>
+    <span>"{wording.money(unspent)} to spend"</span>
+  </p>
 }
 
 fn against_today(rise: Int) -> Text {

@@ -11,3 +11,13 @@ h4 { margin: 0; font-size: .92rem; overflow-wrap: anywhere }
 .notes .warning { font-weight: 600 }
 .buys + button { color: var(--muted-foreground) }
 .buys + button :global(svg) { width: .85rem; height: .85rem }
+
+/* On a phone, the slider gets a line to itself, and the sum moves down beside the notes. */
+@media (width < 30rem) {
+  .measure { display: grid; grid-template-columns: minmax(0, 1fr) auto; align-items: center; column-gap: .5rem }
+  .line, .measure :global(.slider) { grid-column: 1 / -1 }
+  .line + .line { display: contents }
+  .buys { white-space: nowrap }
+  .sum { order: 1 }
+  .notes { align-content: center; min-height: 2lh }
+}

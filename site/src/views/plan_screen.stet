@@ -1,6 +1,6 @@
 // The screen where money is slid among the measures, beside what that does.
 import ../state
-import ./headline { Headline }
+import ./headline { Headline, Ticker }
 import ./ledger { Ledger }
 import ./measures { Measures }
 import ./pot { Pot }
@@ -12,13 +12,23 @@ import ./wording
 pub view PlanScreen() {
   <div class="planning">
     <div class="top"><Pot/></div>
-    <Measures/>
+    <div>
+      <Measures/>
+      <Ticker figures={state.figures} unspent={state.current.plan.unspent()}/>
+    </div>
     <section class="results card stack" aria-label="What this plan does">
       <Headline figures={state.figures}/>
       <header>
         <hgroup>
           <h2>"Yearly emissions, step by step"</h2>
-          <p class="overlap-note">{overlap_note()}</p>
+          <p class="overlap-note">
+            "Each measure works on what the earlier ones leave. "
+            if state.figures.overlap() > 0 {
+              <span>
+                "Taken one by one, they would claim {wording.tons(state.figures.overlap())} twice."
+              </span>
+            }
+          </p>
         </hgroup>
         <Suggestions/>
         <SavePlan/>
@@ -27,11 +37,4 @@ pub view PlanScreen() {
     </section>
   </div>
   <Ledger/>
-}
-
-fn overlap_note() -> Text {
-  lead = "Each measure works on what the earlier ones leave."
-  overlap = state.figures.overlap()
-  if overlap == 0 { return lead }
-  "{lead} Taken one by one, they would claim {wording.tons(overlap)} twice."
 }

@@ -1,6 +1,6 @@
 /* Each column gives the ends of its bar as --low and --high, and the top of its overlap as --peak. */
 .chart { overflow-x: auto }
-.drawing { --plot-height: clamp(12rem, 100vh - 33rem, 26rem); position: relative; min-width: min-content; padding: 1.6rem 0 0 2rem }
+.drawing { --plot-height: clamp(15rem, 100vh - 33rem, 26rem); position: relative; min-width: min-content; padding: 1.6rem 0 0 2rem }
 ol { display: grid; grid-auto-flow: column; grid-auto-columns: minmax(4rem, 1fr); margin: 0; padding: 0; list-style: none }
 ol > li { --end: var(--low); display: flex; flex-direction: column; margin: 0 }
 ol > .rises { --end: var(--high); --stage: var(--destructive) }
@@ -8,7 +8,7 @@ ol > .total { --end: var(--high); --stage: var(--emitted) }
 .idle { color: var(--muted-foreground) }
 .idle b { font-weight: 400 }
 
-.name { order: 1; padding: .5rem .15rem 0; font-size: .78rem; line-height: 1.25; text-align: center; overflow-wrap: anywhere }
+.name { order: 1; padding: .5rem .3rem 0; font-size: .78rem; line-height: 1.25; text-align: center; overflow-wrap: anywhere }
 .plot { position: relative; height: var(--plot-height) }
 .plot > *, .plot::before, .plot::after { position: absolute; transition: inset .15s ease-out }
 .bar { inset: calc(100% - var(--high)) 14% var(--low); border-radius: 3px; background: var(--stage) }

@@ -11,7 +11,7 @@ import ./wording
 
 pub view Uses() {
   live columns = [
-    column("name", "Used for", sortable: false, width: 210),
+    column("name", "Used for", sortable: false),
     column("fuel", "Fuel", sortable: false, width: 105),
     column("amount", "Each year", sortable: false, width: 170),
     column("emissions", "Emissions", width: 100, numeric: true, has_data: false),
