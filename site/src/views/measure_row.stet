@@ -1,5 +1,6 @@
 // One measure: its money, what that buys, and what it cuts.
 import icons { Icon }
+import ../rules/amounts { Money }
 import ../rules/report { Stair }
 import ../rules/sequence { Step }
 import ../state
@@ -46,21 +47,33 @@ pub view MeasureRow(stair: Stair, on.edit) {
         on.change={state.slide(@measure.id, value)}
       />
     </div>
-    <p class="notes">
-      if @measure.leftover() > 0 {
-        <span class="warning">"{wording.money(@measure.leftover())} unspent"</span>
-      }
-      if stair.cut() < 0 { <span class="danger">"Adds carbon on this grid"</span> }
-      if stair.cut() > 0 {
-        <span>"{wording.whole_money(cost_per_ton(stair))} per yearly ton"</span>
-      }
-      if stair.overlap > 0 {
-        <span>"{wording.tons(stair.overlap)} already saved"</span>
-      } else if spare_percent(stair.step) > 0 {
-        <span>"{spare_percent(stair.step)}% not needed"</span>
-      }
-    </p>
+    <Notes stair={stair} reach={@reach}/>
   </div>
+}
+
+view Notes(stair: Stair, reach: Money) {
+  live measure = stair.step.measure
+  live missing = @measure.quote.price - reach
+
+  <p class="notes">
+    if @measure.leftover() > 0 {
+      <span class="warning">"{wording.money(@measure.leftover())} unspent"</span>
+    }
+    if @missing > 0 {
+      <span>"A unit costs {wording.money(@missing)} more than is free"</span>
+    } else if @measure.money == 0 {
+      <span>"Slide to give it some money"</span>
+    }
+    if stair.cut() < 0 { <span class="danger">"Adds carbon on this grid"</span> }
+    if stair.cut() > 0 {
+      <span>"{wording.whole_money(cost_per_ton(stair))} per yearly ton"</span>
+    }
+    if stair.overlap > 0 {
+      <span>"{wording.tons(stair.overlap)} lost to overlap"</span>
+    } else if spare_percent(stair.step) > 0 {
+      <span>"{spare_percent(stair.step)}% not needed"</span>
+    }
+  </p>
 }
 
 // Money and tons are both kept in hundredths, which cancel.

@@ -23,7 +23,7 @@ pub view StepChart(figures: Report) {
     for stage in Stage.all {
       <li><i class="swatch stage-{stage.name}"></i>{wording.stage_title(stage)}</li>
     }
-    <li><i class="swatch overlap"></i>"Already saved by an earlier step"</li>
+    <li><i class="swatch overlap"></i>"Overlap, already saved by an earlier step"</li>
     <li class="target-key"><i class="swatch"></i>"Target {wording.tons(figures.target)}"</li>
   </ul>
 }
