@@ -13,3 +13,10 @@ test "every screen fits a phone" {
 
   expect tab.bounding_box("Natural gas price").width > 70.0
 }
+
+test "clicking and typing at random never breaks the page" {
+  set_time_limit(120s)
+  tab = open_tab("/")
+  tab.click(role(:tab, each("Energy", "Plan", "Compare")))
+  tab.run_random_steps(80)
+}

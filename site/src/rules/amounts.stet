@@ -28,6 +28,10 @@ pub type Carbon = i128
 pub type Tons = Decimal(2)
 
 // Rounds to the nearest hundredth of a ton, which is a million of Carbon's units.
-pub fn tons(carbon: Carbon) -> Tons { Tons.units(Int((carbon + 500_000).floor_div(1_000_000))) }
+pub fn tons(carbon: Carbon) -> Tons {
+  claim -500_000 < result.units * 1_000_000 - carbon <= 500_000
+
+  Tons.units(Int((carbon + 500_000).floor_div(1_000_000)))
+}
 
 expect tons(499_999) == 0 and tons(500_000) == 0.01 and tons(123_456_789) == 1.23

@@ -42,6 +42,7 @@ pub fn Plan.leftovers(self) -> Money { @measures.sum(measure => measure.leftover
 pub fn Plan.spent(self) -> Money {
   // Spending never exceeds the budget.
   claim 0 <= result <= @budget
+  claim result == @measures.sum(measure => measure.quote.price * measure.units())
 
   @measures.sum(measure => measure.spent())
 }

@@ -1,4 +1,9 @@
+import ./amounts { Capacity, Funds }
+import ./comparison
 import ./example { example_project }
+import ./office { Rate }
+import ./quote { Effect, Switch }
+import ./report { Report }
 
 test "a project reads back as it was written" {
   expect read_project(json.encode(example_project())) == example_project()
@@ -34,4 +39,43 @@ test "saving under a name that's taken replaces that plan" {
   project.slide(project.plan.measures[0].id, 0)
   project.save_plan(" board’s PICK")
   expect project.saved_plans.map(saved => saved.orders.size) == [4]
+}
+
+type Id = Int where 1 <= it <= 16
+
+type Edit =
+  | slide(Id, Funds)
+  | set_budget(Funds)
+  | add_quote(Quote)
+  | add_switch(Id, Capacity, Energy)
+  | add_use(Fuel, Energy)
+  | remove_use(Id)
+  | set_rate(Fuel, Rate)
+  | reorder(Id, Id?)
+
+fn Project.apply(edit self, change: Edit) {
+  match change {
+    :slide(id, money) => @slide(id, money)
+    :set_budget(budget) => @plan.set_budget(budget)
+    :add_quote(offer) => @slide(@add_quote(offer), offer.full_cost())
+    :add_switch(use_id, replaces, draws) => {
+      effect = Effect.switch_fuel(Switch { use_id, replaces, draws })
+      @slide(@add_quote(Quote { name: "Switch", price: 1, max_units: 99, effect }), 99)
+    }
+    :add_use(fuel, amount) => _ = @add_use("Use", fuel, amount)
+    :remove_use(id) => @remove_use(id)
+    :set_rate(fuel, rate) => @office.rates[fuel] = rate
+    :reorder(id, before) => @plan.reorder(id, before)
+  }
+}
+
+// The proofs are about calls that return, so this looks for one that doesn't.
+test "after any edits, every plan can be worked out and the project reads back" (
+  changes: List<Edit>,
+) {
+  var project = example_project()
+  for change in changes { project.apply(change) }
+  expect comparison.rows(project).all(row => row.spent <= project.plan.budget)
+  expect Report(project.office, project.plan, 50).stairs.all(stair => stair.to >= 0)
+  expect read_project(json.encode(project)) == project
 }

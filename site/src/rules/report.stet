@@ -48,8 +48,19 @@ pub fn Report.new(office: Office, plan: Plan, target_cut: Percent) -> Report {
   }
 }
 
+spec fn is_true_to_its_step(stair: Stair, office: Office) -> Bool {
+  -1_000_000 < (stair.from.units - stair.to.units) * 1_000_000 - stair.step.cut(office) < 1_000_000
+}
+
 // This rounds the levels between the stairs. Cuts that were each rounded might not add up.
 fn stairs_for(office: Office, steps: [Step]) -> List<Stair> {
+  claim result.size == steps.size
+
+  // Rounding never moves more than a hundredth of a ton from one measure to another.
+  claim every at, stair in result {
+    stair.step == steps[at] and is_true_to_its_step(stair, office)
+  }
+
   var stairs = List<Stair>(), level = office.emissions()
   for done, step in steps {
     invariant level == office.emissions() - steps[..done].sum(earlier => earlier.cut(office))

@@ -50,6 +50,14 @@ pub fn Outcome.emissions(self, office: Office) -> Carbon {
 }
 
 fn Outcome.step_for(self, measure: Measure) -> Step {
+  // A measure never saves more of a use than is left of it.
+  claim if result.use_at is some(at) { at < @left.size and result.saved <= @left[at].amount }
+
+  // Money that buys no whole unit does nothing.
+  claim if measure.money < measure.quote.price {
+    result.saved == 0 and result.drawn == 0 and result.supplied == 0
+  }
+
   units = measure.units()
   match measure.quote.effect {
     :use_less(saving) => {
