@@ -1,7 +1,7 @@
 .measure { flex: 1; min-width: 0; padding: .2rem .4rem .4rem }
 .line { display: flex; align-items: center; gap: .5rem; min-height: 1.8rem }
 h4 { margin: 0; font-size: .92rem; overflow-wrap: anywhere }
-.buys { color: var(--muted-foreground); font-size: .8rem }
+.buys { color: var(--muted-foreground); font-size: .8rem; white-space: nowrap }
 .cut { margin-inline-start: auto; white-space: nowrap }
 .cut.muted { font-weight: 400 }
 .sum { width: 6.2rem; height: 1.8rem; min-height: 0; padding: 0 .5rem; text-align: end }
@@ -17,7 +17,6 @@ h4 { margin: 0; font-size: .92rem; overflow-wrap: anywhere }
   .measure { display: grid; grid-template-columns: minmax(0, 1fr) auto; align-items: center; column-gap: .5rem }
   .line, .measure :global(.slider) { grid-column: 1 / -1 }
   .line + .line { display: contents }
-  .buys { white-space: nowrap }
   .sum { order: 1 }
   .notes { align-content: center; min-height: 2lh }
 }

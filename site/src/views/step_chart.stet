@@ -6,11 +6,18 @@ import ../rules/report { Report, Stair }
 import ./scale
 import ./wording
 
+// With more measures than this, columns would be too narrow for their names.
+const most_across = 8
+
 pub view StepChart(figures: Report) {
   live top = figures.stairs.map(stair => max(peak(stair), figures.today)).max() else figures.today
 
   <div class="chart">
-    <div class="drawing" style.--target="{height(figures.target, @top)}%">
+    <div
+      class="drawing"
+      class.across={figures.stairs.size <= most_across}
+      style.--target="{height(figures.target, @top)}%"
+    >
       <Axis top={@top}/>
       <ol aria-label="Yearly emissions, step by step">
         <Total name="Today" level={figures.today} top={@top}/>
