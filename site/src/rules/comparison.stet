@@ -29,7 +29,7 @@ pub fn rows(current: Project) -> List<Row> {
   all
 }
 
-fn row_for(current: Project, bought: Plan, saved: SavedPlan?) -> Row {
+fn row_for(current: Project, bought: Plan, saved: read SavedPlan?) -> Row {
   figures = Report(current.office, bought, current.target_cut)
   yearly_saving = figures.cost_today - figures.cost
   funded = bought.measures.filter(measure => measure.units() > 0)

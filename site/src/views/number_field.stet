@@ -1,4 +1,5 @@
-// A form's field for a number, with its unit beside it. A message about it appears below.
+// A form's field for a number, with its unit beside it. A message about it appears below. Even a
+// lone field gets a form, since only there does a bad entry show the message of its type.
 pub view NumberField(name: HtmlName, label: Str, shown: Str, unit: Str, hides_label: Bool = false) {
   <div class="entry">
     <label>

@@ -9,6 +9,7 @@ import ./wording
 
 pub view Pot() {
   <section class="card pot" aria-label="Target and budget">
+    // allow(form-timing): this form has just one field.
     <form
       on.change={form.submit()}
       on.submit={
@@ -24,6 +25,7 @@ pub view Pot() {
       />
     </form>
     // This waits for the whole number, since a "1" on the way to "150000" would empty the plan.
+    // allow(form-timing): this form has just one field.
     <form
       on.change={form.submit()}
       on.submit={

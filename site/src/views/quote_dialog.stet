@@ -32,6 +32,7 @@ pub view QuoteDialog(stage: Stage, measure: Measure?, on.close) {
   }
 
   <AlertDialog class="roomy" aria-label={@title} on.close={on.close()}>
+    // allow(unchecked-edit): the form shows the whole quote, and only one person has these tabs.
     <form
       class="quote"
       on.submit={match stage {

@@ -60,6 +60,7 @@ view RateCell(fuel: Fuel, field: Str) {
     >
       for unit in Unit.all { <option value={unit.name}>{unit.plural}</option> }
     </select>
+    // allow(form-timing): this form has just one field.
     "factor" => <form
       on.change={form.submit()}
       on.submit={
@@ -75,6 +76,7 @@ view RateCell(fuel: Fuel, field: Str) {
         hides_label
       />
     </form>
+    // allow(form-timing): this form has just one field.
     else => <form
       on.change={form.submit()}
       on.submit={

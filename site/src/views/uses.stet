@@ -44,6 +44,7 @@ pub view Uses() {
 
 view UseCell(use: Use, field: Str) {
   match field {
+    // allow(form-timing): this form has just one field.
     "name" => <form
       on.change={form.submit()}
       on.submit={
@@ -54,6 +55,7 @@ view UseCell(use: Use, field: Str) {
       <input name="name" aria-label="Name of {use.name}" value={use.name}/>
     </form>
     "fuel" => "{use.fuel.label}"
+    // allow(form-timing): this form has just one field.
     "amount" => <form
       on.change={form.submit()}
       on.submit={
