@@ -32,7 +32,7 @@ pub view EffectFields(stage: Stage, given: Quote?) {
 view SavingFields(given: Effect?) {
   percent = if given is some(:use_less(saving)) { wording.plain(saving.percent) } else { "" }
 
-  <NumberField name="percent" label="Saving with every unit bought" shown={percent} unit="%"/>
+  <NumberField name="percent" label="All the units together save" shown={percent} unit="%"/>
   <small class="muted">
     "Give the saving as if this were the only measure. Half of the units save half as much."
   </small>

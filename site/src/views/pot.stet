@@ -75,7 +75,7 @@ view Spending(plan: Plan) {
     <ul class="legend">
       <li>
         <i class="swatch leftover"></i>
-        "{wording.money(plan.leftovers())} too small for another unit"
+        "{wording.money(plan.leftovers())} assigned, but too small for another unit"
       </li>
       <li><i class="swatch"></i>"{wording.money(plan.unassigned())} not yet assigned"</li>
     </ul>

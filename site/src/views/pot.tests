@@ -7,7 +7,7 @@ test "the budget is all accounted for, in words and in the bar" {
   tab = open_tab("/")
   expect tab.texts(css(".spending b")) == ["$110,950 spent", "$9,050 unspent"]
   expect tab.texts(css(".spending li"))
-    == ["$5,000 too small for another unit", "$4,050 not yet assigned"]
+    == ["$5,000 assigned, but too small for another unit", "$4,050 not yet assigned"]
   expect tab.attribute(css(".spending .stage-switch_fuel"), "style") == "width: 40%;"
   expect tab.attribute(css(".shares .leftover"), "style") == "width: 4.17%;"
 }
@@ -31,7 +31,7 @@ test "a budget of nothing buys nothing" {
 test "the distance follows the target" {
   tab = open_tab("/")
   enter(tab, "Target cut", "25")
-  expect headline(tab)[1] == "12.56 t past"
+  expect headline(tab)[1] == "12.56 t to spare"
   enter(tab, "Target cut", "35.8")
   expect headline(tab)[1] == "On target"
 }

@@ -9,7 +9,7 @@ test "a new saving acts before the heat pumps, and takes over some of their cut"
   tab.type("Name", "Glazing")
   tab.type("Price per unit", "1999.50")
   tab.type("Room for", "2")
-  tab.type("Saving with every unit bought", "20")
+  tab.type("All the units together save", "20")
   tab.click("Save quote")
   tab.click("One more of Glazing")
 
@@ -48,7 +48,7 @@ test "a half-filled quote isn't saved, and is kept until it's finished" {
   tab.click("One more of Wind share")
 
   // The office still needed 157,376 kWh, which is half of what this supplies.
-  expect headline(tab) == ["96.70 t", "50.20 t past", "$32,710"]
+  expect headline(tab) == ["96.70 t", "50.20 t to spare", "$32,710"]
   expect tab.is_visible("50% not needed")
 }
 

@@ -20,7 +20,13 @@ pub fn change(cut: Tons) -> Text {
 }
 
 pub fn distance(gap: Tons) -> Text {
-  if gap > 0 { "{tons(gap)} short" } else if gap < 0 { "{tons(-gap)} past" } else { "On target" }
+  if gap > 0 {
+    "{tons(gap)} short"
+  } else if gap < 0 {
+    "{tons(-gap)} to spare"
+  } else {
+    "On target"
+  }
 }
 
 pub fn currency_code() -> Text { state.current.currency.name.upper_ascii() }
