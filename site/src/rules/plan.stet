@@ -96,8 +96,6 @@ fn give_up_leftovers(edit measures: List<Measure>, limit: Money) {
   claim total_money(measures) <= max(limit, total_spent(old measures))
 
   for at in reverse 0..measures.size {
-    invariant measures.size == old measures.size
-    invariant every i, measure in old measures { buys_the_same(measures[i], measure) }
     invariant total_money(measures) <= limit
       or every i in at..measures.size { measures[i].money == old measures[i].spent() }
 
@@ -114,8 +112,6 @@ fn give_up_units(edit measures: List<Measure>, limit: Funds) {
 
   var available: Money = limit
   for at in 0..measures.size {
-    invariant measures.size == old measures.size
-    invariant every i, measure in old measures { has_same_quote(measures[i], measure) }
     invariant available >= 0 and total_money(measures[..at]) + available == limit
 
     measures[at].money = min(measures[at].money, available)

@@ -62,8 +62,7 @@ fn stairs_for(office: Office, steps: [Step]) -> List<Stair> {
   }
 
   var stairs = List<Stair>(), level = office.emissions()
-  for done, step in steps {
-    invariant level == office.emissions() - steps[..done].sum(earlier => earlier.cut(office))
+  for step in steps {
     invariant stairs.sum(stair => stair.from - stair.to) == tons(office.emissions()) - tons(level)
 
     cut = step.cut(office)
