@@ -1,3 +1,4 @@
+import ./quote { Quote, Switch }
 import ./samples { buying, heat_pump, insulation, lamps, small_office, solar }
 
 const ton = 100_000_000
@@ -45,4 +46,16 @@ test "a switch to a dirty grid adds carbon" {
 test "measures do nothing for an office that uses nothing" {
   expect cuts_in_tons(Office {}, buying([(lamps, 1), (heat_pump, 1), (solar, 1)]))
     == [0.0, 0.0, 0.0]
+}
+
+test "energy is never rounded in a measure's favor" {
+  var office = small_office()
+  office.uses[0].amount = 19
+  thirds = Quote {
+    ..heat_pump,
+    effect: :switch_fuel(Switch { use_id: 1, replaces: 54, draws: 100 }),
+  }
+
+  outcome = run(office, buying([(insulation, 1), (thirds, 1)]))
+  expect outcome.steps.map(step => step.saved) == [1, 18] and outcome.drawn == 34
 }

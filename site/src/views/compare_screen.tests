@@ -19,6 +19,8 @@ test "plans are compared by cut, distance and running cost" {
   solar_row = "tr:has([aria-label='Open Solar first'])"
   expect tab.attribute(css("{solar_row} .cut .fill"), "style") == "width: 70.45%;"
   expect tab.attribute(css("{solar_row} .cost .fill"), "style") == "width: 66.69%;"
+  expect tab.attribute(css("{solar_row} .cut .mark"), "style") == "left: 100%;"
+  expect tab.texts(css(".legend li")) == ["Target cut, 46.50 t", "Today’s running cost, $42,800"]
 
   tab.click(role(:button, "Running cost"))
   expect names(tab) == ["Solar first", "On the sliders now", "All electric"]

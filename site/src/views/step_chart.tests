@@ -1,4 +1,5 @@
 import test_tabs { css, open_tab }
+import ./helpers { enter }
 
 with test_tabs
 
@@ -37,8 +38,25 @@ test "the bars, the overlap and the target line are drawn to scale" {
   expect tab.texts(css(".axis span")) == ["0", "20", "40", "60", "80", "100"]
   expect tab.attribute(css(".axis span:last-child"), "style") == "bottom: 86.01%;"
   expect tab.attribute(css(".drawing"), "style") == "--target: 60%;"
+  expect tab.is_visible("Target 69.76 t")
   expect tab.attribute(css(".chart li:nth-child(5)"), "style")
     == "--low: 69.26%; --high: 82%; --peak: 83.78%;"
   expect tab.attribute(css(".chart li:last-child"), "style")
     == "--low: 0%; --high: 64.2%; --peak: 64.2%;"
+}
+
+// Going all electric saves 62.86 t of fuel, and draws 88,400 kWh. The heat pumps lift the level
+// from 207.26 t to 231.56 t, and the water heater takes it to the chart's top, at 233.20 t.
+test "a plan that adds carbon and costs more is shown as doing so" {
+  tab = open_tab("/")
+  tab.click("Energy")
+  enter(tab, "Electricity factor", "1")
+  enter(tab, "Electricity price", "0.5")
+  tab.click("Compare")
+  expect tab.texts(css(".payback"))[2] == "Never"
+  tab.click("Open All electric")
+  expect tab.is_visible("Added each year") and tab.texts(css(".headline dd"))[0] == "25.54 t"
+  expect tab.is_visible("$26,100 more than today")
+  expect tab.attribute(css(".chart li:nth-child(5)"), "style")
+    == "--low: 88.88%; --high: 99.3%; --peak: 99.3%;"
 }
