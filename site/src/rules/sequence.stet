@@ -49,7 +49,42 @@ pub fn Outcome.emissions(self, office: Office) -> Carbon {
     - office.carbon(:electricity, @supplied)
 }
 
+// A step works on the use that its quote names, and on none only if there's no such use.
+spec fn has_quoted_use(step: Step, uses: [Use]) -> Bool {
+  match step.use_at {
+    some(at) => at < uses.size and uses[at].id == step.measure.quote.use_id()
+    none => every use in uses { use.id != step.measure.quote.use_id() }
+  }
+}
+
+// A step does what its whole units are quoted to do, with the energy that's `left` for it. A saving
+// is rounded down, and a draw up.
+spec fn has_quoted_size(step: Step, left: Int) -> Bool {
+  opaque
+
+  Step { measure, use_at, saved, drawn, supplied } = step
+  units = measure.units()
+  match measure.quote.effect {
+    :clean_supply(supply) =>
+      supplied == min(left, supply.supplies * units) and saved == 0 and drawn == 0
+    _ if use_at is none => saved == 0 and drawn == 0 and supplied == 0
+    :use_less(saving) => saved
+        == left * saving.percent.units * units / (1000 * measure.quote.max_units)
+      and drawn == 0
+      and supplied == 0
+    :switch_fuel(switch) => saved == min(left, switch.replaces * units)
+      and (drawn - 1) * switch.replaces < saved * switch.draws <= drawn * switch.replaces
+      and supplied == 0
+  }
+}
+
 fn Outcome.step_for(self, measure: Measure) -> Step {
+  claim result.measure == measure and has_quoted_use(result, @left)
+  claim match result.use_at {
+    some(at) => has_quoted_size(result, @left[at].amount)
+    none => has_quoted_size(result, @left.sum(electric_part) + @drawn - @supplied)
+  }
+
   // A measure never saves more of a use than is left of it.
   claim if result.use_at is some(at) { at < @left.size and result.saved <= @left[at].amount }
 
@@ -94,9 +129,43 @@ spec fn emitted(outcome: Outcome, office: Office) -> Int {
 
 spec fn total_cut(steps: [Step], office: Office) -> Int { steps.sum(step => step.cut(office)) }
 
+// What these steps leave of one use.
+spec fn use_after(steps: [Step], office: Office, at: Int) -> Int {
+  office.uses[at].amount - steps.sum(step => step.saved_from(at))
+}
+
+// The kWh that the grid still supplies after these steps.
+spec fn grid_after(steps: [Step], office: Office) -> Int {
+  office.uses.sum(electric_part)
+    + steps.sum(step => step.drawn - step.supplied - electricity_saved(step, office))
+}
+
+spec fn electricity_saved(step: Step, office: Office) -> Int {
+  if step.use_at is some(at) and office.uses[at].fuel == :electricity { step.saved } else { 0 }
+}
+
+spec fn acts_as_quoted(step: Step, earlier: [Step], office: Office) -> Bool {
+  has_quoted_use(step, office.uses) and match step.use_at {
+    some(at) => has_quoted_size(step, use_after(earlier, office, at))
+    none => has_quoted_size(step, grid_after(earlier, office))
+  }
+}
+
 pub fn run(office: Office, plan: Plan) -> Outcome {
   // Every measure acts once, in the plan's order.
   claim result.steps.map(step => step.measure) == plan.measures
+
+  // Each does just what its quote says, to the energy that the earlier ones have left.
+  claim every i, step in result.steps { acts_as_quoted(step, result.steps[..i], office) }
+
+  // Only a use's amount changes, so what's left is counted at its own fuel's factor and price.
+  claim result.left.size == office.uses.size
+  claim every at, use in office.uses {
+    result.left[at] == Use { ..use, amount: result.left[at].amount }
+  }
+
+  claim result.drawn == result.steps.sum(step => step.drawn)
+  claim result.supplied == result.steps.sum(step => step.supplied)
 
   // No energy is saved twice: what the measures save of a use, and what's left, make up that use.
   claim every at, use in office.uses {
@@ -110,6 +179,9 @@ pub fn run(office: Office, plan: Plan) -> Outcome {
   // The measures' savings add up to the total cut.
   claim result.steps.sum(step => step.cut(office)) == office.emissions() - result.emissions(office)
 
+  // However much is bought, a plan never cuts more than the office emits.
+  claim result.emissions(office) >= 0
+
   var outcome = Outcome { left: office.uses }
   for done, measure in plan.measures {
     invariant outcome.drawn == outcome.steps.sum(step => step.drawn)
@@ -121,11 +193,29 @@ pub fn run(office: Office, plan: Plan) -> Outcome {
       or every i in done..plan.measures.size { plan.measures[i].quote.stage() == :clean_supply }
     invariant total_cut(outcome.steps, office) + emitted(outcome, office)
       == office.uses.sum(use => carbon(office, use.fuel, use.amount))
+    invariant every at, use in outcome.left { use.amount == use_after(outcome.steps, office, at) }
+    invariant outcome.left.sum(electric_part) + outcome.drawn - outcome.supplied
+      == grid_after(outcome.steps, office)
+    invariant every i, step in outcome.steps { acts_as_quoted(step, outcome.steps[..i], office) }
 
-    outcome.apply(outcome.step_for(measure))
+    next = outcome.step_for(measure)
+    prove acts_as_quoted(next, outcome.steps, office)
+    spec earlier = outcome.steps
+    outcome.apply(next)
+    prove every i in 0..=earlier.size { identical(outcome.steps[..i], earlier[..i]) }
   }
 
+  proof electricity_is_part_of_the_whole(office, outcome.left)
   outcome
+}
+
+proof fn electricity_is_part_of_the_whole(office: Office, uses: [Use]) {
+  claim carbon(office, :electricity, uses.sum(electric_part))
+    <= uses.sum(use => carbon(office, use.fuel, use.amount))
+
+  if uses.size > 0 {
+    electricity_is_part_of_the_whole(office, uses[..uses.size - 1])
+  }
 }
 
 // What a measure would cut if it were the only one, which is what a supplier would promise.

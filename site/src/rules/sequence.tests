@@ -59,3 +59,11 @@ test "energy is never rounded in a measure's favor" {
   outcome = run(office, buying([(insulation, 1), (thirds, 1)]))
   expect outcome.steps.map(step => step.saved) == [1, 18] and outcome.drawn == 34
 }
+
+test "money that's a cent short of another unit adds nothing to a cut" {
+  offer = each(insulation, heat_pump, solar)
+  var plan = buying([(offer, 1)])
+  of_one_unit = cuts_in_tons(small_office(), plan)
+  plan.slide(0, offer.price * 2 - 0.01)
+  expect cuts_in_tons(small_office(), plan) == of_one_unit
+}
