@@ -1,6 +1,6 @@
 // The figures that the page shows for a plan.
 import ./amounts { Percent, Tons, tons }
-import ./office { Office }
+import ./office { Fuel, Office }
 import ./plan { Plan }
 import ./sequence { Outcome, Step }
 
@@ -22,6 +22,17 @@ pub type Report {
 }
   // The savings add up to the total cut as they're shown, and not just before they're rounded.
   claim @stairs.sum(stair => stair.from - stair.to) == @today - @remaining
+  // The chart has no gaps: its stairs lead all the way from today's level to what remains.
+  claim leads_from(@today, @stairs) and level_after(@today, @stairs) == @remaining
+
+// The first stair starts at this level, and each other one where the last ended.
+spec fn leads_from(start: Tons, stairs: [Stair]) -> Bool {
+  every at, stair in stairs {
+    stair.from == if at == 0 { start } else { stairs[at - 1].to }
+  }
+}
+
+spec fn level_after(start: Tons, stairs: [Stair]) -> Tons { stairs.last()?.to else start }
 
 pub fn Report.cut(self) -> Tons { @today - @remaining }
 
@@ -35,6 +46,20 @@ pub fn Report.overlap(self) -> Tons { @stairs.sum(stair => stair.overlap) }
 pub fn Report.new(office: Office, plan: Plan, target_cut: Percent) -> Report {
   claim result.today == tons(office.emissions())
   claim result.remaining == tons(sequence.run(office, plan).emissions(office))
+
+  // The chart and the ledger show this plan's own steps, and each stair is as tall as its cut.
+  claim result.outcome == sequence.run(office, plan)
+  claim result.stairs.map(stair => stair.step) == result.outcome.steps
+  claim every stair in result.stairs {
+    is_true_to_its_step(stair, office) and has_true_overlap(stair, office)
+  }
+
+  claim result.target == target_level(office, target_cut)
+  claim result.cost == running_cost(office, result.outcome)
+  claim rounds_to(office.uses.sum(use => bill(office, use.fuel, use.amount)), result.cost_today)
+
+  // A target never allows more than today's emissions, or asks for less than none.
+  claim 0 <= result.target <= result.today
 
   outcome = sequence.run(office, plan)
   Report {
@@ -52,9 +77,24 @@ spec fn is_true_to_its_step(stair: Stair, office: Office) -> Bool {
   -1_000_000 < (stair.from.units - stair.to.units) * 1_000_000 - stair.step.cut(office) < 1_000_000
 }
 
+spec fn is_nearest(shown: Tons, carbon: Int) -> Bool {
+  -500_000 < shown.units * 1_000_000 - carbon <= 500_000
+}
+
+spec fn has_true_overlap(stair: Stair, office: Office) -> Bool {
+  lost = max(sequence.cut_alone(office, stair.step.measure) - stair.step.cut(office), 0)
+  is_nearest(stair.overlap, lost)
+}
+
 // This rounds the levels between the stairs. Cuts that were each rounded might not add up.
 fn stairs_for(office: Office, steps: [Step]) -> List<Stair> {
   claim result.size == steps.size
+  claim leads_from(tons(office.emissions()), result)
+  spec end = office.emissions() - steps.sum(step => step.cut(office))
+  claim if result.last() is some(last) { is_nearest(last.to, end) }
+  claim result.sum(stair => stair.from - stair.to)
+    == tons(office.emissions()) - level_after(tons(office.emissions()), result)
+  claim every stair in result { has_true_overlap(stair, office) }
 
   // Rounding never moves more than a hundredth of a ton from one measure to another.
   claim every at, stair in result {
@@ -62,8 +102,10 @@ fn stairs_for(office: Office, steps: [Step]) -> List<Stair> {
   }
 
   var stairs = List<Stair>(), level = office.emissions()
-  for step in steps {
+  for done, step in steps {
     invariant stairs.sum(stair => stair.from - stair.to) == tons(office.emissions()) - tons(level)
+    invariant level_after(tons(office.emissions()), stairs) == tons(level)
+    invariant level == office.emissions() - steps[..done].sum(it => it.cut(office))
 
     cut = step.cut(office)
     overlap = tons(max(sequence.cut_alone(office, step.measure) - cut, 0))
@@ -76,10 +118,41 @@ fn stairs_for(office: Office, steps: [Step]) -> List<Stair> {
 
 // The yearly emissions that would just meet the target.
 pub fn target_level(office: Office, target_cut: Percent) -> Tons {
+  // It's today's emissions less the percentage, to the nearest hundredth of a ton. Both sides are
+  // in thousandths of Carbon's unit, since a percentage's units are thousandths.
+  spec exact = office.emissions() * 1000 - office.emissions() * target_cut.units
+  claim (result.units * 1_000_000_000 - exact).abs() <= 500_000_000
+
   tons(office.emissions() * (1000 - target_cut.units) / 1000)
 }
 
+// These costs are in thousandths of a cent.
+spec fn bill(office: Office, fuel: Fuel, amount: Int) -> Int {
+  amount * office.rate(fuel).tariff.units
+}
+
+spec fn upkeep(step: Step) -> Int {
+  step.measure.quote.upkeep.units * step.measure.units() * 1000
+}
+
+spec fn clean_power_bill(step: Step) -> Int {
+  match step.measure.quote.effect {
+    :clean_supply(supply) => step.supplied * supply.tariff.units
+    else => 0
+  }
+}
+
+spec fn rounds_to(cost: Int, whole_money: Int) -> Bool {
+  -50_000 < whole_money * 100_000 - cost <= 50_000
+}
+
 pub fn running_cost(office: Office, outcome: Outcome) -> Int {
+  // It's the bills for the energy that's left, with clean power at its own price, and the upkeep.
+  spec exact = outcome.left.sum(use => bill(office, use.fuel, use.amount))
+    + bill(office, :electricity, outcome.drawn - outcome.supplied)
+    + outcome.steps.sum(step => upkeep(step) + clean_power_bill(step))
+  claim rounds_to(exact, result)
+
   // The sum is kept in the last place of a Tariff, which is a thousandth of a cent.
   var total = outcome.left.sum(use => i128(use.amount) * office.rate(use.fuel).tariff.units)
   total += i128(outcome.drawn - outcome.supplied) * office.rate(:electricity).tariff.units
@@ -89,5 +162,5 @@ pub fn running_cost(office: Office, outcome: Outcome) -> Int {
     if quote.effect is :clean_supply(supply) { total += i128(step.supplied) * supply.tariff.units }
   }
 
-  Int((total + 50_000) / 100_000)
+  Int((total + 50_000).floor_div(100_000))
 }

@@ -220,5 +220,11 @@ proof fn electricity_is_part_of_the_whole(office: Office, uses: [Use]) {
 
 // What a measure would cut if it were the only one, which is what a supplier would promise.
 pub fn cut_alone(office: Office, measure: Measure) -> Carbon {
-  Outcome { left: office.uses }.step_for(measure).cut(office)
+  claim any step: Step {
+    step.measure == measure and acts_as_quoted(step, [], office) and result == step.cut(office)
+  }
+
+  alone = Outcome { left: office.uses }.step_for(measure)
+  prove acts_as_quoted(alone, [], office)
+  alone.cut(office)
 }
