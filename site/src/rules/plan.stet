@@ -12,6 +12,11 @@ pub type Plan { pub readonly budget: Funds, pub readonly measures: List<Measure>
       stage_rank(@measures[earlier]) <= stage_rank(@measures[later])
     }
   }
+  // An id names one measure, so an edit or an order can't land on another.
+  // allow(slow-guard): an office has a few dozen quotes at most.
+  claim every later in 0..@measures.size {
+    every earlier in 0..later { @measures[earlier].id != @measures[later].id }
+  }
 
 // Saved text that breaks those claims doesn't read as a Plan.
 pub Plan is Json
@@ -26,6 +31,17 @@ spec fn has_same_quote(a: Measure, b: Measure) -> Bool { a.id == b.id and a.quot
 
 spec fn buys_the_same(a: Measure, b: Measure) -> Bool {
   has_same_quote(a, b) and a.units() == b.units()
+}
+
+// Apart from the one with this id, no measure has come, gone, changed or passed another.
+spec fn keeps_others(now: [Measure], was: [Measure], id: Int) -> Bool {
+  (every measure in was { measure.id == id or now.has(measure) })
+    and (every measure in now { measure.id == id or was.has(measure) })
+    and every j, later in now {
+      every i in 0..j {
+        now[i].id == id or later.id == id or appears_before(was, now[i], later)
+      }
+    }
 }
 
 pub fn Plan.new(budget: Funds) -> Plan { Plan { budget, measures: [] } }
@@ -122,25 +138,100 @@ fn give_up_units(edit measures: List<Measure>, limit: Funds) {
 // Adds a quote with no money yet, or changes the one that has this id. A changed quote keeps its
 // money, up to the cost of all its units.
 pub fn Plan.put_quote(edit self, id: Int, quote: Quote) {
+  claim @budget == old @budget and keeps_others(@measures, old @measures, id)
+  spec had = (old @measures).first_where(measure => measure.id == id)?.money else 0
+  claim any measure in @measures {
+    measure.id == id and measure.quote == quote and measure.money == min(had, quote.full_cost())
+  }
+
+  // A quote that stays in its stage keeps its place.
+  claim every at, measure in old @measures {
+    if measure.id == id and measure.quote.stage() == quote.stage() { @measures[at].id == id }
+  }
+
   if @position_of(id) is some(at) {
     @measures[at] = Measure { id, quote, money: min(@measures[at].money, quote.full_cost()) }
   } else {
     @measures.push(Measure { id, quote })
   }
 
-  @measures.sort_by(stage_rank)
+  prove keeps_others(@measures, old @measures, id)
+  spec unsorted = @measures
+  sort_by_stage(edit @measures)
+  proof sorting_keeps_others(@measures, unsorted, old @measures, id)
 }
 
 pub fn Plan.remove(edit self, id: Int) {
+  claim @budget == old @budget
+  claim @measures == (old @measures).filter(measure => measure.id != id)
+
   at = @position_of(id) else return
   _ = @measures.remove(at)
 }
 
+// Within its stage, the measure with this id is just before that one, or last if that's none.
+spec fn is_placed(measures: [Measure], id: Int, before: Int?) -> Bool {
+  every at, moved in measures {
+    every other_at, other in measures {
+      if moved.id == id and other_at != at and stage_rank(other) == stage_rank(moved) {
+        if before is none {
+          other_at < at
+        } else if other.id == before {
+          at < other_at
+            and every i in at + 1..other_at { stage_rank(measures[i]) != stage_rank(moved) }
+        }
+      }
+    }
+  }
+}
+
 // Puts a measure just before another one, or else last. It never leaves its own stage.
 pub fn Plan.reorder(edit self, id: Int, before: Int?) {
+  claim @budget == old @budget and is_permutation(@measures, old @measures)
+  claim keeps_others(@measures, old @measures, id)
+  claim is_placed(@measures, id, before)
+
   from = @position_of(id) else return
   moved = @measures.remove(from)
   to = @measures.find_where(measure => measure.id == before) else @measures.size
   @measures.insert(to, moved)
-  @measures.sort_by(stage_rank)
+  prove is_placed(@measures, id, before)
+  prove keeps_others(@measures, old @measures, id)
+  spec unsorted = @measures
+  sort_by_stage(edit @measures)
+  proof sorting_keeps_others(@measures, unsorted, old @measures, id)
+  proof sorting_keeps_place(@measures, unsorted, id, before)
+}
+
+spec fn is_in_stages(measures: [Measure]) -> Bool {
+  every j, later in measures {
+    every i in 0..j { stage_rank(measures[i]) <= stage_rank(later) }
+  }
+}
+
+// These are the same measures, now in stages, and each stage is in the order that it had.
+spec fn is_sorted_from(now: [Measure], unsorted: [Measure]) -> Bool {
+  is_permutation(now, unsorted) and is_in_stages(now) and every j, later in now {
+    every i in 0..j {
+      stage_rank(now[i]) != stage_rank(later) or appears_before(unsorted, now[i], later)
+    }
+  }
+}
+
+fn sort_by_stage(edit measures: List<Measure>) {
+  claim is_sorted_from(measures, old measures)
+  claim if is_in_stages(old measures) { measures == old measures }
+
+  measures.sort_by(stage_rank)
+}
+
+proof fn sorting_keeps_others(now: [Measure], unsorted: [Measure], was: [Measure], id: Int) {
+  require is_in_stages(was) and keeps_others(unsorted, was, id) and is_sorted_from(now, unsorted)
+  claim keeps_others(now, was, id)
+}
+
+proof fn sorting_keeps_place(now: [Measure], unsorted: [Measure], id: Int, before: Int?) {
+  require unsorted.all_distinct(measure => measure.id)
+  require is_placed(unsorted, id, before) and is_sorted_from(now, unsorted)
+  claim is_placed(now, id, before)
 }
