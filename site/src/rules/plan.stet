@@ -53,7 +53,11 @@ pub fn Plan.position_of(self, id: Int) -> Size? {
 // The money that hasn't been slid to any measure.
 pub fn Plan.unassigned(self) -> Money { @budget - @measures.sum(measure => measure.money) }
 
-pub fn Plan.leftovers(self) -> Money { @measures.sum(measure => measure.leftover()) }
+pub fn Plan.leftovers(self) -> Money {
+  claim result == total_money(@measures) - total_spent(@measures)
+
+  @measures.sum(measure => measure.leftover())
+}
 
 pub fn Plan.spent(self) -> Money {
   // Spending never exceeds the budget.
@@ -73,6 +77,9 @@ pub fn Plan.unspent(self) -> Money {
 // The most money that a measure can be given without costing another measure a unit.
 pub fn Plan.reach(self, at: Size) -> Money {
   require at < @measures.size
+  spec spent_by_others = total_spent(@measures) - @measures[at].spent()
+  spec offer = @measures[at].quote
+  claim result == min(offer.price * offer.max_units, @budget - spent_by_others)
 
   measure = @measures[at]
   min(measure.quote.full_cost(), measure.spent() + @unspent())
@@ -87,6 +94,11 @@ pub fn Plan.slide(edit self, at: Size, wanted: Money) {
   claim has_same_quote(@measures[at], old @measures[at])
   claim every i, other in old @measures { i == at or buys_the_same(@measures[i], other) }
 
+  // No other measure gains money, and they lose only what the unassigned money doesn't cover.
+  claim every i, other in old @measures { i == at or @measures[i].money <= other.money }
+  claim total_money(@measures)
+    == min(@budget, total_money(old @measures) - old @measures[at].money + @measures[at].money)
+
   money = min(wanted, @reach(at))
   @measures[at].money = 0
   give_up_leftovers(edit @measures, @budget - money)
@@ -100,6 +112,19 @@ pub fn Plan.set_budget(edit self, budget: Funds) {
     every i, measure in old @measures { buys_the_same(@measures[i], measure) }
   }
 
+  // Not a cent more is taken back than the budget needs, and none is moved to another measure.
+  claim total_money(@measures) == min(total_money(old @measures), budget)
+  claim every i, measure in old @measures {
+    has_same_quote(@measures[i], measure) and @measures[i].money <= measure.money
+  }
+
+  // Below what's spent, each measure keeps as much of its spending as those before it leave.
+  claim if old @spent() > budget {
+    every i, measure in old @measures {
+      @measures[i].money == min(measure.spent(), budget - total_money(@measures[..i]))
+    }
+  }
+
   give_up_leftovers(edit @measures, budget)
   if @measures.sum(measure => measure.money) > budget { give_up_units(edit @measures, budget) }
   @budget = budget
@@ -109,11 +134,18 @@ pub fn Plan.set_budget(edit self, budget: Funds) {
 fn give_up_leftovers(edit measures: List<Measure>, limit: Money) {
   claim measures.size == old measures.size
   claim every i, measure in old measures { buys_the_same(measures[i], measure) }
-  claim total_money(measures) <= max(limit, total_spent(old measures))
+  claim every i, measure in old measures { measures[i].money <= measure.money }
+  claim total_money(measures)
+    == min(total_money(old measures), max(limit, total_spent(old measures)))
+  claim total_money(measures) <= limit
+    or every i, measure in old measures { measures[i].money == measure.spent() }
 
   for at in reverse 0..measures.size {
     invariant total_money(measures) <= limit
       or every i in at..measures.size { measures[i].money == old measures[i].spent() }
+    invariant min(total_money(old measures), limit)
+      <= total_money(measures)
+      <= total_money(old measures)
 
     excess = measures.sum(measure => measure.money) - limit
     if excess <= 0 { return }
@@ -124,11 +156,18 @@ fn give_up_leftovers(edit measures: List<Measure>, limit: Money) {
 fn give_up_units(edit measures: List<Measure>, limit: Funds) {
   claim measures.size == old measures.size
   claim every i, measure in old measures { has_same_quote(measures[i], measure) }
-  claim total_money(measures) <= limit
+  claim total_money(measures) == min(total_money(old measures), limit)
+  claim every i, measure in old measures {
+    measures[i].money == min(measure.money, limit - total_money(measures[..i]))
+  }
 
   var available: Money = limit
   for at in 0..measures.size {
     invariant available >= 0 and total_money(measures[..at]) + available == limit
+    invariant available == max(limit - total_money((old measures)[..at]), 0)
+    invariant every i in 0..at {
+      measures[i].money == min(old measures[i].money, limit - total_money(measures[..i]))
+    }
 
     measures[at].money = min(measures[at].money, available)
     available -= measures[at].money
