@@ -21,7 +21,7 @@ pub type Plan { pub readonly budget: Funds, pub readonly measures: List<Measure>
 // Saved text that breaks those claims doesn't read as a Plan.
 pub Plan is Json
 
-spec fn total_money(measures: [Measure]) -> Money { measures.sum(measure => measure.money) }
+pub spec fn total_money(measures: [Measure]) -> Money { measures.sum(measure => measure.money) }
 
 spec fn total_spent(measures: [Measure]) -> Money { measures.sum(measure => measure.spent()) }
 
@@ -29,8 +29,15 @@ fn stage_rank(measure: Measure) -> Int { Int(measure.quote.stage()) }
 
 spec fn has_same_quote(a: Measure, b: Measure) -> Bool { a.id == b.id and a.quote == b.quote }
 
-spec fn buys_the_same(a: Measure, b: Measure) -> Bool {
+pub spec fn buys_the_same(a: Measure, b: Measure) -> Bool {
   has_same_quote(a, b) and a.units() == b.units()
+}
+
+// These plans differ only in how the money is divided.
+pub spec fn has_same_terms(a: Plan, b: Plan) -> Bool {
+  a.budget == b.budget
+    and a.measures.size == b.measures.size
+    and every at, measure in a.measures { has_same_quote(measure, b.measures[at]) }
 }
 
 // Apart from the one with this id, no measure has come, gone, changed or passed another.

@@ -2,33 +2,150 @@
 // by the same, current, figures.
 import json { Json }
 import ./amounts { Name, UnitLimit }
-import ./plan { Plan }
+import ./plan { Plan, buys_the_same, has_same_terms, total_money }
+import ./quote { Measure }
 
 pub data Order is Json { measure_id: Int, units: UnitLimit }
 pub data SavedPlan is Json { key id: Int, name: Name, orders: List<Order> }
 
+pub spec fn units_ordered(orders: [Order], measure: Measure) -> Int {
+  orders.first_where(order => order.measure_id == measure.id)?.units else 0
+}
+
+pub spec fn is_bought(order: Order, bought: Plan) -> Bool {
+  any measure in bought.measures {
+    measure.id == order.measure_id and measure.units() == order.units
+  }
+}
+
+// What the orders for these measures come to at today's prices, in cents.
+spec fn cost(orders: [Order], measures: [Measure]) -> Int {
+  measures.sum(measure => measure.quote.price.units * units_ordered(orders, measure))
+}
+
+spec fn still_fits(orders: [Order], current: Plan) -> Bool {
+  cost(orders, current.measures) <= current.budget.units and every measure in current.measures {
+    units_ordered(orders, measure) <= measure.quote.max_units
+  }
+}
+
 pub fn orders_of(current: Plan) -> List<Order> {
+  claim every measure in current.measures { units_ordered(result, measure) == measure.units() }
+  claim every order in result { is_bought(order, current) }
+  claim result.all_distinct(order => order.measure_id)
+
   current.measures.filter_map(measure => Order {
     measure_id: measure.id,
     units: try UnitLimit.of(measure.units()),
   })
 }
 
+// It buys no more than was saved, and has no odd money on its slider.
+spec fn is_within_order(measure: Measure, orders: [Order]) -> Bool {
+  measure.units() <= units_ordered(orders, measure) and measure.money == measure.spent()
+}
+
+// An order is cut only for lack of room, or of money once the earlier ones are paid for.
+spec fn has_all_it_can(bought: Plan, at: Int, orders: [Order]) -> Bool {
+  measure = bought.measures[at]
+  measure.units() == min(units_ordered(orders, measure), measure.quote.max_units)
+    or total_money(bought.measures[..at + 1]) + measure.quote.price > bought.budget
+}
+
 // Returns a plan with the current budget and quotes, which fills the orders as far as those allow.
 // The measures that act first are paid for first.
 pub fn filled(current: Plan, orders: [Order]) -> Plan {
+  claim has_same_terms(result, current)
+  claim every measure in result.measures { is_within_order(measure, orders) }
+  claim every at in 0..result.measures.size { has_all_it_can(result, at, orders) }
+
+  // A saved plan that still fits comes back unit for unit.
+  claim if still_fits(orders, current) {
+    every measure in result.measures { measure.units() == units_ordered(orders, measure) }
+  }
+
   var bought = copy current
-  for at in 0..current.measures.size { bought.slide(at, 0) }
+  for at in 0..current.measures.size {
+    invariant has_same_terms(bought, current)
+    invariant every i in 0..at { bought.measures[i].money == 0 }
+
+    bought.slide(at, 0)
+  }
+
   for at, measure in current.measures {
+    invariant has_same_terms(bought, current)
+    invariant every i in at..current.measures.size { bought.measures[i].money == 0 }
+    invariant every other in bought.measures { is_within_order(other, orders) }
+    invariant every i in 0..at { has_all_it_can(bought, i, orders) }
+
     order = orders.first_where(it => it.measure_id == measure.id) else continue
-    bought.slide(at, measure.quote.price * order.units)
-    bought.slide(at, bought.measures[at].spent())
+    spec earlier = bought.measures
+    buy_up_to(edit bought, at, order.units)
+    prove every i in 0..=at { bought.measures[..i] == earlier[..i] }
+    prove total_money(bought.measures[at + 1..]) == 0
+    prove total_money(bought.measures[..at + 1]) == total_money(bought.measures)
+    prove has_all_it_can(bought, at, orders)
+  }
+
+  prove if still_fits(orders, current) {
+    every measure in bought.measures { measure.units() == units_ordered(orders, measure) }
+  } by {
+    nothing_is_cut(current, bought, orders)
   }
 
   bought
 }
 
+// Buys this many units of one measure, or as many as are in reach.
+fn buy_up_to(edit bought: Plan, at: Size, units: UnitLimit) {
+  require at < bought.measures.size
+  proved require every measure in bought.measures { measure.money == measure.spent() }
+  claim has_same_terms(bought, old bought)
+  claim every i, other in old bought.measures { i == at or bought.measures[i] == other }
+  claim bought.measures[at].money == bought.measures[at].spent()
+  claim bought.measures[at].units() <= units
+  claim bought.measures[at].units() == min(units, bought.measures[at].quote.max_units)
+    or total_money(bought.measures) + bought.measures[at].quote.price > bought.budget
+
+  bought.slide(at, bought.measures[at].quote.price * units)
+  bought.slide(at, bought.measures[at].spent())
+}
+
+proof fn nothing_is_cut(current: Plan, bought: Plan, orders: [Order]) {
+  require has_same_terms(bought, current) and still_fits(orders, current)
+  require every at, measure in bought.measures {
+    is_within_order(measure, orders) and has_all_it_can(bought, at, orders)
+  }
+
+  claim every at, measure in bought.measures {
+    measure.units() == units_ordered(orders, measure)
+  } by {
+    costs_no_more(current, bought, orders, at)
+    prove cost(orders, current.measures[at + 1..]) >= 0
+    prove cost(orders, current.measures[..at + 1]) <= cost(orders, current.measures)
+  }
+}
+
+proof fn costs_no_more(current: Plan, bought: Plan, orders: [Order], count: Int) {
+  require has_same_terms(bought, current) and 0 <= count <= bought.measures.size
+  require every measure in bought.measures { is_within_order(measure, orders) }
+  claim total_money(bought.measures[..count]).units <= cost(orders, current.measures[..count])
+
+  if count > 0 { costs_no_more(current, bought, orders, count - 1) }
+}
+
+// Saving a plan and opening it again buys the same, however the money has been slid meanwhile.
+// A suggestion gets to the sliders in the same way.
+pub proof fn reopens_as_saved(saved: Plan, current: Plan) {
+  require has_same_terms(saved, current)
+  claim if filled(current, orders_of(saved)) returns opened {
+    every at, measure in saved.measures { buys_the_same(opened.measures[at], measure) }
+  }
+}
+
 pub fn SavedPlan.is_filled_by(self, bought: Plan) -> Bool {
+  claim result == every order in @orders { is_bought(order, bought) }
+
   made = orders_of(bought)
   @orders.all(order => made.has(order))
 }
