@@ -1,9 +1,9 @@
 // Searches for a good way to divide the budget. It only slides money as a person could, so whatever
 // it finds keeps a Plan's rules. It may miss the very best plan.
 import random
-import ./amounts { Money, Percent, Tons, tons }
+import ./amounts { Carbon, Money, Percent, Tons, tons }
 import ./office { Office }
-import ./plan { Plan }
+import ./plan { Plan, has_same_terms }
 import ./report
 import ./sequence
 
@@ -11,14 +11,34 @@ pub type Aim = biggest_cut | cheapest_on_target | lowest_running_cost
 
 const tries = 6000
 
-// The result is never worse for the aim than `start` is. The seed is fixed, so the same question
-// always gets the same answer.
+spec fn emissions(site: Office, pot: Plan) -> Carbon { sequence.run(site, pot).emissions(site) }
+
+spec fn yearly_cost(site: Office, pot: Plan) -> Int {
+  report.running_cost(site, sequence.run(site, pot))
+}
+
+// The seed is fixed, so the same question always gets the same answer.
 pub fn better_plan(site: Office, start: Plan, target_cut: Percent, aim: Aim) -> Plan {
+  claim has_same_terms(result, start)
+
+  // It's never worse for the aim than `start` is. This doesn't use `score`, so that it checks it.
+  claim match aim {
+    :biggest_cut => emissions(site, result) <= emissions(site, start)
+    :lowest_running_cost => yearly_cost(site, result) <= yearly_cost(site, start)
+    :cheapest_on_target if tons(emissions(site, start)) <= report.target_level(site, target_cut) =>
+      tons(emissions(site, result)) <= report.target_level(site, target_cut)
+        and result.spent() <= start.spent()
+    :cheapest_on_target => tons(emissions(site, result)) <= tons(emissions(site, start))
+  }
+
   target = report.target_level(site, target_cut)
   var dice = random.new(1)
   var best = copy start, best_score = score(site, start, target, aim)
   if start.measures.is_empty() { return best }
   for _ in 0..tries {
+    invariant best_score == score(site, best, target, aim)
+    invariant best_score <= score(site, start, target, aim)
+
     candidate = shaken(best, edit dice)
     candidate_score = score(site, candidate, target, aim)
     if candidate_score <= best_score { (best, best_score) = (candidate, candidate_score) }
@@ -41,6 +61,8 @@ fn score(site: Office, candidate: Plan, target: Tons, aim: Aim) -> (i128, Money)
 
 // Takes some units from a few measures, and spends what's free on a few others.
 fn shaken(take pot: Plan, edit dice: random.Rng) -> Plan {
+  claim has_same_terms(result, old pot)
+
   for _ in 0..dice.below(4) {
     at = dice.below(pot.measures.size)
     add_units(edit pot, at, -some_of(pot.measures[at].units(), edit dice))
