@@ -4,7 +4,7 @@ import storage
 import extra/undo { History }
 import ./rules/amounts { Energy, Funds, Money, Name, Percent }
 import ./rules/example { example_project }
-import ./rules/office { Fuel, Rate, Use }
+import ./rules/office { Fuel, Rate }
 import ./rules/project { Currency, Project, read_project }
 import ./rules/quote { Quote }
 import ./rules/report { Report }
@@ -61,7 +61,7 @@ pub fn drag(id: Int, money: Money) { change(it => it.slide(id, money), drags: id
 
 pub fn end_drag() { @dragged_id = none }
 
-pub fn set_budget(budget: Funds) { change(it => it.plan.set_budget(budget)) }
+pub fn set_budget(budget: Funds) { change(it => it.set_budget(budget)) }
 
 pub fn set_target(cut: Percent) { change(it => it.target_cut = cut) }
 
@@ -71,11 +71,9 @@ pub fn add_use(name: Name, fuel: Fuel, amount: Energy) {
   change(it => it.add_use(name, fuel, amount))
 }
 
-pub fn change_use(id: Int, make_change: pure fn(edit Use)) {
-  change(it => {
-    if edit it.office.uses.first_where(use => use.id == id) is some(use) { make_change(edit use) }
-  })
-}
+pub fn rename_use(id: Int, name: Name) { change(it => it.rename_use(id, name)) }
+
+pub fn set_amount(id: Int, amount: Energy) { change(it => it.set_amount(id, amount)) }
 
 pub fn remove_use(id: Int) { change(it => it.remove_use(id)) }
 
@@ -83,30 +81,20 @@ pub fn change_rate(fuel: Fuel, make_change: pure fn(edit Rate)) {
   change(it => {
     var rate = it.office.rate(fuel)
     make_change(edit rate)
-    it.office.rates[fuel] = rate
+    it.set_rate(fuel, rate)
   })
 }
 
-// Adds the quote if it has no id yet, or if another tab has removed it meanwhile.
-pub fn save_quote(id: Int?, quote: Quote) {
-  change(it => {
-    if id is some(known) and it.plan.position_of(known) is not none {
-      it.plan.put_quote(known, quote)
-    } else {
-      it.add_quote(quote)
-    }
-  })
-}
+pub fn save_quote(id: Int?, quote: Quote) { change(it => it.save_quote(id, quote)) }
 
-pub fn remove_quote(id: Int) { change(it => it.plan.remove(id)) }
+pub fn remove_quote(id: Int) { change(it => it.remove_quote(id)) }
 
-pub fn reorder(id: Int, before: Int?) { change(it => it.plan.reorder(id, before)) }
+pub fn reorder(id: Int, before: Int?) { change(it => it.reorder(id, before)) }
 
 pub fn save_plan(name: Name) { change(it => it.save_plan(name)) }
 
-pub fn delete_plan(id: Int) { change(it => it.saved_plans.retain(saved => saved.id != id)) }
+pub fn delete_plan(id: Int) { change(it => it.delete_plan(id)) }
 
-// Sets the sliders to buy just these.
-pub fn buy(orders: [Order]) { change(it => it.plan = saved_plan.filled(it.plan, orders)) }
+pub fn buy(orders: [Order]) { change(it => it.buy(orders)) }
 
 pub fn open_project(opened: Project) { change(it => it = copy opened) }

@@ -1,13 +1,14 @@
 // A made-up office for a first visit. Its plans fall short of a target that the budget can reach.
 import ./amounts { Money }
 import ./office { Rate }
-import ./plan { Plan }
 import ./project { Project }
 import ./quote { Quote, Saving, Supply, Switch }
 
 pub fn example_project() -> Project {
-  var example = Project { ..Project.blank(), target_cut: 40, plan: Plan(120_000) }
-  example.office.rates[:electricity] = Rate { unit: :kwh, factor: 0.35, tariff: 0.16 }
+  var example = Project.blank()
+  example.target_cut = 40
+  example.set_budget(120_000)
+  example.set_rate(:electricity, Rate { unit: :kwh, factor: 0.35, tariff: 0.16 })
 
   heating = example.add_use("Heating", :natural_gas, 9000)
   water = example.add_use("Hot water", :natural_gas, 1200)
@@ -16,17 +17,17 @@ pub fn example_project() -> Project {
   example.add_use("Cooling and computers", :electricity, 92_000)
   for offer in quotes(heating, water, cars, lighting) { example.add_quote(offer) }
 
-  divide(edit example.plan, [0, 0, 14_400, 0, 0, 0, 102_000])
+  divide(edit example, [0, 0, 14_400, 0, 0, 0, 102_000])
   example.save_plan("Solar first")
-  divide(edit example.plan, [0, 0, 0, 64_000, 6500, 42_000, 0])
+  divide(edit example, [0, 0, 0, 64_000, 6500, 42_000, 0])
   example.save_plan("All electric")
-  divide(edit example.plan, [28_000, 2250, 7200, 53_000, 0, 0, 25_500])
+  divide(edit example, [28_000, 2250, 7200, 53_000, 0, 0, 25_500])
   example
 }
 
-fn divide(edit pot: Plan, shares: [Money]) {
-  for at in 0..shares.size { pot.slide(at, 0) }
-  for at, share in shares { pot.slide(at, share) }
+fn divide(edit example: Project, shares: [Money]) {
+  example.buy([])
+  for at, share in shares { example.slide(example.plan.measures[at].id, share) }
 }
 
 fn quotes(heating: Int, water: Int, cars: Int, lighting: Int) -> List<Quote> {

@@ -56,7 +56,7 @@ type Edit =
 fn Project.apply(edit self, change: Edit) {
   match change {
     :slide(id, money) => @slide(id, money)
-    :set_budget(budget) => @plan.set_budget(budget)
+    :set_budget(budget) => @set_budget(budget)
     :add_quote(offer) => @slide(@add_quote(offer), offer.full_cost())
     :add_switch(use_id, replaces, draws) => {
       effect = Effect.switch_fuel(Switch { use_id, replaces, draws })
@@ -64,8 +64,8 @@ fn Project.apply(edit self, change: Edit) {
     }
     :add_use(fuel, amount) => _ = @add_use("Use", fuel, amount)
     :remove_use(id) => @remove_use(id)
-    :set_rate(fuel, rate) => @office.rates[fuel] = rate
-    :reorder(id, before) => @plan.reorder(id, before)
+    :set_rate(fuel, rate) => @set_rate(fuel, rate)
+    :reorder(id, before) => @reorder(id, before)
   }
 }
 

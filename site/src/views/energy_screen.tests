@@ -66,3 +66,13 @@ test "a unit or a currency only changes the labels" {
   expect tab.is_visible("kg/m³")
   expect tab.texts(css(".total")) == ["Today that’s 116.26 t of CO₂e and €42,800 a year."]
 }
+
+test "a use that's renamed or changed keeps its quotes" {
+  tab = open_energy()
+  enter(tab, "Name of Lighting", "Lamps")
+  enter(tab, "Yearly use for Lamps", "24000")
+  tab.click("Plan")
+  expect tab.texts(css(".account p b"))[..4] == ["Heating", "Hot water", "Pool cars", "Lamps"]
+  expect tab.texts(css(".account:nth-child(4) li"))
+    == ["LED lighting 6,600 kWh", "Still used 17,400 kWh"]
+}

@@ -48,7 +48,7 @@ view UseCell(use: Use, field: Str) {
     "name" => <form
       on.change={form.submit()}
       on.submit={
-        rename(use.id, form)
+        state.rename_use(use.id, form)
         form.reset()
       }
     >
@@ -59,7 +59,7 @@ view UseCell(use: Use, field: Str) {
     "amount" => <form
       on.change={form.submit()}
       on.submit={
-        set_amount(use.id, form)
+        state.set_amount(use.id, form)
         form.reset()
       }
     >
@@ -79,10 +79,6 @@ view UseCell(use: Use, field: Str) {
     </button>
   }
 }
-
-fn rename(id: Int, name: Name) { state.change_use(id, use => use.name = name) }
-
-fn set_amount(id: Int, amount: Energy) { state.change_use(id, use => use.amount = amount) }
 
 action remove(use: Use) {
   skip if running
