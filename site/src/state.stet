@@ -29,7 +29,7 @@ pub live is_unreadable = @slot.is_unreadable
 pub live can_undo = @history.can_undo()
 pub live can_redo = @history.can_redo()
 
-fn change(make_change: pure fn(edit Project), drags: Int? = none) {
+fn change<E>(make_change: pure fn(edit Project) fails E, drags: Int? = none) fails E {
   before = copy @slot.value
   @slot.change(make_change)
   if @slot.value == before { return }

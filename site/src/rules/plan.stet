@@ -215,6 +215,13 @@ pub fn Plan.remove(edit self, id: Int) {
   _ = @measures.remove(at)
 }
 
+pub fn Plan.remove_quotes_for(edit self, use_id: Int) {
+  claim @budget == old @budget
+  claim @measures == (old @measures).filter(measure => measure.quote.use_id() != use_id)
+
+  @measures.retain(measure => measure.quote.use_id() != use_id)
+}
+
 // Within its stage, the measure with this id is just before that one, or last if that's none.
 spec fn is_placed(measures: [Measure], id: Int, before: Int?) -> Bool {
   every at, moved in measures {

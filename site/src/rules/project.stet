@@ -5,13 +5,13 @@ import unicode
 import ./amounts { Energy, Funds, Money, Name, Percent }
 import ./office { Fuel, Office, Rate, Use }
 import ./plan { Plan }
-import ./quote { Quote }
+import ./quote { Measure, Quote }
 import ./saved_plan { Order, SavedPlan }
 
 pub type Currency = usd | eur | gbp | cad | aud | nzd | chf | sek | inr | zar
 pub Currency is Json
 
-// Uses, measures and saved plans get their ids from `next_id`, so an id is never given out twice.
+// Every change is proved to keep these claims, and text that breaks one doesn't read as a Project.
 pub type Project {
   pub currency: Currency = :usd,
   pub target_cut: Percent,
@@ -20,8 +20,52 @@ pub type Project {
   pub readonly saved_plans: List<SavedPlan> = [],
   next_id: Int,
 }
+  // Uses, measures and saved plans get their ids from `next_id`, so none is given out twice.
+  // allow(slow-guard): an office has a few dozen of each at most.
+  claim @next_id >= 1 and has_sound_ids(@office.uses, @plan.measures, @saved_plans, @next_id)
+  // No money can go to a measure that has nothing to work on.
+  // allow(slow-guard): an office has a few dozen quotes at most.
+  claim every measure in @plan.measures { has_use_for(@office.uses, measure.quote) }
+  claim every saved in @saved_plans { has_sound_orders(saved.orders, @next_id) }
+  // Switches and supplies are quoted in kWh, so electricity can't have another unit.
+  claim if @office.rates.get(:electricity) is some(rate) { rate.unit == :kwh }
 
 pub Project is Json
+
+// A quote works on a use that the office doesn't have.
+pub type UnknownUse {}
+
+// Each of these has been given out already, and appears once.
+spec fn are_issued(ids: [Int], next_id: Int) -> Bool {
+  every at, id in ids {
+    1 <= id < next_id and every earlier in 0..at { ids[earlier] != id }
+  }
+}
+
+spec fn are_apart(ids: [Int], others: [Int]) -> Bool {
+  every id in ids { not others.has(id) }
+}
+
+spec fn has_sound_ids(uses: [Use], measures: [Measure], plans: [SavedPlan], next_id: Int) -> Bool {
+  (of_uses, of_measures, of_plans) =
+    (uses.map(it => it.id), measures.map(it => it.id), plans.map(it => it.id))
+  are_issued(of_uses, next_id)
+    and are_issued(of_measures, next_id)
+    and are_issued(of_plans, next_id)
+    and are_apart(of_uses, of_measures)
+    and are_apart(of_uses, of_plans)
+    and are_apart(of_measures, of_plans)
+}
+
+fn has_use_for(uses: [Use], quote: Quote) -> Bool {
+  id = quote.use_id() else return true
+  uses.any(use => use.id == id)
+}
+
+// A measure has one order at most. It may have been removed since, but can't be one that's to come.
+spec fn has_sound_orders(orders: [Order], next_id: Int) -> Bool {
+  are_issued(orders.map(order => order.measure_id), next_id)
+}
 
 pub fn Project.blank() -> Project {
   Project { target_cut: 30, office: Office {}, plan: Plan(50_000), next_id: 1 }
@@ -46,22 +90,34 @@ pub fn Project.set_amount(edit self, id: Int, amount: Energy) {
   if @office.uses.find_where(use => use.id == id) is some(at) { @office.uses[at].amount = amount }
 }
 
-pub fn Project.set_rate(edit self, fuel: Fuel, rate: Rate) { @office.rates[fuel] = rate }
+pub fn Project.set_rate(edit self, fuel: Fuel, rate: Rate) {
+  @office.rates[fuel] = if fuel == :electricity { Rate { ..rate, unit: :kwh } } else { rate }
+}
 
 // The quotes that work on this use go with it.
 pub fn Project.remove_use(edit self, id: Int) {
+  claim @office.uses == (old @office.uses).filter(use => use.id != id)
+  claim @plan.measures == (old @plan.measures).filter(measure => measure.quote.use_id() != id)
+
   @office.uses.retain(use => use.id != id)
-  for measure in @plan.measures.filter(it => it.quote.use_id() == id) { @plan.remove(measure.id) }
+  @plan.remove_quotes_for(id)
 }
 
 pub fn Project.add_quote(edit self, quote: Quote) -> ignorable Int {
+  require has_use_for(@office.uses, quote)
+
   id = @new_id()
   @plan.put_quote(id, quote)
   id
 }
 
-// Adds the quote if it has no id yet, or if another tab has removed it meanwhile.
+// Adds the quote if it has no id yet, or if another tab has removed it meanwhile. That tab may
+// have removed its use too.
 pub fn Project.save_quote(edit self, id: Int?, quote: Quote) {
+  claim succeeds == has_use_for(old @office.uses, quote)
+  claim if fails { identical(self, old self) } else { @plan.measures.any(it => it.quote == quote) }
+
+  if not has_use_for(@office.uses, quote) { fail UnknownUse {} }
   if id is some(known) and @plan.position_of(known) is not none {
     @plan.put_quote(known, quote)
   } else {
@@ -99,15 +155,5 @@ pub fn Project.save_plan(edit self, name: Name) {
 
 pub fn Project.delete_plan(edit self, id: Int) { @saved_plans.retain(saved => saved.id != id) }
 
-// Returns none for text that isn't a project, or is one that this page couldn't have made.
-pub fn read_project(text: Str) -> Project? {
-  project = try json.try_decode<Project>(text)
-  if project.has_sound_ids() { project } else { none }
-}
-
-fn Project.has_sound_ids(self) -> Bool {
-  ids = @office.uses.map(use => use.id)
-    + @plan.measures.map(measure => measure.id)
-    + @saved_plans.map(saved => saved.id)
-  Set.of(ids).size == ids.size and ids.all(id => id < @next_id)
-}
+// Returns none for text that isn't a project, or that breaks a claim of Project or of its parts.
+pub fn read_project(text: Str) -> Project? { json.try_decode<Project>(text) }

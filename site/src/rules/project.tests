@@ -18,6 +18,16 @@ test "text that breaks a rule is refused" {
     (`"percent":30.0`, `"percent":130`),
     (`"id":7`, `"id":6`),
     (`"next_id":15`, `"next_id":14`),
+    // A saving and a switch for a use that isn't there.
+    (`"use_id":1,"percent":30.0`, `"use_id":99,"percent":30.0`),
+    (`"use_id":3,`, `"use_id":6,`),
+    // Two orders for one measure, and an order for the next quote to be added.
+    (`"measure_id":8`, `"measure_id":12`),
+    (`"measure_id":8`, `"measure_id":15`),
+    // A saved plan with a use's id, or the id that Compare gives the sliders.
+    (`"id":13`, `"id":5`),
+    (`"id":13`, `"id":0`),
+    (`"unit":"kwh"`, `"unit":"gallon"`),
   )
   expect text.contains(sound)
   expect read_project(text.replace(sound, damaged)) is none
@@ -30,6 +40,19 @@ test "removing a use removes its quotes, and frees their money" {
   expect project.plan.measures.map(measure => measure.quote.name)
     == ["LED lighting", "Electric water heater", "Electric cars", "Solar panels"]
   expect project.plan.unassigned() == 87_300
+}
+
+test "a quote for a use that has gone is refused" {
+  var project = example_project()
+  insulation = copy project.plan.measures[0]
+  project.remove_use(project.office.uses[0].id)
+  expect project.save_quote(insulation.id, insulation.quote) fails UnknownUse {}
+}
+
+test "a saved plan whose quotes have gone still reads back" {
+  var project = example_project()
+  for use in example_project().office.uses { project.remove_use(use.id) }
+  expect read_project(json.encode(project)) == project
 }
 
 test "saving under a name that's taken replaces that plan" {
@@ -53,14 +76,19 @@ type Edit =
   | set_rate(Fuel, Rate)
   | reorder(Id, Id?)
 
+fn Project.add_and_fund(edit self, offer: Quote) {
+  @save_quote(none, offer) catch UnknownUse(_) { return }
+  @slide(@next_id - 1, offer.full_cost())
+}
+
 fn Project.apply(edit self, change: Edit) {
   match change {
     :slide(id, money) => @slide(id, money)
     :set_budget(budget) => @set_budget(budget)
-    :add_quote(offer) => @slide(@add_quote(offer), offer.full_cost())
+    :add_quote(offer) => @add_and_fund(offer)
     :add_switch(use_id, replaces, draws) => {
       effect = Effect.switch_fuel(Switch { use_id, replaces, draws })
-      @slide(@add_quote(Quote { name: "Switch", price: 1, max_units: 99, effect }), 99)
+      @add_and_fund(Quote { name: "Switch", price: 1, max_units: 99, effect })
     }
     :add_use(fuel, amount) => _ = @add_use("Use", fuel, amount)
     :remove_use(id) => @remove_use(id)

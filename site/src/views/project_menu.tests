@@ -55,6 +55,15 @@ test "a file of some other kind is refused" {
   expect tab.is_disabled("Undo")
 }
 
+test "a file whose quote works on a missing use is refused" {
+  tab = open_tab("/")
+  damaged = json.encode(example_project()).replace(`"use_id":1,`, `"use_id":99,`)
+  tab.add_file("plans.json", "application/json", damaged.bytes)
+  tab.type(css("input[type=file]"), "plans.json")
+  expect tab.is_visible("That file wasn’t saved by this planner, or has been damaged.")
+  expect tab.is_disabled("Undo")
+}
+
 test "the page says so if what the browser kept can't be read" {
   tab = open_tab("/")
   tab.store(:local, "project", "damaged")

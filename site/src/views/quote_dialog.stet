@@ -2,6 +2,7 @@
 import widgets/dialog { AlertDialog }
 import widgets/toasts
 import ../rules/amounts { Funds, Name, Price, UnitLimit }
+import ../rules/project
 import ../rules/quote { Effect, Measure, Quote, Saving, Stage, Supply, Switch }
 import ../state
 import ./effect_fields { EffectFields }
@@ -17,7 +18,12 @@ pub view QuoteDialog(stage: Stage, measure: Measure?, on.close) {
 
   fn save(terms: Terms, effect: Effect) {
     Terms { name, price, max_units, upkeep } = terms
-    state.save_quote(measure?.id, Quote { name, price, max_units, upkeep: upkeep else 0, effect })
+    entered = Quote { name, price, max_units, upkeep: upkeep else 0, effect }
+    state.save_quote(measure?.id, entered) catch project.UnknownUse(_) {
+      toasts.show("That use has just been removed. Choose another.", kind: :error)
+      return
+    }
+
     on.close()
   }
 

@@ -1,4 +1,4 @@
-import test_tabs { css, open_tab }
+import test_tabs { css, open_tab, role }
 import ./helpers { headline, units_bought }
 
 with test_tabs
@@ -90,4 +90,18 @@ test "a quote that another tab removes during an edit is saved as a new one" {
   first.click("Save quote")
   second.reload()
   expect units_bought(second) == [5, 3, 0, 3, 0, 0, 30]
+}
+
+test "a quote whose use another tab removes during an edit has to be given another" {
+  (first, second) = (open_tab("/"), open_tab("/"))
+  first.click("Edit Insulation")
+  second.click("Energy")
+  second.click("Remove Heating")
+  second.click(role(:button, "Remove"))
+  first.click("Save quote")
+  expect first.texts(css(".field-error")) == ["Choose one of the options."]
+  first.type("Works on", "Hot water")
+  first.click("Save quote")
+  second.reload()
+  expect units_bought(second) == [3, 0, 0, 0, 30]
 }
