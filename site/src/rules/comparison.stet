@@ -20,7 +20,31 @@ pub data Row is Fields {
   payback_years: F64?,
 }
 
+// The row has this plan's figures, by the current energy use, rates and target.
+spec fn has_figures_of(row: Row, bought: Plan, current: Project) -> Bool {
+  figures = Report(current.office, bought, current.target_cut)
+  row.cut == figures.today - figures.remaining
+    and row.gap == figures.remaining - figures.target
+    and row.running_cost == figures.cost
+    and row.spent == bought.spent()
+}
+
+spec fn shows_saved(row: Row, saved: SavedPlan, current: Project) -> Bool {
+  bought = saved_plan.filled(current.plan, saved.orders)
+  row.saved_id == saved.id
+    and row.name == saved.name
+    and has_figures_of(row, bought, current)
+    and row.is_cut_back == any order in saved.orders { not saved_plan.is_bought(order, bought) }
+}
+
 pub fn rows(current: Project) -> List<Row> {
+  claim result.size == 1 + current.saved_plans.size
+  claim result[0].saved_id is none and has_figures_of(result[0], current.plan, current)
+  claim every at, saved in current.saved_plans { shows_saved(result[at + 1], saved, current) }
+
+  // No plan looks better by spending money that isn't there.
+  claim every row in result { row.spent <= current.plan.budget }
+
   var all: List<Row> = [row_for(current, current.plan, none)]
   for saved in current.saved_plans {
     all.push(row_for(current, saved_plan.filled(current.plan, saved.orders), saved))

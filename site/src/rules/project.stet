@@ -142,8 +142,20 @@ pub fn Project.position_of_saved(self, name: Str) -> Size? {
   @saved_plans.find_where(saved => unicode.name_key(saved.name) == unicode.name_key(name))
 }
 
+spec fn is_named(saved: SavedPlan, name: Str) -> Bool {
+  unicode.name_key(saved.name) == unicode.name_key(name)
+}
+
 // Keeps what the plan buys now, in place of any saved plan with that name.
 pub fn Project.save_plan(edit self, name: Name) {
+  claim identical(self, Project { ..old self, saved_plans: @saved_plans, next_id: @next_id })
+  claim any saved in @saved_plans {
+    is_named(saved, name) and saved.orders == saved_plan.orders_of(@plan)
+  }
+
+  // No plan with another name is lost or changed.
+  claim every at, saved in old @saved_plans { is_named(saved, name) or @saved_plans[at] == saved }
+
   orders = saved_plan.orders_of(@plan)
   if @position_of_saved(name) is some(at) {
     @saved_plans[at].orders = orders
