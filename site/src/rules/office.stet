@@ -35,6 +35,9 @@ pub data Use is Json, Fields { key id: Int, name: Name, fuel: Fuel, amount: Ener
 pub data Office is Json { uses: List<Use> = [], rates: Map<Fuel, Rate> = Map() }
 
 pub fn Office.rate(self, fuel: Fuel) -> Rate {
+  // A person's own figures are always the ones that count.
+  claim if @rates.get(fuel) is some(own) { result == own }
+
   @rates.get(fuel) else Rate { unit: fuel.unit, factor: fuel.factor, tariff: fuel.tariff }
 }
 
@@ -42,4 +45,8 @@ pub fn Office.carbon(self, fuel: Fuel, amount: Int) -> Carbon {
   i128(amount) * @rate(fuel).factor.units
 }
 
-pub fn Office.emissions(self) -> Carbon { @uses.sum(use => @carbon(use.fuel, use.amount)) }
+pub fn Office.emissions(self) -> Carbon {
+  claim result == @uses.sum(use => use.amount * @rate(use.fuel).factor.units)
+
+  @uses.sum(use => @carbon(use.fuel, use.amount))
+}

@@ -27,6 +27,16 @@ spec fn total_spent(measures: [Measure]) -> Money { measures.sum(measure => meas
 
 fn stage_rank(measure: Measure) -> Int { Int(measure.quote.stage()) }
 
+// Plan's claim would hold for any order of the stages, so this spells out the one that's meant.
+pub proof fn acts_in_sequence(pot: Plan, earlier: Size, later: Size) {
+  require earlier < later < pot.measures.size
+
+  spec first = pot.measures[earlier].quote.effect
+  spec second = pot.measures[later].quote.effect
+  claim if second is :use_less(_) { first is :use_less(_) }
+  claim if first is :clean_supply(_) { second is :clean_supply(_) }
+}
+
 spec fn has_same_quote(a: Measure, b: Measure) -> Bool { a.id == b.id and a.quote == b.quote }
 
 pub spec fn buys_the_same(a: Measure, b: Measure) -> Bool {

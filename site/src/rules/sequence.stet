@@ -44,6 +44,8 @@ pub fn Outcome.from_grid(self) -> Int { @left.sum(electric_part) + @drawn - @sup
 
 // This goes by the energy that's left, and doesn't look at the steps' cuts.
 pub fn Outcome.emissions(self, office: Office) -> Carbon {
+  claim result == emitted(self, office)
+
   @left.sum(use => office.carbon(use.fuel, use.amount))
     + office.carbon(:electricity, @drawn)
     - office.carbon(:electricity, @supplied)
