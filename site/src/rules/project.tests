@@ -1,4 +1,4 @@
-import ./amounts { Capacity, Funds }
+import ./amounts { Capacity, Price, UnitLimit }
 import ./comparison
 import ./example { example_project }
 import ./office { Rate }
@@ -75,6 +75,12 @@ type Edit =
   | remove_use(Id)
   | set_rate(Fuel, Rate)
   | reorder(Id, Id?)
+  | reprice(Id, Price, UnitLimit)
+  | remove_quote(Id)
+  | set_amount(Id, Energy)
+  | save_plan(Name)
+  | open_plan(Id)
+  | delete_plan(Id)
 
 fn Project.add_and_fund(edit self, offer: Quote) {
   @save_quote(none, offer) catch UnknownUse(_) { return }
@@ -94,6 +100,14 @@ fn Project.apply(edit self, change: Edit) {
     :remove_use(id) => @remove_use(id)
     :set_rate(fuel, rate) => @set_rate(fuel, rate)
     :reorder(id, before) => @reorder(id, before)
+    :reprice(id, price, max_units) => if @plan.position_of(id) is some(at) {
+      @save_quote(id, Quote { ..@plan.measures[at].quote, price, max_units })
+    }
+    :remove_quote(id) => @remove_quote(id)
+    :set_amount(id, amount) => @set_amount(id, amount)
+    :save_plan(name) => @save_plan(name)
+    :open_plan(id) => for saved in @saved_plans.filter(it => it.id == id) { @buy(saved.orders) }
+    :delete_plan(id) => @delete_plan(id)
   }
 }
 

@@ -1,5 +1,9 @@
+import json
 import test_tabs { css, open_tab }
-import ./helpers { enter }
+import ../rules/office { Rate }
+import ../rules/project { Project }
+import ../rules/quote { Effect, Quote, Switch }
+import ./helpers { enter, headline }
 
 with test_tabs
 
@@ -59,4 +63,22 @@ test "a plan that adds carbon and costs more is shown as doing so" {
   expect tab.is_visible("$26,100 more than today")
   expect tab.attribute(css(".chart li:nth-child(5)"), "style")
     == "--low: 88.88%; --high: 99.3%; --peak: 99.3%;"
+}
+
+// The rules' own tests run as native code, and these sums are far beyond what a JavaScript number
+// holds. The switch saves 10,000 kWh and draws a trillion, at 0.09999999 t and $9,999.99999 each.
+test "the largest entries are exact in the page too" {
+  var vast = Project.blank()
+  vast.set_rate(:electricity, Rate { unit: :kwh, factor: 99.99999, tariff: 9999.99999 })
+  use_id = vast.add_use("Vast", :electricity, 100_000_000)
+  effect = Effect.switch_fuel(Switch { use_id, replaces: 1, draws: 100_000_000 })
+  id = vast.add_quote(Quote { name: "Vast", price: 0.01, max_units: 10_000, effect })
+  vast.slide(id, 100)
+
+  tab = open_tab("/")
+  tab.store(:local, "project", json.encode(vast))
+  tab.reload()
+  expect tab.texts(css(".chart b"))
+    == ["9,999,999.00 t", "+99,999,989,000.00 t", "100,009,988,999.00 t"]
+  expect headline(tab)[2] == "$10,000,999,889,999,000"
 }
