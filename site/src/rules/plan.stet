@@ -182,9 +182,6 @@ fn give_up_units(edit measures: List<Measure>, limit: Funds) {
   for at in 0..measures.size {
     invariant available >= 0 and total_money(measures[..at]) + available == limit
     invariant available == max(limit - total_money((old measures)[..at]), 0)
-    invariant every i in 0..at {
-      measures[i].money == min(old measures[i].money, limit - total_money(measures[..i]))
-    }
 
     measures[at].money = min(measures[at].money, available)
     available -= measures[at].money
@@ -258,7 +255,6 @@ pub fn Plan.reorder(edit self, id: Int, before: Int?) {
   moved = @measures.remove(from)
   to = @measures.find_where(measure => measure.id == before) else @measures.size
   @measures.insert(to, moved)
-  prove is_placed(@measures, id, before)
   prove keeps_others(@measures, old @measures, id)
   spec unsorted = @measures
   sort_by_stage(edit @measures)

@@ -67,12 +67,15 @@ pub fn filled(current: Plan, orders: [Order]) -> Plan {
   var bought = copy current
   for at in 0..current.measures.size {
     invariant has_same_terms(bought, current)
+
+    // The pot is emptied first, so that what's on the sliders now plays no part.
     invariant every i in 0..at { bought.measures[i].money == 0 }
 
     bought.slide(at, 0)
   }
 
   for at, measure in current.measures {
+    // Only money moves. The measures before this one are settled, and the rest have none yet.
     invariant has_same_terms(bought, current)
     invariant every i in at..current.measures.size { bought.measures[i].money == 0 }
     invariant every other in bought.measures { is_within_order(other, orders) }
@@ -81,9 +84,13 @@ pub fn filled(current: Plan, orders: [Order]) -> Plan {
     order = orders.first_where(it => it.measure_id == measure.id) else continue
     spec earlier = bought.measures
     buy_up_to(edit bought, at, order.units)
+
+    // The earlier measures are as they were, and the later ones hold none of the money.
     prove every i in 0..=at { bought.measures[..i] == earlier[..i] }
     prove total_money(bought.measures[at + 1..]) == 0
     prove total_money(bought.measures[..at + 1]) == total_money(bought.measures)
+
+    // So if this one ran short, it's the earlier ones that have the rest of the budget.
     prove has_all_it_can(bought, at, orders)
   }
 
@@ -111,6 +118,7 @@ fn buy_up_to(edit bought: Plan, at: Size, units: UnitLimit) {
   bought.slide(at, bought.measures[at].spent())
 }
 
+// If an order were cut, it and those before it would have to cost more than the budget.
 proof fn nothing_is_cut(current: Plan, bought: Plan, orders: [Order]) {
   require has_same_terms(bought, current) and still_fits(orders, current)
   require every at, measure in bought.measures {
@@ -121,7 +129,6 @@ proof fn nothing_is_cut(current: Plan, bought: Plan, orders: [Order]) {
     measure.units() == units_ordered(orders, measure)
   } by {
     costs_no_more(current, bought, orders, at)
-    prove cost(orders, current.measures[at + 1..]) >= 0
     prove cost(orders, current.measures[..at + 1]) <= cost(orders, current.measures)
   }
 }

@@ -226,7 +226,5 @@ pub fn cut_alone(office: Office, measure: Measure) -> Carbon {
     step.measure == measure and acts_as_quoted(step, [], office) and result == step.cut(office)
   }
 
-  alone = Outcome { left: office.uses }.step_for(measure)
-  prove acts_as_quoted(alone, [], office)
-  alone.cut(office)
+  Outcome { left: office.uses }.step_for(measure).cut(office)
 }

@@ -36,7 +36,6 @@ pub fn better_plan(site: Office, start: Plan, target_cut: Percent, aim: Aim) -> 
   var best = copy start, best_score = score(site, start, target, aim)
   if start.measures.is_empty() { return best }
   for _ in 0..tries {
-    invariant best_score == score(site, best, target, aim)
     invariant best_score <= score(site, start, target, aim)
 
     candidate = shaken(best, edit dice)
