@@ -19,24 +19,39 @@ site/src/rules has the arithmetic and its claims, site/src/state.stet has the sa
 
 ## What's proved
 
-These hold for every office, quote and budget, whenever a calculation finishes.
+These hold for every office, quote and budget, whenever a calculation finishes. The proofs stop at the edge of site/src/rules: that a control calls the right rule, and that the page draws its answer, is only tested.
 
 | Rule | File in site/src/rules |
 |-|-|
 | Spending never exceeds the budget. What's spent and what's unspent make up the budget, to the cent. | plan.stet |
 | A measure buys as many whole units as its money covers. The rest is less than one unit's price, and counts as unspent. | quote.stet, plan.stet |
-| Sliding one measure never changes what another buys. Nor does a new budget, if it covers what's spent. | plan.stet |
-| Each measure acts once, in sequence: using less, then switching fuels, then cleaning the supply. One that buys no unit saves nothing. | plan.stet, sequence.stet |
+| A measure that's slid gets the sum that's asked for, as far as its quote and the unspent money allow. That never changes what another buys. | plan.stet |
+| A smaller budget takes back no more money than it must: leftovers first, and then from the last measures. If it covers what's spent, no unit is lost. | plan.stet |
+| Adding, editing, removing or moving a quote leaves the other measures their quotes, their money and their order. An edited quote keeps its money, up to its full cost. Removing a use removes just the quotes that work on it. | plan.stet, project.stet |
+| Each measure acts once, in sequence: using less, then switching fuels, then cleaning the supply. | plan.stet, sequence.stet |
+| A measure saves, draws and supplies just what its whole units are quoted to, from the use that it names and the energy that earlier measures leave. Leftover money adds nothing. | sequence.stet |
 | No energy is saved twice. For each use, what the measures save and what's left add up to today's use, and no measure takes more than is left. Clean power only counts against electricity that's still needed. | sequence.stet |
-| The measures' savings add up to the total cut, which is today's emissions less those of the energy that's left. | sequence.stet |
-| They still add up once they're rounded for showing, and rounding moves each by less than 0.01 t. | report.stet |
+| The measures' savings add up to the total cut, which is today's emissions less those of the energy that's left, by your own factors. It's never more than the office emits. | office.stet, sequence.stet |
+| The chart's stairs are the plan's own steps. The first starts at today's level, each other one where the last ended, and the last ends at what remains. So they still add up once they're rounded, and rounding moves each by less than 0.01 t. | report.stet |
+| The target and each measure's overlap are right to the nearest 0.01 t, and the running cost to the nearest whole unit of money. | report.stet |
+| Saving a plan keeps the units that it buys, and changes no plan with another name. It never comes back with more, and comes back unit for unit if it still fits. A measure that's still quoted only gets fewer for lack of room, or of money once the earlier ones are paid for. | project.stet, saved_plan.stet |
+| Each plan that's compared has its own cut, distance from the target, running cost and spending. A saved one is marked as cut back just when it buys less than was saved. | comparison.stet |
+| The search for a suggestion keeps the budget and the quotes, and never ends on a plan that's worse for the aim than its start. Asked to meet a target that's already met, it stays on target and spends no more. | suggest.stet |
+| No change can make a project that breaks the rules which are checked on reading, below. | plan.stet, project.stet |
+
+## What's checked at run time
+
+- Each number and name that's entered is checked against its limits.
+- A file or a browser's saved text is checked against those limits each time that it's read. It's also refused if it's over budget, has measures out of sequence, repeats an id or has one that wasn't given out, has a quote for a missing use or two orders for one measure, or measures electricity in anything but kWh.
+- Other edits by hand are accepted, even if the page wouldn't make them. Two plans with one name change no figure. A `next_id` at the very top of Int's range makes adding anything fail, and loses nothing.
 
 ## What's only tested
 
-- How much each measure saves within those limits, and the target, the overlap, the running cost and the payback. These are compared with answers that were worked out by hand.
+- The payback, the total overlap, and the figures that a view works out for itself, such as the cost per ton. These are compared with answers that were worked out by hand, as are the proved formulas.
 - That a calculation always finishes, which is tried on very large entries and on random edits.
-- Saving, opening and comparing plans. A file or a browser's saved text is checked against the budget's rules each time that it's read.
-- Suggestions. They keep the rules above, as any plan does, but the search may miss the best plan. In the tests it matches an exhaustive search.
+- That a project reads back from its text as it was written.
+- How good a suggestion is. The search may miss the best plan, though in the tests it matches an exhaustive one.
+- That project.stet's short methods, such as those that slide by id, rename a use or delete a plan, make the change that's asked for.
 - Everything that the page draws and does, with undo, two open tabs and a phone's screen.
 
 ## What the brief left open
@@ -44,13 +59,14 @@ These hold for every office, quote and budget, whenever a calculation finishes.
 - A ton is a metric ton of CO₂e, and the target is a percentage cut from today. The starting factors and prices are rough, and come from no official table.
 - A **use less** quote saves a percentage of what's left of one use, in proportion to the units bought. A **switch** replaces fuel up to its capacity and draws electricity in proportion, so on a dirty grid it can add carbon, and the chart steps up. A **clean supply** has no emissions, and its surplus earns nothing.
 - Everything is balanced over a whole year. That flatters solar panels, whose summer power can't really run a heat pump in winter, so enter the output that you expect to use.
+- A measure's overlap is how much more it would cut if it were the only one.
 - Energy is counted in whole units of its fuel. A saving is rounded down, and a draw up.
 - Within a stage, measures act in the order shown, which you can drag to change.
 - A slider takes unassigned money, then other measures' leftovers, and then stops. A smaller budget takes leftovers first, and then units from the last measures.
 - The running cost is the year's energy bills and upkeep. Payback divides what's spent by the fall in that cost, with no interest or inflation.
 - A saved plan keeps the units that it buys, and is judged by your current figures. If it no longer fits the budget or the quotes, it's shown cut back, and says so.
 - Changing a unit or the currency converts nothing.
-- If two tabs edit the same quote at once, the later save wins. A change in another tab clears this one's undo history, and so does a reload.
+- If two tabs edit the same quote at once, the later save wins. If one removes a use while the other edits a quote for it, that quote can't be saved until it's given another. A change in another tab clears this one's undo history, and so does a reload.
 
 ## Stet's parts
 
