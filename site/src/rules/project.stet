@@ -116,6 +116,7 @@ pub fn Project.add_quote(edit self, quote: Quote) -> ignorable Int {
 pub fn Project.save_quote(edit self, id: Int?, quote: Quote) {
   claim succeeds == has_use_for(old @office.uses, quote)
   claim if fails { identical(self, old self) } else { @plan.measures.any(it => it.quote == quote) }
+  claim every other in old @plan.measures { other.id == id or @plan.measures.has(other) }
 
   if not has_use_for(@office.uses, quote) { fail UnknownUse {} }
   if id is some(known) and @plan.position_of(known) is not none {
