@@ -76,3 +76,23 @@ test "a use that's renamed or changed keeps its quotes" {
   expect tab.texts(css(".account:nth-child(4) li"))
     == ["LED lighting 6,600 kWh", "Still used 17,400 kWh"]
 }
+
+test "agreeing to remove a use doesn't remove another that now has its id" {
+  (first, second) = (open_energy(), open_tab("/"))
+  first.click("Remove Heating")
+  second.click("Start your own")
+  second.type("Another use", "Servers")
+  enter(second, "Its yearly use", "1000")
+  first.click(role(:button, "Remove"))
+  expect second.texts(css(".emissions")) == ["0.30 t"]
+}
+
+test "agreeing to remove a use doesn't remove a quote that the question left out" {
+  (first, second) = (open_energy(), open_tab("/"))
+  first.click("Remove Cooling and computers")
+  second.click("Edit Smart controls")
+  second.type("Works on", "Cooling and computers")
+  second.click("Save quote")
+  first.click(role(:button, "Remove"))
+  expect units_bought(second) == [4, 5, 3, 3, 0, 0, 30]
+}

@@ -1,5 +1,5 @@
-import test_tabs { css, open_tab, role }
-import ./helpers { headline, units_bought }
+import test_tabs { BrowserTab, css, open_tab, role }
+import ./helpers { enter, headline, units_bought }
 
 with test_tabs
 
@@ -104,4 +104,34 @@ test "a quote whose use another tab removes during an edit has to be given anoth
   first.click("Save quote")
   second.reload()
   expect units_bought(second) == [3, 0, 0, 0, 30]
+}
+
+test "a form that's left open doesn't save over, or remove, a quote that now has its id" {
+  (first, second) = (open_tab("/"), open_tab("/"))
+  add_supply(second, "Wind")
+  first.click("Edit Wind")
+  second.click("Undo")
+  add_supply(second, "Hydro")
+  (button, supplies) =
+    each(("Save quote", "Solar panels, Hydro, Wind"), ("Remove quote", "Solar panels, Hydro"))
+  first.click(button)
+  expect second.texts(css(".stage-clean_supply h4")).join(", ") == supplies
+}
+
+test "if two tabs edit one quote, both versions are kept" {
+  (first, second) = (open_tab("/"), open_tab("/"))
+  first.click("Edit Insulation")
+  second.click("Edit Insulation")
+  enter(second, "Price per unit", "6000")
+  enter(first, "Name", "Loft")
+  expect second.texts(css(".stage-use_less h4"))
+    == ["Insulation", "Smart controls", "LED lighting", "Loft"]
+  expect second.is_visible("4 of 4 at $6,000") and second.is_visible("0 of 4 at $7,000")
+}
+
+fn add_supply(tab: BrowserTab, name: Str) {
+  tab.click("Add a quote: Clean the supply")
+  tab.type("Name", name)
+  tab.type("Price per unit", "900")
+  enter(tab, "One unit supplies", "500")
 }
