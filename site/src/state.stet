@@ -4,9 +4,9 @@ import storage
 import extra/undo { History }
 import ./rules/amounts { Energy, Funds, Money, Name, Percent }
 import ./rules/example { example_project }
-import ./rules/office { Fuel, Rate }
+import ./rules/office { Fuel, Rate, Use }
 import ./rules/project { Currency, Project, read_project }
-import ./rules/quote { Quote }
+import ./rules/quote { Measure, Quote }
 import ./rules/report { Report }
 import ./rules/saved_plan { Order }
 
@@ -75,7 +75,9 @@ pub fn rename_use(id: Int, name: Name) { change(it => it.rename_use(id, name)) }
 
 pub fn set_amount(id: Int, amount: Energy) { change(it => it.set_amount(id, amount)) }
 
-pub fn remove_use(id: Int) { change(it => it.remove_use(id)) }
+pub fn remove_use(seen: Use, seen_quotes: [Quote]) {
+  change(it => it.remove_use(seen, seen_quotes))
+}
 
 pub fn change_rate(fuel: Fuel, make_change: pure fn(edit Rate)) {
   change(it => {
@@ -85,9 +87,9 @@ pub fn change_rate(fuel: Fuel, make_change: pure fn(edit Rate)) {
   })
 }
 
-pub fn save_quote(id: Int?, quote: Quote) { change(it => it.save_quote(id, quote)) }
+pub fn save_quote(seen: Measure?, quote: Quote) { change(it => it.save_quote(seen, quote)) }
 
-pub fn remove_quote(id: Int) { change(it => it.remove_quote(id)) }
+pub fn remove_quote(seen: Measure) { change(it => it.remove_quote(seen)) }
 
 pub fn reorder(id: Int, before: Int?) { change(it => it.reorder(id, before)) }
 

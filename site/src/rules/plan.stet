@@ -37,7 +37,7 @@ pub proof fn acts_in_sequence(pot: Plan, earlier: Size, later: Size) {
   claim if first is :clean_supply(_) { second is :clean_supply(_) }
 }
 
-spec fn has_same_quote(a: Measure, b: Measure) -> Bool { a.id == b.id and a.quote == b.quote }
+pub spec fn has_same_quote(a: Measure, b: Measure) -> Bool { a.id == b.id and a.quote == b.quote }
 
 pub spec fn buys_the_same(a: Measure, b: Measure) -> Bool {
   has_same_quote(a, b) and a.units() == b.units()

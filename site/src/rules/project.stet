@@ -4,7 +4,7 @@ import json { Json }
 import unicode
 import ./amounts { Energy, Funds, Money, Name, Percent }
 import ./office { Fuel, Office, Rate, Use }
-import ./plan { Plan }
+import ./plan { Plan, has_same_quote }
 import ./quote { Measure, Quote }
 import ./saved_plan { Order, SavedPlan }
 
@@ -20,7 +20,9 @@ pub type Project {
   pub readonly saved_plans: List<SavedPlan> = [],
   next_id: Int,
 }
-  // Uses, measures and saved plans get their ids from `next_id`, so none is given out twice.
+  // Uses, measures and saved plans get their ids from `next_id`, so no two of them share one. But
+  // Undo or another project gives the same ids out again, so a change that waits in a dialog takes
+  // the record that was `seen`, and not just its id.
   // allow(slow-guard): an office has a few dozen of each at most.
   claim @next_id >= 1 and has_sound_ids(@office.uses, @plan.measures, @saved_plans, @next_id)
   // No money can go to a measure that has nothing to work on.
@@ -94,13 +96,25 @@ pub fn Project.set_rate(edit self, fuel: Fuel, rate: Rate) {
   @office.rates[fuel] = if fuel == :electricity { Rate { ..rate, unit: :kwh } } else { rate }
 }
 
-// The quotes that work on this use go with it.
-pub fn Project.remove_use(edit self, id: Int) {
-  claim @office.uses == (old @office.uses).filter(use => use.id != id)
-  claim @plan.measures == (old @plan.measures).filter(measure => measure.quote.use_id() != id)
+pub fn Project.quotes_for(self, use: Use) -> List<Quote> {
+  @plan.measures.map(measure => measure.quote).filter(quote => quote.use_id() == use.id)
+}
 
-  @office.uses.retain(use => use.id != id)
-  @plan.remove_quotes_for(id)
+// The quotes that work on this use go with it.
+pub fn Project.remove_use(edit self, seen: Use, seen_quotes: [Quote]) {
+  claim if succeeds {
+    @office.uses == (old @office.uses).filter(use => use.id != seen.id)
+      and @plan.measures == (old @plan.measures).filter(it => it.quote.use_id() != seen.id)
+  }
+
+  // Nothing is lost that the person wasn't shown.
+  claim every use in old @office.uses { use == seen or @office.uses.has(use) }
+  claim every other in old @plan.measures {
+    seen_quotes.has(other.quote) or @plan.measures.has(other)
+  }
+
+  @office.uses.retain(use => use.id != seen.id)
+  @plan.remove_quotes_for(seen.id)
 }
 
 pub fn Project.add_quote(edit self, quote: Quote) -> ignorable Int {
@@ -111,22 +125,33 @@ pub fn Project.add_quote(edit self, quote: Quote) -> ignorable Int {
   id
 }
 
+// No measure is lost or changed, but for the one that the person was shown.
+spec fn keeps_unseen(now: Plan, was: Plan, seen: Measure?) -> Bool {
+  every measure in was.measures {
+    now.measures.has(measure) or (seen is some(shown) and has_same_quote(measure, shown))
+  }
+}
+
 // Adds the quote if it has no id yet, or if another tab has removed it meanwhile. That tab may
 // have removed its use too.
-pub fn Project.save_quote(edit self, id: Int?, quote: Quote) {
+pub fn Project.save_quote(edit self, seen: Measure?, quote: Quote) {
   claim succeeds == has_use_for(old @office.uses, quote)
   claim if fails { identical(self, old self) } else { @plan.measures.any(it => it.quote == quote) }
-  claim every other in old @plan.measures { other.id == id or @plan.measures.has(other) }
+  claim keeps_unseen(@plan, old @plan, seen)
 
   if not has_use_for(@office.uses, quote) { fail UnknownUse {} }
-  if id is some(known) and @plan.position_of(known) is not none {
-    @plan.put_quote(known, quote)
+  if seen is some(shown) and @plan.position_of(shown.id) is not none {
+    @plan.put_quote(shown.id, quote)
   } else {
     @add_quote(quote)
   }
 }
 
-pub fn Project.remove_quote(edit self, id: Int) { @plan.remove(id) }
+pub fn Project.remove_quote(edit self, seen: Measure) {
+  claim keeps_unseen(@plan, old @plan, seen)
+
+  @plan.remove(seen.id)
+}
 
 pub fn Project.reorder(edit self, id: Int, before: Int?) { @plan.reorder(id, before) }
 

@@ -35,7 +35,7 @@ test "text that breaks a rule is refused" {
 
 test "removing a use removes its quotes, and frees their money" {
   var project = example_project()
-  project.remove_use(project.office.uses[0].id)
+  project.apply(:remove_use(project.office.uses[0].id))
   expect project.office.uses.size == 4
   expect project.plan.measures.map(measure => measure.quote.name)
     == ["LED lighting", "Electric water heater", "Electric cars", "Solar panels"]
@@ -45,13 +45,13 @@ test "removing a use removes its quotes, and frees their money" {
 test "a quote for a use that has gone is refused" {
   var project = example_project()
   insulation = copy project.plan.measures[0]
-  project.remove_use(project.office.uses[0].id)
-  expect project.save_quote(insulation.id, insulation.quote) fails UnknownUse {}
+  project.apply(:remove_use(project.office.uses[0].id))
+  expect project.save_quote(insulation, insulation.quote) fails UnknownUse {}
 }
 
 test "a saved plan whose quotes have gone still reads back" {
   var project = example_project()
-  for use in example_project().office.uses { project.remove_use(use.id) }
+  for use in example_project().office.uses { project.apply(:remove_use(use.id)) }
   expect read_project(json.encode(project)) == project
 }
 
@@ -97,13 +97,17 @@ fn Project.apply(edit self, change: Edit) {
       @add_and_fund(Quote { name: "Switch", price: 1, max_units: 99, effect })
     }
     :add_use(fuel, amount) => _ = @add_use("Use", fuel, amount)
-    :remove_use(id) => @remove_use(id)
+    :remove_use(id) => for use in @office.uses.filter(it => it.id == id) {
+      @remove_use(use, @quotes_for(use))
+    }
     :set_rate(fuel, rate) => @set_rate(fuel, rate)
     :reorder(id, before) => @reorder(id, before)
-    :reprice(id, price, max_units) => if @plan.position_of(id) is some(at) {
-      @save_quote(id, Quote { ..@plan.measures[at].quote, price, max_units })
+    :reprice(id, price, max_units) => for seen in @plan.measures.filter(it => it.id == id) {
+      @save_quote(seen, Quote { ..seen.quote, price, max_units })
     }
-    :remove_quote(id) => @remove_quote(id)
+    :remove_quote(id) => for seen in @plan.measures.filter(it => it.id == id) {
+      @remove_quote(seen)
+    }
     :set_amount(id, amount) => @set_amount(id, amount)
     :save_plan(name) => @save_plan(name)
     :open_plan(id) => for saved in @saved_plans.filter(it => it.id == id) { @buy(saved.orders) }

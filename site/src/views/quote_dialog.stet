@@ -19,7 +19,7 @@ pub view QuoteDialog(stage: Stage, measure: Measure?, on.close) {
   fn save(terms: Terms, effect: Effect) {
     Terms { name, price, max_units, upkeep } = terms
     entered = Quote { name, price, max_units, upkeep: upkeep else 0, effect }
-    state.save_quote(measure?.id, entered) catch project.UnknownUse(_) {
+    state.save_quote(measure, entered) catch project.UnknownUse(_) {
       toasts.show("That use has just been removed. Choose another.", kind: :error)
       return
     }
@@ -32,7 +32,7 @@ pub view QuoteDialog(stage: Stage, measure: Measure?, on.close) {
   fn save_supply(terms: Terms, supply: Supply) { save(terms, :clean_supply(supply)) }
 
   fn remove(removed: Measure) {
-    state.remove_quote(removed.id)
+    state.remove_quote(removed)
     toasts.show("Removed “{removed.quote.name}”. Undo brings it back.")
     on.close()
   }

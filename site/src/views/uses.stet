@@ -83,8 +83,8 @@ view UseCell(use: Use, field: Str) {
 action remove(use: Use) {
   skip if running
 
-  quotes = state.current.plan.measures.map(measure => measure.quote)
-  names = quotes.filter(quote => quote.use_id() == use.id).map(quote => "“{quote.name}”")
+  quotes = state.current.quotes_for(use)
+  names = quotes.map(quote => "“{quote.name}”")
   detail = if names.is_empty() { "" } else { "That also removes {locale.list(names)}." }
   if await dialog.confirm(
     "Remove {use.name}?",
@@ -92,7 +92,7 @@ action remove(use: Use) {
     accept: "Remove",
     is_destructive: true,
   ) {
-    state.remove_use(use.id)
+    state.remove_use(use, quotes)
   }
 }
 
