@@ -66,7 +66,7 @@ These hold for every office, quote and budget, whenever a calculation finishes. 
 - The running cost is the year's energy bills and upkeep. Payback divides what's spent by the fall in that cost, with no interest or inflation.
 - A saved plan keeps the units that it buys, and is judged by your current figures. If it no longer fits the budget or the quotes, it's shown cut back, and says so.
 - Changing a unit or the currency converts nothing.
-- If two tabs edit the same quote at once, the later save wins. If one removes a use while the other edits a quote for it, that quote can't be saved until it's given another. A change in another tab clears this one's undo history, and so does a reload.
+- If two tabs edit the same quote at once, the later save is added as a new quote. A quote or a use isn't removed if another tab has changed it since its dialog opened. If one removes a use while the other edits a quote for it, that quote can't be saved until it's given another. A change in another tab clears this one's undo history, and so does a reload.
 
 ## Stet's parts
 

@@ -37,6 +37,9 @@ pub Project is Json
 // A quote works on a use that the office doesn't have.
 pub type UnknownUse {}
 
+// What was to be removed has changed, or gone, since it was seen.
+pub type OutOfDate {}
+
 // Each of these has been given out already, and appears once.
 spec fn are_issued(ids: [Int], next_id: Int) -> Bool {
   every at, id in ids {
@@ -102,6 +105,8 @@ pub fn Project.quotes_for(self, use: Use) -> List<Quote> {
 
 // The quotes that work on this use go with it.
 pub fn Project.remove_use(edit self, seen: Use, seen_quotes: [Quote]) {
+  claim succeeds == ((old @office.uses).has(seen) and old @quotes_for(seen) == seen_quotes)
+  claim if fails { identical(self, old self) }
   claim if succeeds {
     @office.uses == (old @office.uses).filter(use => use.id != seen.id)
       and @plan.measures == (old @plan.measures).filter(it => it.quote.use_id() != seen.id)
@@ -113,6 +118,7 @@ pub fn Project.remove_use(edit self, seen: Use, seen_quotes: [Quote]) {
     seen_quotes.has(other.quote) or @plan.measures.has(other)
   }
 
+  if not @office.uses.has(seen) or @quotes_for(seen) != seen_quotes { fail OutOfDate {} }
   @office.uses.retain(use => use.id != seen.id)
   @plan.remove_quotes_for(seen.id)
 }
@@ -132,15 +138,20 @@ spec fn keeps_unseen(now: Plan, was: Plan, seen: Measure?) -> Bool {
   }
 }
 
-// Adds the quote if it has no id yet, or if another tab has removed it meanwhile. That tab may
-// have removed its use too.
+// Its money doesn't count, since a quote's form neither shows nor sets that.
+pub fn Project.still_has(self, seen: Measure) -> Bool {
+  @plan.measures.any(measure => measure.id == seen.id and measure.quote == seen.quote)
+}
+
+// Replaces the quote that was seen. If there's none, or another tab has changed or removed it
+// meanwhile, this one is added. That tab may have removed its use too.
 pub fn Project.save_quote(edit self, seen: Measure?, quote: Quote) {
   claim succeeds == has_use_for(old @office.uses, quote)
   claim if fails { identical(self, old self) } else { @plan.measures.any(it => it.quote == quote) }
   claim keeps_unseen(@plan, old @plan, seen)
 
   if not has_use_for(@office.uses, quote) { fail UnknownUse {} }
-  if seen is some(shown) and @plan.position_of(shown.id) is not none {
+  if seen is some(shown) and @still_has(shown) {
     @plan.put_quote(shown.id, quote)
   } else {
     @add_quote(quote)
@@ -148,8 +159,10 @@ pub fn Project.save_quote(edit self, seen: Measure?, quote: Quote) {
 }
 
 pub fn Project.remove_quote(edit self, seen: Measure) {
+  claim succeeds == any measure in old @plan.measures { has_same_quote(measure, seen) }
   claim keeps_unseen(@plan, old @plan, seen)
 
+  if not @still_has(seen) { fail OutOfDate {} }
   @plan.remove(seen.id)
 }
 

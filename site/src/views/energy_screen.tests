@@ -95,4 +95,13 @@ test "agreeing to remove a use doesn't remove a quote that the question left out
   second.click("Save quote")
   first.click(role(:button, "Remove"))
   expect units_bought(second) == [4, 5, 3, 3, 0, 0, 30]
+  expect first.is_visible("Another tab changed this use or its quotes, so nothing was removed.")
+}
+
+test "a use can be removed straight after typing in its row" {
+  tab = open_energy()
+  tab.type("Yearly use for Heating", "5")
+  tab.click("Remove Heating")
+  tab.click(role(:button, "Remove"))
+  expect tab.count(css(".emissions")) == 4
 }

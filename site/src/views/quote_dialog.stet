@@ -19,9 +19,14 @@ pub view QuoteDialog(stage: Stage, measure: Measure?, on.close) {
   fn save(terms: Terms, effect: Effect) {
     Terms { name, price, max_units, upkeep } = terms
     entered = Quote { name, price, max_units, upkeep: upkeep else 0, effect }
+    is_out_of_date = measure is some(seen) and not state.current.still_has(seen)
     state.save_quote(measure, entered) catch project.UnknownUse(_) {
       toasts.show("That use has just been removed. Choose another.", kind: :error)
       return
+    }
+
+    if is_out_of_date {
+      toasts.show("Another tab changed this quote, so yours was added as a new one.")
     }
 
     on.close()
@@ -32,13 +37,18 @@ pub view QuoteDialog(stage: Stage, measure: Measure?, on.close) {
   fn save_supply(terms: Terms, supply: Supply) { save(terms, :clean_supply(supply)) }
 
   fn remove(removed: Measure) {
-    state.remove_quote(removed)
+    state.remove_quote(removed) catch project.OutOfDate(_) {
+      toasts.show("Another tab changed this quote, so nothing was removed.", kind: :error)
+      on.close()
+      return
+    }
+
     toasts.show("Removed “{removed.quote.name}”. Undo brings it back.")
     on.close()
   }
 
   <AlertDialog class="roomy" aria-label={@title} on.close={on.close()}>
-    // allow(unchecked-edit): the form shows the whole quote, and only one person has these tabs.
+    // allow(unchecked-edit): `save_quote` only replaces the quote that this form began with.
     <form
       class="quote"
       on.submit={match stage {

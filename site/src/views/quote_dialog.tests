@@ -127,6 +127,15 @@ test "if two tabs edit one quote, both versions are kept" {
   expect second.texts(css(".stage-use_less h4"))
     == ["Insulation", "Smart controls", "LED lighting", "Loft"]
   expect second.is_visible("4 of 4 at $6,000") and second.is_visible("0 of 4 at $7,000")
+  expect first.is_visible("Another tab changed this quote, so yours was added as a new one.")
+}
+
+test "an edit keeps the money that another tab has slid meanwhile" {
+  (first, second) = (open_tab("/"), open_tab("/"))
+  first.click("Edit Insulation")
+  second.click("Less for Insulation")
+  enter(first, "Name", "Loft")
+  expect units_bought(second) == [3, 5, 3, 3, 0, 0, 30] and second.texts(css("h4"))[0] == "Loft"
 }
 
 fn add_supply(tab: BrowserTab, name: Str) {

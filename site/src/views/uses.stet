@@ -3,8 +3,10 @@ import icons { Icon }
 import locale
 import extra/data_table { column }
 import widgets/dialog
+import widgets/toasts
 import ../rules/amounts { Energy, Name }
 import ../rules/office { Fuel, Use }
+import ../rules/project
 import ../state
 import ./number_field { NumberField }
 import ./wording
@@ -92,7 +94,12 @@ action remove(use: Use) {
     accept: "Remove",
     is_destructive: true,
   ) {
-    state.remove_use(use, quotes)
+    state.remove_use(use, quotes) catch project.OutOfDate(_) {
+      toasts.show(
+        "Another tab changed this use or its quotes, so nothing was removed.",
+        kind: :error,
+      )
+    }
   }
 }
 
