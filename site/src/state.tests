@@ -1,4 +1,5 @@
-import test_tabs { open_tab }
+import json
+import test_tabs { BrowserTab, open_tab }
 import ./views/helpers { enter, units_bought }
 
 with test_tabs
@@ -42,4 +43,31 @@ test "Undo can't erase another tab's work" {
   expect first.is_enabled("Undo")
   second.click("Less for Insulation")
   expect first.is_disabled("Undo") and units_bought(first)[0] == 2
+}
+
+fn stored_project(tab: BrowserTab) -> Project {
+  text = tab.stored(:local, "project") else return example_project()
+  read_project(text) else panic("the page stores only projects")
+}
+
+// Saves a plan as another tab would. A tab that's frozen, or waits behind Back, doesn't hear that.
+fn save_elsewhere(tab: BrowserTab, name: Name, is_heard: Bool = false) {
+  var theirs = stored_project(tab)
+  theirs.save_plan(name)
+  tab.store(:local, "project", json.encode(theirs), is_heard: is_heard)
+}
+
+test "Undo can't erase work that this tab didn't hear of" {
+  tab = open_tab("/")
+  tab.click("Less for Insulation")
+  save_elsewhere(tab, "Theirs")
+  tab.click("Undo")
+  expect stored_project(tab).position_of_saved("Theirs") is not none
+}
+
+test "a tab that still shows the example asks before it replaces work that it didn't hear of" {
+  tab = open_tab("/")
+  save_elsewhere(tab, "Theirs")
+  tab.click("Start your own")
+  expect tab.is_visible("Start with an empty office?")
 }
