@@ -71,3 +71,23 @@ test "a tab that still shows the example asks before it replaces work that it di
   tab.click("Start your own")
   expect tab.is_visible("Start with an empty office?")
 }
+
+type Move = change | undo | redo | other_tab_saves(is_heard: Bool)
+
+test "no changes, undos and redos lose what another tab has saved" (moves: List<Move>) {
+  tab = open_tab("/")
+  var plans = example_project().saved_plans.size
+  for at, move in moves {
+    match move {
+      :change => enter(tab, "Budget", "{200_000 + at}")
+      :undo => if tab.is_enabled("Undo") { tab.click("Undo") }
+      :redo => if tab.is_enabled("Redo") { tab.click("Redo") }
+      :other_tab_saves(is_heard) => {
+        save_elsewhere(tab, "Plan {at}", is_heard: is_heard)
+        plans += 1
+      }
+    }
+
+    expect stored_project(tab).saved_plans.size == plans
+  }
+}
