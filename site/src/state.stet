@@ -29,7 +29,18 @@ pub live is_unreadable = @slot.is_unreadable
 pub live can_undo = @history.can_undo()
 pub live can_redo = @history.can_redo()
 
+// A tab that's frozen, or waits behind the Back button, doesn't hear what other tabs save.
+pub fn catch_up() { @slot.read_again() }
+
+task catch_up_on_return {
+  loop {
+    await Window.wait_for(["pageshow", "visibilitychange"])
+    catch_up()
+  }
+}
+
 fn change<E>(make_change: pure fn(edit Project) fails E, drags: Int? = none) fails E {
+  catch_up()
   before = copy @slot.value
   @slot.change(make_change)
   if @slot.value == before { return }
@@ -44,12 +55,14 @@ fn forget_history() {
 }
 
 pub fn step_back() {
+  catch_up()
   var restored = copy @slot.value
   if @history.undo(edit restored) { @slot.set(restored) }
   end_drag()
 }
 
 pub fn step_forward() {
+  catch_up()
   var restored = copy @slot.value
   if @history.redo(edit restored) { @slot.set(restored) }
   end_drag()

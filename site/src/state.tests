@@ -72,14 +72,23 @@ test "a tab that still shows the example asks before it replaces work that it di
   expect tab.is_visible("Start with an empty office?")
 }
 
+test "a tab shows what it missed as soon as the person comes back to it" {
+  tab = open_tab("/")
+  tab.click("Compare")
+  tab.hide()
+  save_elsewhere(tab, "Theirs")
+  tab.show()
+  expect tab.is_visible("Open Theirs")
+}
+
 type Move = change | undo | redo | other_tab_saves(is_heard: Bool)
 
-test "no changes, undos and redos lose what another tab has saved" (moves: List<Move>) {
+test "no changes, undos and redos lose what another tab has saved" (moves: [Move; 8]) {
   tab = open_tab("/")
   var plans = example_project().saved_plans.size
   for at, move in moves {
     match move {
-      :change => enter(tab, "Budget", "{200_000 + at}")
+      :change => tab.click("Less for Solar panels")
       :undo => if tab.is_enabled("Undo") { tab.click("Undo") }
       :redo => if tab.is_enabled("Redo") { tab.click("Redo") }
       :other_tab_saves(is_heard) => {
@@ -90,4 +99,17 @@ test "no changes, undos and redos lose what another tab has saved" (moves: List<
 
     expect stored_project(tab).saved_plans.size == plans
   }
+}
+
+test "changes that can't be stored still build on each other, and can be undone" {
+  tab = open_tab("/")
+  tab.click("Less for Insulation")
+  tab.set_storage_full(true)
+  tab.click("Less for Smart controls")
+  tab.hide()
+  tab.show()
+  tab.click("Less for LED lighting")
+  expect units_bought(tab)[..3] == [3, 4, 2]
+  tab.click("Undo")
+  expect units_bought(tab)[..3] == [3, 4, 3]
 }

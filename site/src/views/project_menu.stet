@@ -44,6 +44,7 @@ pub view ProjectMenu(on.blank) {
 
 // This asks first, unless all that would go is the untouched example.
 fn replace_with(opened: Project, question: Str) -> Bool {
+  state.catch_up()
   if state.current != example_project() {
     detail = "That replaces the energy use, quotes and saved plans that are here now."
     is_agreed =
