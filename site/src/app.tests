@@ -20,3 +20,27 @@ test "clicking and typing at random never breaks the page" {
   tab.click(role(:tab, each("Energy", "Plan", "Compare")))
   tab.run_random_steps(80)
 }
+
+test "while changes can't be stored, the page says so and asks before it's left" {
+  tab = open_tab("/")
+  tab.set_storage_full(true)
+  tab.click("Less for Insulation")
+  tab.click("Dismiss")
+  tab.click("Less for LED lighting")
+  expect tab.screen().contains("This browser isn’t keeping your changes.")
+  tab.reload()
+  expect tab.browser_messages() == ["Leave site?"]
+}
+
+test "the page asks before it's left with a half-filled form" {
+  tab = open_tab("/")
+  (opener, field) = each(
+    ("Add a quote: Use less", "Name"),
+    ("Edit Heat pumps", "Room for"),
+    ("Energy", "Another use"),
+  )
+  tab.click(opener)
+  tab.type(field, "7")
+  tab.reload()
+  expect tab.browser_messages() == ["Leave site?"]
+}
