@@ -9,6 +9,7 @@ import ./views/compare_screen { CompareScreen }
 import ./views/energy_screen { EnergyScreen }
 import ./views/plan_screen { PlanScreen }
 import ./views/project_menu { ProjectMenu }
+import ./views/storage_alerts { StorageAlerts }
 
 table Screen | title: Str {
   energy     | "Energy"
@@ -54,11 +55,7 @@ view Page() {
       </div>
     </header>
     <main>
-      if state.is_unreadable {
-        <p class="alert warning">
-          "What this browser had saved couldn’t be read, so here is the example."
-        </p>
-      }
+      <StorageAlerts/>
       <tabs.Panel id="screens">
         match @screen {
           :energy => <EnergyScreen/>

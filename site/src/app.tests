@@ -1,4 +1,5 @@
 import test_tabs { css, open_tab, role }
+import ./views/helpers { enter, units_bought }
 
 with test_tabs
 
@@ -43,4 +44,21 @@ test "the page asks before it's left with a half-filled form" {
   tab.type(field, "7")
   tab.reload()
   expect tab.browser_messages() == ["Leave site?"]
+}
+
+test "the page is left without a question once everything is stored or canceled" {
+  tab = open_tab("/")
+  tab.set_storage_full(true)
+  tab.click("Less for Insulation")
+  tab.set_storage_full(false)
+  tab.click("Edit Heat pumps")
+  tab.type("Room for", "7")
+  tab.click(each("Cancel", "Save quote"))
+  tab.click("Energy")
+  tab.type("Another use", "Generator")
+  tab.type("Its fuel", "Diesel")
+  enter(tab, "Its yearly use", "100")
+  expect tab.count(css(".alert")) == 0
+  tab.reload()
+  expect tab.browser_messages().is_empty() and units_bought(tab)[0] == 3
 }

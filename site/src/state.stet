@@ -26,6 +26,7 @@ pub live current = @slot.value
 pub live figures = Report(@current.office, @current.plan, @current.target_cut)
 pub live is_example = @current.office == example_project().office
 pub live is_unreadable = @slot.is_unreadable
+pub live is_unsaved = @slot.has_failed
 pub live can_undo = @history.can_undo()
 pub live can_redo = @history.can_redo()
 

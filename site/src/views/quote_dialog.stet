@@ -50,6 +50,7 @@ pub view QuoteDialog(stage: Stage, measure: Measure?, on.close) {
   <AlertDialog class="roomy" aria-label={@title} on.close={on.close()}>
     // allow(unchecked-edit): `save_quote` only replaces the quote that this form began with.
     <form
+      id="quote"
       class="quote"
       on.submit={match stage {
         :use_less => save_saving(form)

@@ -109,6 +109,7 @@ view NewUse() {
   fn add(name: Name, amount: Energy) { state.add_use(name, @fuel, amount) }
 
   <form
+    id="new-use"
     class="new-use"
     on.submit={
       add(form)
