@@ -70,3 +70,13 @@ test "the page says so if what the browser kept can't be read" {
   tab.reload()
   expect tab.has_text(css(".alert"), "couldn’t be read")
 }
+
+test "work that can't be read can be saved to a file, even after new work has replaced it" {
+  tab = open_tab("/")
+  tab.store(:local, "project", "damaged")
+  tab.reload()
+  tab.click("Less for Insulation")
+  tab.click("More")
+  tab.click("Save what couldn’t be read")
+  expect tab.downloads().map(file => file.text()) == ["damaged"]
+}
