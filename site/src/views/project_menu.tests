@@ -80,3 +80,29 @@ test "work that can't be read can be saved to a file, even after new work has re
   tab.click("Save what couldn’t be read")
   expect tab.downloads().map(file => file.text()) == ["damaged"]
 }
+
+type Event = damage | change | reload
+
+test "every text that couldn't be read is offered once, whatever has happened since" {
+  tab = open_tab("/")
+  var damaged = List<Text>(), is_readable = true
+  for at in 0..4 {
+    match each(Event.damage, Event.change, Event.reload) {
+      :damage => if is_readable {
+        damaged.push("damaged {at}")
+        tab.store(:local, "project", "damaged {at}")
+        is_readable = false
+      }
+      :change => {
+        tab.click("Less for Solar panels")
+        is_readable = true
+      }
+      :reload => tab.reload()
+    }
+  }
+
+  tab.click("More")
+  expect tab.is_visible("Save what couldn’t be read") == (damaged.size > 0)
+  if damaged.size > 0 { tab.click("Save what couldn’t be read") }
+  expect tab.downloads().map(file => file.text()).sorted() == damaged
+}
