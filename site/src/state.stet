@@ -10,8 +10,10 @@ import ./rules/quote { Measure, Quote }
 import ./rules/report { Report }
 import ./rules/saved_plan { Order }
 
+const storage_key = "project"
+
 live slot = storage.slot(
-  "project",
+  storage_key,
   example_project(),
   from_text: read_project,
   on.outside_change: forget_history(),
@@ -38,6 +40,17 @@ task catch_up_on_return {
     await Window.wait_for(["pageshow", "visibilitychange"])
     catch_up()
   }
+}
+
+// Every stored text that didn't read as a project. The slot sets one aside before saving over it.
+pub var unreadable_texts = List<Text>()
+
+task find_unreadable_texts {
+  restart on @is_unreadable
+
+  var keys = Storage.keys(:local).filter(key => key.starts_with("{storage_key}.unread"))
+  if @is_unreadable { keys.push(storage_key) }
+  @unreadable_texts = keys.filter_map(key => Storage.get(:local, key))
 }
 
 fn change<E>(make_change: pure fn(edit Project) fails E, drags: Int? = none) fails E {

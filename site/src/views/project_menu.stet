@@ -37,6 +37,9 @@ pub view ProjectMenu(on.blank) {
   <Menu class="icon ghost" aria-label="More">
     view label() { <Icon name={icons.ellipsis}/> }
     <MenuItem on.click={download()}>"Save everything to a file"</MenuItem>
+    if not state.unreadable_texts.is_empty() {
+      <MenuItem on.click={download_unreadable()}>"Save what couldn’t be read"</MenuItem>
+    }
     <MenuItem on.click={start_blank()}>"Start with an empty office"</MenuItem>
     <MenuItem on.click={show_example()}>"Go back to the example"</MenuItem>
   </Menu>
@@ -64,6 +67,10 @@ action show_example() {
 
 fn download() {
   Files.download(File([json.encode(state.current)], "emission-cut-plans.json"))
+}
+
+fn download_unreadable() {
+  for text in state.unreadable_texts { Files.download(File([text], "unreadable-plans.json")) }
 }
 
 action open_file(file: File) {

@@ -17,7 +17,8 @@ pub view StorageAlerts() {
   }
   if state.is_unreadable {
     <p class="alert warning">
-      "What this browser had saved couldn’t be read, so here is the example."
+      "What this browser had saved couldn’t be read, so here is the example. "
+      "The ⋯ menu can put the old text in a file, to mend and open again."
     </p>
   }
 }
