@@ -72,3 +72,20 @@ test "a double click deletes one plan, and Undo brings it back" {
   tab.click("Undo")
   expect names(tab) == ["On the sliders now", "All electric"]
 }
+
+// The lamp saves 48 kWh, which is $7.68 and 16.8 kg.
+test "a small saving's payback isn't thrown off by rounding" {
+  tab = open_tab("/")
+  tab.click("Suggest")
+  tab.click("Put all the money back")
+  tab.click("Add a quote: Use less")
+  tab.type("Name", "Lamp")
+  tab.type("Price per unit", "96")
+  tab.type("Works on", "Lighting")
+  enter(tab, "All the units together save", "0.1")
+  tab.click("One more of Lamp")
+  tab.click("Compare")
+  expect tab.texts(css(".payback"))[0] == "12.5 years"
+  tab.click(role(:tab, "Plan"))
+  expect tab.is_visible("$5,714 per yearly ton")
+}

@@ -79,3 +79,10 @@ test "reordering two savings moves the credit between them, and the total stays"
   expect tab.texts(css(".cut"))[..2] == ["−2.86 t", "−13.45 t"]
   expect headline(tab)[0] == "41.62 t"
 }
+
+// A panel costs $850, and cuts 560 kWh at 0.35 kg each.
+test "a panel costs the same per ton, however many are bought" {
+  tab = open_tab("/")
+  enter(tab, "Money for Solar panels", each("850", "1700", "2550"))
+  expect tab.texts(css("[data-measure='12'] .notes span")) == ["$4,337 per yearly ton"]
+}
