@@ -27,6 +27,8 @@ pub type Carbon = i128
 // Metric tons of CO₂e, as they're shown.
 pub type Tons = Decimal(2)
 
+pub type Years = Decimal(1)
+
 // Rounds to the nearest hundredth of a ton, which is a million of Carbon's units.
 pub fn tons(carbon: Carbon) -> Tons {
   claim -500_000 < result.units * 1_000_000 - carbon <= 500_000

@@ -1,6 +1,6 @@
 // The plan on the sliders and the saved plans, side by side.
 import fields { Fields }
-import ./amounts { Money, Tons }
+import ./amounts { Money, Tons, Years }
 import ./plan { Plan }
 import ./project { Project }
 import ./report { Report }
@@ -17,7 +17,7 @@ pub data Row is Fields {
   running_cost: Int,
   spent: Money,
   // This is none for a plan that doesn't lower the running cost.
-  payback_years: F64?,
+  payback_years: Years?,
 }
 
 // The row has this plan's figures, by the current energy use, rates and target.
@@ -27,6 +27,7 @@ spec fn has_figures_of(row: Row, bought: Plan, current: Project) -> Bool {
     and row.gap == figures.remaining - figures.target
     and row.running_cost == figures.cost
     and row.spent == bought.spent()
+    and row.payback_years == report.payback(current.office, bought)
 }
 
 spec fn shows_saved(row: Row, saved: SavedPlan, current: Project) -> Bool {
@@ -55,7 +56,6 @@ pub fn rows(current: Project) -> List<Row> {
 
 fn row_for(current: Project, bought: Plan, saved: read SavedPlan?) -> Row {
   figures = Report(current.office, bought, current.target_cut)
-  yearly_saving = figures.cost_today - figures.cost
   funded = bought.measures.filter(measure => measure.units() > 0)
   Row {
     saved_id: saved?.id,
@@ -66,10 +66,6 @@ fn row_for(current: Project, bought: Plan, saved: read SavedPlan?) -> Row {
     gap: figures.gap(),
     running_cost: figures.cost,
     spent: bought.spent(),
-    payback_years: if yearly_saving > 0 {
-      F64(bought.spent().units) / 100.0 / F64(yearly_saving)
-    } else {
-      none
-    },
+    payback_years: report.payback(current.office, bought),
   }
 }

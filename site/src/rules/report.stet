@@ -1,5 +1,5 @@
 // The figures that the page shows for a plan.
-import ./amounts { Percent, Tons, tons }
+import ./amounts { Percent, Tons, Years, tons }
 import ./office { Fuel, Office }
 import ./plan { Plan }
 import ./sequence { Outcome, Step }
@@ -146,12 +146,15 @@ spec fn rounds_to(cost: Int, whole_money: Int) -> Bool {
   -50_000 < whole_money * 100_000 - cost <= 50_000
 }
 
-pub fn running_cost(office: Office, outcome: Outcome) -> Int {
-  // It's the bills for the energy that's left, with clean power at its own price, and the upkeep.
-  spec exact = outcome.left.sum(use => bill(office, use.fuel, use.amount))
+// The bills for the energy that's left, with clean power at its own price, and the upkeep.
+spec fn all_bills(office: Office, outcome: Outcome) -> Int {
+  outcome.left.sum(use => bill(office, use.fuel, use.amount))
     + bill(office, :electricity, outcome.drawn - outcome.supplied)
     + outcome.steps.sum(step => upkeep(step) + clean_power_bill(step))
-  claim rounds_to(exact, result)
+}
+
+pub fn running_cost(office: Office, outcome: Outcome) -> Int {
+  claim rounds_to(all_bills(office, outcome), result)
 
   // The sum is kept in the last place of a Tariff, which is a thousandth of a cent.
   var total = outcome.left.sum(use => i128(use.amount) * office.rate(use.fuel).tariff.units)
@@ -163,4 +166,35 @@ pub fn running_cost(office: Office, outcome: Outcome) -> Int {
   }
 
   Int((total + 50_000).floor_div(100_000))
+}
+
+// It's the nearest whole number to `cost / gain`, or none if nothing is gained.
+spec fn is_ratio(shown: Int?, cost: Int, gain: Int) -> Bool {
+  match shown {
+    some(ratio) => gain > 0 and 2 * (ratio * gain - cost).abs() <= gain
+    none => gain <= 0
+  }
+}
+
+// What's spent for each ton of the yearly cut, in whole units of money.
+pub fn Stair.cost_per_ton(self, office: Office) -> Int? {
+  // A cent for each hundredth of a ton, which is a million of Carbon's units, comes to the same.
+  claim is_ratio(result, @step.measure.spent().units * 1_000_000, @step.cut(office))
+
+  if @cut() <= 0 { return none }
+  (@step.measure.spent().units + @cut().units / 2) / @cut().units
+}
+
+// How long the fall in running cost takes to repay what's spent.
+pub fn payback(office: Office, plan: Plan) -> Years? {
+  spec fall = office.uses.sum(use => bill(office, use.fuel, use.amount))
+    - all_bills(office, sequence.run(office, plan))
+
+  // The answer is in tenths of a year, and the fall in thousandths of a cent.
+  claim is_ratio(result?.units, plan.spent().units * 10_000, fall)
+
+  saving = running_cost(office, sequence.run(office, Plan(0)))
+    - running_cost(office, sequence.run(office, plan))
+  if saving <= 0 { return none }
+  Years.units((plan.spent().units + 5 * saving) / (10 * saving))
 }

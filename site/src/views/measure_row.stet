@@ -65,8 +65,8 @@ view Notes(stair: Stair, reach: Money) {
       <span>"Slide to give it some money"</span>
     }
     if stair.cut() < 0 { <span class="danger">"Adds carbon on this grid"</span> }
-    if stair.cut() > 0 {
-      <span>"{wording.whole_money(cost_per_ton(stair))} per yearly ton"</span>
+    if stair.cost_per_ton(state.current.office) is some(cost) {
+      <span>"{wording.whole_money(cost)} per yearly ton"</span>
     }
     if stair.overlap > 0 {
       <span>"{wording.tons(stair.overlap)} lost to overlap"</span>
@@ -74,11 +74,6 @@ view Notes(stair: Stair, reach: Money) {
       <span>"{spare_percent(stair.step)}% not needed"</span>
     }
   </p>
-}
-
-// Money and tons are both kept in hundredths, which cancel.
-fn cost_per_ton(stair: Stair) -> Int {
-  (stair.step.measure.spent().units + stair.cut().units / 2) / stair.cut().units
 }
 
 // How much of the equipment that's bought has no energy left to work on.
