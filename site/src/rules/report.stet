@@ -156,7 +156,13 @@ spec fn all_bills(office: Office, outcome: Outcome) -> Int {
 pub fn running_cost(office: Office, outcome: Outcome) -> Int {
   claim rounds_to(all_bills(office, outcome), result)
 
-  // The sum is kept in the last place of a Tariff, which is a thousandth of a cent.
+  Int((exact_cost(office, outcome) + 50_000).floor_div(100_000))
+}
+
+// The sum is kept in the last place of a Tariff, which is a thousandth of a cent.
+fn exact_cost(office: Office, outcome: Outcome) -> i128 {
+  claim result == all_bills(office, outcome)
+
   var total = outcome.left.sum(use => i128(use.amount) * office.rate(use.fuel).tariff.units)
   total += i128(outcome.drawn - outcome.supplied) * office.rate(:electricity).tariff.units
   for step in outcome.steps {
@@ -165,15 +171,19 @@ pub fn running_cost(office: Office, outcome: Outcome) -> Int {
     if quote.effect is :clean_supply(supply) { total += i128(step.supplied) * supply.tariff.units }
   }
 
-  Int((total + 50_000).floor_div(100_000))
+  total
 }
 
 // It's the nearest whole number to `cost / gain`, or none if nothing is gained.
 spec fn is_ratio(shown: Int?, cost: Int, gain: Int) -> Bool {
   match shown {
-    some(ratio) => gain > 0 and 2 * (ratio * gain - cost).abs() <= gain
+    some(nearest) => gain > 0 and 2 * (nearest * gain - cost).abs() <= gain
     none => gain <= 0
   }
+}
+
+fn ratio(cost: i128, gain: i128) -> Int? {
+  if gain > 0 { Int((cost + gain / 2) / gain) } else { none }
 }
 
 // What's spent for each ton of the yearly cut, in whole units of money.
@@ -181,8 +191,7 @@ pub fn Stair.cost_per_ton(self, office: Office) -> Int? {
   // A cent for each hundredth of a ton, which is a million of Carbon's units, comes to the same.
   claim is_ratio(result, @step.measure.spent().units * 1_000_000, @step.cut(office))
 
-  if @cut() <= 0 { return none }
-  (@step.measure.spent().units + @cut().units / 2) / @cut().units
+  ratio(@step.measure.spent().units * 1_000_000, @step.cut(office))
 }
 
 // How long the fall in running cost takes to repay what's spent.
@@ -193,8 +202,7 @@ pub fn payback(office: Office, plan: Plan) -> Years? {
   // The answer is in tenths of a year, and the fall in thousandths of a cent.
   claim is_ratio(result?.units, plan.spent().units * 10_000, fall)
 
-  saving = running_cost(office, sequence.run(office, Plan(0)))
-    - running_cost(office, sequence.run(office, plan))
-  if saving <= 0 { return none }
-  Years.units((plan.spent().units + 5 * saving) / (10 * saving))
+  before = exact_cost(office, sequence.run(office, Plan(0)))
+  after = exact_cost(office, sequence.run(office, plan))
+  Years.units(try ratio(plan.spent().units * 10_000, before - after))
 }

@@ -10,7 +10,7 @@ test "each measure says what its money buys and cuts" {
     == ["−14.31 t", "−2.00 t", "−4.62 t", "−14.81 t", "0.00 t", "0.00 t", "−5.88 t"]
   expect tab.texts(css("[data-measure='9'] .buys")) == ["3 of 4 at $16,000"]
   expect tab.texts(css("[data-measure='9'] .notes span"))
-    == ["$5,000 unspent", "$3,241 per yearly ton", "2.07 t lost to overlap"]
+    == ["$5,000 unspent", "$3,242 per yearly ton", "2.07 t lost to overlap"]
   expect tab.texts(css("[data-measure='10'] .notes")) == ["Slide to give it some money"]
   expect tab.texts(css("[data-measure='11'] .notes")) == ["A unit costs $11,950 more than is free"]
 }
