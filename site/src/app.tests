@@ -62,3 +62,10 @@ test "the page is left without a question once everything is stored or canceled"
   tab.reload()
   expect tab.browser_messages().is_empty() and units_bought(tab)[0] == 3
 }
+
+test "a slider that's reached by Tab isn't hidden under the figures that stay in view" {
+  tab = open_tab("/")
+  tab.resize(1000, 600)
+  while not tab.is_focused("Slide money to Electric water heater") { tab.press("tab") }
+  expect not tab.bounding_box(css(":focus")).overlaps(tab.bounding_box(css(".ticker")))
+}
