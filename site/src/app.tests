@@ -69,3 +69,17 @@ test "a slider that's reached by Tab isn't hidden under the figures that stay in
   while not tab.is_focused("Slide money to Electric water heater") { tab.press("tab") }
   expect not tab.bounding_box(css(":focus")).overlaps(tab.bounding_box(css(".ticker")))
 }
+
+test "no measure's control is hidden when it gets the focus, going either way" {
+  set_time_limit(120s)
+  tab = open_tab("/")
+  (width, cover) = each((360, ".ticker"), (1000, ".ticker"), (1366, ".top"))
+  tab.resize(width, 600)
+  tab.focus("Add a quote: Use less")
+  for (key, last) in [("tab", "Money for Solar panels"), ("shift+tab", "Add a quote: Use less")] {
+    while not tab.is_focused(last) {
+      tab.press(key)
+      expect not tab.bounding_box(css(":focus")).overlaps(tab.bounding_box(css(cover)))
+    }
+  }
+}
