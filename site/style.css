@@ -18,6 +18,10 @@
 .stage-clean_supply { --stage: light-dark(#cc8400, #f2b93b) }
 
 html, body { background: var(--page) }
+
+/* The focus keeps clear of the budget and the ticker, which stay in view on the Plan screen. */
+html { scroll-padding-block: 8rem 4rem }
+
 h2 { font-size: 1.05rem }
 hgroup p { margin-top: .15rem; color: var(--muted-foreground); font-size: .875rem }
 
