@@ -1,4 +1,6 @@
+import json
 import test_tabs { BrowserTab, css, open_tab, role }
+import ../rules/example { example_project }
 import ./helpers { enter, headline, units_bought }
 
 with test_tabs
@@ -143,4 +145,17 @@ fn add_supply(tab: BrowserTab, name: Str) {
   tab.type("Name", name)
   tab.type("Price per unit", "900")
   enter(tab, "One unit supplies", "500")
+}
+
+test "a quote whose use goes at the very moment of saving is refused, and stays in its form" {
+  tab = open_tab("/")
+  tab.click("Edit Insulation")
+  tab.type("Name", "Loft")
+  var theirs = example_project()
+  heating = copy theirs.office.uses[0]
+  theirs.remove_use(heating, theirs.quotes_for(heating))
+  tab.store(:local, "project", json.encode(theirs), is_heard: false)
+  tab.click("Save quote")
+  expect tab.is_visible("That use has just been removed. Choose another.")
+  expect tab.value("Name") == "Loft"
 }
