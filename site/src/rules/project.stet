@@ -112,6 +112,9 @@ pub fn Project.remove_use(edit self, seen: Use, seen_quotes: [Quote]) {
       and @plan.measures == (old @plan.measures).filter(it => it.quote.use_id() != seen.id)
   }
 
+  claim @saved_plans == old @saved_plans and @office.rates == old @office.rates
+  claim @plan.budget == old @plan.budget
+
   // Nothing is lost that the person wasn't shown.
   claim every use in old @office.uses { use == seen or @office.uses.has(use) }
   claim every other in old @plan.measures {
@@ -150,6 +153,15 @@ pub fn Project.save_quote(edit self, seen: Measure?, quote: Quote) {
   claim if fails { identical(self, old self) } else { @plan.measures.any(it => it.quote == quote) }
   claim keeps_unseen(@plan, old @plan, seen)
 
+  // An edited quote keeps its money, and the id by which saved plans know it.
+  claim every was in old @plan.measures {
+    if succeeds and seen is some(shown) and has_same_quote(was, shown) {
+      any now in @plan.measures {
+        now.id == was.id and now.quote == quote and now.money == min(was.money, quote.full_cost())
+      }
+    }
+  }
+
   if not has_use_for(@office.uses, quote) { fail UnknownUse {} }
   if seen is some(shown) and @still_has(shown) {
     @plan.put_quote(shown.id, quote)
@@ -160,6 +172,7 @@ pub fn Project.save_quote(edit self, seen: Measure?, quote: Quote) {
 
 pub fn Project.remove_quote(edit self, seen: Measure) {
   claim succeeds == any measure in old @plan.measures { has_same_quote(measure, seen) }
+  claim if succeeds { @plan.position_of(seen.id) is none }
   claim keeps_unseen(@plan, old @plan, seen)
 
   if not @still_has(seen) { fail OutOfDate {} }
@@ -192,6 +205,10 @@ pub fn Project.save_plan(edit self, name: Name) {
     is_named(saved, name) and saved.orders == saved_plan.orders_of(@plan)
   }
 
+  // A name that's taken doesn't get a second plan.
+  spec is_taken = (old @saved_plans).any(saved => is_named(saved, name))
+  claim @saved_plans.size == old @saved_plans.size + (if is_taken { 0 } else { 1 })
+
   // No plan with another name is lost or changed.
   claim every at, saved in old @saved_plans { is_named(saved, name) or @saved_plans[at] == saved }
 
@@ -204,7 +221,11 @@ pub fn Project.save_plan(edit self, name: Name) {
   }
 }
 
-pub fn Project.delete_plan(edit self, id: Int) { @saved_plans.retain(saved => saved.id != id) }
+pub fn Project.delete_plan(edit self, id: Int) {
+  claim @saved_plans == (old @saved_plans).filter(saved => saved.id != id)
+
+  @saved_plans.retain(saved => saved.id != id)
+}
 
 // Returns none for text that isn't a project, or that breaks a claim of Project or of its parts.
 pub fn read_project(text: Str) -> Project? { json.try_decode<Project>(text) }

@@ -8,7 +8,12 @@ import ./sequence { Outcome, Step }
 // `overlap` is the further cut that it would make alone, which earlier measures have made already.
 pub data Stair { step: Step, from: Tons, to: Tons, overlap: Tons }
 
-pub fn Stair.cut(self) -> Tons { @from - @to }
+pub fn Stair.cut(self) -> Tons {
+  // A stair's label is its height, so the labels add up as Report claims that the heights do.
+  claim @to + result == @from
+
+  @from - @to
+}
 
 // The costs are for a year's energy and upkeep, in whole units of money.
 pub type Report {
@@ -36,7 +41,11 @@ spec fn level_after(start: Tons, stairs: [Stair]) -> Tons { stairs.last()?.to el
 
 pub fn Report.cut(self) -> Tons { @today - @remaining }
 
-pub fn Report.target_cut(self) -> Tons { @today - @target }
+pub fn Report.target_cut(self) -> Tons {
+  claim @target + result == @today
+
+  @today - @target
+}
 
 // How far the plan falls short of the target. It's negative if the plan goes beyond it.
 pub fn Report.gap(self) -> Tons { @remaining - @target }
