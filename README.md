@@ -17,6 +17,14 @@ Changes can be undone, and everything can be saved to a file and opened elsewher
 
 site/src/rules has the arithmetic and its claims, site/src/state.stet has the saved project and its history, and site/src/views draws them.
 
+## Questions for the owner
+
+- **Should a saved plan keep the order of its measures?** It keeps only its units. So if two switches share a use, or two supplies have power to spare, dragging one past the other changes saved plans' figures too, with no mark.
+- **Should clean power be matched by the season?** It's balanced over a year, which lets summer's solar run winter's heat pumps, and can show a target as met too soon.
+- **Should changing a fuel's unit convert its numbers?** The page only warns. Someone who picks kWh for gas, and leaves the factor for therms, overstates its emissions about 29 times.
+- **Should the last minute's changes outlast a killed browser?** They may not. Stet's `:unsent` storage would keep them, but stored projects would have to move there, and an older build wouldn't find them.
+- **Should more edits by hand be refused?** Those that are accepted are listed below. Refusing one makes the whole project unreadable.
+
 ## What's proved
 
 These hold for every office, quote and budget, whenever a calculation finishes. The proofs stop at the edge of site/src/rules: that a control calls the right rule, and that the page draws its answer, is only tested.
@@ -28,14 +36,15 @@ These hold for every office, quote and budget, whenever a calculation finishes. 
 | A measure that's slid gets the sum that's asked for, as far as its quote and the unspent money allow. That never changes what another buys. | plan.stet |
 | A smaller budget takes back no more money than it must: leftovers first, and then from the last measures. If it covers what's spent, no unit is lost. | plan.stet |
 | Adding, editing, removing or moving a quote leaves the other measures their quotes, their money and their order. An edited quote keeps its money, up to its full cost. Removing a use removes just the quotes that work on it. | plan.stet, project.stet |
+| Saving or removing a quote, or removing a use, loses no quote or use but those that its dialog showed, whatever another tab has done since. | project.stet |
 | Each measure acts once, in sequence: using less, then switching fuels, then cleaning the supply. | plan.stet, sequence.stet |
 | A measure saves, draws and supplies just what its whole units are quoted to, from the use that it names and the energy that earlier measures leave. Leftover money adds nothing. | sequence.stet |
 | No energy is saved twice. For each use, what the measures save and what's left add up to today's use, and no measure takes more than is left. Clean power only counts against electricity that's still needed. | sequence.stet |
 | The measures' savings add up to the total cut, which is today's emissions less those of the energy that's left, by your own factors. It's never more than the office emits. | office.stet, sequence.stet |
 | The chart's stairs are the plan's own steps. The first starts at today's level, each other one where the last ended, and the last ends at what remains. So they still add up once they're rounded, and rounding moves each by less than 0.01 t. | report.stet |
-| The target and each measure's overlap are right to the nearest 0.01 t, and the running cost to the nearest whole unit of money. | report.stet |
-| Saving a plan keeps the units that it buys, and changes no plan with another name. It never comes back with more, and comes back unit for unit if it still fits. A measure that's still quoted only gets fewer for lack of room, or of money once the earlier ones are paid for. | project.stet, saved_plan.stet |
-| Each plan that's compared has its own cut, distance from the target, running cost and spending. A saved one is marked as cut back just when it buys less than was saved. | comparison.stet |
+| The target and each measure's overlap are right to the nearest 0.01 t, the running cost and each cost per ton to the nearest whole unit of money, and the payback to the nearest tenth of a year. | report.stet |
+| Saving a plan keeps the units that it buys, and changes no plan with another name. Deleting one leaves the rest. A saved plan never comes back with more, and comes back unit for unit if it still fits. A measure that's still quoted only gets fewer for lack of room, or of money once the earlier ones are paid for. | project.stet, saved_plan.stet |
+| Each plan that's compared has its own cut, distance from the target, running cost, spending and payback. A saved one is marked as cut back just when it buys less than was saved. | comparison.stet |
 | The search for a suggestion keeps the budget and the quotes, and never ends on a plan that's worse for the aim than its start. Asked to meet a target that's already met, it stays on target and spends no more. | suggest.stet |
 | No change can make a project that breaks the rules which are checked on reading, below. | plan.stet, project.stet |
 
@@ -43,15 +52,15 @@ These hold for every office, quote and budget, whenever a calculation finishes. 
 
 - Each number and name that's entered is checked against its limits.
 - A file or a browser's saved text is checked against those limits each time that it's read. It's also refused if it's over budget, has measures out of sequence, repeats an id or has one that wasn't given out, has a quote for a missing use or two orders for one measure, or measures electricity in anything but kWh.
-- Other edits by hand are accepted, even if the page wouldn't make them. Two plans with one name change no figure. A `next_id` at the very top of Int's range makes adding anything fail, and loses nothing.
+- Other edits by hand are accepted, even if the page wouldn't make them. A misspelled part that has a default, such as `rates`, is read as that default. If two plans have one name, saving under it replaces the first. A `next_id` at the very top of Int's range makes adding anything fail, and loses nothing.
 
 ## What's only tested
 
-- The payback, the total overlap, and the figures that a view works out for itself, such as the cost per ton. These are compared with answers that were worked out by hand, as are the proved formulas.
+- The total overlap, Compare's lists of purchases, and the figures that a view works out for itself, such as the percentage cut. These are compared with answers that were worked out by hand, as are the proved formulas.
 - That a calculation always finishes, which is tried on very large entries and on random edits.
 - That a project reads back from its text as it was written.
-- How good a suggestion is. The search may miss the best plan, though in the tests it matches an exhaustive one.
-- That project.stet's short methods, such as those that slide by id, rename a use or delete a plan, make the change that's asked for.
+- How good a suggestion is. It matches an exhaustive search in the tests, but not always: over 150 variations of the example, it missed the biggest cut in 11, by 1.7% at most.
+- That project.stet's short methods, such as those that slide by id or rename a use, make the change that's asked for.
 - Everything that the page draws and does, with undo, two open tabs and a phone's screen.
 
 ## What the brief left open
@@ -66,7 +75,9 @@ These hold for every office, quote and budget, whenever a calculation finishes. 
 - The running cost is the year's energy bills and upkeep. Payback divides what's spent by the fall in that cost, with no interest or inflation.
 - A saved plan keeps the units that it buys, and is judged by your current figures. If it no longer fits the budget or the quotes, it's shown cut back, and says so.
 - Changing a unit or the currency converts nothing.
-- If two tabs edit the same quote at once, the later save is added as a new quote. A quote or a use isn't removed if another tab has changed it since its dialog opened. If one removes a use while the other edits a quote for it, that quote can't be saved until it's given another. A change in another tab clears this one's undo history, and so does a reload.
+- If two tabs edit the same quote at once, the later save is added as a new quote. A quote or a use isn't removed if another tab has changed it since its dialog opened. If one removes a use while the other edits a quote for it, that quote can't be saved until it's given another. A change in another tab clears this one's undo history, and so does a reload. If two tabs save within a few milliseconds, one change may be lost.
+- The browser asks before the page is left with a half-filled quote or new use, or with changes that it couldn't store. Escape cancels a quote's form. Any other field is saved at Enter, or when the focus leaves it.
+- If the stored project can't be read, the page shows the example. From then on, the ⋯ menu can save the old text to a file.
 
 ## Stet's parts
 
