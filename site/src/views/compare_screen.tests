@@ -22,7 +22,7 @@ test "plans are compared by cut, distance and running cost" {
   expect tab.attribute(css("{solar_row} .cut .mark"), "style") == "left: 100%;"
   expect tab.texts(css(".legend li")) == ["Target cut, 46.50 t", "Today’s running cost, $42,800"]
 
-  tab.click(role(:button, "Running cost"))
+  tab.click(role(:button, each("Running cost", "Pays back in")))
   expect names(tab) == ["Solar first", "On the sliders now", "All electric"]
 }
 
