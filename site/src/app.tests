@@ -83,3 +83,12 @@ test "no measure's control is hidden when it gets the focus, going either way" {
     }
   }
 }
+
+test "typing in the budget, which stays in view, doesn't scroll the measures" {
+  tab = open_tab("/")
+  tab.resize(1366, 600)
+  tab.focus("Money for Solar panels")
+  place = tab.bounding_box("Money for Solar panels")
+  tab.press_in("Budget", "0")
+  expect tab.bounding_box("Money for Solar panels") == place
+}
