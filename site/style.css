@@ -19,8 +19,8 @@
 
 html, body { background: var(--page) }
 
-/* The focus keeps clear of the budget and the ticker, which stay in view on the Plan screen. */
-html { scroll-padding-block: 8rem 4rem }
+/* The focus keeps clear of the ticker, which stays in view on the Plan screen. */
+html { scroll-padding-bottom: 4rem }
 
 h2 { font-size: 1.05rem }
 hgroup p { margin-top: .15rem; color: var(--muted-foreground); font-size: .875rem }

@@ -11,4 +11,5 @@ hgroup { flex: 1 1 18rem }
   /* The money and the chart stay in view while the measures scroll. */
   .top { position: sticky; top: 0; z-index: 2; grid-column: 1 / -1; margin-block: -.5rem; padding-block: .5rem; background: var(--page) }
   .results { position: sticky; top: 7.15rem }
+  .planning :global(.measures :is(input, button)) { scroll-margin-top: 8rem }
 }
