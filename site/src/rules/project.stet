@@ -152,6 +152,7 @@ pub fn Project.save_quote(edit self, seen: Measure?, quote: Quote) {
   claim succeeds == has_use_for(old @office.uses, quote)
   claim if fails { identical(self, old self) } else { @plan.measures.any(it => it.quote == quote) }
   claim keeps_unseen(@plan, old @plan, seen)
+  claim @office == old @office and @saved_plans == old @saved_plans
 
   // An edited quote keeps its money, and the id by which saved plans know it.
   claim every was in old @plan.measures {
@@ -174,6 +175,7 @@ pub fn Project.remove_quote(edit self, seen: Measure) {
   claim succeeds == any measure in old @plan.measures { has_same_quote(measure, seen) }
   claim if succeeds { @plan.position_of(seen.id) is none }
   claim keeps_unseen(@plan, old @plan, seen)
+  claim @office == old @office and @saved_plans == old @saved_plans
 
   if not @still_has(seen) { fail OutOfDate {} }
   @plan.remove(seen.id)
