@@ -89,3 +89,76 @@ test "a small saving's payback isn't thrown off by rounding" {
   tab.click(role(:tab, "Plan"))
   expect tab.is_visible("$5,714 per yearly ton")
 }
+
+// Saves three heat pumps and a boiler both ways round, and leaves the boiler first.
+fn open_with_both_orders() -> BrowserTab {
+  tab = open_tab("/")
+  tab.click("Suggest")
+  tab.click("Put all the money back")
+  tab.click("Add a quote: Switch fuels")
+  tab.type("Name", "Electric boiler")
+  tab.type("Price per unit", "5000")
+  tab.type("One unit replaces up to", "9000")
+  enter(tab, "And for that it draws", "240000")
+  enter(tab, "Money for Heat pumps", "48000")
+  tab.click("One more of Electric boiler")
+  tab.click("Save plan")
+  enter(tab, "Plan name", "Pumps first")
+  tab.focus(css("li:has([data-measure='15']) > button"))
+  for key in ["space", "up", "up", "up", "space"] { tab.press(key) }
+  tab.click("Save plan")
+  enter(tab, "Plan name", "Boiler first")
+  tab
+}
+
+// What Compare shows for the plans that were saved after the example's own.
+fn added_plans(tab: BrowserTab) -> List<Text> {
+  tab.click(role(:tab, "Compare"))
+  cells = tab.texts(css(".title b, .title b + small, .cut b, .gap, .cost b, .spent"))
+  List.filled_by(cells.size / 6, row => cells[row * 6..row * 6 + 6].join(" | "))[3..]
+}
+
+test "a saved plan keeps its order after a drag, a reload and a trip through a file" {
+  both: List<Text> = [
+    "Pumps first | Heat pumps ×3, Electric boiler ×1 | 7.80 t | 38.70 t short | $47,990 | $53,000",
+    "Boiler first | Electric boiler ×1, Heat pumps ×3 | -36.30 t | 82.80 t short | $68,150 | $53,000",
+  ]
+  tab = open_with_both_orders()
+  expect added_plans(tab) == both
+  tab.reload()
+  expect added_plans(tab) == both
+
+  tab.click("More")
+  tab.click("Save everything to a file")
+  home = open_tab("/", browser: "home")
+  home.add_file("plans.json", "application/json", tab.downloads()[0].body)
+  home.type(css("input[type=file]"), "plans.json")
+  expect added_plans(home) == both
+}
+
+test "opening a plan brings back its order with its money, and one Undo takes back both" {
+  tab = open_with_both_orders()
+  switches = css(".stage-switch_fuel h4")
+  tab.click("Less for Heat pumps")
+  tab.click("Compare")
+  tab.click("Open Pumps first")
+  expect tab.texts(switches)
+    == ["Heat pumps", "Electric boiler", "Electric water heater", "Electric cars"]
+  expect tab.texts(css(".cut"))[3..5] == ["−16.87 t", "+9.07 t"]
+  expect headline(tab) == ["7.80 t", "38.70 t short", "$47,990"]
+  tab.click("Undo")
+  expect tab.texts(switches)
+    == ["Electric boiler", "Heat pumps", "Electric water heater", "Electric cars"]
+  expect units_bought(tab) == [0, 0, 0, 1, 2, 0, 0, 0]
+}
+
+test "a plan that's cut back is paid for in its own order" {
+  tab = open_with_both_orders()
+  enter(tab, "Budget", "50000")
+  expect added_plans(tab) == [
+    "Pumps first | Heat pumps ×3 | 16.87 t | 29.63 t short | $41,765 | $48,000",
+    "Boiler first | Electric boiler ×1, Heat pumps ×2 | -36.30 t | 82.80 t short | $68,000 | $37,000",
+  ]
+  expect tab.count(css("tr:has([aria-label='Open Pumps first']) .warning")) == 1
+  expect tab.count(css("tr:has([aria-label='Open Boiler first']) .warning")) == 1
+}
