@@ -125,3 +125,43 @@ test "after any edits, every plan can be worked out and the project reads back" 
   expect Report(project.office, project.plan, 50).stairs.all(stair => stair.to >= 0)
   expect read_project(json.encode(project)) == project
 }
+
+type Place = Int where 0 <= it <= 9
+type Thousands = Int where 0 <= it <= 120
+
+// Each drag takes the measure at one place to just before another, or else last.
+fn Project.drag(edit self, drags: [(Place, Place)]) {
+  for (from, to) in drags {
+    id = @plan.measures.get(from)?.id else continue
+    @reorder(id, @plan.measures.get(to)?.id)
+  }
+}
+
+// The example, with a boiler that competes with its heat pumps, and a plan that buys both.
+fn with_rivals(drags: [(Place, Place)]) -> Project {
+  var project = example_project()
+  project.apply(:add_switch(1, 90, 2400))
+  project.drag(drags)
+  project.save_plan("Rivals")
+  project
+}
+
+test "no drag changes a saved plan, and opening one gives what Compare showed" (
+  before_saving: [(Place, Place); 4],
+  changes: List<Edit>,
+  budget: Thousands,
+  drags: [(Place, Place); 4],
+) {
+  var project = with_rivals(before_saving)
+  for change in changes { project.apply(change) }
+  project.set_budget(Money.units(budget * 100_000))
+  shown = comparison.rows(project)
+  project.drag(drags)
+  expect comparison.rows(project)[1..] == shown[1..]
+
+  for at, saved in copy project.saved_plans {
+    project.buy(saved.orders)
+    expect comparison.rows(project)[0]
+      == comparison.Row { ..shown[at + 1], saved_id: none, name: shown[0].name, is_cut_back: false }
+  }
+}
