@@ -8,7 +8,7 @@ import ./rules/office { Fuel, Rate, Use }
 import ./rules/project { Currency, Project, read_project }
 import ./rules/quote { Measure, Quote }
 import ./rules/report { Report }
-import ./rules/saved_plan { Order }
+import ./rules/saved_plan { Order, SavedPlan }
 
 const storage_key = "project"
 
@@ -121,6 +121,8 @@ pub fn remove_quote(seen: Measure) { change(it => it.remove_quote(seen)) }
 pub fn reorder(id: Int, before: Int?) { change(it => it.reorder(id, before)) }
 
 pub fn save_plan(name: Name) { change(it => it.save_plan(name)) }
+
+pub fn open_plan(saved: SavedPlan) { change(it => it.open_plan(saved)) }
 
 pub fn delete_plan(id: Int) { change(it => it.delete_plan(id)) }
 

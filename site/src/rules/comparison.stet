@@ -31,7 +31,7 @@ spec fn has_figures_of(row: Row, bought: Plan, current: Project) -> Bool {
 }
 
 spec fn shows_saved(row: Row, saved: SavedPlan, current: Project) -> Bool {
-  bought = saved_plan.filled(current.plan, saved.orders)
+  bought = saved.opened(current.plan)
   row.saved_id == saved.id
     and row.name == saved.name
     and has_figures_of(row, bought, current)
@@ -48,7 +48,7 @@ pub fn rows(current: Project) -> List<Row> {
 
   var all: List<Row> = [row_for(current, current.plan, none)]
   for saved in current.saved_plans {
-    all.push(row_for(current, saved_plan.filled(current.plan, saved.orders), saved))
+    all.push(row_for(current, saved.opened(current.plan), saved))
   }
 
   all

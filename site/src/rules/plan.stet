@@ -262,6 +262,53 @@ pub fn Plan.reorder(edit self, id: Int, before: Int?) {
   proof sorting_keeps_place(@measures, unsorted, id, before)
 }
 
+// Both are in the list and in one stage, and the list has `second` ahead of `first`.
+fn is_out_of_order(first: Measure, second: Measure, ids: [Int]) -> Bool {
+  stage_rank(first) == stage_rank(second)
+    and ids.find(first.id) is some(first_at)
+    and ids.find(second.id) is some(second_at)
+    and second_at < first_at
+}
+
+spec fn is_arranged_up_to(measures: [Measure], end: Int, ids: [Int]) -> Bool {
+  every j in 0..end {
+    every i in 0..j { not is_out_of_order(measures[i], measures[j], ids) }
+  }
+}
+
+// Within each stage, the measures that have these ids are in that order.
+pub spec fn follows(measures: [Measure], ids: [Int]) -> Bool {
+  every j, later in measures {
+    every i in 0..j {
+      if stage_rank(measures[i]) == stage_rank(later)
+          and ids.has(measures[i].id)
+          and ids.has(later.id) {
+        appears_before(ids, measures[i].id, later.id)
+      }
+    }
+  }
+}
+
+// Within each stage, these measures take the places that they hold between them, in this order.
+pub fn Plan.arrange(edit self, ids: [Int]) {
+  claim @budget == old @budget and is_permutation(@measures, old @measures)
+  claim follows(@measures, ids)
+  claim every at, other in old @measures { ids.has(other.id) or @measures[at] == other }
+
+  for later in 0..@measures.size {
+    invariant is_arranged_up_to(@measures, later, ids)
+
+    for earlier in 0..later {
+      invariant is_arranged_up_to(@measures, later, ids)
+      invariant every i in 0..earlier { not is_out_of_order(@measures[i], @measures[later], ids) }
+
+      if is_out_of_order(@measures[earlier], @measures[later], ids) {
+        @measures.swap(earlier, later)
+      }
+    }
+  }
+}
+
 spec fn is_in_stages(measures: [Measure]) -> Bool {
   every j, later in measures {
     every i in 0..j { stage_rank(measures[i]) <= stage_rank(later) }

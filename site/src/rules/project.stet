@@ -189,8 +189,15 @@ pub fn Project.slide(edit self, id: Int, money: Money) {
   if @plan.position_of(id) is some(at) { @plan.slide(at, max(money, 0)) }
 }
 
-// Sets the sliders to buy just these.
+// Sets the sliders to buy just these, and leaves the measures where they are.
 pub fn Project.buy(edit self, orders: [Order]) { @plan = saved_plan.filled(@plan, orders) }
+
+pub fn Project.open_plan(edit self, saved: SavedPlan) {
+  // Compare has the figures of this very plan, and nothing else that they depend on changes.
+  claim identical(self, Project { ..old self, plan: saved.opened(old @plan) })
+
+  @plan = saved.opened(@plan)
+}
 
 pub fn Project.position_of_saved(self, name: Str) -> Size? {
   @saved_plans.find_where(saved => unicode.name_key(saved.name) == unicode.name_key(name))

@@ -110,7 +110,7 @@ fn Project.apply(edit self, change: Edit) {
     }
     :set_amount(id, amount) => @set_amount(id, amount)
     :save_plan(name) => @save_plan(name)
-    :open_plan(id) => for saved in @saved_plans.filter(it => it.id == id) { @buy(saved.orders) }
+    :open_plan(id) => for saved in @saved_plans.filter(it => it.id == id) { @open_plan(saved) }
     :delete_plan(id) => @delete_plan(id)
   }
 }
@@ -160,7 +160,7 @@ test "no drag changes a saved plan, and opening one gives what Compare showed" (
   expect comparison.rows(project)[1..] == shown[1..]
 
   for at, saved in copy project.saved_plans {
-    project.buy(saved.orders)
+    project.open_plan(saved)
     expect comparison.rows(project)[0]
       == comparison.Row { ..shown[at + 1], saved_id: none, name: shown[0].name, is_cut_back: false }
   }

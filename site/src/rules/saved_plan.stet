@@ -1,8 +1,8 @@
-// A plan that's kept for comparing. It holds only what the plan buys, so that every plan is judged
-// by the same, current, figures.
+// A plan that's kept for comparing. It holds only what the plan buys, in the order in which those
+// measures act, so that every plan is judged by the same, current, figures.
 import json { Json }
 import ./amounts { Name, UnitLimit }
-import ./plan { Plan, buys_the_same, has_same_terms, total_money }
+import ./plan { Plan, buys_the_same, follows, has_same_quote, has_same_terms, total_money }
 import ./quote { Measure }
 
 pub data Order is Json { measure_id: Int, units: UnitLimit }
@@ -148,6 +148,29 @@ pub proof fn reopens_as_saved(saved: Plan, current: Plan) {
   claim if filled(current, orders_of(saved)) returns opened {
     every at, measure in saved.measures { buys_the_same(opened.measures[at], measure) }
   }
+}
+
+fn SavedPlan.measure_ids(self) -> List<Int> { @orders.map(order => order.measure_id) }
+
+// The plan that Compare shows and Open brings back. It's put in its own order before it's paid for.
+pub fn SavedPlan.opened(self, current: Plan) -> Plan {
+  claim result.budget == current.budget and result.measures.size == current.measures.size
+  claim every measure in result.measures {
+    any was in current.measures { has_same_quote(measure, was) }
+  }
+
+  claim follows(result.measures, @measure_ids())
+  claim every at, other in current.measures {
+    @measure_ids().has(other.id) or result.measures[at].id == other.id
+  }
+
+  claim every at, measure in result.measures {
+    is_within_order(measure, @orders) and has_all_it_can(result, at, @orders)
+  }
+
+  var arranged = copy current
+  arranged.arrange(@measure_ids())
+  filled(arranged, @orders)
 }
 
 pub fn SavedPlan.is_filled_by(self, bought: Plan) -> Bool {

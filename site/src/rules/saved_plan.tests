@@ -50,3 +50,25 @@ test "a saved plan buys no more at a lower price, and no more than there's room 
   bought = filled(current, saved.orders)
   expect units_in(bought) == [2, 2, 1] and not saved.is_filled_by(bought)
 }
+
+fn saving(ids: [Int]) -> SavedPlan {
+  SavedPlan { id: 9, name: "Saved", orders: ids.map(id => Order { measure_id: id, units: 1 }) }
+}
+
+fn ids_in(bought: Plan) -> List<Int> { bought.measures.map(measure => measure.id) }
+
+test "a plan's measures share out the places that they hold, and the others stay put" {
+  current = buying([insulation, insulation, solar, solar, solar, solar, solar].map(it => (it, 1)))
+
+  // The quote with the id 8 has been removed.
+  bought = saving([1, 0, 6, 8, 2, 4]).opened(current)
+  expect ids_in(bought) == [1, 0, 6, 3, 2, 5, 4] and units_in(bought) == [1, 1, 1, 0, 1, 0, 1]
+  expect ids_in(saving([]).opened(current)) == [0, 1, 2, 3, 4, 5, 6]
+}
+
+test "the stages act and are paid for in sequence, even if a file lists them backward" {
+  var current = sample()
+  current.set_budget(500)
+  bought = saving([2, 1, 0]).opened(current)
+  expect ids_in(bought) == [0, 1, 2] and units_in(bought) == [1, 1, 0]
+}

@@ -111,7 +111,7 @@ fn payback(row: Row) -> Text {
 
 view Actions(saved: SavedPlan, on.open) {
   fn open() {
-    state.buy(saved.orders)
+    state.open_plan(saved)
     toasts.show("The sliders now show “{saved.name}”.")
     on.open()
   }

@@ -162,3 +162,12 @@ test "a plan that's cut back is paid for in its own order" {
   expect tab.count(css("tr:has([aria-label='Open Pumps first']) .warning")) == 1
   expect tab.count(css("tr:has([aria-label='Open Boiler first']) .warning")) == 1
 }
+
+test "a suggestion keeps the order that's shown" {
+  tab = open_with_both_orders()
+  tab.click("Suggest")
+  tab.click("Cut the most carbon")
+  expect tab.texts(css(".stage-switch_fuel h4"))
+    == ["Electric boiler", "Heat pumps", "Electric water heater", "Electric cars"]
+  expect units_bought(tab) == [4, 10, 6, 0, 2, 1, 0, 40]
+}
