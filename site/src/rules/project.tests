@@ -33,6 +33,14 @@ test "text that breaks a rule is refused" {
   expect read_project(text.replace(sound, damaged)) is none
 }
 
+test "a name that the planner doesn't know is refused, in any object of the text" {
+  text = json.encode(example_project())
+  for at, byte in text.bytes {
+    if byte != '{' { continue }
+    expect read_project(text[..at + 1] + `"note":1,` + text[at + 1..]) is none
+  }
+}
+
 test "removing a use removes its quotes, and frees their money" {
   var project = example_project()
   project.apply(:remove_use(project.office.uses[0].id))

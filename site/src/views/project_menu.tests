@@ -64,6 +64,40 @@ test "a file whose quote works on a missing use is refused" {
   expect tab.is_disabled("Undo")
 }
 
+test "a file or a stored text with a misspelled name is refused" {
+  tab = open_tab("/")
+  (right, wrong) =
+    each((`"rates"`, `"ratse"`), (`"saved_plans"`, `"saved_plan"`), (`"upkeep":150`, `"upkep":150`))
+  damaged = json.encode(example_project()).replace(right, wrong)
+  tab.add_file("plans.json", "application/json", damaged.bytes)
+  tab.type(css("input[type=file]"), "plans.json")
+  expect headline(tab) == ["41.62 t", "4.88 t short", "$32,710"] and tab.is_disabled("Undo")
+  expect tab.is_visible("That file wasn’t saved by this planner, or has been damaged.")
+
+  tab.store(:local, "project", damaged)
+  tab.reload()
+  expect tab.has_text(css(".alert"), "couldn’t be read")
+}
+
+// The page saved this before it kept a plan's order, converted units or refused unknown names.
+const first_version: [u8] = embed "golden/first_version.json"
+
+test "what the first version saved still opens, with each plan in the order that was stored" {
+  tab = open_tab("/")
+  if each(true, false) {
+    tab.add_file("plans.json", "application/json", first_version)
+    tab.type(css("input[type=file]"), "plans.json")
+  } else {
+    tab.store(:local, "project", first_version.utf8_lossy())
+  }
+
+  tab.click("Compare")
+  expect tab.texts(css(".cut b")) == ["-36.30 t", "32.76 t", "31.92 t", "7.80 t", "-36.30 t"]
+  tab.click("More")
+  tab.click("Save everything to a file")
+  expect tab.downloads()[0].body == first_version
+}
+
 test "the page says so if what the browser kept can't be read" {
   tab = open_tab("/")
   tab.store(:local, "project", "damaged")
