@@ -22,7 +22,6 @@ site/src/rules has the arithmetic and its claims, site/src/state.stet has the sa
 - **Should clean power be matched by the season?** It's balanced over a year, which lets summer's solar run winter's heat pumps, and can show a target as met too soon.
 - **Should changing a fuel's unit convert its numbers?** The page only warns. Someone who picks kWh for gas, and leaves the factor for therms, overstates its emissions about 29 times.
 - **Should the last minute's changes outlast a killed browser?** They may not. Stet's `:unsent` storage would keep them, but stored projects would have to move there, and an older build wouldn't find them.
-- **Should more edits by hand be refused?** Those that are accepted are listed below. Refusing one makes the whole project unreadable.
 
 ## What's proved
 
@@ -50,8 +49,9 @@ These hold for every office, quote and budget, whenever a calculation finishes. 
 ## What's checked at run time
 
 - Each number and name that's entered is checked against its limits.
-- A file or a browser's saved text is checked against those limits each time that it's read. It's also refused if it's over budget, has measures out of sequence, repeats an id or has one that wasn't given out, has a quote for a missing use or two orders for one measure, or measures electricity in anything but kWh.
-- Other edits by hand are accepted, even if the page wouldn't make them. A misspelled part that has a default, such as `rates`, is read as that default. If two plans have one name, saving under it replaces the first. A `next_id` at the very top of Int's range makes adding anything fail, and loses nothing.
+- A file or a browser's saved text is checked against those limits each time that it's read. It's also refused if it has a name that the planner doesn't know, at any depth, or gives one twice. So it is if it's over budget, has measures out of sequence, repeats an id or has one that wasn't given out, has a quote for a missing use or two orders for one measure, or measures electricity in anything but kWh.
+- Other edits by hand are accepted, even if the page wouldn't make them. A part that has a default, such as `rates`, is read as that default if it's left out. If two plans have one name, saving under it replaces the first. A `next_id` at the very top of Int's range makes adding anything fail, and loses nothing.
+- What the page itself has saved still opens. Damaged text that an older version accepted may now be refused, even if it's already stored.
 
 ## What's only tested
 

@@ -236,5 +236,8 @@ pub fn Project.delete_plan(edit self, id: Int) {
   @saved_plans.retain(saved => saved.id != id)
 }
 
-// Returns none for text that isn't a project, or that breaks a claim of Project or of its parts.
-pub fn read_project(text: Str) -> Project? { json.try_decode<Project>(text) }
+// Returns none for text that isn't a project, has a name that a project doesn't, or breaks a claim
+// of Project or of its parts.
+pub fn read_project(text: Str) -> Project? {
+  json.decode_strict<Project>(text) catch json.Error(_) { return none }
+}
