@@ -105,3 +105,11 @@ test "a use can be removed straight after typing in its row" {
   tab.click(role(:button, "Remove"))
   expect tab.count(css(".emissions")) == 4
 }
+
+test "gas that's entered in kWh isn't counted at the factor for therms" {
+  tab = open_energy()
+  tab.type("Natural gas unit", "kWh")
+  if tab.is_visible("Change unit") { tab.click("Change unit") }
+  enter(tab, "Yearly use for Heating", "263764")
+  expect tab.texts(css(".emissions"))[0] == "47.70 t"
+}
