@@ -1,4 +1,7 @@
+import json
 import test_tabs { BrowserTab, css, open_tab, role }
+import ../rules/example { example_project }
+import ../rules/office { Unit }
 import ./helpers { enter, headline, units_bought }
 
 with test_tabs
@@ -112,4 +115,34 @@ test "gas that's entered in kWh isn't counted at the factor for therms" {
   if tab.is_visible("Change unit") { tab.click("Change unit") }
   enter(tab, "Yearly use for Heating", "263764")
   expect tab.texts(css(".emissions"))[0] == "47.70 t"
+}
+
+// What 9,000 of one unit, at 3 kg and $1.50 each, come to in another. These were worked out by
+// hand.
+table same_gas(from: Unit, to: Unit) -> Str? {
+  :therm  | :kwh    => "263764 0.10236 0.05118"
+  :kwh    | :therm  => "307 87.9213 43.96065"
+  :gallon | :liter  => "34069 0.79252 0.39626"
+  :liter  | :gallon => "2378 11.35623 5.67812"
+  _       | _       => none
+}
+
+test "whatever the two units, a person who types nothing gets the same gas or no change" {
+  (from, to) = (each(Unit.all), each(Unit.all))
+  rate = json.fill(`["natural_gas", {"unit": ?, "factor": 3, "tariff": 1.5}]`, from.name)
+  tab = open_energy()
+  tab.store(
+    :local,
+    "project",
+    json.encode(example_project()).replace(`"rates":[`, `"rates":[` + rate + ","),
+  )
+  tab.type("Natural gas unit", to.plural)
+  if tab.is_visible("Change unit") { tab.click("Change unit") }
+  if tab.is_visible("Cancel") { tab.click("Cancel") }
+
+  shown = ["Natural gas unit", "Yearly use for Heating", "Natural gas factor", "Natural gas price"]
+  expect shown.map(field => tab.value(field)).join(" ") == match same_gas(from, to) {
+    some(figures) => "{to.name} {figures}"
+    none => "{from.name} 9000 3 1.5"
+  }
 }
