@@ -1,6 +1,6 @@
 // One pot of money, divided among the measures. Only this file can change a plan.
 import json { Json }
-import ./amounts { Funds, Money }
+import ./amounts { Capacity, Funds, Money }
 import ./quote { Measure, Quote }
 
 pub type Plan { pub readonly budget: Funds, pub readonly measures: List<Measure> }
@@ -212,6 +212,13 @@ pub fn Plan.put_quote(edit self, id: Int, quote: Quote) {
   spec unsorted = @measures
   sort_by_stage(edit @measures)
   proof sorting_keeps_others(@measures, unsorted, old @measures, id)
+}
+
+// Sets how much fuel each unit of a switch replaces.
+pub fn Plan.set_capacity(edit self, at: Size, replaces: Capacity) {
+  require at < @measures.size
+
+  if edit @measures[at].quote.effect is :switch_fuel(switch) { switch.replaces = replaces }
 }
 
 pub fn Plan.remove(edit self, id: Int) {

@@ -3,6 +3,7 @@
 import json { Json }
 import unicode
 import ./amounts { Energy, Funds, Money, Name, Percent }
+import ./conversion
 import ./office { Fuel, Office, Rate, Use }
 import ./plan { Plan, has_same_quote }
 import ./quote { Measure, Quote }
@@ -37,7 +38,7 @@ pub Project is Json
 // A quote works on a use that the office doesn't have.
 pub type UnknownUse {}
 
-// What was to be removed has changed, or gone, since it was seen.
+// What was to be removed or converted has changed, or gone, since it was seen.
 pub type OutOfDate {}
 
 // Each of these has been given out already, and appears once.
@@ -97,6 +98,56 @@ pub fn Project.set_amount(edit self, id: Int, amount: Energy) {
 
 pub fn Project.set_rate(edit self, fuel: Fuel, rate: Rate) {
   @office.rates[fuel] = if fuel == :electricity { Rate { ..rate, unit: :kwh } } else { rate }
+}
+
+// Replaces the rate that was seen with one in another unit. If another tab has changed it
+// meanwhile, this is refused, so that nothing is converted twice.
+pub fn Project.change_unit(edit self, fuel: Fuel, seen: Rate, rate: Rate, converts_amounts: Bool) {
+  require fuel != :electricity
+  spec wanted = if converts_amounts { conversion.between(seen.unit, rate.unit) } else { none }
+  claim succeeds
+    == (old @office.rate(fuel) == seen
+      and if wanted is some(change) {
+        change.suits_uses(old @office.uses, fuel)
+          and change.suits_switches(old @plan, old @office.uses, fuel)
+      })
+
+  // It happens whole or not at all.
+  claim if fails { identical(self, old self) } else { @office.rate(fuel) == rate }
+  claim if succeeds and wanted is some(change) {
+    change.gives_uses(@office.uses, old @office.uses, fuel)
+      and change.gives_plan(@plan, old @plan, old @office.uses, fuel)
+  }
+
+  claim if wanted is none { @office.uses == old @office.uses and @plan == old @plan }
+
+  // It changes no other fuel, no money on a slider and no plan's purchases.
+  claim every other: Fuel {
+    other == fuel or @office.rate(other) == (old @office).rate(other)
+  }
+
+  claim every use in old @office.uses {
+    use.fuel == fuel
+      or (@office.uses.has(use) and every at, was in old @plan.measures {
+        was.quote.use_id() != use.id or @plan.measures[at] == was
+      })
+  }
+
+  claim identical(self, Project { ..old self, office: @office, plan: @plan })
+  claim @plan.budget == old @plan.budget
+  claim every at, was in old @plan.measures {
+    now = @plan.measures[at]
+    now.id == was.id and now.money == was.money and now.units() == was.units()
+  }
+
+  if @office.rate(fuel) != seen { fail OutOfDate {} }
+  if converts_amounts and conversion.between(seen.unit, rate.unit) is some(change) {
+    uses = change.of_uses(@office.uses, fuel)
+    @plan = change.of_switches(@plan, @office.uses, fuel)
+    @office.uses = uses
+  }
+
+  @office.rates[fuel] = rate
 }
 
 pub fn Project.quotes_for(self, use: Use) -> List<Quote> {

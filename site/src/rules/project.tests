@@ -1,5 +1,6 @@
 import ./amounts { Capacity, Price, UnitLimit }
 import ./comparison
+import ./conversion { OutOfRange }
 import ./example { example_project }
 import ./office { Rate }
 import ./quote { Effect, Switch }
@@ -72,6 +73,32 @@ test "saving under a name that's taken replaces that plan" {
   expect project.saved_plans.map(saved => saved.orders.size) == [4]
 }
 
+const gas_in_kwh = Rate { unit: :kwh, factor: 0.18084, tariff: 0.05118 }
+
+test "gas that goes to kWh and back is as it was" {
+  var project = example_project()
+  therms = project.office.rate(:natural_gas)
+  project.change_unit(:natural_gas, therms, gas_in_kwh, true)
+  expect project.office.uses.map(use => use.amount) == [263_764, 35_169, 1500, 48_000, 92_000]
+  expect project.change_unit(:natural_gas, therms, gas_in_kwh, true) fails OutOfDate {}
+  project.change_unit(:natural_gas, gas_in_kwh, therms, true)
+  expect project.office.uses == example_project().office.uses
+  expect project.plan == example_project().plan
+}
+
+test "a switch that would replace too much stops the whole change of unit" {
+  var project = example_project()
+  project.apply(:add_switch(2, 3_412_143, 0))
+  before = copy project
+  expect project.change_unit(
+    :natural_gas,
+    before.office.rate(:natural_gas),
+    gas_in_kwh,
+    true,
+  ) fails OutOfRange.quote("Switch", 100_000_016)
+  expect project == before
+}
+
 type Id = Int where 1 <= it <= 16
 
 type Edit =
@@ -82,6 +109,7 @@ type Edit =
   | add_use(Fuel, Energy)
   | remove_use(Id)
   | set_rate(Fuel, Rate)
+  | change_unit(Fuel, Rate, Bool)
   | reorder(Id, Id?)
   | reprice(Id, Price, UnitLimit)
   | remove_quote(Id)
@@ -109,6 +137,9 @@ fn Project.apply(edit self, change: Edit) {
       @remove_use(use, @quotes_for(use))
     }
     :set_rate(fuel, rate) => @set_rate(fuel, rate)
+    :change_unit(fuel, rate, converts_amounts) => if fuel != :electricity {
+      @change_unit(fuel, @office.rate(fuel), rate, converts_amounts) catch OutOfRange(_) { return }
+    }
     :reorder(id, before) => @reorder(id, before)
     :reprice(id, price, max_units) => for seen in @plan.measures.filter(it => it.id == id) {
       @save_quote(seen, Quote { ..seen.quote, price, max_units })
