@@ -20,7 +20,6 @@ site/src/rules has the arithmetic and its claims, site/src/state.stet has the sa
 ## Questions for the owner
 
 - **Should clean power be matched by the season?** It's balanced over a year, which lets summer's solar run winter's heat pumps, and can show a target as met too soon.
-- **Should changing a fuel's unit convert its numbers?** The page only warns. Someone who picks kWh for gas, and leaves the factor for therms, overstates its emissions about 29 times.
 - **Should the last minute's changes outlast a killed browser?** They may not. Stet's `:unsent` storage would keep them, but stored projects would have to move there, and an older build wouldn't find them.
 
 ## What's proved
@@ -74,9 +73,13 @@ These hold for every office, quote and budget, whenever a calculation finishes. 
 - The running cost is the year's energy bills and upkeep. Payback divides what's spent by the fall in that cost, with no interest or inflation.
 - A saved plan keeps the units that it buys and the order of those measures, so dragging never changes it. Compare works it out and lists it in that order, by your current figures. The stages always keep their sequence. If the plan no longer fits the budget or the quotes, it's paid for in its own order, shown cut back, and says so. A plan from an older version has the order in which its purchases were stored.
 - **Open** restores a plan's order with its money, as one step to undo. Within each stage, its measures take the places that they now hold between them, and the others stay put. **Suggest** keeps the order shown.
-- Changing a unit or the currency converts nothing.
+- Choosing another unit for a fuel opens a form with the factor and the price for that unit. Nothing changes until it's saved, and one Undo takes it all back. Electricity is always in kWh.
+  - Between therms and kWh (29.3071 to a therm), or gallons and liters (3.78541 to a US gallon), both start converted to the nearest fifth place. "Convert the amounts too" starts ticked, and converts that fuel's yearly uses, and what each switch on them replaces, to the nearest whole unit. Halves go up. If an amount would be outside its limits, the form names the first such use or quote, and nothing changes.
+  - For any other pair, both must be filled in, and the amounts stay as entered.
+  - If another tab has changed that fuel's unit, factor or price since the form opened, nothing is saved.
+- Changing the currency converts nothing.
 - If two tabs edit the same quote at once, the later save is added as a new quote. A quote or a use isn't removed if another tab has changed it since its dialog opened. If one removes a use while the other edits a quote for it, that quote can't be saved until it's given another. A change in another tab clears this one's undo history, and so does a reload. If two tabs save within a few milliseconds, one change may be lost.
-- The browser asks before the page is left with a half-filled quote or new use, or with changes that it couldn't store. Escape cancels a quote's form. Any other field is saved at Enter, or when the focus leaves it.
+- The browser asks before the page is left with a half-filled quote, new use or change of unit, or with changes that it couldn't store. Escape cancels a quote's form. Any other field is saved at Enter, or when the focus leaves it.
 - If the stored project can't be read, the page shows the example. From then on, the ⋯ menu can save the old text to a file.
 
 ## Stet's parts

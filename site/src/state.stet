@@ -2,7 +2,7 @@
 // undone.
 import storage
 import extra/undo { History }
-import ./rules/amounts { Energy, Funds, Money, Name, Percent }
+import ./rules/amounts { Energy, Factor, Funds, Money, Name, Percent, Tariff }
 import ./rules/example { example_project }
 import ./rules/office { Fuel, Rate, Use }
 import ./rules/project { Currency, Project, read_project }
@@ -106,12 +106,12 @@ pub fn remove_use(seen: Use, seen_quotes: [Quote]) {
   change(it => it.remove_use(seen, seen_quotes))
 }
 
-pub fn change_rate(fuel: Fuel, make_change: pure fn(edit Rate)) {
-  change(it => {
-    var rate = it.office.rate(fuel)
-    make_change(edit rate)
-    it.set_rate(fuel, rate)
-  })
+pub fn set_factor(fuel: Fuel, factor: Factor) { change(it => it.set_factor(fuel, factor)) }
+
+pub fn set_tariff(fuel: Fuel, tariff: Tariff) { change(it => it.set_tariff(fuel, tariff)) }
+
+pub fn change_unit(fuel: Fuel, seen: Rate, rate: Rate, converts_amounts: Bool) {
+  change(it => it.change_unit(fuel, seen, rate, converts_amounts))
 }
 
 pub fn save_quote(seen: Measure?, quote: Quote) { change(it => it.save_quote(seen, quote)) }

@@ -1,6 +1,5 @@
 // A made-up office for a first visit. Its plans fall short of a target that the budget can reach.
 import ./amounts { Money }
-import ./office { Rate }
 import ./project { Project }
 import ./quote { Quote, Saving, Supply, Switch }
 
@@ -8,7 +7,7 @@ pub fn example_project() -> Project {
   var example = Project.blank()
   example.target_cut = 40
   example.set_budget(120_000)
-  example.set_rate(:electricity, Rate { unit: :kwh, factor: 0.35, tariff: 0.16 })
+  example.set_factor(:electricity, 0.35)
 
   heating = example.add_use("Heating", :natural_gas, 9000)
   water = example.add_use("Hot water", :natural_gas, 1200)

@@ -2,7 +2,7 @@
 // can change a project.
 import json { Json }
 import unicode
-import ./amounts { Energy, Funds, Money, Name, Percent }
+import ./amounts { Energy, Factor, Funds, Money, Name, Percent, Tariff }
 import ./conversion
 import ./office { Fuel, Office, Rate, Use }
 import ./plan { Plan, has_same_quote }
@@ -96,8 +96,12 @@ pub fn Project.set_amount(edit self, id: Int, amount: Energy) {
   if @office.uses.find_where(use => use.id == id) is some(at) { @office.uses[at].amount = amount }
 }
 
-pub fn Project.set_rate(edit self, fuel: Fuel, rate: Rate) {
-  @office.rates[fuel] = if fuel == :electricity { Rate { ..rate, unit: :kwh } } else { rate }
+pub fn Project.set_factor(edit self, fuel: Fuel, factor: Factor) {
+  @office.rates[fuel] = Rate { ..@office.rate(fuel), factor }
+}
+
+pub fn Project.set_tariff(edit self, fuel: Fuel, tariff: Tariff) {
+  @office.rates[fuel] = Rate { ..@office.rate(fuel), tariff }
 }
 
 // Replaces the rate that was seen with one in another unit. If another tab has changed it

@@ -108,7 +108,7 @@ type Edit =
   | add_switch(Id, Capacity, Energy)
   | add_use(Fuel, Energy)
   | remove_use(Id)
-  | set_rate(Fuel, Rate)
+  | set_rate(Fuel, Factor, Tariff)
   | change_unit(Fuel, Rate, Bool)
   | reorder(Id, Id?)
   | reprice(Id, Price, UnitLimit)
@@ -136,7 +136,10 @@ fn Project.apply(edit self, change: Edit) {
     :remove_use(id) => for use in @office.uses.filter(it => it.id == id) {
       @remove_use(use, @quotes_for(use))
     }
-    :set_rate(fuel, rate) => @set_rate(fuel, rate)
+    :set_rate(fuel, factor, tariff) => {
+      @set_factor(fuel, factor)
+      @set_tariff(fuel, tariff)
+    }
     :change_unit(fuel, rate, converts_amounts) => if fuel != :electricity {
       @change_unit(fuel, @office.rate(fuel), rate, converts_amounts) catch OutOfRange(_) { return }
     }

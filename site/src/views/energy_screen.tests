@@ -1,16 +1,10 @@
 import json
-import test_tabs { BrowserTab, css, open_tab, role }
+import test_tabs { css, open_tab, role }
 import ../rules/example { example_project }
 import ../rules/office { Unit }
-import ./helpers { enter, headline, units_bought }
+import ./helpers { enter, headline, open_energy, units_bought }
 
 with test_tabs
-
-fn open_energy() -> BrowserTab {
-  tab = open_tab("/")
-  tab.click("Energy")
-  tab
-}
 
 test "each use shows its emissions, by the person's own amounts and factors" {
   tab = open_energy()
@@ -62,11 +56,10 @@ test "removing a use asks first, and takes its quotes" {
   expect units_bought(tab) == [3, 0, 0, 30] and headline(tab)[0] == "10.50 t"
 }
 
-test "a unit or a currency only changes the labels" {
+test "a currency only changes the labels" {
   tab = open_energy()
-  tab.type("Natural gas unit", "m³")
   tab.type("Currency", "EUR")
-  expect tab.is_visible("kg/m³")
+  expect tab.is_visible("EUR/therm")
   expect tab.texts(css(".total")) == ["Today that’s 116.26 t of CO₂e and €42,800 a year."]
 }
 
@@ -112,7 +105,7 @@ test "a use can be removed straight after typing in its row" {
 test "gas that's entered in kWh isn't counted at the factor for therms" {
   tab = open_energy()
   tab.type("Natural gas unit", "kWh")
-  if tab.is_visible("Change unit") { tab.click("Change unit") }
+  tab.click("Change unit")
   enter(tab, "Yearly use for Heating", "263764")
   expect tab.texts(css(".emissions"))[0] == "47.70 t"
 }
@@ -128,21 +121,19 @@ table same_gas(from: Unit, to: Unit) -> Str? {
 }
 
 test "whatever the two units, a person who types nothing gets the same gas or no change" {
-  (from, to) = (each(Unit.all), each(Unit.all))
+  from = each(Unit.all)
   rate = json.fill(`["natural_gas", {"unit": ?, "factor": 3, "tariff": 1.5}]`, from.name)
-  tab = open_energy()
-  tab.store(
-    :local,
-    "project",
-    json.encode(example_project()).replace(`"rates":[`, `"rates":[` + rate + ","),
-  )
-  tab.type("Natural gas unit", to.plural)
-  if tab.is_visible("Change unit") { tab.click("Change unit") }
-  if tab.is_visible("Cancel") { tab.click("Cancel") }
-
+  start = json.encode(example_project()).replace(`"rates":[`, `"rates":[` + rate + ",")
   shown = ["Natural gas unit", "Yearly use for Heating", "Natural gas factor", "Natural gas price"]
-  expect shown.map(field => tab.value(field)).join(" ") == match same_gas(from, to) {
-    some(figures) => "{to.name} {figures}"
-    none => "{from.name} 9000 3 1.5"
+  tab = open_energy()
+  for to in Unit.all {
+    tab.store(:local, "project", start)
+    tab.type("Natural gas unit", to.plural)
+    if tab.is_visible("Change unit") { tab.click("Change unit") }
+    if tab.is_visible("Cancel") { tab.click("Cancel") }
+    expect shown.map(field => tab.value(field)).join(" ") == match same_gas(from, to) {
+      some(figures) => "{to.name} {figures}"
+      none => "{from.name} 9000 3 1.5"
+    }
   }
 }

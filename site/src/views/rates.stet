@@ -1,17 +1,21 @@
 // The emission factor and the price of each fuel that's in use.
 import fields
 import extra/data_table { column }
-import widgets/toasts
-import ../rules/amounts { Factor, Tariff }
-import ../rules/office { Fuel, Unit }
+import ../rules/office { Fuel, Rate, Unit }
 import ../rules/project { Currency }
 import ../state
 import ./number_field { NumberField }
+import ./unit_dialog { UnitDialog }
 import ./wording
 
 data Row is fields.Fields { fuel: Fuel }
 
+// What the unit dialog is open for.
+data Choosing { fuel: Fuel, seen: Rate, unit: Unit }
+
 pub view Rates() {
+  var choosing: Choosing? = none
+
   live columns = [
     column("fuel", "Fuel", sortable: false),
     column("unit", "Unit", has_data: false),
@@ -29,7 +33,9 @@ pub view Rates() {
       </p>
     </hgroup>
     <data_table.Table table={@table} label="Emission factors and prices">
-      view cell(row, field) { <RateCell fuel={row.fuel} field={field}/> }
+      view cell(row, field) {
+        <RateCell fuel={row.fuel} field={field} on.choose={@choosing = value}/>
+      }
     </data_table.Table>
     <label class="row">
       "Currency"
@@ -40,6 +46,14 @@ pub view Rates() {
       </select>
     </label>
   </section>
+  if @choosing is some(choosing) {
+    <UnitDialog
+      fuel={choosing.fuel}
+      seen={choosing.seen}
+      unit={choosing.unit}
+      on.close={@choosing = none}
+    />
+  }
 }
 
 // Electricity is always listed, since a switch of fuel can start to use it.
@@ -47,7 +61,7 @@ fn is_needed(fuel: Fuel) -> Bool {
   fuel == :electricity or state.current.office.uses.any(use => use.fuel == fuel)
 }
 
-view RateCell(fuel: Fuel, field: Str) {
+view RateCell(fuel: Fuel, field: Str, on.choose: Choosing) {
   live rate = state.current.office.rate(fuel)
 
   match field {
@@ -56,7 +70,7 @@ view RateCell(fuel: Fuel, field: Str) {
     "unit" => <select
       aria-label="{fuel.label} unit"
       value={@rate.unit}
-      on.change={set_unit(fuel, value)}
+      on.change={if value != @rate.unit { on.choose(Choosing { fuel, seen: @rate, unit: value }) }}
     >
       for unit in Unit.all { <option value={unit.name}>{unit.plural}</option> }
     </select>
@@ -64,7 +78,7 @@ view RateCell(fuel: Fuel, field: Str) {
     "factor" => <form
       on.change={form.submit()}
       on.submit={
-        set_factor(fuel, form)
+        state.set_factor(fuel, form)
         form.reset()
       }
     >
@@ -80,7 +94,7 @@ view RateCell(fuel: Fuel, field: Str) {
     else => <form
       on.change={form.submit()}
       on.submit={
-        set_tariff(fuel, form)
+        state.set_tariff(fuel, form)
         form.reset()
       }
     >
@@ -94,12 +108,3 @@ view RateCell(fuel: Fuel, field: Str) {
     </form>
   }
 }
-
-fn set_unit(fuel: Fuel, unit: Unit) {
-  state.change_rate(fuel, rate => rate.unit = unit)
-  toasts.show("No numbers were converted. Check this fuel’s amounts, factor, price and quotes.")
-}
-
-fn set_factor(fuel: Fuel, factor: Factor) { state.change_rate(fuel, rate => rate.factor = factor) }
-
-fn set_tariff(fuel: Fuel, tariff: Tariff) { state.change_rate(fuel, rate => rate.tariff = tariff) }

@@ -1,6 +1,5 @@
 import json
 import test_tabs { css, open_tab }
-import ../rules/office { Rate }
 import ../rules/project { Project }
 import ../rules/quote { Effect, Quote, Switch }
 import ./helpers { enter, headline }
@@ -69,7 +68,8 @@ test "a plan that adds carbon and costs more is shown as doing so" {
 // holds. The switch saves 10,000 kWh and draws a trillion, at 0.09999999 t and $9,999.99999 each.
 test "the largest entries are exact in the page too" {
   var vast = Project.blank()
-  vast.set_rate(:electricity, Rate { unit: :kwh, factor: 99.99999, tariff: 9999.99999 })
+  vast.set_factor(:electricity, 99.99999)
+  vast.set_tariff(:electricity, 9999.99999)
   use_id = vast.add_use("Vast", :electricity, 100_000_000)
   effect = Effect.switch_fuel(Switch { use_id, replaces: 1, draws: 100_000_000 })
   id = vast.add_quote(Quote { name: "Vast", price: 0.01, max_units: 10_000, effect })

@@ -5,7 +5,7 @@ import ../state
 
 pub view StorageAlerts() {
   task ask_before_losing_work {
-    run while state.is_unsaved or form_state.is_dirty("quote") or form_state.is_dirty("new-use")
+    run while state.is_unsaved or ["quote", "new-use", "unit"].any(id => form_state.is_dirty(id))
 
     await router.ask_before_leaving("Leave without saving?")
   }
