@@ -17,11 +17,6 @@ Changes can be undone, and everything can be saved to a file and opened elsewher
 
 site/src/rules has the arithmetic and its claims, site/src/state.stet has the saved project and its history, and site/src/views draws them.
 
-## Questions for the owner
-
-- **Should clean power be matched by the season?** It's balanced over a year, which lets summer's solar run winter's heat pumps, and can show a target as met too soon.
-- **Should the last minute's changes outlast a killed browser?** They may not. Stet's `:unsent` storage would keep them, but stored projects would have to move there, and an older build wouldn't find them.
-
 ## What's proved
 
 These hold for every office, quote and budget, whenever a calculation finishes. The proofs stop at the edge of site/src/rules: that a control calls the right rule, and that the page draws its answer, is only tested.
@@ -65,7 +60,8 @@ These hold for every office, quote and budget, whenever a calculation finishes. 
 
 - A ton is a metric ton of CO₂e, and the target is a percentage cut from today. The starting factors and prices are rough, and come from no official table.
 - A **use less** quote saves a percentage of what's left of one use, in proportion to the units bought. A **switch** replaces fuel up to its capacity and draws electricity in proportion, so on a dirty grid it can add carbon, and the chart steps up. A **clean supply** has no emissions, and its surplus earns nothing.
-- Everything is balanced over a whole year. That flatters solar panels, whose summer power can't really run a heat pump in winter, so enter the output that you expect to use.
+- Everything is balanced over a whole year. That flatters solar panels, whose summer power can't really run a heat pump in winter, so a clean supply's form says to enter only the output that you expect to use.
+- Where two uses have one name, ignoring capitals, "Works on" gives each its fuel and yearly amount too.
 - A measure's overlap is how much more it would cut if it were the only one.
 - Energy is counted in whole units of its fuel. A saving is rounded down, and a draw up.
 - Within a stage, measures act in the order shown, which you can drag to change.
@@ -76,10 +72,11 @@ These hold for every office, quote and budget, whenever a calculation finishes. 
 - Choosing another unit for a fuel opens a form with the factor and the price for that unit. Nothing changes until it's saved, and one Undo takes it all back. Electricity is always in kWh.
   - Between therms and kWh (29.3071 to a therm), or gallons and liters (3.78541 to a US gallon), both start converted to the nearest fifth place. "Convert the amounts too" starts ticked, and converts that fuel's yearly uses, and what each switch on them replaces, to the nearest whole unit. Halves go up. If an amount would be outside its limits, the form names the first such use or quote, and nothing changes.
   - For any other pair, both must be filled in, and the amounts stay as entered.
-  - If another tab has changed that fuel's unit, factor or price since the form opened, nothing is saved.
+  - If another tab has changed that fuel's unit, factor or price since the form opened, nothing is saved. A quote's form that's open in another tab shows the new unit, but the number in it isn't converted.
 - Changing the currency converts nothing.
 - If two tabs edit the same quote at once, the later save is added as a new quote. A quote or a use isn't removed if another tab has changed it since its dialog opened. If one removes a use while the other edits a quote for it, that quote can't be saved until it's given another. A change in another tab clears this one's undo history, and so does a reload. If two tabs save within a few milliseconds, one change may be lost.
 - The browser asks before the page is left with a half-filled quote, new use or change of unit, or with changes that it couldn't store. Escape cancels a quote's form. Any other field is saved at Enter, or when the focus leaves it.
+- A browser that's killed may lose the last minute's changes.
 - If the stored project can't be read, the page shows the example. From then on, the ⋯ menu can save the old text to a file.
 
 ## Stet's parts

@@ -1,4 +1,5 @@
 // The fields of a quote's form that say what it does, which differ from stage to stage.
+import unicode
 import ../rules/office { Use }
 import ../rules/quote { Effect, Quote, Stage }
 import ../state
@@ -18,7 +19,7 @@ pub view EffectFields(stage: Stage, given: Quote?) {
     <label>
       "Works on"
       <select name="use_id" value={edit @use_id}>
-        for use in state.current.office.uses { <option value={use.id}>{use.name}</option> }
+        for use in state.current.office.uses { <option value={use.id}>{choice(use)}</option> }
       </select>
     </label>
   }
@@ -27,6 +28,16 @@ pub view EffectFields(stage: Stage, given: Quote?) {
     :switch_fuel => <SwitchFields given={given?.effect} use={@chosen}/>
     :clean_supply => <SupplyFields given={given?.effect}/>
   }
+}
+
+// Uses that share a name are told apart by their fuel and amount.
+fn choice(use: Use) -> Text {
+  name = unicode.name_key(use.name)
+  if state.current.office.uses.count(it => unicode.name_key(it.name) == name) < 2 {
+    return use.name
+  }
+
+  "{use.name} ({use.fuel.label}, {wording.energy(use.amount, use.fuel)} a year)"
 }
 
 view SavingFields(given: Effect?) {
@@ -81,6 +92,7 @@ view SupplyFields(given: Effect?) {
     />
   </div>
   <small class="muted">
-    "Power beyond what the office still needs in a year counts for nothing."
+    "Power beyond what the office still needs in a year counts for nothing. "
+    "Seasons aren’t matched, so enter only the output that the office expects to use."
   </small>
 }

@@ -1,7 +1,7 @@
 import json
 import test_tabs { BrowserTab, css, open_tab, role }
 import ../rules/example { example_project }
-import ./helpers { enter, headline, units_bought }
+import ./helpers { enter, headline, open_energy, units_bought }
 
 with test_tabs
 
@@ -158,4 +158,25 @@ test "a quote whose use goes at the very moment of saving is refused, and stays 
   tab.click("Save quote")
   expect tab.is_visible("That use has just been removed. Choose another.")
   expect tab.value("Name") == "Loft"
+}
+
+test "uses that share a name are listed with their fuel and amount" {
+  tab = open_energy()
+  name = each("Heating", "heating")
+  enter(tab, "Name of Lighting", name)
+  tab.click(role(:tab, "Plan"))
+  tab.click("Edit Insulation")
+  expect tab.texts(css("[name=use_id] option")) == [
+    "Heating (Natural gas, 9,000 therms a year)",
+    "Hot water",
+    "Pool cars",
+    "{name} (Electricity, 48,000 kWh a year)",
+    "Cooling and computers",
+  ]
+}
+
+test "a supply's form says to enter only the output that will be used" {
+  tab = open_tab("/")
+  tab.click(each("Add a quote: Clean the supply", "Edit Solar panels"))
+  expect tab.has_text(css("#quote"), "enter only the output that the office expects to use")
 }
