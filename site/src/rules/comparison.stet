@@ -1,10 +1,10 @@
 // The plan on the sliders and the saved plans, side by side.
 import fields { Fields }
 import ./amounts { Money, Tons, Years }
-import ./plan { Plan }
+import ./plan { Plan, funded }
 import ./project { Project }
 import ./report { Report }
-import ./saved_plan { SavedPlan }
+import ./saved_plan { Order, SavedPlan }
 
 pub data Row is Fields {
   // This is none for the plan on the sliders.
@@ -52,6 +52,40 @@ pub fn rows(current: Project) -> List<Row> {
   }
 
   all
+}
+
+// Dragging only reorders the measures, and that changes none of a saved plan's figures.
+pub proof fn dragging_keeps_figures(
+  before: Project,
+  after: Project,
+  saved: SavedPlan,
+  was: Row,
+  now: Row,
+) {
+  require identical(after.office, before.office) and after.target_cut == before.target_cut
+  require after.plan.budget == before.plan.budget
+  require is_permutation(after.plan.measures, before.plan.measures)
+  require before.saved_plans.has(saved)
+  claim if shows_saved(was, saved, before) and shows_saved(now, saved, after) {
+    now == Row { ..was, purchases: now.purchases }
+  }
+
+  saved_plan.dragging_keeps_purchases(saved, before.plan, after.plan)
+  if saved.opened(before.plan) returns a and saved.opened(after.plan) returns b {
+    report.ignores_unfunded(before.office, a, b, before.target_cut)
+    fill_the_same_orders(a, b, saved.orders)
+    fill_the_same_orders(b, a, saved.orders)
+  }
+}
+
+proof fn fill_the_same_orders(a: Plan, b: Plan, orders: [Order]) {
+  require funded(a.measures) == funded(b.measures)
+  claim every order in orders {
+    if saved_plan.is_bought(order, a) { saved_plan.is_bought(order, b) }
+  }
+
+  prove every measure in a.measures { measure.money == 0 or funded(a.measures).has(measure) }
+  prove every measure in a.measures { measure.money == 0 or b.measures.has(measure) }
 }
 
 fn row_for(current: Project, bought: Plan, saved: read SavedPlan?) -> Row {

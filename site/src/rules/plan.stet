@@ -25,6 +25,10 @@ pub spec fn total_money(measures: [Measure]) -> Money { measures.sum(measure => 
 
 spec fn total_spent(measures: [Measure]) -> Money { measures.sum(measure => measure.spent()) }
 
+pub spec fn funded(measures: [Measure]) -> [Measure] {
+  measures.filter(measure => measure.money > 0)
+}
+
 fn stage_rank(measure: Measure) -> Int { Int(measure.quote.stage()) }
 
 // Plan's claim would hold for any order of the stages, so this spells out the one that's meant.
@@ -316,7 +320,7 @@ pub fn Plan.arrange(edit self, ids: [Int]) {
   }
 }
 
-spec fn is_in_stages(measures: [Measure]) -> Bool {
+pub spec fn is_in_stages(measures: [Measure]) -> Bool {
   every j, later in measures {
     every i in 0..j { stage_rank(measures[i]) <= stage_rank(later) }
   }

@@ -236,7 +236,13 @@ pub fn Project.remove_quote(edit self, seen: Measure) {
   @plan.remove(seen.id)
 }
 
-pub fn Project.reorder(edit self, id: Int, before: Int?) { @plan.reorder(id, before) }
+pub fn Project.reorder(edit self, id: Int, before: Int?) {
+  // This is all that `comparison.dragging_keeps_figures` needs.
+  claim identical(self, Project { ..old self, plan: @plan }) and @plan.budget == old @plan.budget
+  claim is_permutation(@plan.measures, old @plan.measures)
+
+  @plan.reorder(id, before)
+}
 
 pub fn Project.set_budget(edit self, budget: Funds) { @plan.set_budget(budget) }
 

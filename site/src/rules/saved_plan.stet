@@ -1,9 +1,11 @@
 // A plan that's kept for comparing. It holds only what the plan buys, in the order in which those
 // measures act, so that every plan is judged by the same, current, figures.
 import json { Json }
-import ./amounts { Name, UnitLimit }
-import ./plan { Plan, buys_the_same, follows, has_same_quote, has_same_terms, total_money }
+import ./amounts { Funds, Name, UnitLimit }
+import ./plan { Plan, buys_the_same, follows, funded, has_same_quote, has_same_terms, total_money }
 import ./quote { Measure }
+
+part proofs/saved_plan
 
 pub data Order is Json { measure_id: Int, units: UnitLimit }
 pub data SavedPlan is Json { key id: Int, name: Name, orders: List<Order> }
@@ -171,6 +173,19 @@ pub fn SavedPlan.opened(self, current: Plan) -> Plan {
   var arranged = copy current
   arranged.arrange(@measure_ids())
   filled(arranged, @orders)
+}
+
+// However the measures are dragged, a saved plan buys the same things in the same order.
+pub proof fn dragging_keeps_purchases(saved: SavedPlan, before: Plan, after: Plan) {
+  require saved.orders.all_distinct(order => order.measure_id)
+  require after.budget == before.budget and is_permutation(after.measures, before.measures)
+  claim if saved.opened(before) returns was and saved.opened(after) returns now {
+    funded(now.measures) == funded(was.measures)
+  }
+
+  if saved.opened(before) returns was and saved.opened(after) returns now {
+    fund_the_same(now.measures, was.measures, saved, before.budget)
+  }
 }
 
 pub fn SavedPlan.is_filled_by(self, bought: Plan) -> Bool {

@@ -2,8 +2,10 @@
 // which is how no saving is claimed twice.
 import ./amounts { Carbon }
 import ./office { Fuel, Office, Use }
-import ./plan { Plan }
+import ./plan { Plan, funded }
 import ./quote { Measure }
+
+part proofs/sequence
 
 // What one measure does in a year.
 pub data Step {
@@ -217,6 +219,27 @@ proof fn electricity_is_part_of_the_whole(office: Office, uses: [Use]) {
 
   if uses.size > 0 {
     electricity_is_part_of_the_whole(office, uses[..uses.size - 1])
+  }
+}
+
+pub spec fn funded_steps(steps: [Step]) -> [Step] { steps.filter(step => step.measure.money > 0) }
+
+pub spec fn has_same_effect(a: Outcome, b: Outcome) -> Bool {
+  a.left == b.left
+    and a.drawn == b.drawn
+    and a.supplied == b.supplied
+    and funded_steps(a.steps) == funded_steps(b.steps)
+}
+
+// Where the measures that have no money stand makes no difference.
+pub proof fn ignores_unfunded(office: Office, a: Plan, b: Plan) {
+  require office.uses.all_distinct(use => use.id) and funded(a.measures) == funded(b.measures)
+  claim if run(office, a) returns of_a and run(office, b) returns of_b {
+    has_same_effect(of_a, of_b)
+  }
+
+  if run(office, a) returns of_a and run(office, b) returns of_b {
+    take_the_same_steps(of_a.steps, of_b.steps, office)
   }
 }
 
