@@ -35,6 +35,7 @@ pub fn orders_of(current: Plan) -> List<Order> {
   claim every measure in current.measures { units_ordered(result, measure) == measure.units() }
   claim every order in result { is_bought(order, current) }
   claim result.all_distinct(order => order.measure_id)
+  claim follows(current.measures, result.map(order => order.measure_id))
 
   current.measures.filter_map(measure => Order {
     measure_id: measure.id,
@@ -143,8 +144,8 @@ proof fn costs_no_more(current: Plan, bought: Plan, orders: [Order], count: Int)
   if count > 0 { costs_no_more(current, bought, orders, count - 1) }
 }
 
-// Saving a plan and opening it again buys the same, however the money has been slid meanwhile.
-// A suggestion gets to the sliders in the same way.
+// Filling a plan's own orders buys the same, however the money has been slid meanwhile. That's how
+// a suggestion gets to the sliders.
 pub proof fn reopens_as_saved(saved: Plan, current: Plan) {
   require has_same_terms(saved, current)
   claim if filled(current, orders_of(saved)) returns opened {
@@ -168,6 +169,10 @@ pub fn SavedPlan.opened(self, current: Plan) -> Plan {
 
   claim every at, measure in result.measures {
     is_within_order(measure, @orders) and has_all_it_can(result, at, @orders)
+  }
+
+  claim if still_fits(@orders, current) {
+    every measure in result.measures { measure.units() == units_ordered(@orders, measure) }
   }
 
   var arranged = copy current
