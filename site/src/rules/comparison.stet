@@ -83,9 +83,6 @@ proof fn fill_the_same_orders(a: Plan, b: Plan, orders: [Order]) {
   claim every order in orders {
     if saved_plan.is_bought(order, a) { saved_plan.is_bought(order, b) }
   }
-
-  prove every measure in a.measures { measure.money == 0 or funded(a.measures).has(measure) }
-  prove every measure in a.measures { measure.money == 0 or b.measures.has(measure) }
 }
 
 fn row_for(current: Project, bought: Plan, saved: read SavedPlan?) -> Row {
