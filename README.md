@@ -35,7 +35,11 @@ These hold for every office, quote and budget, whenever a calculation finishes. 
 | The measures' savings add up to the total cut, which is today's emissions less those of the energy that's left, by your own factors. It's never more than the office emits. | office.stet, sequence.stet |
 | The chart's stairs are the plan's own steps. The first starts at today's level, each other one where the last ended, and the last ends at what remains. So they still add up once they're rounded, and rounding moves each by less than 0.01 t. | report.stet |
 | The target and each measure's overlap are right to the nearest 0.01 t, the running cost and each cost per ton to the nearest whole unit of money, and the payback to the nearest tenth of a year. | report.stet |
-| Saving a plan keeps the units that it buys, and changes no plan with another name. Deleting one leaves the rest. A saved plan never comes back with more, and comes back unit for unit if it still fits. A measure that's still quoted only gets fewer for lack of room, or of money once the earlier ones are paid for. | project.stet, saved_plan.stet |
+| Saving a plan keeps the units that it buys and their order, and changes no plan with another name. Deleting one leaves the rest. A saved plan never comes back with more, and comes back unit for unit if it still fits. A measure that's still quoted only gets fewer for lack of room, or of money once the earlier ones are paid for. | project.stet, saved_plan.stet |
+| A saved plan is worked out and paid for in its own order, stage by stage, and the measures that it doesn't buy stay put. Opening it gives the very plan whose figures Compare has. | plan.stet, saved_plan.stet, project.stet |
+| Dragging measures never changes what a saved plan buys, their order, any of its figures in Compare, or whether it's cut back. | saved_plan.stet, comparison.stet |
+| A change of unit happens whole or not at all. It changes no other fuel, no money on a slider, no quote's price or room, and no saved plan's list of purchases. It's refused just when a converted amount would be outside its limits, or the fuel's figures have changed since the form opened. | project.stet |
+| Converting changes just that fuel's uses and what each switch on them replaces, to the nearest whole unit. The factor and the price are converted to the nearest fifth place. Halves go up. The sizes of a therm and a gallon are only tested. | conversion.stet |
 | Each plan that's compared has its own cut, distance from the target, running cost, spending and payback. A saved one is marked as cut back just when it buys less than was saved. | comparison.stet |
 | The search for a suggestion keeps the budget and the quotes, and never ends on a plan that's worse for the aim than its start. Asked to meet a target that's already met, it stays on target and spends no more. | suggest.stet |
 | No change can make a project that breaks the rules which are checked on reading, below. | plan.stet, project.stet |
@@ -43,7 +47,7 @@ These hold for every office, quote and budget, whenever a calculation finishes. 
 ## What's checked at run time
 
 - Each number and name that's entered is checked against its limits.
-- A file or a browser's saved text is checked against those limits each time that it's read. It's also refused if it has a name that the planner doesn't know, at any depth, or gives one twice. So it is if it's over budget, has measures out of sequence, repeats an id or has one that wasn't given out, has a quote for a missing use or two orders for one measure, or measures electricity in anything but kWh.
+- A file or a browser's saved text is checked against those limits each time that it's read. It's refused if it has a name that the planner doesn't know, at any depth, or gives one twice. It's also refused if it's over budget, has measures out of sequence, repeats an id or has one that wasn't given out, has a quote for a missing use or two orders for one measure, or measures electricity in anything but kWh.
 - Other edits by hand are accepted, even if the page wouldn't make them. A part that has a default, such as `rates`, is read as that default if it's left out. If two plans have one name, saving under it replaces the first. A `next_id` at the very top of Int's range makes adding anything fail, and loses nothing.
 - What the page itself has saved still opens. Damaged text that an older version accepted may now be refused, even if it's already stored.
 
@@ -51,7 +55,7 @@ These hold for every office, quote and budget, whenever a calculation finishes. 
 
 - The total overlap, Compare's lists of purchases, and the figures that a view works out for itself, such as the percentage cut. These are compared with answers that were worked out by hand, as are the proved formulas.
 - That a calculation always finishes, which is tried on very large entries and on random edits.
-- That a project reads back from its text as it was written.
+- That a project reads back from its text as it was written, that a file from the first version opens, and that an unknown name is refused.
 - How good a suggestion is. It matches an exhaustive search in the tests, but not always: over 150 variations of the example, it missed the biggest cut in 11, by 1.7% at most.
 - That project.stet's short methods, such as those that slide by id or rename a use, make the change that's asked for.
 - Everything that the page draws and does, with undo, two open tabs and a phone's screen.
