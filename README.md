@@ -60,6 +60,20 @@ These hold for every office, quote and budget, whenever a calculation finishes. 
 - That project.stet's short methods, such as those that slide by id or rename a use, make the change that's asked for.
 - Everything that the page draws and does, with undo, two open tabs and a phone's screen.
 
+## Jobs and rival quotes
+
+- A job has one or more quotes, and exactly one is chosen. The others are its rivals. They share a stage, but may differ in all else. A job has one row, slider, place and step, under its chosen quote's name. Its rivals are listed in its row, oldest first, by when each quote was first entered.
+- **No plan ever buys from two quotes of one job,** whether it's slid, suggested, compared or opened.
+- **Add a rival** opens a form that's filled in from the chosen quote, but for its name. Every quote's form has **Same job as**, which offers the stage's jobs that have another quote, and starts at the quote's own.
+- A quote that moves gives back its money, and becomes a rival, or a job of its own at the end of its stage. If the chosen quote moves or is removed, its oldest rival is chosen, with no money. A job with no quote goes.
+- **Choose** frees the job's money, and buys the same share of the job from the rival: the units bought, times the rival's room, divided by the old room, rounded up. It takes money as a slider does, but only for whole units, and says so if that covers fewer. The job keeps its place, no other job loses a unit, and one Undo takes it back.
+- Each rival shows its price, its units, whether money runs short, and the whole plan's cut, running cost and spending. **Choosing it gives exactly those figures, and never changes what a saved plan buys or any of its figures.**
+- A saved plan keeps which quotes it bought. Compare uses those, and Open chooses them again, while other jobs keep their choice. If it bought several that now share a job, only the first in its order counts, and it's marked as cut back until they're parted.
+- **Suggest** tries the rivals too. A job in which it buys nothing keeps its choice.
+- Removing a use lists and removes the rivals that work on it, and a change of unit converts them.
+- If another tab has removed the job that a form names, the quote can't be saved until it's given another.
+- An older project opens with each quote as its own job.
+
 ## What the brief left open
 
 - A ton is a metric ton of CO₂e, and the target is a percentage cut from today. The starting factors and prices are rough, and come from no official table.
@@ -70,6 +84,7 @@ These hold for every office, quote and budget, whenever a calculation finishes. 
 - Energy is counted in whole units of its fuel. A saving is rounded down, and a draw up.
 - Within a stage, measures act in the order shown, which you can drag to change.
 - A slider takes unassigned money, then other measures' leftovers, and then stops. A smaller budget takes leftovers first, and then units from the last measures.
+- The box beside a slider shows its sum without trailing zeros, and says what it accepts when it refuses one.
 - The running cost is the year's energy bills and upkeep. Payback divides what's spent by the fall in that cost, with no interest or inflation.
 - A saved plan keeps the units that it buys and the order of those measures, so dragging never changes it. Compare works it out and lists it in that order, by your current figures. The stages always keep their sequence. If the plan no longer fits the budget or the quotes, it's paid for in its own order, shown cut back, and says so. A plan from an older version has the order in which its purchases were stored.
 - **Open** restores a plan's order with its money, as one step to undo. Within each stage, its measures take the places that they now hold between them, and the others stay put. **Suggest** keeps the order shown.
