@@ -34,7 +34,7 @@ test "each drag is one step to undo, even after one that ended where it began" {
 test "a slide that gets no more money isn't a step" {
   tab = open_tab("/")
   enter(tab, "Money for Insulation", "99999")
-  expect tab.value("Money for Insulation") == "28000.00" and tab.is_disabled("Undo")
+  expect tab.value("Money for Insulation") == "28000" and tab.is_disabled("Undo")
 }
 
 test "Undo can't erase another tab's work" {

@@ -1,6 +1,7 @@
 // One measure: its money, what that buys, and what it cuts.
 import icons { Icon }
-import ../rules/amounts { Money }
+import ../rules/amounts { Funds, Money }
+import ../rules/quote { Measure }
 import ../rules/report { Stair }
 import ../rules/sequence { Step }
 import ../state
@@ -39,17 +40,49 @@ pub view MeasureRow(stair: Stair, on.edit) {
         on.drag={state.drag(@measure.id, value)}
         on.release={state.end_drag()}
       />
-      <input
-        class="sum"
-        aria-label="Money for {@measure.quote.name}"
-        inputmode="decimal"
-        value={@measure.money}
-        on.change={state.slide(@measure.id, value)}
-      />
+      <MoneyBox measure={@measure}/>
     </div>
     <Notes stair={stair} reach={@reach}/>
   </div>
 }
+
+// A refused entry stays, with its message, until it's mended or the money is moved some other way.
+view MoneyBox(measure: Measure) {
+  var has_entry = false
+  var entries_dropped = 0
+
+  task drop_entry {
+    restart on measure.money
+
+    if @has_entry { @entries_dropped += 1 }
+    @has_entry = false
+  }
+
+  // allow(form-timing): this form has just one field.
+  <form
+    key={@entries_dropped}
+    on.change={
+      @has_entry = true
+      form.submit()
+    }
+    on.submit={
+      set_money(measure.id, form)
+      @has_entry = false
+      form.reset()
+    }
+  >
+    <input
+      class="sum"
+      name="money"
+      aria-label="Money for {measure.quote.name}"
+      inputmode="decimal"
+      autocomplete="off"
+      value={wording.plain(measure.money)}
+    />
+  </form>
+}
+
+fn set_money(id: Int, money: Funds) { state.slide(id, money) }
 
 view Notes(stair: Stair, reach: Money) {
   live measure = stair.step.measure

@@ -56,6 +56,25 @@ test "a sum can be typed, and one that makes no sense changes nothing" {
   expect units_bought(tab)[2] == 1 and tab.is_visible("$2,399.99 unspent")
 }
 
+test "the money box shows a plain sum, and refuses one in Budget's words" {
+  tab = open_tab("/")
+  expect tab.value("Money for Insulation") == "28000"
+  (typed, message) = each(
+    ("-5", "Enter a sum from 0 to 1,000,000,000."),
+    ("1000000001", "Enter a sum from 0 to 1,000,000,000."),
+    ("lots", "Enter a plain number such as 1.50, with at most 2 decimal places."),
+  )
+  enter(tab, "Budget", typed)
+  enter(tab, "Money for Insulation", typed)
+  expect tab.texts(css(".field-error")) == [message, message]
+
+  tab.click("Less for Insulation")
+  expect tab.value("Money for Insulation") == "21000"
+  expect tab.count(css(".measure .field-error")) == 0
+  enter(tab, "Money for Insulation", "7000.25")
+  expect tab.value("Money for Insulation") == "7000.25" and tab.is_focused("Money for Insulation")
+}
+
 test "the track shows what's spent, left over and in reach" {
   tab = open_tab("/")
   expect tab.attribute("Slide money to Heat pumps", "style")
