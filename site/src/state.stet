@@ -6,7 +6,7 @@ import ./rules/amounts { Energy, Factor, Funds, Money, Name, Percent, Tariff }
 import ./rules/example { example_project }
 import ./rules/office { Fuel, Rate, Use }
 import ./rules/project { Currency, Project, read_project }
-import ./rules/quote { Measure, Quote }
+import ./rules/quote { Offer, Quote }
 import ./rules/report { Report }
 import ./rules/saved_plan { Order, SavedPlan }
 
@@ -114,9 +114,11 @@ pub fn change_unit(fuel: Fuel, seen: Rate, rate: Rate, converts_amounts: Bool) {
   change(it => it.change_unit(fuel, seen, rate, converts_amounts))
 }
 
-pub fn save_quote(seen: Measure?, quote: Quote) { change(it => it.save_quote(seen, quote)) }
+pub fn save_quote(seen: Offer?, quote: Quote, job: Int?) {
+  change(it => it.save_quote(seen, quote, job))
+}
 
-pub fn remove_quote(seen: Measure) { change(it => it.remove_quote(seen)) }
+pub fn remove_quote(seen: Offer) { change(it => it.remove_quote(seen)) }
 
 pub fn reorder(id: Int, before: Int?) { change(it => it.reorder(id, before)) }
 

@@ -14,6 +14,8 @@ pub fn example_project() -> Project {
   cars = example.add_use("Pool cars", :gasoline, 1500)
   lighting = example.add_use("Lighting", :electricity, 48_000)
   example.add_use("Cooling and computers", :electricity, 92_000)
+
+  // allow(slow-guard): each quote is checked against five uses.
   for offer in quotes(heating, water, cars, lighting) { example.add_quote(offer) }
 
   divide(edit example, [0, 0, 14_400, 0, 0, 0, 102_000])

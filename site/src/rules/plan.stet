@@ -1,9 +1,15 @@
 // One pot of money, divided among the measures. Only this file can change a plan.
 import json { Json }
 import ./amounts { Capacity, Funds, Money }
-import ./quote { Measure, Quote }
+import ./quote { Measure, Offer, Quote, Stage }
 
-pub type Plan { pub readonly budget: Funds, pub readonly measures: List<Measure> }
+// Each job has one measure, which is its chosen quote. Its other quotes are among the rivals, which
+// are in no order and can hold no money.
+pub type Plan {
+  pub readonly budget: Funds,
+  pub readonly measures: List<Measure>,
+  pub readonly rivals: List<Offer> = [],
+}
   claim total_money(@measures) <= @budget
   // The measures are in the order in which they act.
   // allow(slow-guard): an office has a few dozen quotes at most.
@@ -17,9 +23,30 @@ pub type Plan { pub readonly budget: Funds, pub readonly measures: List<Measure>
   claim every later in 0..@measures.size {
     every earlier in 0..later { @measures[earlier].id != @measures[later].id }
   }
+  // No plan buys from two quotes of one job.
+  // allow(slow-guard): an office has a few dozen quotes at most.
+  claim every later in 0..@measures.size {
+    every earlier in 0..later { @measures[earlier].job() != @measures[later].job() }
+  }
+  // A rival has an id of its own too.
+  // allow(slow-guard): an office has a few dozen quotes at most.
+  claim every later in 0..@rivals.size {
+    every earlier in 0..later { @rivals[earlier].id != @rivals[later].id }
+  }
+  // allow(slow-guard): an office has a few dozen quotes at most.
+  claim every rival in @rivals {
+    every measure in @measures { measure.id != rival.id }
+  }
+  // Every job has a chosen quote, and none mixes stages.
+  // allow(slow-guard): an office has a few dozen quotes at most.
+  claim every rival in @rivals { has_job(@measures, rival.job, rival.quote.stage()) }
 
 // Saved text that breaks those claims doesn't read as a Plan.
-pub Plan is Json
+pub Plan is Json { omits_defaults = true }
+
+pub fn has_job(measures: [Measure], job: Int, stage: Stage) -> Bool {
+  measures.any(measure => measure.job() == job and measure.quote.stage() == stage)
+}
 
 pub spec fn total_money(measures: [Measure]) -> Money { measures.sum(measure => measure.money) }
 
@@ -41,7 +68,9 @@ pub proof fn acts_in_sequence(pot: Plan, earlier: Size, later: Size) {
   claim if first is :clean_supply(_) { second is :clean_supply(_) }
 }
 
-pub spec fn has_same_quote(a: Measure, b: Measure) -> Bool { a.id == b.id and a.quote == b.quote }
+pub spec fn has_same_quote(a: Measure, b: Measure) -> Bool {
+  a.id == b.id and a.job_id == b.job_id and a.quote == b.quote
+}
 
 pub spec fn buys_the_same(a: Measure, b: Measure) -> Bool {
   has_same_quote(a, b) and a.units() == b.units()
@@ -50,6 +79,7 @@ pub spec fn buys_the_same(a: Measure, b: Measure) -> Bool {
 // These plans differ only in how the money is divided.
 pub spec fn has_same_terms(a: Plan, b: Plan) -> Bool {
   a.budget == b.budget
+    and a.rivals == b.rivals
     and a.measures.size == b.measures.size
     and every at, measure in a.measures { has_same_quote(measure, b.measures[at]) }
 }
@@ -69,6 +99,18 @@ pub fn Plan.new(budget: Funds) -> Plan { Plan { budget, measures: [] } }
 
 pub fn Plan.position_of(self, id: Int) -> Size? {
   @measures.find_where(measure => measure.id == id)
+}
+
+// Every quote: the chosen ones in their order, and then the rivals.
+pub fn Plan.offers(self) -> List<Offer> { @measures.map(measure => measure.offer()) + @rivals }
+
+pub fn Plan.holds(self, offer: Offer) -> Bool {
+  @rivals.has(offer) or @measures.any(measure => measure.offer() == offer)
+}
+
+// The oldest comes first.
+pub fn Plan.rivals_for(self, job: Int) -> List<Offer> {
+  @rivals.filter(rival => rival.job == job).sorted_by(rival => rival.id)
 }
 
 // The money that hasn't been slid to any measure.
@@ -192,10 +234,18 @@ fn give_up_units(edit measures: List<Measure>, limit: Funds) {
   }
 }
 
-// Adds a quote with no money yet, or changes the one that has this id. A changed quote keeps its
-// money, up to the cost of all its units.
-pub fn Plan.put_quote(edit self, id: Int, quote: Quote) {
+// Changes the chosen quote that has this id, which keeps its money, up to the cost of all its
+// units. If there's none, this adds a job with no money yet, which may be given an id of its own.
+pub fn Plan.put_quote(edit self, id: Int, quote: Quote, job_id: Int? = none) {
+  proved require job_id != id and @rivals.all(rival => rival.id != id)
+  proved require match @position_of(id) {
+    some(at) =>
+      @rivals.all(it => it.job != @measures[at].job() or it.quote.stage() == quote.stage())
+    none => @measures.all(measure => measure.job() != (job_id else id))
+  }
+
   claim @budget == old @budget and keeps_others(@measures, old @measures, id)
+  claim @rivals == old @rivals
   spec had = (old @measures).first_where(measure => measure.id == id)?.money else 0
   claim any measure in @measures {
     measure.id == id and measure.quote == quote and measure.money == min(had, quote.full_cost())
@@ -207,9 +257,10 @@ pub fn Plan.put_quote(edit self, id: Int, quote: Quote) {
   }
 
   if @position_of(id) is some(at) {
-    @measures[at] = Measure { id, quote, money: min(@measures[at].money, quote.full_cost()) }
+    money = min(@measures[at].money, quote.full_cost())
+    @measures[at] = Measure { ..@measures[at], quote, money }
   } else {
-    @measures.push(Measure { id, quote })
+    @measures.push(Measure { id, quote, job_id })
   }
 
   prove keeps_others(@measures, old @measures, id)
@@ -225,19 +276,109 @@ pub fn Plan.set_capacity(edit self, at: Size, replaces: Capacity) {
   if edit @measures[at].quote.effect is :switch_fuel(switch) { switch.replaces = replaces }
 }
 
-pub fn Plan.remove(edit self, id: Int) {
-  claim @budget == old @budget
-  claim @measures == (old @measures).filter(measure => measure.id != id)
+// Adds a rival, or if there's no such job, a job at the end of its stage.
+pub fn Plan.add(edit self, offer: Offer) {
+  proved require @offers().all(other => other.id != offer.id)
+  proved require @measures.all(
+    it => it.job() != offer.job or it.quote.stage() == offer.quote.stage()
+  )
 
-  at = @position_of(id) else return
-  _ = @measures.remove(at)
+  if has_job(@measures, offer.job, offer.quote.stage()) {
+    @rivals.push(offer)
+  } else {
+    @put_quote(offer.id, offer.quote, job_id: offer.as_chosen().job_id)
+  }
+}
+
+// Changes a quote where it is, whether it's chosen or a rival.
+pub fn Plan.change_quote(edit self, offer: Offer, quote: Quote) {
+  proved require @holds(offer)
+  proved require quote.stage() == offer.quote.stage()
+    or @rivals.all(rival => rival.job != offer.job)
+
+  if @rivals.find(offer) is some(at) {
+    @rivals[at].quote = quote
+  } else {
+    @put_quote(offer.id, quote)
+  }
+}
+
+// A rival takes its job's place with no money, and the quote that was there becomes a rival.
+pub fn Plan.swap_in(edit self, at: Size, rival_at: Size) {
+  require at < @measures.size and rival_at < @rivals.size
+  require @measures[at].job() == @rivals[rival_at].job
+
+  displaced = @measures[at].offer()
+  @measures[at] = @rivals[rival_at].as_chosen()
+  @rivals[rival_at] = displaced
+}
+
+// Each job that's left keeps its order and its measure. If that measure's quote has gone, the job
+// has its oldest quote instead, with no money.
+pub spec fn closes_ranks(now: Plan, was: Plan) -> Bool {
+  now.budget == was.budget
+    and (every measure in was.measures { now.measures.has(measure) == now.holds(measure.offer()) })
+    and (every measure in now.measures {
+      was.measures.has(measure) or is_heir(measure, now.rivals)
+    })
+    and keeps_job_order(now.measures, was.measures)
+}
+
+spec fn is_heir(measure: Measure, rivals: [Offer]) -> Bool {
+  measure.money == 0
+    and every rival in rivals { rival.job != measure.job() or measure.id < rival.id }
+}
+
+spec fn keeps_job_order(now: [Measure], was: [Measure]) -> Bool {
+  every j, later in now {
+    every i in 0..j {
+      appears_before(was.map(it => it.job()), now[i].job(), later.job())
+    }
+  }
+}
+
+fn Plan.remove_all(edit self, ids: [Int]) {
+  claim every offer: Offer {
+    @holds(offer) == ((old self).holds(offer) and not ids.has(offer.id))
+  }
+
+  claim closes_ranks(self, old self)
+
+  @rivals.retain(rival => not ids.has(rival.id))
+  for at in 0..@measures.size {
+    if not ids.has(@measures[at].id) { continue }
+    if oldest_for(@rivals, @measures[at].job()) is some(rival_at) { @swap_in(at, rival_at) }
+  }
+
+  @rivals.retain(rival => not ids.has(rival.id))
+  @measures.retain(measure => not ids.has(measure.id))
+}
+
+fn oldest_for(rivals: [Offer], job: Int) -> Size? {
+  oldest = try rivals.filter(rival => rival.job == job).map(rival => rival.id).min()
+  rivals.find_where(rival => rival.id == oldest)
+}
+
+pub fn Plan.remove(edit self, id: Int) {
+  claim every offer: Offer {
+    @holds(offer) == ((old self).holds(offer) and offer.id != id)
+  }
+
+  claim closes_ranks(self, old self)
+
+  @remove_all([id])
+}
+
+pub spec fn is_left_by_use(now: Plan, was: Plan, use_id: Int) -> Bool {
+  closes_ranks(now, was) and every offer: Offer {
+    now.holds(offer) == (was.holds(offer) and offer.quote.use_id() != use_id)
+  }
 }
 
 pub fn Plan.remove_quotes_for(edit self, use_id: Int) {
-  claim @budget == old @budget
-  claim @measures == (old @measures).filter(measure => measure.quote.use_id() != use_id)
+  claim is_left_by_use(self, old self, use_id)
 
-  @measures.retain(measure => measure.quote.use_id() != use_id)
+  @remove_all(@offers().filter(offer => offer.quote.use_id() == use_id).map(offer => offer.id))
 }
 
 // Within its stage, the measure with this id is just before that one, or last if that's none.

@@ -5,8 +5,8 @@ import unicode
 import ./amounts { Energy, Factor, Funds, Money, Name, Percent, Tariff }
 import ./conversion
 import ./office { Fuel, Office, Rate, Use }
-import ./plan { Plan, has_same_quote }
-import ./quote { Measure, Quote }
+import ./plan { Plan, has_job }
+import ./quote { Measure, Offer, Quote }
 import ./saved_plan { Order, SavedPlan }
 
 pub type Currency = usd | eur | gbp | cad | aud | nzd | chf | sek | inr | zar
@@ -29,6 +29,13 @@ pub type Project {
   // No money can go to a measure that has nothing to work on.
   // allow(slow-guard): an office has a few dozen quotes at most.
   claim every measure in @plan.measures { has_use_for(@office.uses, measure.quote) }
+  // The same goes for the rivals, since any of them may be chosen.
+  // allow(slow-guard): an office has a few dozen quotes at most.
+  claim every rival in @plan.rivals {
+    is_free_for_quote(rival.id, @office.uses, @saved_plans, @next_id)
+      and has_use_for(@office.uses, rival.quote)
+  }
+  claim every measure in @plan.measures { 1 <= measure.job() < @next_id }
   claim every saved in @saved_plans { has_sound_orders(saved.orders, @next_id) }
   // Switches and supplies are quoted in kWh, so electricity can't have another unit.
   claim if @office.rates.get(:electricity) is some(rate) { rate.unit == :kwh }
@@ -37,6 +44,9 @@ pub Project is Json
 
 // A quote works on a use that the office doesn't have.
 pub type UnknownUse {}
+
+// A quote is to join a job that its stage doesn't have.
+pub type UnknownJob {}
 
 // What was to be removed or converted has changed, or gone, since it was seen.
 pub type OutOfDate {}
@@ -61,6 +71,10 @@ spec fn has_sound_ids(uses: [Use], measures: [Measure], plans: [SavedPlan], next
     and are_apart(of_uses, of_measures)
     and are_apart(of_uses, of_plans)
     and are_apart(of_measures, of_plans)
+}
+
+spec fn is_free_for_quote(id: Int, uses: [Use], plans: [SavedPlan], next_id: Int) -> Bool {
+  1 <= id < next_id and (every use in uses { use.id != id }) and every it in plans { it.id != id }
 }
 
 fn has_use_for(uses: [Use], quote: Quote) -> Bool {
@@ -155,7 +169,7 @@ pub fn Project.change_unit(edit self, fuel: Fuel, seen: Rate, rate: Rate, conver
 }
 
 pub fn Project.quotes_for(self, use: Use) -> List<Quote> {
-  @plan.measures.map(measure => measure.quote).filter(quote => quote.use_id() == use.id)
+  @plan.offers().map(offer => offer.quote).filter(quote => quote.use_id() == use.id)
 }
 
 // The quotes that work on this use go with it.
@@ -164,7 +178,7 @@ pub fn Project.remove_use(edit self, seen: Use, seen_quotes: [Quote]) {
   claim if fails { identical(self, old self) }
   claim if succeeds {
     @office.uses == (old @office.uses).filter(use => use.id != seen.id)
-      and @plan.measures == (old @plan.measures).filter(it => it.quote.use_id() != seen.id)
+      and plan.is_left_by_use(@plan, old @plan, seen.id)
   }
 
   claim @saved_plans == old @saved_plans and @office.rates == old @office.rates
@@ -175,6 +189,8 @@ pub fn Project.remove_use(edit self, seen: Use, seen_quotes: [Quote]) {
   claim every other in old @plan.measures {
     seen_quotes.has(other.quote) or @plan.measures.has(other)
   }
+
+  claim every other in old @plan.rivals { seen_quotes.has(other.quote) or @plan.holds(other) }
 
   if not @office.uses.has(seen) or @quotes_for(seen) != seen_quotes { fail OutOfDate {} }
   @office.uses.retain(use => use.id != seen.id)
@@ -189,29 +205,26 @@ pub fn Project.add_quote(edit self, quote: Quote) -> ignorable Int {
   id
 }
 
-// No measure is lost or changed, but for the one that the person was shown.
-spec fn keeps_unseen(now: Plan, was: Plan, seen: Measure?) -> Bool {
-  every measure in was.measures {
-    now.measures.has(measure) or (seen is some(shown) and has_same_quote(measure, shown))
-  }
+// No measure or rival is lost or changed, but for the one that the person was shown.
+spec fn keeps_unseen(now: Plan, was: Plan, seen: Offer?) -> Bool {
+  (every measure in was.measures { now.measures.has(measure) or seen == measure.offer() })
+    and every rival in was.rivals { now.holds(rival) or seen == rival }
 }
 
-// Its money doesn't count, since a quote's form neither shows nor sets that.
-pub fn Project.still_has(self, seen: Measure) -> Bool {
-  @plan.measures.any(measure => measure.id == seen.id and measure.quote == seen.quote)
-}
-
-// Replaces the quote that was seen. If there's none, or another tab has changed or removed it
-// meanwhile, this one is added. That tab may have removed its use too.
-pub fn Project.save_quote(edit self, seen: Measure?, quote: Quote) {
-  claim succeeds == has_use_for(old @office.uses, quote)
-  claim if fails { identical(self, old self) } else { @plan.measures.any(it => it.quote == quote) }
+// Replaces the quote that was seen. If there's none, or another tab has changed, moved or removed
+// it meanwhile, this one is added. That tab may have removed its use or its job too. `job` is none
+// for a job of its own.
+pub fn Project.save_quote(edit self, seen: Offer?, quote: Quote, job: Int?) {
+  claim succeeds
+    == (has_use_for(old @office.uses, quote)
+      and if job is some(named) { has_job(old @plan.measures, named, quote.stage()) })
+  claim if fails { identical(self, old self) } else { @plan.offers().any(it => it.quote == quote) }
   claim keeps_unseen(@plan, old @plan, seen)
   claim @office == old @office and @saved_plans == old @saved_plans
 
-  // An edited quote keeps its money, and the id by which saved plans know it.
+  // An edited quote that stays in its job keeps its money, and the id by which saved plans know it.
   claim every was in old @plan.measures {
-    if succeeds and seen is some(shown) and has_same_quote(was, shown) {
+    if succeeds and seen == was.offer() and stays_put(was.offer(), job, old @plan.rivals) {
       any now in @plan.measures {
         now.id == was.id and now.quote == quote and now.money == min(was.money, quote.full_cost())
       }
@@ -219,20 +232,39 @@ pub fn Project.save_quote(edit self, seen: Measure?, quote: Quote) {
   }
 
   if not has_use_for(@office.uses, quote) { fail UnknownUse {} }
-  if seen is some(shown) and @still_has(shown) {
-    @plan.put_quote(shown.id, quote)
+  if job is some(named) and not has_job(@plan.measures, named, quote.stage()) { fail UnknownJob {} }
+  if seen is some(shown) and @plan.holds(shown) {
+    if stays_put(shown, job, @plan.rivals) {
+      @plan.change_quote(shown, quote)
+    } else {
+      destination = job else @new_id()
+      @plan.remove(shown.id)
+      @plan.add(Offer { id: shown.id, job: destination, quote })
+    }
   } else {
-    @add_quote(quote)
+    id = @new_id()
+    @plan.add(Offer { id, job: job else id, quote })
   }
 }
 
-pub fn Project.remove_quote(edit self, seen: Measure) {
-  claim succeeds == any measure in old @plan.measures { has_same_quote(measure, seen) }
-  claim if succeeds { @plan.position_of(seen.id) is none }
+// A quote that has no rival already has a job of its own.
+fn stays_put(offer: Offer, job: Int?, rivals: [Offer]) -> Bool {
+  match job {
+    some(named) => named == offer.job
+    none => rivals.all(rival => rival.job != offer.job)
+  }
+}
+
+pub fn Project.remove_quote(edit self, seen: Offer) {
+  claim succeeds == (old @plan).holds(seen)
+  claim if succeeds {
+    every offer in @plan.offers() { offer.id != seen.id }
+  }
+
   claim keeps_unseen(@plan, old @plan, seen)
   claim @office == old @office and @saved_plans == old @saved_plans
 
-  if not @still_has(seen) { fail OutOfDate {} }
+  if not @plan.holds(seen) { fail OutOfDate {} }
   @plan.remove(seen.id)
 }
 

@@ -5,6 +5,7 @@ import ./example { example_project }
 import ./office { Rate }
 import ./quote { Effect, Switch }
 import ./report { Report }
+import ./samples { add_rival, jobs, offer_named, rival_project }
 
 test "a project reads back as it was written" {
   expect read_project(json.encode(example_project())) == example_project()
@@ -55,7 +56,7 @@ test "a quote for a use that has gone is refused" {
   var project = example_project()
   insulation = copy project.plan.measures[0]
   project.apply(:remove_use(project.office.uses[0].id))
-  expect project.save_quote(insulation, insulation.quote) fails UnknownUse {}
+  expect project.save_quote(insulation.offer(), insulation.quote, none) fails UnknownUse {}
 }
 
 test "a saved plan whose quotes have gone still reads back" {
@@ -99,7 +100,72 @@ test "a switch that would replace too much stops the whole change of unit" {
   expect project == before
 }
 
-type Id = Int where 1 <= it <= 16
+test "a quote that moves gives back its money, and leaves its job to the oldest rival" {
+  var project = rival_project()
+  insulation = offer_named(project, "Insulation")
+  add_rival(edit project, "Insulation", Quote { ..insulation.quote, name: "Wool" })
+  project.save_quote(insulation, insulation.quote, offer_named(project, "LED tubes").job)
+  expect jobs(project)[..3]
+    == ["Aerogel 0, Wool", "Smart controls 2250", "LED lighting 7200, Insulation, LED tubes"]
+
+  lamps = offer_named(project, "LED lighting")
+  project.save_quote(lamps, lamps.quote, none)
+  expect jobs(project)[2..5]
+    == ["Insulation 0, LED tubes", "LED lighting 0", "Heat pumps 53000, Ground source"]
+  expect read_project(json.encode(project)) == project
+}
+
+test "saving a quote in the job that it has moves nothing" {
+  var project = rival_project()
+  for seen in rival_project().plan.offers() { project.save_quote(seen, seen.quote, seen.job) }
+  alone = offer_named(project, "Smart controls")
+  project.save_quote(alone, alone.quote, none)
+  expect project == rival_project()
+}
+
+test "a quote can't join a job that has gone, or one in another stage" {
+  var project = rival_project()
+  seen = offer_named(project, "Aerogel")
+  job = each(99, offer_named(project, "Heat pumps").job)
+  expect project.save_quote(seen, seen.quote, job) fails UnknownJob {}
+}
+
+test "removing a use leaves a job to its oldest rival that works on another" {
+  var project = rival_project()
+  tubes = offer_named(project, "LED tubes").quote
+  for name in ["Skylights", "Sensors"] {
+    add_rival(edit project, "Insulation", Quote { ..tubes, name })
+  }
+
+  project.apply(:remove_use(project.office.uses[0].id))
+  expect jobs(project)[..3]
+    == ["Skylights 0, Sensors", "LED lighting 7200, LED tubes", "Electric water heater 0"]
+}
+
+test "text whose jobs break a rule is refused" {
+  text = json.encode(rival_project())
+  (sound, damaged) = each(
+    // A job that mixes stages, and one with no chosen quote.
+    (`"job":6`, `"job":9`),
+    (`"job":6`, `"job":15`),
+    // A job with two chosen quotes, and one whose id wasn't given out.
+    (`"money":2250.00`, `"money":2250.00,"job_id":6`),
+    (`"money":2250.00`, `"money":2250.00,"job_id":18`),
+    // A rival with the id of a rival, a measure, a use, a saved plan or the next quote.
+    (`"id":15`, `"id":16`),
+    (`"id":15`, `"id":7`),
+    (`"id":15`, `"id":1`),
+    (`"id":15`, `"id":13`),
+    (`"id":15`, `"id":18`),
+    // A rival with money, and one for a use that isn't there.
+    (`"job":6`, `"job":6,"money":9000`),
+    (`"use_id":1,"percent":38.0`, `"use_id":99,"percent":38.0`),
+  )
+  expect text.contains(sound) and read_project(text) == rival_project()
+  expect read_project(text.replace(sound, damaged)) is none
+}
+
+type Id = Int where 1 <= it <= 20
 
 type Edit =
   | slide(Id, Funds)
@@ -112,6 +178,8 @@ type Edit =
   | change_unit(Fuel, Rate, Bool)
   | reorder(Id, Id?)
   | reprice(Id, Price, UnitLimit)
+  | add_rival(Id, Price, UnitLimit)
+  | move_quote(Id, Id?)
   | remove_quote(Id)
   | set_amount(Id, Energy)
   | save_plan(Name)
@@ -119,7 +187,7 @@ type Edit =
   | delete_plan(Id)
 
 fn Project.add_and_fund(edit self, offer: Quote) {
-  @save_quote(none, offer) catch UnknownUse(_) { return }
+  @save_quote(none, offer, none) catch UnknownUse(_) { return }
   @slide(@next_id - 1, offer.full_cost())
 }
 
@@ -144,10 +212,17 @@ fn Project.apply(edit self, change: Edit) {
       @change_unit(fuel, @office.rate(fuel), rate, converts_amounts) catch OutOfRange(_) { return }
     }
     :reorder(id, before) => @reorder(id, before)
-    :reprice(id, price, max_units) => for seen in @plan.measures.filter(it => it.id == id) {
-      @save_quote(seen, Quote { ..seen.quote, price, max_units })
+    :reprice(id, price, max_units) => for seen in @plan.offers().filter(it => it.id == id) {
+      @save_quote(seen, Quote { ..seen.quote, price, max_units }, seen.job)
     }
-    :remove_quote(id) => for seen in @plan.measures.filter(it => it.id == id) {
+    :add_rival(id, price, max_units) => for seen in @plan.offers().filter(it => it.id == id) {
+      @save_quote(none, Quote { ..seen.quote, price, max_units }, seen.job)
+    }
+    :move_quote(id, to) => for seen in @plan.offers().filter(it => it.id == id) {
+      job = @plan.offers().first_where(it => it.id == to)?.job
+      @save_quote(seen, seen.quote, job) catch UnknownJob(_) { return }
+    }
+    :remove_quote(id) => for seen in @plan.offers().filter(it => it.id == id) {
       @remove_quote(seen)
     }
     :set_amount(id, amount) => @set_amount(id, amount)
@@ -159,9 +234,10 @@ fn Project.apply(edit self, change: Edit) {
 
 // The proofs are about calls that return, so this looks for one that doesn't.
 test "after any edits, every plan can be worked out and the project reads back" (
+  has_rivals: Bool,
   changes: List<Edit>,
 ) {
-  var project = example_project()
+  var project = if has_rivals { rival_project() } else { example_project() }
   for change in changes { project.apply(change) }
   expect comparison.rows(project).all(row => row.spent <= project.plan.budget)
   expect Report(project.office, project.plan, 50).stairs.all(stair => stair.to >= 0)

@@ -45,9 +45,24 @@ pub fn Quote.use_id(self) -> Int? {
 
 pub fn Quote.full_cost(self) -> Money { @price * @max_units }
 
-// A quote, and the money that has been slid to it.
-pub data Measure is Json { key id: Int, quote: Quote, money: Funds = 0 }
-  where money <= quote.full_cost()
+// A quote that has been entered, whether it's chosen or a rival, and the id of the job that it's
+// for. An older quote has a lower id.
+pub data Offer is Json { key id: Int, job: Int, quote: Quote }
+
+// A job's chosen quote, and the money that has been slid to it. A job starts with the id of its
+// first quote, and keeps that whichever is chosen, so `job_id` is only there when the two differ.
+pub data Measure is Json { key id: Int, quote: Quote, money: Funds = 0, job_id: Int? = none }
+  where money <= quote.full_cost() and job_id != id
+
+pub fn Measure.job(self) -> Int { @job_id else @id }
+
+pub fn Measure.offer(self) -> Offer { Offer { id: @id, job: @job(), quote: @quote } }
+
+pub fn Offer.as_chosen(self) -> Measure {
+  claim result.offer() == self and result.money == 0
+
+  Measure { id: @id, quote: @quote, job_id: if @job == @id { none } else { @job } }
+}
 
 pub fn Measure.units(self) -> Int {
   // The money covers the units that are bought, and wouldn't cover another.

@@ -1,7 +1,9 @@
 // A small office and its quotes, with numbers that are easy to follow by hand.
+import ./example { example_project }
 import ./office { Office, Rate, Use }
 import ./plan { Plan }
-import ./quote { Quote, Saving, Supply, Switch }
+import ./project { Project }
+import ./quote { Offer, Quote, Saving, Supply, Switch }
 
 // Heating gives off 50 tons, and lighting 10.
 pub fn small_office() -> Office {
@@ -51,4 +53,48 @@ pub fn buying(orders: [(Quote, Int)]) -> Plan {
   }
 
   sample
+}
+
+pub fn offer_named(sample: Project, name: Str) -> Offer {
+  sample.plan.offers().first_where(offer => offer.quote.name == name) else panic("no such quote")
+}
+
+pub fn add_rival(edit sample: Project, to: Str, rival: Quote) {
+  sample.save_quote(none, rival, offer_named(sample, to).job)
+}
+
+// The page's example, with rivals for three of its jobs.
+pub fn rival_project() -> Project {
+  var sample = example_project()
+  add_rival(edit sample, "Insulation", Quote {
+    name: "Aerogel",
+    price: 9000,
+    max_units: 4,
+    effect: :use_less(Saving { use_id: 1, percent: 38 }),
+  })
+
+  add_rival(edit sample, "LED lighting", Quote {
+    name: "LED tubes",
+    price: 700,
+    max_units: 15,
+    effect: :use_less(Saving { use_id: 4, percent: 52 }),
+  })
+
+  add_rival(edit sample, "Heat pumps", Quote {
+    name: "Ground source",
+    price: 30_000,
+    max_units: 2,
+    upkeep: 200,
+    effect: :switch_fuel(Switch { use_id: 1, replaces: 4500, draws: 27_000 }),
+  })
+
+  sample
+}
+
+// Each job as its chosen quote, its whole money and then its rivals.
+pub fn jobs(sample: Project) -> List<Text> {
+  sample.plan.measures.map(measure => {
+    rivals = sample.plan.rivals_for(measure.job()).map(rival => ", {rival.quote.name}")
+    "{measure.quote.name} {measure.money.units / 100}{rivals.join("")}"
+  })
 }

@@ -19,9 +19,14 @@ pub view QuoteDialog(stage: Stage, measure: Measure?, on.close) {
   fn save(terms: Terms, effect: Effect) {
     Terms { name, price, max_units, upkeep } = terms
     entered = Quote { name, price, max_units, upkeep: upkeep else 0, effect }
-    is_out_of_date = measure is some(seen) and not state.current.still_has(seen)
-    state.save_quote(measure, entered) catch project.UnknownUse(_) {
-      toasts.show("That use has just been removed. Choose another.", kind: :error)
+    is_out_of_date = measure is some(seen) and not state.current.plan.holds(seen.offer())
+    state.save_quote(measure?.offer(), entered, none) catch problem {
+      missing = match problem {
+        project.UnknownUse(_) => "use"
+        project.UnknownJob(_) => "job"
+      }
+
+      toasts.show("That {missing} has just been removed. Choose another.", kind: :error)
       return
     }
 
@@ -37,7 +42,7 @@ pub view QuoteDialog(stage: Stage, measure: Measure?, on.close) {
   fn save_supply(terms: Terms, supply: Supply) { save(terms, :clean_supply(supply)) }
 
   fn remove(removed: Measure) {
-    state.remove_quote(removed) catch project.OutOfDate(_) {
+    state.remove_quote(removed.offer()) catch project.OutOfDate(_) {
       toasts.show("Another tab changed this quote, so nothing was removed.", kind: :error)
       on.close()
       return
