@@ -72,12 +72,15 @@ fn replaces_fuel(switch: Switch, uses: [Use], fuel: Fuel) -> Bool {
   uses.any(use => use.id == switch.use_id and use.fuel == fuel)
 }
 
-pub spec fn Conversion.suits_switches(self, pot: Plan, uses: [Use], fuel: Fuel) -> Bool {
-  every measure in pot.measures {
-    if measure.quote.effect is :switch_fuel(switch) and replaces_fuel(switch, uses, fuel) {
-      1 <= @amount(switch.replaces) <= 100_000_000
-    }
+spec fn Conversion.suits_quote(self, quote: Quote, uses: [Use], fuel: Fuel) -> Bool {
+  if quote.effect is :switch_fuel(switch) and replaces_fuel(switch, uses, fuel) {
+    1 <= @amount(switch.replaces) <= 100_000_000
   }
+}
+
+pub spec fn Conversion.suits_switches(self, pot: Plan, uses: [Use], fuel: Fuel) -> Bool {
+  (every measure in pot.measures { @suits_quote(measure.quote, uses, fuel) })
+    and every rival in pot.rivals { @suits_quote(rival.quote, uses, fuel) }
 }
 
 spec fn Conversion.gives_quote(self, now: Quote, was: Quote, uses: [Use], fuel: Fuel) -> Bool {
@@ -91,15 +94,30 @@ spec fn Conversion.gives_quote(self, now: Quote, was: Quote, uses: [Use], fuel: 
   }
 }
 
-// Each switch from this fuel has what it replaces converted, and nothing else differs.
+// Each switch from this fuel, chosen or not, has what it replaces converted. Nothing else differs.
 pub spec fn Conversion.gives_plan(self, now: Plan, was: Plan, uses: [Use], fuel: Fuel) -> Bool {
   now.budget == was.budget
     and now.measures.size == was.measures.size
-    and every at, measure in was.measures {
+    and now.rivals.size == was.rivals.size
+    and (every at, measure in was.measures {
       now.measures[at].id == measure.id
+        and now.measures[at].job_id == measure.job_id
         and now.measures[at].money == measure.money
         and @gives_quote(now.measures[at].quote, measure.quote, uses, fuel)
+    })
+    and every at, rival in was.rivals {
+      now.rivals[at].id == rival.id
+        and now.rivals[at].job == rival.job
+        and @gives_quote(now.rivals[at].quote, rival.quote, uses, fuel)
     }
+}
+
+// What a switch from this fuel replaces in the new unit. It's none for any other quote.
+fn Conversion.capacity(self, quote: Quote, uses: [Use], fuel: Fuel) -> Capacity? {
+  :switch_fuel(switch) = quote.effect else return none
+  if not replaces_fuel(switch, uses, fuel) { return none }
+  wanted = @amount(switch.replaces)
+  Capacity.of(wanted) else fail OutOfRange.quote(quote.name, wanted)
 }
 
 pub fn Conversion.of_switches(self, pot: Plan, uses: [Use], fuel: Fuel) -> Plan {
@@ -108,10 +126,14 @@ pub fn Conversion.of_switches(self, pot: Plan, uses: [Use], fuel: Fuel) -> Plan 
 
   var converted = copy pot
   for at, measure in pot.measures {
-    if measure.quote.effect is :switch_fuel(switch) and replaces_fuel(switch, uses, fuel) {
-      wanted = @amount(switch.replaces)
-      replaces = Capacity.of(wanted) else fail OutOfRange.quote(measure.quote.name, wanted)
+    if @capacity(measure.quote, uses, fuel) is some(replaces) {
       converted.set_capacity(at, replaces)
+    }
+  }
+
+  for at, rival in pot.rivals {
+    if @capacity(rival.quote, uses, fuel) is some(replaces) {
+      converted.set_rival_capacity(at, replaces)
     }
   }
 

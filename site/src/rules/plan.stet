@@ -276,6 +276,12 @@ pub fn Plan.set_capacity(edit self, at: Size, replaces: Capacity) {
   if edit @measures[at].quote.effect is :switch_fuel(switch) { switch.replaces = replaces }
 }
 
+pub fn Plan.set_rival_capacity(edit self, at: Size, replaces: Capacity) {
+  require at < @rivals.size
+
+  if edit @rivals[at].quote.effect is :switch_fuel(switch) { switch.replaces = replaces }
+}
+
 // Adds a rival, or if there's no such job, a job at the end of its stage.
 pub fn Plan.add(edit self, offer: Offer) {
   proved require @offers().all(other => other.id != offer.id)

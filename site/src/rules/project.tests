@@ -100,6 +100,26 @@ test "a switch that would replace too much stops the whole change of unit" {
   expect project == before
 }
 
+test "a change of unit converts a rival too" {
+  var project = rival_project()
+  project.change_unit(:natural_gas, project.office.rate(:natural_gas), gas_in_kwh, true)
+  expect offer_named(project, "Ground source").quote.effect
+    == :switch_fuel(Switch { use_id: 1, replaces: 131_882, draws: 27_000 })
+}
+
+test "a rival that would replace too much stops the whole change of unit" {
+  var project = rival_project()
+  effect = Effect.switch_fuel(Switch { use_id: 1, replaces: 3_412_143, draws: 0 })
+  add_rival(edit project, "Electric cars", Quote { name: "Vast", price: 1, max_units: 1, effect })
+  before = copy project
+  therms = before.office.rate(:natural_gas)
+  expect project.change_unit(:natural_gas, therms, gas_in_kwh, true) fails OutOfRange.quote(
+    "Vast",
+    100_000_016,
+  )
+  expect project == before
+}
+
 test "a quote that moves gives back its money, and leaves its job to the oldest rival" {
   var project = rival_project()
   insulation = offer_named(project, "Insulation")
