@@ -54,8 +54,9 @@ pub fn rows(current: Project) -> List<Row> {
   all
 }
 
-// Dragging only reorders the measures, and that changes none of a saved plan's figures.
-pub proof fn dragging_keeps_figures(
+// Dragging and choosing leave every quote in its job, so they change none of a saved plan's
+// figures.
+pub proof fn keeps_saved_figures(
   before: Project,
   after: Project,
   saved: SavedPlan,
@@ -63,14 +64,13 @@ pub proof fn dragging_keeps_figures(
   now: Row,
 ) {
   require identical(after.office, before.office) and after.target_cut == before.target_cut
-  require after.plan.budget == before.plan.budget
-  require is_permutation(after.plan.measures, before.plan.measures)
+  require plan.has_same_offers(after.plan, before.plan)
   require before.saved_plans.has(saved)
   claim if shows_saved(was, saved, before) and shows_saved(now, saved, after) {
     now == Row { ..was, purchases: now.purchases }
   }
 
-  saved_plan.dragging_keeps_purchases(saved, before.plan, after.plan)
+  saved_plan.keeps_its_purchases(saved, before.plan, after.plan)
   if saved.opened(before.plan) returns a and saved.opened(after.plan) returns b {
     report.ignores_unfunded(before.office, a, b, before.target_cut)
     fill_the_same_orders(a, b, saved.orders)

@@ -309,6 +309,14 @@ pub fn Plan.change_quote(edit self, offer: Offer, quote: Quote) {
   }
 }
 
+// The position of this rival's job among the measures.
+pub fn Plan.place_for(self, rival_at: Size) -> Size {
+  require rival_at < @rivals.size
+
+  job = @rivals[rival_at].job
+  @measures.find_where(measure => measure.job() == job) else panic("every job has a chosen quote")
+}
+
 // A rival takes its job's place with no money, and the quote that was there becomes a rival.
 pub fn Plan.swap_in(edit self, at: Size, rival_at: Size) {
   require at < @measures.size and rival_at < @rivals.size
@@ -317,6 +325,43 @@ pub fn Plan.swap_in(edit self, at: Size, rival_at: Size) {
   displaced = @measures[at].offer()
   @measures[at] = @rivals[rival_at].as_chosen()
   @rivals[rival_at] = displaced
+}
+
+// These plans have the same quotes in the same jobs, whichever are chosen.
+pub spec fn has_same_offers(a: Plan, b: Plan) -> Bool {
+  a.budget == b.budget and every offer: Offer { a.holds(offer) == b.holds(offer) }
+}
+
+pub spec fn has_same_places(a: Plan, b: Plan) -> Bool {
+  a.measures.size == b.measures.size
+    and every at, measure in a.measures { measure.job() == b.measures[at].job() }
+}
+
+// The list has `first`, and doesn't have `second` any earlier.
+fn is_ahead(first: Int, second: Int, ids: [Int]) -> Bool {
+  ids.find(first) is some(at) and at < (ids.find(second) else ids.size)
+}
+
+// Each job that has any of these quotes has chosen the first of them.
+pub spec fn prefers(pot: Plan, ids: [Int]) -> Bool {
+  every measure in pot.measures {
+    every rival in pot.rivals {
+      if rival.job == measure.job() and ids.find(rival.id) is some(rival_at) {
+        ids.find(measure.id) is some(at) and at < rival_at
+      }
+    }
+  }
+}
+
+// Chooses these quotes, or the first where several share a job. The other jobs keep their choice.
+pub fn Plan.prefer(edit self, ids: [Int]) {
+  claim has_same_offers(self, old self) and has_same_places(self, old self) and prefers(self, ids)
+  claim every at, measure in @measures { ids.has(measure.id) or measure == old @measures[at] }
+
+  for rival_at in 0..@rivals.size {
+    at = @place_for(rival_at)
+    if is_ahead(@rivals[rival_at].id, @measures[at].id, ids) { @swap_in(at, rival_at) }
+  }
 }
 
 // Each job that's left keeps its order and its measure. If that measure's quote has gone, the job

@@ -269,8 +269,9 @@ pub fn Project.remove_quote(edit self, seen: Offer) {
 }
 
 pub fn Project.reorder(edit self, id: Int, before: Int?) {
-  // This is all that `comparison.dragging_keeps_figures` needs.
-  claim identical(self, Project { ..old self, plan: @plan }) and @plan.budget == old @plan.budget
+  // This is all that `comparison.keeps_saved_figures` needs.
+  claim identical(self, Project { ..old self, plan: @plan })
+  claim plan.has_same_offers(@plan, old @plan)
   claim is_permutation(@plan.measures, old @plan.measures)
 
   @plan.reorder(id, before)
@@ -282,8 +283,8 @@ pub fn Project.slide(edit self, id: Int, money: Money) {
   if @plan.position_of(id) is some(at) { @plan.slide(at, max(money, 0)) }
 }
 
-// Sets the sliders to buy just these, and leaves the measures where they are.
-pub fn Project.buy(edit self, orders: [Order]) { @plan = saved_plan.filled(@plan, orders) }
+// Sets the sliders to buy just these, and leaves the jobs where they are.
+pub fn Project.buy(edit self, orders: [Order]) { @plan = saved_plan.ordered(@plan, orders) }
 
 pub fn Project.open_plan(edit self, saved: SavedPlan) {
   // Compare has the figures of this very plan, and nothing else that they depend on changes.

@@ -2,7 +2,7 @@
 // measures act, so that every plan is judged by the same, current, figures.
 import json { Json }
 import ./amounts { Funds, Name, UnitLimit }
-import ./plan { Plan, buys_the_same, follows, funded, has_same_quote, has_same_terms, total_money }
+import ./plan { Plan, follows, funded, has_same_quote, has_same_terms, total_money }
 import ./quote { Measure }
 
 part proofs/saved_plan
@@ -144,46 +144,61 @@ proof fn costs_no_more(current: Plan, bought: Plan, orders: [Order], count: Int)
   if count > 0 { costs_no_more(current, bought, orders, count - 1) }
 }
 
-// Filling a plan's own orders buys the same, however the money has been slid meanwhile. That's how
-// a suggestion gets to the sliders.
+// Chooses the quotes that are ordered, and fills the orders. The jobs stay where they are.
+pub fn ordered(current: Plan, orders: [Order]) -> Plan {
+  var chosen = copy current
+  chosen.prefer(orders.map(order => order.measure_id))
+  filled(chosen, orders)
+}
+
+// A plan's own orders buy the same, whatever has been slid or chosen meanwhile, and a job in which
+// they buy nothing keeps its choice. That's how a suggestion gets to the sliders.
 pub proof fn reopens_as_saved(saved: Plan, current: Plan) {
-  require has_same_terms(saved, current)
-  claim if filled(current, orders_of(saved)) returns opened {
-    every at, measure in saved.measures { buys_the_same(opened.measures[at], measure) }
+  require plan.has_same_offers(saved, current) and plan.has_same_places(saved, current)
+  claim if ordered(current, orders_of(saved)) returns opened {
+    every at, measure in saved.measures {
+      opened.measures[at].units() == measure.units()
+        and has_same_quote(
+          opened.measures[at],
+          if measure.units() > 0 { measure } else { current.measures[at] },
+        )
+    }
   }
 }
 
 fn SavedPlan.measure_ids(self) -> List<Int> { @orders.map(order => order.measure_id) }
 
-// The plan that Compare shows and Open brings back. It's put in its own order before it's paid for.
+// The plan that Compare shows and Open brings back. Its own quotes are chosen and put in its own
+// order before it's paid for.
 pub fn SavedPlan.opened(self, current: Plan) -> Plan {
-  claim result.budget == current.budget and result.measures.size == current.measures.size
-  claim every measure in result.measures {
-    any was in current.measures { has_same_quote(measure, was) }
-  }
+  claim plan.has_same_offers(result, current) and result.measures.size == current.measures.size
+  claim plan.prefers(result, @measure_ids()) and follows(result.measures, @measure_ids())
 
-  claim follows(result.measures, @measure_ids())
+  // A job in which it ordered nothing keeps its choice and its place.
   claim every at, other in current.measures {
-    @measure_ids().has(other.id) or result.measures[at].id == other.id
+    @measure_ids().has(other.id)
+      or (any rival in current.rivals { rival.job == other.job() and @measure_ids().has(rival.id) })
+      or result.measures[at].id == other.id
   }
 
   claim every at, measure in result.measures {
     is_within_order(measure, @orders) and has_all_it_can(result, at, @orders)
   }
 
-  claim if still_fits(@orders, current) {
+  claim if still_fits(@orders, result) {
     every measure in result.measures { measure.units() == units_ordered(@orders, measure) }
   }
 
   var arranged = copy current
+  arranged.prefer(@measure_ids())
   arranged.arrange(@measure_ids())
   filled(arranged, @orders)
 }
 
-// However the measures are dragged, a saved plan buys the same things in the same order.
-pub proof fn dragging_keeps_purchases(saved: SavedPlan, before: Plan, after: Plan) {
+// Whatever is dragged or chosen, a saved plan buys the same things in the same order.
+pub proof fn keeps_its_purchases(saved: SavedPlan, before: Plan, after: Plan) {
   require saved.orders.all_distinct(order => order.measure_id)
-  require after.budget == before.budget and is_permutation(after.measures, before.measures)
+  require plan.has_same_offers(after, before)
   claim if saved.opened(before) returns was and saved.opened(after) returns now {
     funded(now.measures) == funded(was.measures)
   }

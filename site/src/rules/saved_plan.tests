@@ -1,4 +1,4 @@
-import ./quote { Quote }
+import ./quote { Offer, Quote }
 import ./samples { buying, heat_pump, insulation, solar }
 
 fn sample() -> Plan { buying([(insulation, 2), (heat_pump, 3), (solar, 1)]) }
@@ -71,4 +71,24 @@ test "the stages act and are paid for in sequence, even if a file lists them bac
   current.set_budget(500)
   bought = saving([2, 1, 0]).opened(current)
   expect ids_in(bought) == [0, 1, 2] and units_in(bought) == [1, 1, 0]
+}
+
+// The quotes 10 and 11 are rivals for the first job, and 12 is one for the third.
+fn with_rivals() -> Plan {
+  var current = buying([(solar, 1), (solar, 1), (solar, 1)])
+  for (id, job) in [(10, 0), (11, 0), (12, 2)] { current.add(Offer { id, job, quote: solar }) }
+  current
+}
+
+test "a saved plan chooses its own quotes, in its own order, and other jobs keep their choice" {
+  bought = saving([12, 11]).opened(with_rivals())
+  expect ids_in(bought) == [12, 1, 11] and saving([12, 11]).is_filled_by(bought)
+  expect ids_in(saving([0]).opened(bought)) == [12, 1, 0]
+}
+
+test "of several quotes that now share a job, only the first in the plan's order counts" {
+  ids: List<Int> = each([0, 10, 11], [10, 0, 11], [11, 10, 0], [10, 11], [11, 10])
+  bought = saving(ids).opened(with_rivals())
+  expect ids_in(bought) == [ids[0], 1, 2] and units_in(bought) == [1, 0, 0]
+  expect not saving(ids).is_filled_by(bought)
 }
