@@ -337,6 +337,44 @@ pub spec fn has_same_places(a: Plan, b: Plan) -> Bool {
     and every at, measure in a.measures { measure.job() == b.measures[at].job() }
 }
 
+// How many of a rival's units make up the share of its job that's now bought, rounded up.
+pub fn Plan.share_for(self, rival_at: Size) -> Int {
+  require rival_at < @rivals.size
+  spec now = @measures[@place_for(rival_at)]
+  claim (result - 1) * now.quote.max_units
+    < now.units() * @rivals[rival_at].quote.max_units
+    <= result * now.quote.max_units
+
+  chosen = @measures[@place_for(rival_at)]
+  (chosen.units() * @rivals[rival_at].quote.max_units).ceil_div(chosen.quote.max_units)
+}
+
+// The plan in which this rival is chosen, and buys its share as far as money is in reach.
+pub fn Plan.choosing(self, rival_at: Size) -> Plan {
+  require rival_at < @rivals.size
+  claim has_same_offers(result, self) and has_same_places(result, self)
+  claim every at, measure in result.measures {
+    if measure.job() == @rivals[rival_at].job {
+      measure.offer() == @rivals[rival_at]
+        and measure.money == measure.spent()
+        and measure.units() <= @share_for(rival_at)
+        and (measure.units() == @share_for(rival_at) or result.unspent() < measure.quote.price)
+    } else {
+      // No other job loses a unit, and its leftover goes only when nothing is unassigned.
+      buys_the_same(measure, @measures[at])
+        and measure.money <= @measures[at].money
+        and (measure.money == @measures[at].money or total_money(result.measures) == @budget)
+    }
+  }
+
+  place = @place_for(rival_at)
+  price = @rivals[rival_at].quote.price
+  var chosen = copy self
+  chosen.swap_in(place, rival_at)
+  chosen.slide(place, price * min(@share_for(rival_at), chosen.reach(place).units / price.units))
+  chosen
+}
+
 // The list has `first`, and doesn't have `second` any earlier.
 fn is_ahead(first: Int, second: Int, ids: [Int]) -> Bool {
   ids.find(first) is some(at) and at < (ids.find(second) else ids.size)

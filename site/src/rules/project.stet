@@ -3,6 +3,7 @@
 import json { Json }
 import unicode
 import ./amounts { Energy, Factor, Funds, Money, Name, Percent, Tariff }
+import ./choice { Prospect }
 import ./conversion
 import ./office { Fuel, Office, Rate, Use }
 import ./plan { Plan, has_job }
@@ -48,7 +49,7 @@ pub type UnknownUse {}
 // A quote is to join a job that its stage doesn't have.
 pub type UnknownJob {}
 
-// What was to be removed or converted has changed, or gone, since it was seen.
+// What was to be removed, converted or chosen has changed, or gone, since it was seen.
 pub type OutOfDate {}
 
 // Each of these has been given out already, and appears once.
@@ -281,6 +282,21 @@ pub fn Project.set_budget(edit self, budget: Funds) { @plan.set_budget(budget) }
 
 pub fn Project.slide(edit self, id: Int, money: Money) {
   if @plan.position_of(id) is some(at) { @plan.slide(at, max(money, 0)) }
+}
+
+// Chooses a rival, unless another tab has changed what that gives since it was seen.
+pub fn Project.choose(edit self, seen: Prospect) {
+  claim succeeds
+    == any at in 0..old @plan.rivals.size { choice.prospect(old @office, old @plan, at) == seen }
+  claim if fails { identical(self, old self) } else { choice.is_met(seen, @office, @plan) }
+
+  // This is all that `comparison.keeps_saved_figures` needs.
+  claim identical(self, Project { ..old self, plan: @plan })
+  claim plan.has_same_offers(@plan, old @plan)
+
+  rival_at = @plan.rivals.find(seen.rival) else fail OutOfDate {}
+  if choice.prospect(@office, @plan, rival_at) != seen { fail OutOfDate {} }
+  @plan = @plan.choosing(rival_at)
 }
 
 // Sets the sliders to buy just these, and leaves the jobs where they are.

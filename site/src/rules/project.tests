@@ -200,6 +200,7 @@ type Edit =
   | reprice(Id, Price, UnitLimit)
   | add_rival(Id, Price, UnitLimit)
   | move_quote(Id, Id?)
+  | choose(Place)
   | remove_quote(Id)
   | set_amount(Id, Energy)
   | save_plan(Name)
@@ -241,6 +242,9 @@ fn Project.apply(edit self, change: Edit) {
     :move_quote(id, to) => for seen in @plan.offers().filter(it => it.id == id) {
       job = @plan.offers().first_where(it => it.id == to)?.job
       @save_quote(seen, seen.quote, job) catch UnknownJob(_) { return }
+    }
+    :choose(at) => if not @plan.rivals.is_empty() {
+      @choose(choice.prospect(@office, @plan, at % @plan.rivals.size))
     }
     :remove_quote(id) => for seen in @plan.offers().filter(it => it.id == id) {
       @remove_quote(seen)
@@ -301,5 +305,33 @@ test "no drag changes a saved plan, and opening one gives what Compare showed" (
     project.open_plan(saved)
     expect comparison.rows(project)[0]
       == comparison.Row { ..shown[at + 1], saved_id: none, name: shown[0].name, is_cut_back: false }
+  }
+}
+
+test "a choice gives what was shown, costs no other job a unit, and changes no saved plan" (
+  changes: List<Edit>,
+  budget: Thousands,
+  choices: [Place; 4],
+) {
+  var project = rival_project()
+  project.apply(:choose(choices[0]))
+  project.save_plan("Chosen")
+  for change in changes { project.apply(change) }
+  project.set_budget(Money.units(budget * 100_000))
+  if project.plan.rivals.is_empty() { return }
+  for at in choices {
+    before = copy project
+    shown = choice.prospect(project.office, project.plan, at % project.plan.rivals.size)
+    project.choose(shown)
+    rows = comparison.rows(project)
+    expect (rows[0].cut, rows[0].running_cost, rows[0].spent)
+      == (shown.cut, shown.running_cost, shown.spent)
+    expect rows[1..] == comparison.rows(before)[1..]
+    expect project.plan.measures.map(it => it.units())
+      == before.plan.measures.map(it => if it.job() == shown.rival.job {
+        shown.units
+      } else {
+        it.units()
+      })
   }
 }
