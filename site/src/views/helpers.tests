@@ -1,4 +1,6 @@
+import json
 import test_tabs { BrowserTab, css, open_tab }
+import ../rules/samples { rival_project }
 
 pub fn open_energy() -> BrowserTab {
   tab = open_tab("/")
@@ -17,3 +19,33 @@ pub fn units_bought(tab: BrowserTab) -> List<Int> {
 
 // The cut, the distance from the target and the running cost.
 pub fn headline(tab: BrowserTab) -> List<Text> { tab.texts(css(".headline dt + dd")) }
+
+// The cut, the running cost and what's spent.
+pub fn totals(tab: BrowserTab) -> Text {
+  "{headline(tab)[0]}, {headline(tab)[2]}, {tab.texts(css(".spending b"))[0].cut(' ').0}"
+}
+
+// Opens the example with three rivals: Aerogel, LED tubes and Ground source.
+pub fn open_with_rivals() -> BrowserTab {
+  tab = open_tab("/")
+  tab.store(:local, "project", json.encode(rival_project()))
+  tab
+}
+
+// Each row under "Use less", as its chosen quote and then its rivals.
+pub fn saving_jobs(tab: BrowserTab) -> List<Text> {
+  tab.texts(css(".stage-use_less h4")).map(name => {
+    tab.texts(css(".measure:has([aria-label='Edit {name}']) :is(h4, h5)")).join(", ")
+  })
+}
+
+pub fn move_to(tab: BrowserTab, name: Str, job: Str) {
+  tab.click("Edit {name}")
+  tab.type("Same job as", job)
+  tab.click("Save quote")
+}
+
+pub fn remove_quote(tab: BrowserTab, name: Str) {
+  tab.click("Edit {name}")
+  tab.click("Remove quote")
+}

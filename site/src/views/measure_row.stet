@@ -1,14 +1,15 @@
-// One measure: its money, what that buys, and what it cuts.
+// One job: its money, what that buys and cuts, and its rivals.
 import icons { Icon }
 import ../rules/amounts { Funds, Money }
-import ../rules/quote { Measure }
+import ../rules/quote { Measure, Offer }
 import ../rules/report { Stair }
 import ../rules/sequence { Step }
 import ../state
 import ./money_slider { MoneySlider }
+import ./rivals { Rivals }
 import ./wording
 
-pub view MeasureRow(stair: Stair, on.edit) {
+pub view MeasureRow(stair: Stair, on.edit: Offer, on.add_rival) {
   live measure = stair.step.measure
   live plan = state.current.plan
   live reach = if @plan.position_of(@measure.id) is some(at) { @plan.reach(at) } else { 0 }
@@ -23,7 +24,7 @@ pub view MeasureRow(stair: Stair, on.edit) {
         class="icon ghost small"
         aria-label="Edit {@measure.quote.name}"
         data-tip="Edit the quote"
-        on.click={on.edit()}
+        on.click={on.edit(@measure.offer())}
       >
         <Icon name={icons.pencil}/>
       </button>
@@ -43,6 +44,7 @@ pub view MeasureRow(stair: Stair, on.edit) {
       <MoneyBox measure={@measure}/>
     </div>
     <Notes stair={stair} reach={@reach}/>
+    <Rivals chosen={@measure} on.edit={on.edit(value)} on.add={on.add_rival()}/>
   </div>
 }
 

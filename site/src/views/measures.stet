@@ -1,30 +1,29 @@
 // The measures, in their three stages.
 import icons { Icon }
 import extra/sortable { Sortable }
-import ../rules/quote { Measure, Stage }
+import ../rules/quote { Stage }
 import ../state
 import ./measure_row { MeasureRow }
-import ./quote_dialog { QuoteDialog }
+import ./quote_dialog { Purpose, QuoteDialog }
 import ./wording
 
 // What the quote dialog is open for.
-data Editing { stage: Stage, measure: Measure? }
+data Editing { stage: Stage, purpose: Purpose }
 
 pub view Measures() {
   var editing: Editing? = none
 
   <section class="card measures" aria-label="Measures">
     for stage in Stage.all {
-      <StageList stage={stage} on.edit={@editing = Editing { stage, measure: value }}/>
+      <StageList stage={stage} on.edit={@editing = Editing { stage, purpose: value }}/>
     }
   </section>
   if @editing is some(editing) {
-    <QuoteDialog stage={editing.stage} measure={editing.measure} on.close={@editing = none}/>
+    <QuoteDialog stage={editing.stage} purpose={editing.purpose} on.close={@editing = none}/>
   }
 }
 
-// `on.edit` is sent none for a new quote.
-view StageList(stage: Stage, on.edit: Measure?) {
+view StageList(stage: Stage, on.edit: Purpose) {
   live stairs = state.figures.stairs.filter(stair => stair.step.measure.quote.stage() == stage)
 
   <section class="stage stage-{stage.name}">
@@ -33,7 +32,7 @@ view StageList(stage: Stage, on.edit: Measure?) {
       <button
         class="ghost small"
         aria-label="Add a quote: {wording.stage_title(stage)}"
-        on.click={on.edit(none)}
+        on.click={on.edit(:new_quote)}
       >
         <Icon name={icons.plus}/>"Add a quote"
       </button>
@@ -50,7 +49,11 @@ view StageList(stage: Stage, on.edit: Measure?) {
         on.move={state.reorder(value.id, value.before)}
       >
         view row(stair) {
-          <MeasureRow stair={stair} on.edit={on.edit(stair.step.measure)}/>
+          <MeasureRow
+            stair={stair}
+            on.edit={on.edit(:change(value))}
+            on.add_rival={on.edit(:rival_of(stair.step.measure.offer()))}
+          />
         }
       </Sortable>
     }

@@ -3,30 +3,57 @@ import widgets/dialog { AlertDialog }
 import widgets/toasts
 import ../rules/amounts { Funds, Name, Price, UnitLimit }
 import ../rules/project
-import ../rules/quote { Effect, Measure, Quote, Saving, Stage, Supply, Switch }
+import ../rules/quote { Effect, Offer, Quote, Saving, Stage, Supply, Switch }
 import ../state
 import ./effect_fields { EffectFields }
+import ./job_field { JobField, Placement }
 import ./number_field { NumberField }
 import ./wording
 
 // The fields that every stage's quotes have.
 data Terms { name: Name, price: Price, max_units: UnitLimit, upkeep: Funds? }
 
-// `measure` is none for a new quote. A click outside doesn't close this, so no typing is lost.
-pub view QuoteDialog(stage: Stage, measure: Measure?, on.close) {
-  live title = if measure is none { "New quote" } else { "Edit quote" }
+pub type Purpose = new_quote | rival_of(Offer) | change(Offer)
+
+table title_for(purpose: Purpose) -> Str {
+  :new_quote   => "New quote"
+  :rival_of(_) => "New rival"
+  :change(_)   => "Edit quote"
+}
+
+// The quote that the form is filled in from.
+fn Purpose.source(self) -> Offer? {
+  match self {
+    :new_quote => none
+    :rival_of(offer) | :change(offer) => offer
+  }
+}
+
+// A click outside doesn't close this, so no typing is lost.
+pub view QuoteDialog(stage: Stage, purpose: Purpose, on.close) {
+  var placement = Placement.of(purpose.source()?.job, state.current.plan)
+
+  live title = title_for(purpose)
+  live given = purpose.source()?.quote
+  live edited: Offer? = if purpose is :change(offer) { offer } else { none }
 
   fn save(terms: Terms, effect: Effect) {
     Terms { name, price, max_units, upkeep } = terms
     entered = Quote { name, price, max_units, upkeep: upkeep else 0, effect }
-    is_out_of_date = measure is some(seen) and not state.current.plan.holds(seen.offer())
-    state.save_quote(measure?.offer(), entered, none) catch problem {
-      missing = match problem {
-        project.UnknownUse(_) => "use"
-        project.UnknownJob(_) => "job"
+    state.catch_up()
+    job: Int? = match @placement.updated(state.current.plan, @edited) {
+      :own_job => none
+      :joins(named, _) => named
+      :lost_job => return ask_for_another("job")
+    }
+
+    is_out_of_date = @edited is some(seen) and not state.current.plan.holds(seen)
+    state.save_quote(@edited, entered, job) catch problem {
+      match problem {
+        project.UnknownUse(_) => ask_for_another("use")
+        project.UnknownJob(_) => ask_for_another("job")
       }
 
-      toasts.show("That {missing} has just been removed. Choose another.", kind: :error)
       return
     }
 
@@ -41,8 +68,8 @@ pub view QuoteDialog(stage: Stage, measure: Measure?, on.close) {
   fn save_switch(terms: Terms, switch: Switch) { save(terms, :switch_fuel(switch)) }
   fn save_supply(terms: Terms, supply: Supply) { save(terms, :clean_supply(supply)) }
 
-  fn remove(removed: Measure) {
-    state.remove_quote(removed.offer()) catch project.OutOfDate(_) {
+  fn remove(removed: Offer) {
+    state.remove_quote(removed) catch project.OutOfDate(_) {
       toasts.show("Another tab changed this quote, so nothing was removed.", kind: :error)
       on.close()
       return
@@ -64,10 +91,11 @@ pub view QuoteDialog(stage: Stage, measure: Measure?, on.close) {
       }}
     >
       <hgroup><h2>{@title}</h2><p>{examples(stage)}</p></hgroup>
-      <TermsFields given={measure?.quote}/>
-      <EffectFields stage={stage} given={measure?.quote}/>
+      <TermsFields name={@edited?.quote.name else ""} given={@given}/>
+      <EffectFields stage={stage} given={@given}/>
+      <JobField stage={stage} edited={@edited} placement={edit @placement}/>
       <footer>
-        if measure is some(existing) {
+        if @edited is some(existing) {
           <button type="button" class="ghost danger remove" on.click={remove(existing)}>
             "Remove quote"
           </button>
@@ -79,14 +107,18 @@ pub view QuoteDialog(stage: Stage, measure: Measure?, on.close) {
   </AlertDialog>
 }
 
+fn ask_for_another(missing: Str) {
+  toasts.show("That {missing} has just been removed. Choose another.", kind: :error)
+}
+
 pub table examples(stage: Stage) -> Str {
   :use_less     => "Something that lowers demand, such as insulation or LED lighting."
   :switch_fuel  => "Something that runs on electricity instead, such as a heat pump or a car."
   :clean_supply => "A source of carbon-free electricity, such as solar panels."
 }
 
-view TermsFields(given: Quote?) {
-  <label>"Name" <input name="name" autocomplete="off" value={given?.name else ""}/></label>
+view TermsFields(name: Str, given: Quote?) {
+  <label>"Name" <input name="name" autocomplete="off" value={name}/></label>
   <div class="entries">
     <NumberField
       name="price"
