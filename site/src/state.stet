@@ -3,6 +3,7 @@
 import storage
 import extra/undo { History }
 import ./rules/amounts { Energy, Factor, Funds, Money, Name, Percent, Tariff }
+import ./rules/choice { Prospect }
 import ./rules/example { example_project }
 import ./rules/office { Fuel, Rate, Use }
 import ./rules/project { Currency, Project, read_project }
@@ -119,6 +120,8 @@ pub fn save_quote(seen: Offer?, quote: Quote, job: Int?) {
 }
 
 pub fn remove_quote(seen: Offer) { change(it => it.remove_quote(seen)) }
+
+pub fn choose(seen: Prospect) { change(it => it.choose(seen)) }
 
 pub fn reorder(id: Int, before: Int?) { change(it => it.reorder(id, before)) }
 

@@ -9,7 +9,7 @@ h4 { margin: 0; font-size: .92rem; overflow-wrap: anywhere }
 /* A message about the sum gets a line to itself. */
 form { display: contents }
 .line + .line { flex-wrap: wrap; row-gap: 0 }
-form :global(.field-error) { order: 1; grid-column: 1 / -1; width: 100%; margin: 0; text-align: end }
+form :global(:is(.field-error, .form-error)) { order: 1; grid-column: 1 / -1; width: 100%; margin: 0; text-align: end }
 
 /* The line keeps its height when it's empty, so that sliders don't jump during a drag. */
 .notes { display: flex; flex-wrap: wrap; gap: 0 .75rem; min-height: 1lh; margin: .15rem 0 0; color: var(--muted-foreground); font-size: .76rem }

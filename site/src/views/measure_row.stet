@@ -16,7 +16,7 @@ pub view MeasureRow(stair: Stair, on.edit: Offer, on.add_rival) {
 
   <div class="measure" data-measure={@measure.id}>
     <div class="line">
-      <h4>{@measure.quote.name}</h4>
+      <h4 id="measure-{@measure.id}" tabindex="-1">{@measure.quote.name}</h4>
       <span class="buys">
         "{@measure.units()} of {@measure.quote.max_units} at {wording.money(@measure.quote.price)}"
       </span>

@@ -6,3 +6,6 @@ h3 { display: flex; align-items: center; gap: .55rem; margin: 0; font-size: .92r
 .stage :global(ul) { gap: 0; margin-bottom: .2rem }
 .stage :global(li) { gap: 0; padding: 0; border: 0; border-radius: 0 }
 .stage :global(li + li) { border-top: 1px solid var(--secondary) }
+
+/* The handle moves the whole job, so it stays beside the slider, and not beside a rival. */
+.stage :global(li > button) { align-self: start; margin-top: 2rem }

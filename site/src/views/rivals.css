@@ -7,3 +7,8 @@ h5 { margin: 0; color: var(--foreground); font-size: .85rem; overflow-wrap: anyw
 .ghost { color: inherit }
 .ghost :global(svg) { width: .85rem; height: .85rem }
 .add { height: 1.5rem; min-height: 0; margin-inline-start: -.3rem; padding: 0 .3rem; font-size: inherit }
+.choose { flex: none; margin-inline-start: auto; border: 1px solid var(--border); background: var(--card) }
+p { margin: 0 }
+dl { display: grid; grid-template-columns: repeat(3, minmax(0, 1fr)); gap: .3rem; margin: .15rem 0 0 }
+dt { font-size: inherit; font-weight: 400 }
+dd { margin: 0; color: var(--foreground); font-weight: 600; overflow-wrap: anywhere }

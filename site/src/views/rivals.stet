@@ -1,16 +1,21 @@
-// A job's rival quotes.
+// A job's rival quotes, each with what choosing it would give.
 import icons { Icon }
+import widgets/toasts
+import ../rules/choice { Prospect }
+import ../rules/project
 import ../rules/quote { Measure, Offer }
 import ../state
 import ./wording
 
 pub view Rivals(chosen: Measure, on.edit: Offer, on.add) {
-  live rivals = state.current.plan.rivals_for(chosen.job())
+  live rivals = choice.prospects(state.current.office, state.current.plan, chosen.job())
 
   <div class="rivals">
     if not @rivals.is_empty() {
       <ul aria-label="Rivals of {chosen.quote.name}">
-        for rival in @rivals { <Rival rival={rival} on.edit={on.edit(rival)}/> }
+        for shown in @rivals key shown.rival.id {
+          <Rival shown={shown} on.edit={on.edit(shown.rival)}/>
+        }
       </ul>
     }
     <button
@@ -23,14 +28,13 @@ pub view Rivals(chosen: Measure, on.edit: Offer, on.add) {
   </div>
 }
 
-view Rival(rival: Offer, on.edit) {
-  live name = rival.quote.name
+view Rival(shown: Prospect, on.edit) {
+  live name = shown.rival.quote.name
 
   <li>
-    <div class="rival">
+    <div class="rival" data-rival={shown.rival.id}>
       <div class="heading">
         <h5>{@name}</h5>
-        <span class="price">"{wording.money(rival.quote.price)} each"</span>
         <button
           class="icon ghost small"
           aria-label="Edit {@name}"
@@ -39,7 +43,38 @@ view Rival(rival: Offer, on.edit) {
         >
           <Icon name={icons.pencil}/>
         </button>
+        <button class="small choose" aria-label="Choose {@name}" on.click={choose(shown)}>
+          "Choose"
+        </button>
       </div>
+      <p>
+        "{shown.units.with_noun("unit", "units")} at {wording.money(shown.rival.quote.price)}"
+        if shown.units < shown.share {
+          ", " <b class="warning">"money short for {shown.share.with_commas()}"</b>
+        }
+      </p>
+      <dl>
+        <div><dt>"Plan’s cut"</dt><dd>{wording.tons(shown.cut)}</dd></div>
+        <div><dt>"Running cost"</dt><dd>{wording.whole_money(shown.running_cost)}</dd></div>
+        <div><dt>"Spent"</dt><dd>{wording.money(shown.spent)}</dd></div>
+      </dl>
     </div>
   </li>
+}
+
+fn choose(shown: Prospect) {
+  state.choose(shown) catch project.OutOfDate(_) {
+    toasts.show("Another tab changed these figures, so nothing was chosen.", kind: :error)
+    return
+  }
+
+  if shown.units < shown.share {
+    share = shown.share.with_noun("unit", "units")
+    toasts.show(
+      "Money ran short, so “{shown.rival.quote.name}” has {shown.units} of the {share} wanted."
+    )
+  }
+
+  // The button that was pressed has gone with its row.
+  Window.focus("measure-{shown.rival.id}")
 }
