@@ -1,5 +1,7 @@
 import test_tabs { BrowserTab, css, open_tab, role }
-import ./helpers { enter, headline, units_bought }
+import ./helpers {
+  enter, headline, move_to, open_with_rivals, remove_quote, saving_jobs, totals, units_bought,
+}
 
 with test_tabs
 
@@ -170,4 +172,58 @@ test "a suggestion keeps the order that's shown" {
   expect tab.texts(css(".stage-switch_fuel h4"))
     == ["Electric boiler", "Heat pumps", "Electric water heater", "Electric cars"]
   expect units_bought(tab) == [4, 10, 6, 0, 2, 1, 0, 40]
+}
+
+// A saved plan's purchases, any mark, and its cut, running cost and spending.
+fn compared(tab: BrowserTab, name: Str) -> List<Text> {
+  tab.click("Compare")
+  row = tab.texts(css("tr:has([aria-label='Open {name}']) :is(small, .figure b, .spent)"))
+  tab.click(role(:tab, "Plan"))
+  row
+}
+
+const cut_back = "Cut back to fit the current budget and quotes"
+
+test "a saved plan keeps the quotes that it bought, whichever are chosen now" {
+  tab = open_with_rivals()
+  tab.click("Choose Aerogel")
+  tab.click("Save plan")
+  enter(tab, "Plan name", "Thick walls")
+  tab.click("Choose Insulation")
+  tab.click("Choose LED tubes")
+  rest = "Smart controls ×5, LED lighting ×3, Heat pumps ×3, Solar panels ×30"
+  expect compared(tab, "Thick walls") == ["Aerogel ×4, {rest}", "43.51 t", "$31,845", "$118,950"]
+  expect compared(tab, "Solar first")[1..] == ["32.76 t", "$28,544", "$116,400"]
+
+  tab.click("Compare")
+  tab.click("Open Thick walls")
+  expect saving_jobs(tab) == ["Aerogel, Insulation", "Smart controls", "LED lighting, LED tubes"]
+  expect totals(tab) == "43.51 t, $31,845, $118,950"
+
+  remove_quote(tab, "Aerogel")
+  expect saving_jobs(tab)[0] == "Insulation" and tab.value("Money for Insulation") == "0"
+  expect compared(tab, "Thick walls") == [rest, cut_back, "30.24 t", "$36,335", "$82,950"]
+}
+
+test "a plan that bought two quotes is cut back for as long as they share a job" {
+  tab = open_tab("/")
+  tab.click("Add a quote: Use less")
+  tab.type("Name", "Foam")
+  tab.type("Price per unit", "6500")
+  tab.type("Room for", "4")
+  enter(tab, "All the units together save", "28")
+  tab.click("One more of Foam")
+  tab.click("Save plan")
+  enter(tab, "Plan name", "Both")
+  first = compared(tab, "Both")
+  expect first[0].contains("Foam ×1, ") and first[1..] == ["42.78 t", "$32,180", "$117,450"]
+
+  move_to(tab, "Foam", "Insulation")
+  expect saving_jobs(tab)[0] == "Insulation, Foam" and units_bought(tab)[0] == 4
+  expect compared(tab, "Both")
+    == [first[0].replace("Foam ×1, ", ""), cut_back, "41.62 t", "$32,710", "$110,950"]
+
+  move_to(tab, "Foam", "A job of its own")
+  expect saving_jobs(tab).last() == "Foam" and tab.value("Money for Foam") == "0"
+  expect compared(tab, "Both") == first
 }

@@ -1,5 +1,5 @@
 import test_tabs { BrowserTab, open_tab }
-import ./helpers { enter, headline, units_bought }
+import ./helpers { enter, headline, open_with_rivals, saving_jobs, totals, units_bought }
 
 with test_tabs
 
@@ -31,4 +31,18 @@ test "it says so when the target is out of reach" {
   enter(tab, "Target cut", "90")
   choose(tab, "Meet the target for less")
   expect tab.is_visible(notice)
+}
+
+test "a suggestion chooses rivals, as one step to undo" {
+  tab = open_with_rivals()
+  choose(tab, "Cut the most carbon")
+  expect totals(tab) == "55.82 t, $26,746, $119,800"
+    and units_bought(tab) == [4, 10, 15, 1, 1, 0, 38]
+  expect saving_jobs(tab) == ["Aerogel, Insulation", "Smart controls", "LED tubes, LED lighting"]
+  tab.click("Undo")
+  expect totals(tab) == "41.62 t, $32,710, $110,950"
+
+  tab.click("Redo")
+  choose(tab, "Put all the money back")
+  expect saving_jobs(tab)[0] == "Aerogel, Insulation" and units_bought(tab)[0] == 0
 }
