@@ -251,7 +251,11 @@ pub fn Plan.put_quote(edit self, id: Int, quote: Quote, job_id: Int? = none) {
     measure.id == id and measure.quote == quote and measure.money == min(had, quote.full_cost())
   }
 
-  // A quote that stays in its stage keeps its place.
+  // A new quote comes last in its stage, and one that stays in its stage keeps its place.
+  claim if old @position_of(id) is none {
+    @measures.has(Measure { id, quote, job_id }) and is_placed(@measures, id, none)
+  }
+
   claim every at, measure in old @measures {
     if measure.id == id and measure.quote.stage() == quote.stage() { @measures[at].id == id }
   }
@@ -267,6 +271,9 @@ pub fn Plan.put_quote(edit self, id: Int, quote: Quote, job_id: Int? = none) {
   spec unsorted = @measures
   sort_by_stage(edit @measures)
   proof sorting_keeps_others(@measures, unsorted, old @measures, id)
+  prove if old @position_of(id) is none { is_placed(@measures, id, none) } by {
+    sorting_keeps_place(@measures, unsorted, id, none)
+  }
 }
 
 // Sets how much fuel each unit of a switch replaces.
@@ -282,12 +289,31 @@ pub fn Plan.set_rival_capacity(edit self, at: Size, replaces: Capacity) {
   if edit @rivals[at].quote.effect is :switch_fuel(switch) { switch.replaces = replaces }
 }
 
+// The plan has this quote in place of any with its id. It has gained and lost no other, and the
+// other chosen quotes are still chosen, with their money.
+pub spec fn has_taken(now: Plan, was: Plan, offer: Offer) -> Bool {
+  now.budget == was.budget
+    and now.holds(offer)
+    and (every measure in was.measures { measure.id == offer.id or now.measures.has(measure) })
+    and every other: Offer {
+      now.holds(other) == if other.id == offer.id { other == offer } else { was.holds(other) }
+    }
+}
+
 // Adds a rival, or if there's no such job, a job at the end of its stage.
 pub fn Plan.add(edit self, offer: Offer) {
-  proved require @offers().all(other => other.id != offer.id)
+  proved require @position_of(offer.id) is none and @rivals.all(rival => rival.id != offer.id)
   proved require @measures.all(
     it => it.job() != offer.job or it.quote.stage() == offer.quote.stage()
   )
+  claim has_taken(self, old self, offer) and keeps_others(@measures, old @measures, offer.id)
+  claim if has_job(old @measures, offer.job, offer.quote.stage()) {
+    @measures == old @measures and @rivals == old @rivals + [offer]
+  } else {
+    @rivals == old @rivals
+      and @measures.has(offer.as_chosen())
+      and is_placed(@measures, offer.id, none)
+  }
 
   if has_job(@measures, offer.job, offer.quote.stage()) {
     @rivals.push(offer)
@@ -301,6 +327,13 @@ pub fn Plan.change_quote(edit self, offer: Offer, quote: Quote) {
   proved require @holds(offer)
   proved require quote.stage() == offer.quote.stage()
     or @rivals.all(rival => rival.job != offer.job)
+  claim has_taken(self, old self, Offer { ..offer, quote })
+  claim every was in old @measures {
+    was.id != offer.id
+      or @measures.has(Measure { ..was, quote, money: min(was.money, quote.full_cost()) })
+  }
+
+  claim if (old @rivals).has(offer) { @measures == old @measures }
 
   if @rivals.find(offer) is some(at) {
     @rivals[at].quote = quote
@@ -312,6 +345,7 @@ pub fn Plan.change_quote(edit self, offer: Offer, quote: Quote) {
 // The position of this rival's job among the measures.
 pub fn Plan.place_for(self, rival_at: Size) -> Size {
   require rival_at < @rivals.size
+  claim result < @measures.size and @measures[result].job() == @rivals[rival_at].job
 
   job = @rivals[rival_at].job
   @measures.find_where(measure => measure.job() == job) else panic("every job has a chosen quote")
@@ -321,6 +355,7 @@ pub fn Plan.place_for(self, rival_at: Size) -> Size {
 pub fn Plan.swap_in(edit self, at: Size, rival_at: Size) {
   require at < @measures.size and rival_at < @rivals.size
   require @measures[at].job() == @rivals[rival_at].job
+  claim has_same_offers(self, old self) and has_same_places(self, old self)
 
   displaced = @measures[at].offer()
   @measures[at] = @rivals[rival_at].as_chosen()
@@ -353,32 +388,70 @@ pub fn Plan.share_for(self, rival_at: Size) -> Int {
 pub fn Plan.choosing(self, rival_at: Size) -> Plan {
   require rival_at < @rivals.size
   claim has_same_offers(result, self) and has_same_places(result, self)
-  claim every at, measure in result.measures {
-    if measure.job() == @rivals[rival_at].job {
-      measure.offer() == @rivals[rival_at]
-        and measure.money == measure.spent()
-        and measure.units() <= @share_for(rival_at)
-        and (measure.units() == @share_for(rival_at) or result.unspent() < measure.quote.price)
-    } else {
-      // No other job loses a unit, and its leftover goes only when nothing is unassigned.
-      buys_the_same(measure, @measures[at])
-        and measure.money <= @measures[at].money
-        and (measure.money == @measures[at].money or total_money(result.measures) == @budget)
-    }
-  }
+  spec job_at = @place_for(rival_at)
+  claim result.measures[job_at].offer() == @rivals[rival_at]
+  claim buys_up_to(result, job_at, @share_for(rival_at))
+
+  // No other job loses a unit, and its leftover goes only once nothing is unassigned.
+  claim every at, other in @measures { at == job_at or buys_the_same(result.measures[at], other) }
+  claim total_money(result.measures) == min(
+    @budget,
+    total_money(@measures) - @measures[job_at].money + result.measures[job_at].money,
+  )
 
   place = @place_for(rival_at)
-  price = @rivals[rival_at].quote.price
   var chosen = copy self
   chosen.swap_in(place, rival_at)
-  chosen.slide(place, price * min(@share_for(rival_at), chosen.reach(place).units / price.units))
+  spec freed = chosen
+  chosen.slide_units(place, @share_for(rival_at))
+  proof sliding_keeps_offers(chosen, freed)
   chosen
 }
 
-// The list has `first`, and doesn't have `second` any earlier.
-fn is_ahead(first: Int, second: Int, ids: [Int]) -> Bool {
-  ids.find(first) is some(at) and at < (ids.find(second) else ids.size)
+// The measure has no odd money, and has these units unless the budget wouldn't cover another.
+spec fn buys_up_to(pot: Plan, at: Size, units: Int) -> Bool {
+  measure = pot.measures[at]
+  measure.money == measure.spent()
+    and measure.units() <= units
+    and (measure.units() == units or total_spent(pot.measures) + measure.quote.price > pot.budget)
 }
+
+// Takes the money for these units, or for as many whole ones as are in reach.
+fn Plan.slide_units(edit self, at: Size, units: Int) {
+  require at < @measures.size and 0 <= units <= @measures[at].quote.max_units
+  claim has_same_terms(self, old self) and buys_up_to(self, at, units)
+  claim every i, other in old @measures { i == at or buys_the_same(@measures[i], other) }
+  claim total_money(@measures)
+    == min(@budget, total_money(old @measures) - old @measures[at].money + @measures[at].money)
+
+  price = @measures[at].quote.price
+  count = min(units, @reach(at).units / price.units)
+  prove price * count <= @reach(at)
+  prove count == units or price * count + price > @reach(at)
+  prove count == units or price * count + price <= @measures[at].quote.full_cost()
+  @slide(at, price * count)
+  prove @measures[at].money == price * count
+  prove @measures[at].units() == count
+  proof spend_the_same_elsewhere(@measures, old @measures, at)
+}
+
+proof fn spend_the_same_elsewhere(a: [Measure], b: [Measure], at: Size) {
+  require a.size == b.size and every i in 0..a.size { i == at or a[i].spent() == b[i].spent() }
+  claim total_spent(a) - total_spent(b)
+    == if at < a.size { a[at].spent() - b[at].spent() } else { 0 }
+
+  if a.size > 0 {
+    spend_the_same_elsewhere(a[..a.size - 1], b[..b.size - 1], at)
+  }
+}
+
+pub proof fn sliding_keeps_offers(now: Plan, was: Plan) {
+  require has_same_terms(now, was)
+  claim has_same_offers(now, was) and has_same_places(now, was)
+}
+
+// An id that isn't in the list comes after all that are.
+fn rank(id: Int, ids: [Int]) -> Size { ids.find(id) else ids.size }
 
 // Each job that has any of these quotes has chosen the first of them.
 pub spec fn prefers(pot: Plan, ids: [Int]) -> Bool {
@@ -397,8 +470,17 @@ pub fn Plan.prefer(edit self, ids: [Int]) {
   claim every at, measure in @measures { ids.has(measure.id) or measure == old @measures[at] }
 
   for rival_at in 0..@rivals.size {
+    invariant @rivals.size == old @rivals.size
+    invariant has_same_offers(self, old self) and has_same_places(self, old self)
+    invariant every i, measure in @measures { ids.has(measure.id) or measure == old @measures[i] }
+    invariant every i in 0..rival_at {
+      every measure in @measures {
+        measure.job() != @rivals[i].job or rank(measure.id, ids) <= rank(@rivals[i].id, ids)
+      }
+    }
+
     at = @place_for(rival_at)
-    if is_ahead(@rivals[rival_at].id, @measures[at].id, ids) { @swap_in(at, rival_at) }
+    if rank(@rivals[rival_at].id, ids) < rank(@measures[at].id, ids) { @swap_in(at, rival_at) }
   }
 }
 
@@ -433,19 +515,65 @@ fn Plan.remove_all(edit self, ids: [Int]) {
 
   claim closes_ranks(self, old self)
 
-  @rivals.retain(rival => not ids.has(rival.id))
-  for at in 0..@measures.size {
-    if not ids.has(@measures[at].id) { continue }
-    if oldest_for(@rivals, @measures[at].job()) is some(rival_at) { @swap_in(at, rival_at) }
-  }
-
+  @choose_heirs(ids)
+  spec passed_on = self
   @rivals.retain(rival => not ids.has(rival.id))
   @measures.retain(measure => not ids.has(measure.id))
+  prove every measure in passed_on.measures { ids.has(measure.id) or @measures.has(measure) }
+  prove keeps_job_order(@measures, passed_on.measures)
+  prove passed_on.measures.map(it => it.job()) == (old @measures).map(it => it.job())
 }
 
-fn oldest_for(rivals: [Offer], job: Int) -> Size? {
-  oldest = try rivals.filter(rival => rival.job == job).map(rival => rival.id).min()
-  rivals.find_where(rival => rival.id == oldest)
+// If any of the job's quotes is to stay, the oldest of those is chosen, and has no money.
+spec fn is_passed_on(measure: Measure, rivals: [Offer], leaving: [Int]) -> Bool {
+  (leaving.has(measure.id) or measure.money == 0) and every rival in rivals {
+    if is_staying(rival, measure.job(), leaving) {
+      not leaving.has(measure.id) and measure.id < rival.id
+    }
+  }
+}
+
+fn is_staying(rival: Offer, job: Int, leaving: [Int]) -> Bool {
+  rival.job == job and not leaving.has(rival.id)
+}
+
+fn Plan.choose_heirs(edit self, leaving: [Int]) {
+  claim has_same_offers(self, old self) and has_same_places(self, old self)
+  claim every at, was in old @measures {
+    if leaving.has(was.id) {
+      is_passed_on(@measures[at], @rivals, leaving)
+    } else {
+      @measures[at] == was
+    }
+  }
+
+  for at in 0..@measures.size {
+    invariant has_same_offers(self, old self) and has_same_places(self, old self)
+    invariant every i, was in old @measures {
+      if i < at and leaving.has(was.id) {
+        is_passed_on(@measures[i], @rivals, leaving)
+      } else {
+        @measures[i] == was
+      }
+    }
+
+    if not leaving.has(@measures[at].id) { continue }
+    if oldest_staying(@rivals, @measures[at].job(), leaving) is some(heir) { @swap_in(at, heir) }
+  }
+}
+
+fn oldest_staying(rivals: [Offer], job: Int, leaving: [Int]) -> Size? {
+  claim if result is some(at) { at < rivals.size and is_staying(rivals[at], job, leaving) }
+  claim every rival in rivals {
+    if is_staying(rival, job, leaving) { result is some(at) and rivals[at].id <= rival.id }
+  }
+
+  var oldest: Size? = none
+  for at, rival in rivals {
+    if is_staying(rival, job, leaving) and rival.id <= rivals[oldest else at].id { oldest = at }
+  }
+
+  oldest
 }
 
 pub fn Plan.remove(edit self, id: Int) {
@@ -456,6 +584,32 @@ pub fn Plan.remove(edit self, id: Int) {
   claim closes_ranks(self, old self)
 
   @remove_all([id])
+}
+
+// A quote leaves its job, and its money with it, as if it were removed and then added to another.
+pub fn Plan.move_quote(edit self, offer: Offer) {
+  proved require @measures.all(
+    it => it.job() != offer.job or (it.id != offer.id and it.quote.stage() == offer.quote.stage())
+  )
+  claim has_taken(self, old self, offer)
+  claim every measure in @measures {
+    measure.money == 0 or (measure.id != offer.id and (old @measures).has(measure))
+  }
+
+  claim if has_job(old @measures, offer.job, offer.quote.stage()) {
+    @rivals.has(offer)
+  } else {
+    @measures.has(offer.as_chosen()) and is_placed(@measures, offer.id, none)
+  }
+
+  @remove(offer.id)
+  prove every measure in @measures { (old self).holds(measure.offer()) }
+  prove every measure in old @measures { (old self).holds(measure.offer()) }
+  prove every rival in @rivals { @holds(rival) }
+  prove every measure in @measures { has_job(old @measures, measure.job(), measure.quote.stage()) }
+  prove has_job(@measures, offer.job, offer.quote.stage())
+    == has_job(old @measures, offer.job, offer.quote.stage())
+  @add(offer)
 }
 
 pub spec fn is_left_by_use(now: Plan, was: Plan, use_id: Int) -> Bool {
@@ -533,6 +687,7 @@ pub spec fn follows(measures: [Measure], ids: [Int]) -> Bool {
 // Within each stage, these measures take the places that they hold between them, in this order.
 pub fn Plan.arrange(edit self, ids: [Int]) {
   claim @budget == old @budget and is_permutation(@measures, old @measures)
+  claim @rivals == old @rivals and has_same_offers(self, old self)
   claim follows(@measures, ids)
   claim every at, other in old @measures { ids.has(other.id) or @measures[at] == other }
 

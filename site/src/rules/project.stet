@@ -10,6 +10,8 @@ import ./plan { Plan, has_job }
 import ./quote { Measure, Offer, Quote }
 import ./saved_plan { Order, SavedPlan }
 
+part proofs/project
+
 pub type Currency = usd | eur | gbp | cad | aud | nzd | chf | sek | inr | zar
 pub Currency is Json
 
@@ -196,6 +198,8 @@ pub fn Project.remove_use(edit self, seen: Use, seen_quotes: [Quote]) {
   if not @office.uses.has(seen) or @quotes_for(seen) != seen_quotes { fail OutOfDate {} }
   @office.uses.retain(use => use.id != seen.id)
   @plan.remove_quotes_for(seen.id)
+  proof has_sound_offers(old self)
+  proof sound_offers_suffice(@plan, @office.uses, @saved_plans, @next_id)
 }
 
 pub fn Project.add_quote(edit self, quote: Quote) -> ignorable Int {
@@ -239,13 +243,17 @@ pub fn Project.save_quote(edit self, seen: Offer?, quote: Quote, job: Int?) {
       @plan.change_quote(shown, quote)
     } else {
       destination = job else @new_id()
-      @plan.remove(shown.id)
-      @plan.add(Offer { id: shown.id, job: destination, quote })
+      @plan.move_quote(Offer { id: shown.id, job: destination, quote })
     }
   } else {
     id = @new_id()
     @plan.add(Offer { id, job: job else id, quote })
   }
+
+  proof has_sound_offers(old self)
+  proof sound_offers_suffice(@plan, @office.uses, @saved_plans, @next_id)
+  prove every rival in old @plan.rivals { (old @plan).holds(rival) }
+  prove every rival in old @plan.rivals { @plan.holds(rival) or seen == rival }
 }
 
 // A quote that has no rival already has a job of its own.
@@ -267,6 +275,8 @@ pub fn Project.remove_quote(edit self, seen: Offer) {
 
   if not @plan.holds(seen) { fail OutOfDate {} }
   @plan.remove(seen.id)
+  proof has_sound_offers(old self)
+  proof sound_offers_suffice(@plan, @office.uses, @saved_plans, @next_id)
 }
 
 pub fn Project.reorder(edit self, id: Int, before: Int?) {
@@ -286,8 +296,10 @@ pub fn Project.slide(edit self, id: Int, money: Money) {
 
 // Chooses a rival, unless another tab has changed what that gives since it was seen.
 pub fn Project.choose(edit self, seen: Prospect) {
-  claim succeeds
-    == any at in 0..old @plan.rivals.size { choice.prospect(old @office, old @plan, at) == seen }
+  claim every at in 0..old @plan.rivals.size {
+    if choice.prospect(old @office, old @plan, at) returns shown { shown != seen or succeeds }
+  }
+
   claim if fails { identical(self, old self) } else { choice.is_met(seen, @office, @plan) }
 
   // This is all that `comparison.keeps_saved_figures` needs.
@@ -297,16 +309,26 @@ pub fn Project.choose(edit self, seen: Prospect) {
   rival_at = @plan.rivals.find(seen.rival) else fail OutOfDate {}
   if choice.prospect(@office, @plan, rival_at) != seen { fail OutOfDate {} }
   @plan = @plan.choosing(rival_at)
+  proof has_sound_offers(old self)
+  proof sound_offers_suffice(@plan, @office.uses, @saved_plans, @next_id)
 }
 
 // Sets the sliders to buy just these, and leaves the jobs where they are.
-pub fn Project.buy(edit self, orders: [Order]) { @plan = saved_plan.ordered(@plan, orders) }
+pub fn Project.buy(edit self, orders: [Order]) {
+  claim identical(self, Project { ..old self, plan: saved_plan.ordered(old @plan, orders) })
+
+  @plan = saved_plan.ordered(@plan, orders)
+  proof has_sound_offers(old self)
+  proof sound_offers_suffice(@plan, @office.uses, @saved_plans, @next_id)
+}
 
 pub fn Project.open_plan(edit self, saved: SavedPlan) {
   // Compare has the figures of this very plan, and nothing else that they depend on changes.
   claim identical(self, Project { ..old self, plan: saved.opened(old @plan) })
 
   @plan = saved.opened(@plan)
+  proof has_sound_offers(old self)
+  proof sound_offers_suffice(@plan, @office.uses, @saved_plans, @next_id)
 }
 
 pub fn Project.position_of_saved(self, name: Str) -> Size? {

@@ -58,12 +58,12 @@ spec fn has_all_it_can(bought: Plan, at: Int, orders: [Order]) -> Bool {
 // Returns a plan with the current budget and quotes, which fills the orders as far as those allow.
 // The measures that act first are paid for first.
 pub fn filled(current: Plan, orders: [Order]) -> Plan {
-  claim has_same_terms(result, current)
+  claim has_same_terms(result, current) and plan.has_same_offers(result, current)
   claim every measure in result.measures { is_within_order(measure, orders) }
   claim every at in 0..result.measures.size { has_all_it_can(result, at, orders) }
 
   // A saved plan that still fits comes back unit for unit.
-  claim if still_fits(orders, current) {
+  claim if still_fits(orders, result) {
     every measure in result.measures { measure.units() == units_ordered(orders, measure) }
   }
 
@@ -97,12 +97,13 @@ pub fn filled(current: Plan, orders: [Order]) -> Plan {
     prove has_all_it_can(bought, at, orders)
   }
 
-  prove if still_fits(orders, current) {
+  prove if still_fits(orders, bought) {
     every measure in bought.measures { measure.units() == units_ordered(orders, measure) }
   } by {
-    nothing_is_cut(current, bought, orders)
+    nothing_is_cut(bought, orders)
   }
 
+  proof plan.sliding_keeps_offers(bought, current)
   bought
 }
 
@@ -122,8 +123,8 @@ fn buy_up_to(edit bought: Plan, at: Size, units: UnitLimit) {
 }
 
 // If an order were cut, it and those before it would have to cost more than the budget.
-proof fn nothing_is_cut(current: Plan, bought: Plan, orders: [Order]) {
-  require has_same_terms(bought, current) and still_fits(orders, current)
+proof fn nothing_is_cut(bought: Plan, orders: [Order]) {
+  require still_fits(orders, bought)
   require every at, measure in bought.measures {
     is_within_order(measure, orders) and has_all_it_can(bought, at, orders)
   }
@@ -131,21 +132,32 @@ proof fn nothing_is_cut(current: Plan, bought: Plan, orders: [Order]) {
   claim every at, measure in bought.measures {
     measure.units() == units_ordered(orders, measure)
   } by {
-    costs_no_more(current, bought, orders, at)
-    prove cost(orders, current.measures[..at + 1]) <= cost(orders, current.measures)
+    costs_no_more(bought, orders, at)
+    prove cost(orders, bought.measures[..at + 1]) <= cost(orders, bought.measures)
   }
 }
 
-proof fn costs_no_more(current: Plan, bought: Plan, orders: [Order], count: Int) {
-  require has_same_terms(bought, current) and 0 <= count <= bought.measures.size
+proof fn costs_no_more(bought: Plan, orders: [Order], count: Int) {
+  require 0 <= count <= bought.measures.size
   require every measure in bought.measures { is_within_order(measure, orders) }
-  claim total_money(bought.measures[..count]).units <= cost(orders, current.measures[..count])
+  claim total_money(bought.measures[..count]).units <= cost(orders, bought.measures[..count])
 
-  if count > 0 { costs_no_more(current, bought, orders, count - 1) }
+  if count > 0 { costs_no_more(bought, orders, count - 1) }
 }
 
 // Chooses the quotes that are ordered, and fills the orders. The jobs stay where they are.
 pub fn ordered(current: Plan, orders: [Order]) -> Plan {
+  spec ids = orders.map(order => order.measure_id)
+  claim plan.has_same_offers(result, current) and plan.has_same_places(result, current)
+  claim plan.prefers(result, ids)
+  claim every at, measure in result.measures {
+    ids.has(measure.id) or has_same_quote(measure, current.measures[at])
+  }
+
+  claim if still_fits(orders, result) {
+    every measure in result.measures { measure.units() == units_ordered(orders, measure) }
+  }
+
   var chosen = copy current
   chosen.prefer(orders.map(order => order.measure_id))
   filled(chosen, orders)
@@ -163,6 +175,32 @@ pub proof fn reopens_as_saved(saved: Plan, current: Plan) {
           if measure.units() > 0 { measure } else { current.measures[at] },
         )
     }
+  }
+
+  if orders_of(saved) returns orders and ordered(current, orders) returns opened {
+    spec ids = orders.map(order => order.measure_id)
+    prove every measure in saved.measures { ids.has(measure.id) == (measure.units() > 0) }
+    prove every rival in saved.rivals { not ids.has(rival.id) }
+    choose_the_same(opened, saved, ids)
+    choose_the_same(saved, opened, ids)
+    prove every at, measure in saved.measures {
+      if measure.units() > 0 {
+        has_same_quote(opened.measures[at], measure)
+      } else {
+        not ids.has(opened.measures[at].id)
+      }
+    }
+
+    prove every at, measure in opened.measures {
+      units_ordered(orders, measure) == saved.measures[at].units()
+    }
+
+    prove every at, measure in opened.measures {
+      measure.quote.price.units * units_ordered(orders, measure) <= saved.measures[at].money.units
+    }
+
+    is_covered(orders, opened.measures, saved.measures)
+    prove still_fits(orders, opened)
   }
 }
 
@@ -191,6 +229,13 @@ pub fn SavedPlan.opened(self, current: Plan) -> Plan {
 
   var arranged = copy current
   arranged.prefer(@measure_ids())
+  prove every measure in arranged.measures { current.holds(measure.offer()) }
+  prove every at, other in current.measures {
+    arranged.measures[at].id == other.id
+      or (current.rivals.has(arranged.measures[at].offer())
+        and @measure_ids().has(arranged.measures[at].id))
+  }
+
   arranged.arrange(@measure_ids())
   filled(arranged, @orders)
 }
@@ -204,6 +249,8 @@ pub proof fn keeps_its_purchases(saved: SavedPlan, before: Plan, after: Plan) {
   }
 
   if saved.opened(before) returns was and saved.opened(after) returns now {
+    choose_the_same(now, was, saved.measure_ids())
+    choose_the_same(was, now, saved.measure_ids())
     fund_the_same(now.measures, was.measures, saved, before.budget)
   }
 }

@@ -102,13 +102,18 @@ fn shaken(take pot: Plan, edit dice: random.Rng, swaps_rivals: Bool) -> Plan {
 }
 
 fn buy_some(edit pot: Plan, at: Size, edit dice: random.Rng) {
+  claim has_same_offers(pot, old pot) and has_same_places(pot, old pot)
+
   room = pot.reach(at).units / pot.measures[at].quote.price.units - pot.measures[at].units()
   add_units(edit pot, at, some_of(room, edit dice))
 }
 
 fn add_units(edit pot: Plan, at: Size, count: Int) {
+  claim has_same_offers(pot, old pot) and has_same_places(pot, old pot)
+
   money = pot.measures[at].spent() + pot.measures[at].quote.price * count
   pot.slide(at, money)
+  proof plan.sliding_keeps_offers(pot, old pot)
 }
 
 // This favors all and one, since the best plans mostly lie at a limit or a step from a good plan.

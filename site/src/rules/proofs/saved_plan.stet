@@ -51,3 +51,31 @@ proof fn fund_the_same(a: [Measure], b: [Measure], saved: SavedPlan, budget: Fun
     pay_the_same(of_a, of_b, saved.orders, budget.units - total_money(a[..a.size - 1]).units)
   }
 }
+
+// The first of a job's quotes in the list is the same one, whichever was chosen before.
+proof fn choose_the_same(a: Plan, b: Plan, ids: [Int]) {
+  require plan.has_same_offers(a, b) and plan.prefers(a, ids) and plan.prefers(b, ids)
+  claim every wanted in b.measures {
+    if ids.has(wanted.id) {
+      any measure in a.measures { has_same_quote(measure, wanted) }
+    }
+  }
+
+  prove every measure in a.measures { a.holds(measure.offer()) and b.holds(measure.offer()) }
+  prove every measure in b.measures { b.holds(measure.offer()) and a.holds(measure.offer()) }
+  prove every wanted in b.measures {
+    if ids.has(wanted.id) { not a.rivals.has(wanted.offer()) }
+  }
+}
+
+proof fn is_covered(orders: [Order], wanted: [Measure], paid: [Measure]) {
+  require wanted.size == paid.size and every at, measure in wanted {
+    measure.quote.price.units * units_ordered(orders, measure) <= paid[at].money.units
+  }
+
+  claim cost(orders, wanted) <= total_money(paid).units
+
+  if paid.size > 0 {
+    is_covered(orders, wanted[..paid.size - 1], paid[..paid.size - 1])
+  }
+}
