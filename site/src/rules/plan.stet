@@ -110,6 +110,12 @@ pub fn Plan.holds(self, offer: Offer) -> Bool {
 
 // The oldest comes first.
 pub fn Plan.rivals_for(self, job: Int) -> List<Offer> {
+  claim every rival: Offer {
+    result.has(rival) == (@rivals.has(rival) and rival.job == job)
+  }
+
+  claim every at in 1..result.size { result[at - 1].id <= result[at].id }
+
   @rivals.filter(rival => rival.job == job).sorted_by(rival => rival.id)
 }
 

@@ -227,6 +227,13 @@ pub fn Project.save_quote(edit self, seen: Offer?, quote: Quote, job: Int?) {
   claim keeps_unseen(@plan, old @plan, seen)
   claim @office == old @office and @saved_plans == old @saved_plans
 
+  // The quote is in the job that was named, or else in one that has no other.
+  claim if succeeds {
+    any offer: Offer {
+      @plan.holds(offer) and offer.quote == quote and stays_put(offer, job, @plan.rivals)
+    }
+  }
+
   // An edited quote that stays in its job keeps its money, and the id by which saved plans know it.
   claim every was in old @plan.measures {
     if succeeds and seen == was.offer() and stays_put(was.offer(), job, old @plan.rivals) {
@@ -241,13 +248,16 @@ pub fn Project.save_quote(edit self, seen: Offer?, quote: Quote, job: Int?) {
   if seen is some(shown) and @plan.holds(shown) {
     if stays_put(shown, job, @plan.rivals) {
       @plan.change_quote(shown, quote)
+      prove stays_put(Offer { ..shown, quote }, job, @plan.rivals)
     } else {
       destination = job else @new_id()
       @plan.move_quote(Offer { id: shown.id, job: destination, quote })
+      prove stays_put(Offer { id: shown.id, job: destination, quote }, job, @plan.rivals)
     }
   } else {
     id = @new_id()
     @plan.add(Offer { id, job: job else id, quote })
+    prove stays_put(Offer { id, job: job else id, quote }, job, @plan.rivals)
   }
 
   proof has_sound_offers(old self)
@@ -266,6 +276,7 @@ fn stays_put(offer: Offer, job: Int?, rivals: [Offer]) -> Bool {
 
 pub fn Project.remove_quote(edit self, seen: Offer) {
   claim succeeds == (old @plan).holds(seen)
+  claim if succeeds { plan.closes_ranks(@plan, old @plan) }
   claim if succeeds {
     every offer in @plan.offers() { offer.id != seen.id }
   }
