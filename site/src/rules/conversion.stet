@@ -131,7 +131,11 @@ pub fn Conversion.of_switches(self, pot: Plan, uses: [Use], fuel: Fuel) -> Plan 
     }
   }
 
+  spec chosen = converted.measures
   for at, rival in pot.rivals {
+    // The chosen quotes are done, and saying so keeps the proof quick.
+    invariant identical(converted.measures, chosen)
+
     if @capacity(rival.quote, uses, fuel) is some(replaces) {
       converted.set_rival_capacity(at, replaces)
     }

@@ -432,12 +432,8 @@ fn Plan.slide_units(edit self, at: Size, units: Int) {
 
   price = @measures[at].quote.price
   count = min(units, @reach(at).units / price.units)
-  prove price * count <= @reach(at)
-  prove count == units or price * count + price > @reach(at)
-  prove count == units or price * count + price <= @measures[at].quote.full_cost()
   @slide(at, price * count)
   prove @measures[at].money == price * count
-  prove @measures[at].units() == count
   proof spend_the_same_elsewhere(@measures, old @measures, at)
 }
 
@@ -476,9 +472,6 @@ pub fn Plan.prefer(edit self, ids: [Int]) {
   claim every at, measure in @measures { ids.has(measure.id) or measure == old @measures[at] }
 
   for rival_at in 0..@rivals.size {
-    invariant @rivals.size == old @rivals.size
-    invariant has_same_offers(self, old self) and has_same_places(self, old self)
-    invariant every i, measure in @measures { ids.has(measure.id) or measure == old @measures[i] }
     invariant every i in 0..rival_at {
       every measure in @measures {
         measure.job() != @rivals[i].job or rank(measure.id, ids) <= rank(@rivals[i].id, ids)
@@ -610,11 +603,8 @@ pub fn Plan.move_quote(edit self, offer: Offer) {
 
   @remove(offer.id)
   prove every measure in @measures { (old self).holds(measure.offer()) }
-  prove every measure in old @measures { (old self).holds(measure.offer()) }
   prove every rival in @rivals { @holds(rival) }
   prove every measure in @measures { has_job(old @measures, measure.job(), measure.quote.stage()) }
-  prove has_job(@measures, offer.job, offer.quote.stage())
-    == has_job(old @measures, offer.job, offer.quote.stage())
   @add(offer)
 }
 

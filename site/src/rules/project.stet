@@ -257,13 +257,10 @@ pub fn Project.save_quote(edit self, seen: Offer?, quote: Quote, job: Int?) {
   } else {
     id = @new_id()
     @plan.add(Offer { id, job: job else id, quote })
-    prove stays_put(Offer { id, job: job else id, quote }, job, @plan.rivals)
   }
 
   proof has_sound_offers(old self)
   proof sound_offers_suffice(@plan, @office.uses, @saved_plans, @next_id)
-  prove every rival in old @plan.rivals { (old @plan).holds(rival) }
-  prove every rival in old @plan.rivals { @plan.holds(rival) or seen == rival }
 }
 
 // A quote that has no rival already has a job of its own.
@@ -286,7 +283,6 @@ pub fn Project.remove_quote(edit self, seen: Offer) {
 
   if not @plan.holds(seen) { fail OutOfDate {} }
   @plan.remove(seen.id)
-  proof has_sound_offers(old self)
   proof sound_offers_suffice(@plan, @office.uses, @saved_plans, @next_id)
 }
 

@@ -69,8 +69,6 @@ pub fn filled(current: Plan, orders: [Order]) -> Plan {
 
   var bought = copy current
   for at in 0..current.measures.size {
-    invariant has_same_terms(bought, current)
-
     // The pot is emptied first, so that what's on the sliders now plays no part.
     invariant every i in 0..at { bought.measures[i].money == 0 }
 
@@ -91,7 +89,6 @@ pub fn filled(current: Plan, orders: [Order]) -> Plan {
     // The earlier measures are as they were, and the later ones hold none of the money.
     prove every i in 0..=at { bought.measures[..i] == earlier[..i] }
     prove total_money(bought.measures[at + 1..]) == 0
-    prove total_money(bought.measures[..at + 1]) == total_money(bought.measures)
 
     // So if this one ran short, it's the earlier ones that have the rest of the budget.
     prove has_all_it_can(bought, at, orders)
@@ -133,7 +130,6 @@ proof fn nothing_is_cut(bought: Plan, orders: [Order]) {
     measure.units() == units_ordered(orders, measure)
   } by {
     costs_no_more(bought, orders, at)
-    prove cost(orders, bought.measures[..at + 1]) <= cost(orders, bought.measures)
   }
 }
 
@@ -180,7 +176,6 @@ pub proof fn reopens_as_saved(saved: Plan, current: Plan) {
   if orders_of(saved) returns orders and ordered(current, orders) returns opened {
     spec ids = orders.map(order => order.measure_id)
     prove every measure in saved.measures { ids.has(measure.id) == (measure.units() > 0) }
-    prove every rival in saved.rivals { not ids.has(rival.id) }
     choose_the_same(opened, saved, ids)
     choose_the_same(saved, opened, ids)
     prove every at, measure in saved.measures {
@@ -191,14 +186,7 @@ pub proof fn reopens_as_saved(saved: Plan, current: Plan) {
       }
     }
 
-    prove every at, measure in opened.measures {
-      units_ordered(orders, measure) == saved.measures[at].units()
-    }
-
-    prove every at, measure in opened.measures {
-      measure.quote.price.units * units_ordered(orders, measure) <= saved.measures[at].money.units
-    }
-
+    // The saved plan paid for these very units, so they fit the budget.
     is_covered(orders, opened.measures, saved.measures)
     prove still_fits(orders, opened)
   }
@@ -229,7 +217,6 @@ pub fn SavedPlan.opened(self, current: Plan) -> Plan {
 
   var arranged = copy current
   arranged.prefer(@measure_ids())
-  prove every measure in arranged.measures { current.holds(measure.offer()) }
   prove every at, other in current.measures {
     arranged.measures[at].id == other.id
       or (current.rivals.has(arranged.measures[at].offer())

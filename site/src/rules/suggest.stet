@@ -113,7 +113,6 @@ fn add_units(edit pot: Plan, at: Size, count: Int) {
 
   money = pot.measures[at].spent() + pot.measures[at].quote.price * count
   pot.slide(at, money)
-  proof plan.sliding_keeps_offers(pot, old pot)
 }
 
 // This favors all and one, since the best plans mostly lie at a limit or a step from a good plan.

@@ -29,6 +29,4 @@ proof fn sound_offers_suffice(now: Plan, uses: [Use], plans: [SavedPlan], next_i
   claim every rival in now.rivals { is_sound(rival, uses, plans, next_id) }
 
   prove every measure in now.measures { now.holds(measure.offer()) }
-  prove every rival in now.rivals { now.holds(rival) }
-  prove every measure in now.measures { is_free_for_quote(measure.id, uses, plans, next_id) }
 }

@@ -63,6 +63,8 @@ proof fn choose_the_same(a: Plan, b: Plan, ids: [Int]) {
 
   prove every measure in a.measures { a.holds(measure.offer()) and b.holds(measure.offer()) }
   prove every measure in b.measures { b.holds(measure.offer()) and a.holds(measure.offer()) }
+
+  // If one plan's choice were a rival in the other, each would have to be listed before the other.
   prove every wanted in b.measures {
     if ids.has(wanted.id) { not a.rivals.has(wanted.offer()) }
   }
