@@ -49,7 +49,9 @@ pub view JobField(stage: Stage, edited: Offer?, edit placement: Placement) {
 
   <label>
     "Same job as"
+    // Only a field with a name makes the page ask before it's left.
     <select
+      name="job"
       aria-invalid={@placement is :lost_job}
       value={@selected}
       on.change={@placement = Placement.of(value, @current)}

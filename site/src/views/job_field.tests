@@ -5,7 +5,7 @@ import ./helpers { enter, move_to, open_with_rivals, remove_quote, saving_jobs, 
 
 with test_tabs
 
-fn options(tab: BrowserTab) -> List<Text> { tab.texts(css("#quote select:not([name]) option")) }
+fn options(tab: BrowserTab) -> List<Text> { tab.texts(css("[name=job] option")) }
 
 const refusal = "That job has just been removed. Choose another."
 
@@ -153,4 +153,21 @@ test "an ordinary edit moves nothing, though another tab adds or removes the onl
   remove_quote(second, "Wool")
   enter(first, "Name", "Roof")
   expect saving_jobs(second)[0] == "Roof" and units_bought(second)[0] == 4
+}
+
+test "the page asks before it's left with another job picked" {
+  tab = open_tab("/")
+  tab.click("Edit Insulation")
+  tab.type("Same job as", "LED lighting")
+  tab.reload()
+  expect tab.browser_messages() == ["Leave site?"]
+}
+
+test "a quote that another tab moves during an edit is saved as a new one" {
+  (first, second) = (open_with_rivals(), open_tab("/"))
+  first.click("Edit Aerogel")
+  move_to(second, "Aerogel", "Smart controls")
+  enter(first, "Name", "Cork")
+  expect saving_jobs(second)[..2] == ["Insulation, Cork", "Smart controls, Aerogel"]
+  expect first.is_visible("Another tab changed this quote, so yours was added as a new one.")
 }

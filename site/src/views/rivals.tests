@@ -101,3 +101,8 @@ test "rivals fit a phone, and the sliders stay put as their figures change" {
   enter(tab, "Money for Solar panels", "0")
   expect tab.bounding_box(css("[data-rival='17']")).height == height
 }
+
+test "clicking and typing at random among rivals never breaks the page" {
+  set_time_limit(120s)
+  open_with_rivals().run_random_steps(60)
+}
