@@ -5,7 +5,7 @@ A web page that divides one budget among overlapping carbon measures, so that in
 It opens on a made-up office. Play with that, or press **Start your own**.
 
 1. Under **Energy**, enter a year's fuel and electricity by what it's used for, with your own emission factors and prices.
-2. Under **Plan**, set the target and the budget, add your quotes, and slide money among them. The stepped chart shows what each measure still cuts after those before it. **Suggest** searches for a good split.
+2. Under **Plan**, set the target and the budget, add your quotes, and slide money among them. The stepped chart shows what each measure still cuts after those before it. If you have several quotes for one job, **Add a rival** to it, and **Choose** between them. **Suggest** searches for a good split.
 3. **Save plan**, and see your plans under **Compare**, by tons cut, running cost and distance from the target.
 
 Changes can be undone, and everything can be saved to a file and opened elsewhere.
@@ -19,7 +19,7 @@ site/src/rules has the arithmetic and its claims, site/src/state.stet has the sa
 
 ## What's proved
 
-These hold for every office, quote and budget, whenever a calculation finishes. The proofs stop at the edge of site/src/rules: that a control calls the right rule, and that the page draws its answer, is only tested.
+These hold for every office, quote and budget, whenever a calculation finishes. The proofs stop at the edge of site/src/rules: that a control calls the right rule, and that the page draws its answer, is only tested. A measure is a job's chosen quote.
 
 | Rule | File in site/src/rules |
 |-|-|
@@ -27,7 +27,11 @@ These hold for every office, quote and budget, whenever a calculation finishes. 
 | A measure buys as many whole units as its money covers. The rest is less than one unit's price, and counts as unspent. | quote.stet, plan.stet |
 | A measure that's slid gets the sum that's asked for, as far as its quote and the unspent money allow. That never changes what another buys. | plan.stet |
 | A smaller budget takes back no more money than it must: leftovers first, and then from the last measures. If it covers what's spent, no unit is lost. | plan.stet |
-| Adding, editing, removing or moving a quote leaves the other measures their quotes, their money and their order. An edited quote keeps its money, up to its full cost. Removing a use removes just the quotes that work on it. | plan.stet, project.stet |
+| Adding, editing, removing or dragging a quote leaves the other measures their quotes, their money and their order. An edited quote that stays in its job keeps its money, up to its full cost. Removing a use removes just the quotes that work on it, chosen or not. | plan.stet, project.stet |
+| No plan buys from two quotes of one job, however it was made. Every job has exactly one chosen quote, and its rivals are in the same stage. | plan.stet |
+| A saved quote is in the job that was named, or else alone in one. A quote that moves has no money, and is a rival or last in its stage. No other quote is lost, and the other measures keep their money. If a chosen quote is removed, its oldest remaining rival is chosen, with no money. | plan.stet, project.stet |
+| Choosing a rival buys the same share of the job, rounded up, in whole units, and fewer only if the budget wouldn't cover another. The job keeps its place, and no other loses a unit. | plan.stet |
+| Choosing a rival gives the units, cut, running cost and spending that were worked out to show beside it. It's only refused if they're out of date. | choice.stet, project.stet |
 | Saving or removing a quote, or removing a use, loses no quote or use but those that its dialog showed, whatever another tab has done since. | project.stet |
 | Each measure acts once, in sequence: using less, then switching fuels, then cleaning the supply. | plan.stet, sequence.stet |
 | A measure saves, draws and supplies just what its whole units are quoted to, from the use that it names and the energy that earlier measures leave. Leftover money adds nothing. | sequence.stet |
@@ -35,28 +39,29 @@ These hold for every office, quote and budget, whenever a calculation finishes. 
 | The measures' savings add up to the total cut, which is today's emissions less those of the energy that's left, by your own factors. It's never more than the office emits. | office.stet, sequence.stet |
 | The chart's stairs are the plan's own steps. The first starts at today's level, each other one where the last ended, and the last ends at what remains. So they still add up once they're rounded, and rounding moves each by less than 0.01 t. | report.stet |
 | The target and each measure's overlap are right to the nearest 0.01 t, the running cost and each cost per ton to the nearest whole unit of money, and the payback to the nearest tenth of a year. | report.stet |
-| Saving a plan keeps the units that it buys and their order, and changes no plan with another name. Deleting one leaves the rest. A saved plan never comes back with more, and comes back unit for unit if it still fits. A measure that's still quoted only gets fewer for lack of room, or of money once the earlier ones are paid for. | project.stet, saved_plan.stet |
+| Saving a plan keeps the units that it buys and their order, and changes no plan with another name. Deleting one leaves the rest. A saved plan never comes back with more, and comes back unit for unit if it still fits. Of its quotes that share a job, the first in its order is chosen, and a job with none of them keeps its choice. A chosen quote only gets fewer for lack of room, or of money once the earlier ones are paid for. | project.stet, saved_plan.stet |
 | A saved plan is worked out and paid for in its own order, stage by stage, and the measures that it doesn't buy stay put. Opening it gives the very plan whose figures Compare has. | plan.stet, saved_plan.stet, project.stet |
-| Dragging measures never changes what a saved plan buys, their order, any of its figures in Compare, or whether it's cut back. | saved_plan.stet, comparison.stet |
+| Dragging measures or choosing a rival never changes what a saved plan buys, their order, any of its figures in Compare, or whether it's cut back. | saved_plan.stet, comparison.stet |
 | A change of unit happens whole or not at all. It changes no other fuel, no money on a slider, no quote's price or room, and no saved plan's list of purchases. It's refused just when a converted amount would be outside its limits, or the fuel's figures have changed since the form opened. | project.stet |
-| Converting changes just that fuel's uses and what each switch on them replaces, to the nearest whole unit. The factor and the price are converted to the nearest fifth place. Halves go up. The sizes of a therm and a gallon are only tested. | conversion.stet |
+| Converting changes just that fuel's uses and what each switch on them replaces, chosen or not, to the nearest whole unit. The factor and the price are converted to the nearest fifth place. Halves go up. The sizes of a therm and a gallon are only tested. | conversion.stet |
 | Each plan that's compared has its own cut, distance from the target, running cost, spending and payback. A saved one is marked as cut back just when it buys less than was saved. | comparison.stet |
-| The search for a suggestion keeps the budget and the quotes, and never ends on a plan that's worse for the aim than its start. Asked to meet a target that's already met, it stays on target and spends no more. | suggest.stet |
+| The search for a suggestion keeps the budget and each job's quotes and place, and never ends on a plan that's worse for the aim than its start. Asked to meet a target that's already met, it stays on target and spends no more. The sliders get the units that it found, and a job in which it buys nothing keeps its choice. | suggest.stet, saved_plan.stet |
 | No change can make a project that breaks the rules which are checked on reading, below. | plan.stet, project.stet |
 
 ## What's checked at run time
 
 - Each number and name that's entered is checked against its limits.
-- A file or a browser's saved text is checked against those limits each time that it's read. It's refused if it has a name that the planner doesn't know, at any depth, or gives one twice. It's also refused if it's over budget, has measures out of sequence, repeats an id or has one that wasn't given out, has a quote for a missing use or two orders for one measure, or measures electricity in anything but kWh.
+- A file or a browser's saved text is checked against those limits each time that it's read. It's refused if it has a name that the planner doesn't know, at any depth, or gives one twice. It's also refused if it's over budget, has measures out of sequence, repeats an id or has one that wasn't given out, has a quote for a missing use or two orders for one measure, has a job that mixes stages or hasn't exactly one chosen quote, or measures electricity in anything but kWh.
 - Other edits by hand are accepted, even if the page wouldn't make them. A part that has a default, such as `rates`, is read as that default if it's left out. If two plans have one name, saving under it replaces the first. A `next_id` at the very top of Int's range makes adding anything fail, and loses nothing.
-- What the page itself has saved still opens. Damaged text that an older version accepted may now be refused, even if it's already stored.
+- What the page itself has saved still opens. Damaged text that an older version accepted may now be refused, even if it's already stored. An older version of the page refuses a project that has rivals, and may refuse one that once had them.
 
 ## What's only tested
 
 - The total overlap, Compare's lists of purchases, and the figures that a view works out for itself, such as the percentage cut. These are compared with answers that were worked out by hand, as are the proved formulas.
 - That a calculation always finishes, which is tried on very large entries and on random edits.
 - That a project reads back from its text as it was written, that a file from the first version opens, and that an unknown name is refused.
-- How good a suggestion is. It matches an exhaustive search in the tests, but not always: over 150 variations of the example, it missed the biggest cut in 11, by 1.7% at most.
+- How good a suggestion is. It matches an exhaustive search in the tests, but not always: over 150 variations of the example, it missed the biggest cut in 11, by 1.7% at most. With three rivals added, over 51 budgets, it missed in 10, by 3.2% at most.
+- That Suggest tries the rivals, that a chosen quote that moves leaves its job to the oldest rival, and that a form knows its job through another tab's changes.
 - That project.stet's short methods, such as those that slide by id or rename a use, make the change that's asked for.
 - Everything that the page draws and does, with undo, two open tabs and a phone's screen.
 
@@ -67,11 +72,11 @@ These hold for every office, quote and budget, whenever a calculation finishes. 
 - **Add a rival** opens a form that's filled in from the chosen quote, but for its name. Every quote's form has **Same job as**, which offers the stage's jobs that have another quote, and starts at the quote's own.
 - A quote that moves gives back its money, and becomes a rival, or a job of its own at the end of its stage. If the chosen quote moves or is removed, its oldest rival is chosen, with no money. A job with no quote goes.
 - **Choose** frees the job's money, and buys the same share of the job from the rival: the units bought, times the rival's room, divided by the old room, rounded up. It takes money as a slider does, but only for whole units, and says so if that covers fewer. The job keeps its place, no other job loses a unit, and one Undo takes it back.
-- Each rival shows its price, its units, whether money runs short, and the whole plan's cut, running cost and spending. **Choosing it gives exactly those figures, and never changes what a saved plan buys or any of its figures.**
+- Each rival shows its price, its units, whether money runs short, and the whole plan's cut, running cost and spending. **Choosing it gives exactly those figures, and never changes what a saved plan buys or any of its figures.** If another tab has changed them before this one has heard, nothing is chosen, and the page says so.
 - A saved plan keeps which quotes it bought. Compare uses those, and Open chooses them again, while other jobs keep their choice. If it bought several that now share a job, only the first in its order counts, and it's marked as cut back until they're parted.
-- **Suggest** tries the rivals too. A job in which it buys nothing keeps its choice.
+- **Suggest** tries the rivals too. A job in which it buys nothing keeps its choice. It searches among the chosen quotes first, so a rival never makes its answer worse, and a tie favors the present choice. **Put all the money back** keeps every choice.
 - Removing a use lists and removes the rivals that work on it, and a change of unit converts them.
-- If another tab has removed the job that a form names, the quote can't be saved until it's given another.
+- If another tab has removed the job that a form names, the quote can't be saved until it's given another. A form keeps its job when another tab chooses a rival there, or the chosen quote leaves. If one edit gives a job's only quote both a new name and new terms, the form takes it for another job, and asks again. Moving a quote counts as editing it, so a form that's open for it elsewhere saves a new quote.
 - An older project opens with each quote as its own job.
 
 ## What the brief left open

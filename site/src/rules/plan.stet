@@ -158,7 +158,7 @@ pub fn Plan.reach(self, at: Size) -> Money {
 // first, and then the other measures' leftovers.
 pub fn Plan.slide(edit self, at: Size, wanted: Money) {
   require at < @measures.size and wanted >= 0
-  claim @budget == old @budget and @measures.size == old @measures.size
+  claim @budget == old @budget and @measures.size == old @measures.size and @rivals == old @rivals
   claim @measures[at].money == min(wanted, old @reach(at))
   claim has_same_quote(@measures[at], old @measures[at])
   claim every i, other in old @measures { i == at or buys_the_same(@measures[i], other) }
@@ -176,7 +176,7 @@ pub fn Plan.slide(edit self, at: Size, wanted: Money) {
 
 // If the new budget is too small, leftovers are given up first, and then the last measures' units.
 pub fn Plan.set_budget(edit self, budget: Funds) {
-  claim @budget == budget and @measures.size == old @measures.size
+  claim @budget == budget and @measures.size == old @measures.size and @rivals == old @rivals
   claim if old @spent() <= budget {
     every i, measure in old @measures { buys_the_same(@measures[i], measure) }
   }
