@@ -75,6 +75,16 @@ test "the money box shows a plain sum, and refuses one in Budget's words" {
   expect tab.value("Money for Insulation") == "7000.25" and tab.is_focused("Money for Insulation")
 }
 
+test "a refused sum moves nothing, so a press elsewhere still lands" {
+  tab = open_tab("/")
+  tab.resize(each(360, 1366), 800)
+  place = tab.bounding_box("Less for Smart controls")
+  tab.type("Money for Insulation", "lots")
+  tab.click("Less for Smart controls")
+  expect tab.is_visible(css(".measure .field-error")) and units_bought(tab)[1] == 4
+  expect tab.bounding_box("Less for Smart controls") == place
+}
+
 test "the track shows what's spent, left over and in reach" {
   tab = open_tab("/")
   expect tab.attribute("Slide money to Heat pumps", "style")
