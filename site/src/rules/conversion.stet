@@ -2,7 +2,7 @@
 import ./amounts { Capacity, Energy, Name }
 import ./office { Fuel, Unit, Use }
 import ./plan { Plan }
-import ./quote { Quote, Switch }
+import ./quote { Measure, Offer, Quote, Switch }
 
 type Count = Int where 1 <= it <= 1_000_000
 
@@ -94,22 +94,30 @@ spec fn Conversion.gives_quote(self, now: Quote, was: Quote, uses: [Use], fuel: 
   }
 }
 
+spec fn Conversion.gives_measure(
+  self,
+  now: Measure,
+  was: Measure,
+  uses: [Use],
+  fuel: Fuel,
+) -> Bool {
+  now.id == was.id
+    and now.job_id == was.job_id
+    and now.money == was.money
+    and @gives_quote(now.quote, was.quote, uses, fuel)
+}
+
+spec fn Conversion.gives_rival(self, now: Offer, was: Offer, uses: [Use], fuel: Fuel) -> Bool {
+  now.id == was.id and now.job == was.job and @gives_quote(now.quote, was.quote, uses, fuel)
+}
+
 // Each switch from this fuel, chosen or not, has what it replaces converted. Nothing else differs.
 pub spec fn Conversion.gives_plan(self, now: Plan, was: Plan, uses: [Use], fuel: Fuel) -> Bool {
   now.budget == was.budget
     and now.measures.size == was.measures.size
     and now.rivals.size == was.rivals.size
-    and (every at, measure in was.measures {
-      now.measures[at].id == measure.id
-        and now.measures[at].job_id == measure.job_id
-        and now.measures[at].money == measure.money
-        and @gives_quote(now.measures[at].quote, measure.quote, uses, fuel)
-    })
-    and every at, rival in was.rivals {
-      now.rivals[at].id == rival.id
-        and now.rivals[at].job == rival.job
-        and @gives_quote(now.rivals[at].quote, rival.quote, uses, fuel)
-    }
+    and (every at, it in was.measures { @gives_measure(now.measures[at], it, uses, fuel) })
+    and every at, it in was.rivals { @gives_rival(now.rivals[at], it, uses, fuel) }
 }
 
 // What a switch from this fuel replaces in the new unit. It's none for any other quote.
@@ -124,6 +132,18 @@ pub fn Conversion.of_switches(self, pot: Plan, uses: [Use], fuel: Fuel) -> Plan 
   claim succeeds == @suits_switches(pot, uses, fuel)
   claim if succeeds { @gives_plan(result, pot, uses, fuel) }
 
+  @of_rivals(@of_chosen(pot, uses, fuel), uses, fuel)
+}
+
+fn Conversion.of_chosen(self, pot: Plan, uses: [Use], fuel: Fuel) -> Plan {
+  claim succeeds == every measure in pot.measures { @suits_quote(measure.quote, uses, fuel) }
+  claim if succeeds {
+    result.budget == pot.budget
+      and result.rivals == pot.rivals
+      and result.measures.size == pot.measures.size
+      and every at, it in pot.measures { @gives_measure(result.measures[at], it, uses, fuel) }
+  }
+
   var converted = copy pot
   for at, measure in pot.measures {
     if @capacity(measure.quote, uses, fuel) is some(replaces) {
@@ -131,11 +151,20 @@ pub fn Conversion.of_switches(self, pot: Plan, uses: [Use], fuel: Fuel) -> Plan 
     }
   }
 
-  spec chosen = converted.measures
-  for at, rival in pot.rivals {
-    // The chosen quotes are done, and saying so keeps the proof quick.
-    invariant identical(converted.measures, chosen)
+  converted
+}
 
+fn Conversion.of_rivals(self, pot: Plan, uses: [Use], fuel: Fuel) -> Plan {
+  claim succeeds == every rival in pot.rivals { @suits_quote(rival.quote, uses, fuel) }
+  claim if succeeds {
+    result.budget == pot.budget
+      and result.measures == pot.measures
+      and result.rivals.size == pot.rivals.size
+      and every at, it in pot.rivals { @gives_rival(result.rivals[at], it, uses, fuel) }
+  }
+
+  var converted = copy pot
+  for at, rival in pot.rivals {
     if @capacity(rival.quote, uses, fuel) is some(replaces) {
       converted.set_rival_capacity(at, replaces)
     }
