@@ -79,6 +79,16 @@ These hold for every office, quote and budget, whenever a calculation finishes. 
 - If another tab has removed the job that a form names, the quote can't be saved until it's given another. A form keeps its job when another tab chooses a rival there, or the chosen quote leaves. If one edit gives a job's only quote both a new name and new terms, the form takes it for another job, and asks again. Moving a quote counts as editing it, so a form that's open for it elsewhere saves a new quote.
 - An older project opens with each quote as its own job.
 
+## A new price
+
+These rules are for a chosen quote that's saved with a new price and stays in its job. If its price is left alone, it keeps its money, up to its full cost. Editing a rival moves no money.
+
+- It keeps its units, or as many as there's now room for, and its money becomes just what they cost. So it has no leftover, and one that bought no units has no money.
+- Money that it no longer needs becomes unassigned. Extra money comes from what's unassigned, and then from other measures' leftovers, last measure first, as for a slider.
+- **A new price never changes what another job buys, and never makes its own job buy more units than it had.**
+- If it buys any units, the page says how many it keeps, and what they now cost. One Undo takes back the edit and all the money that moved.
+- The ticket didn't say what happens if that money isn't enough. The budget and the other jobs' units come first, so the price is saved, the quote keeps as many whole units as the money covers, and the page says that money ran short, even if it covers none. It takes no money for a unit that it can't buy.
+
 ## What the brief left open
 
 - A ton is a metric ton of CO₂e, and the target is a percentage cut from today. The starting factors and prices are rough, and come from no official table.
@@ -90,6 +100,7 @@ These hold for every office, quote and budget, whenever a calculation finishes. 
 - Within a stage, measures act in the order shown, which you can drag to change.
 - A slider takes unassigned money, then other measures' leftovers, and then stops. A smaller budget takes leftovers first, and then units from the last measures.
 - The box beside a slider shows its sum without trailing zeros, and says what it accepts when it refuses one.
+- Each number field in a quote's form shows at least seven digits and its unit, even on a screen 360 px wide.
 - The running cost is the year's energy bills and upkeep. Payback divides what's spent by the fall in that cost, with no interest or inflation.
 - A saved plan keeps the units that it buys and the order of those measures, so dragging never changes it. Compare works it out and lists it in that order, by your current figures. The stages always keep their sequence. If the plan no longer fits the budget or the quotes, it's paid for in its own order, shown cut back, and says so. A plan from an older version has the order in which its purchases were stored.
 - **Open** restores a plan's order with its money, as one step to undo. Within each stage, its measures take the places that they now hold between them, and the others stay put. **Suggest** keeps the order shown.
