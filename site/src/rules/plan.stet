@@ -348,6 +348,17 @@ pub fn Plan.change_quote(edit self, offer: Offer, quote: Quote) {
   }
 }
 
+// Changes a chosen quote, and gives it just the money for the units that it had, as far as its room
+// and the money in reach allow.
+pub fn Plan.reprice(edit self, was: Measure, quote: Quote) {
+  proved require @measures.has(was)
+  proved require quote.stage() == was.quote.stage() or @rivals.all(rival => rival.job != was.job())
+
+  @change_quote(was.offer(), quote)
+  at = @position_of(was.id) else panic("a changed quote is still chosen")
+  @slide_units(at, min(was.units(), quote.max_units))
+}
+
 // The position of this rival's job among the measures.
 pub fn Plan.place_for(self, rival_at: Size) -> Size {
   require rival_at < @rivals.size

@@ -245,7 +245,9 @@ pub fn Project.save_quote(edit self, seen: Offer?, quote: Quote, job: Int?) {
 
   if not has_use_for(@office.uses, quote) { fail UnknownUse {} }
   if job is some(named) and not has_job(@plan.measures, named, quote.stage()) { fail UnknownJob {} }
-  if seen is some(shown) and @plan.holds(shown) {
+  if @repriced_by(seen, quote, job) is some(was) {
+    @plan.reprice(was, quote)
+  } else if seen is some(shown) and @plan.holds(shown) {
     if stays_put(shown, job, @plan.rivals) {
       @plan.change_quote(shown, quote)
       prove stays_put(Offer { ..shown, quote }, job, @plan.rivals)
@@ -261,6 +263,14 @@ pub fn Project.save_quote(edit self, seen: Offer?, quote: Quote, job: Int?) {
 
   proof has_sound_offers(old self)
   proof sound_offers_suffice(@plan, @office.uses, @saved_plans, @next_id)
+}
+
+// The measure that's to keep its units, if saving this gives a new price to a chosen quote that
+// stays in its job.
+pub fn Project.repriced_by(self, seen: Offer?, quote: Quote, job: Int?) -> Measure? {
+  shown = try seen
+  if quote.price == shown.quote.price or not stays_put(shown, job, @plan.rivals) { return none }
+  @plan.measures.first_where(measure => measure.offer() == shown)
 }
 
 // A quote that has no rival already has a job of its own.

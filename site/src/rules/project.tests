@@ -143,6 +143,65 @@ test "saving a quote in the job that it has moves nothing" {
   expect project == rival_project()
 }
 
+fn Project.revise(edit self, name: Str, price: Price, room: UnitLimit) {
+  seen = offer_named(self, name)
+  @save_quote(seen, Quote { ..seen.quote, price, max_units: room }, seen.job)
+}
+
+fn Project.shares(self) -> List<Money> { @plan.measures.map(measure => measure.money) }
+
+test "a new price keeps a quote's units, as far as its room allows, and no leftover" {
+  var project = example_project()
+  project.revise("Heat pumps", 13_000, 9)
+  project.revise("LED lighting", 2500, 2)
+  expect project.shares() == [28_000, 2250, 5000, 39_000, 0, 0, 25_500]
+}
+
+test "a new price takes what's unassigned, and then the last measures' leftovers" {
+  var project = example_project()
+  project.slide(offer_named(project, "Smart controls").id, 2600)
+  project.slide(offer_named(project, "Solar panels").id, 26_000)
+  project.revise("Insulation", 7800, 4)
+  expect project.shares() == [31_200, 2600, 7200, 53_000, 0, 0, 26_000]
+  project.revise("Insulation", 8000, 4)
+  expect project.shares() == [32_000, 2600, 7200, 52_700, 0, 0, 25_500]
+}
+
+// The other jobs spend $82,950, which leaves $37,050.
+test "a price that the budget can't cover keeps the whole units that it can" {
+  var project = example_project()
+  (price, insulation, pumps): (Price, Money, Money) = each(
+    (9262.50, 37_050, 48_000),
+    (9262.51, 27_787.53, 53_000),
+    (37_050, 37_050, 48_000),
+    (37_050.01, 0, 53_000),
+    (1_000_000_000, 0, 53_000),
+  )
+  project.revise("Insulation", price, 4)
+  expect project.shares() == [insulation, 2250, 7200, pumps, 0, 0, 25_500]
+}
+
+test "a new price moves no other money if its quote is a rival, moves or is out of date" {
+  var project = rival_project()
+  project.revise("Aerogel", 8500, 4)
+  expect project.plan.measures == rival_project().plan.measures
+
+  seen = offer_named(project, "Insulation")
+  project.save_quote(seen, Quote { ..seen.quote, price: 9000 }, none)
+  expect jobs(project)[..5] == [
+    "Aerogel 0",
+    "Smart controls 2250",
+    "LED lighting 7200, LED tubes",
+    "Insulation 0",
+    "Heat pumps 53000, Ground source",
+  ]
+
+  pumps = offer_named(project, "Heat pumps")
+  project.revise("Heat pumps", 16_000, 5)
+  project.save_quote(pumps, Quote { ..pumps.quote, name: "Late", price: 1 }, pumps.job)
+  expect jobs(project)[4] == "Heat pumps 53000, Ground source, Late"
+}
+
 test "a quote can't join a job that has gone, or one in another stage" {
   var project = rival_project()
   seen = offer_named(project, "Aerogel")
@@ -333,5 +392,50 @@ test "a choice gives what was shown, costs no other job a unit, and changes no s
       } else {
         it.units()
       })
+  }
+}
+
+// Each measure's money after a new price, by the ticket's words.
+fn shares_after(was: Plan, at: Size, price: Price, room: UnitLimit) -> List<Money> {
+  var shares: List<Money> = was.measures.map(measure => measure.money)
+  others = was.spent() - was.measures[at].spent()
+  var units = was.measures[at].units()
+  while units > room or others + price * units > was.budget { units -= 1 }
+  shares[at] = price * units
+  for other, measure in reverse was.measures {
+    missing = shares.sum(share => share) - was.budget
+    if other != at and missing > 0 { shares[other] -= min(missing, measure.leftover()) }
+  }
+
+  shares
+}
+
+type Hundreds = Int where 1 <= it <= 300
+
+test "a new price moves money as a plain model does, and changes no other job's units" (
+  changes: List<Edit>,
+  slides: [(Place, Hundreds); 6],
+  prices: [(Place, Hundreds, Id); 4],
+) {
+  var project = rival_project()
+  for change in changes { project.apply(change) }
+  count = project.plan.measures.size
+  if count == 0 { return }
+  for (place, sum) in slides {
+    project.slide(project.plan.measures[place % count].id, Money.units(sum * 10_000))
+  }
+
+  for (place, hundreds, room) in prices {
+    before = copy project
+    (at, price) = (place % count, Price(Money.units(hundreds * 10_000)))
+    was = before.plan.measures[at]
+    if price == was.quote.price { continue }
+    project.save_quote(was.offer(), Quote { ..was.quote, price, max_units: room }, was.job())
+    expect project.shares() == shares_after(before.plan, at, price, room)
+    expect project.saved_plans == before.saved_plans and project.plan.rivals == before.plan.rivals
+    for i, now in project.plan.measures {
+      had = before.plan.measures[i].units()
+      expect if i == at { now.units() <= had } else { now.units() == had }
+    }
   }
 }

@@ -67,12 +67,13 @@ test "saving a quote as it was, or canceling an edit, changes nothing" {
   expect tab.is_disabled("Undo")
 }
 
-test "a higher price buys fewer units with the same money" {
+test "a price that's too high for all of a quote's units keeps as many as the money covers" {
   tab = open_tab("/")
   tab.click("Edit Insulation")
   tab.type("Price per unit", "10000")
   tab.click("Save quote")
-  expect units_bought(tab)[0] == 2 and tab.is_visible("$8,000 unspent")
+  expect units_bought(tab) == [3, 5, 3, 3, 0, 0, 30]
+    and tab.value("Money for Insulation") == "30000"
 }
 
 test "a removed quote comes back with Undo" {
