@@ -3,7 +3,7 @@ import widgets/dialog { AlertDialog }
 import widgets/toasts
 import ../rules/amounts { Funds, Name, Price, UnitLimit }
 import ../rules/project
-import ../rules/quote { Effect, Offer, Quote, Saving, Stage, Supply, Switch }
+import ../rules/quote { Effect, Measure, Offer, Quote, Saving, Stage, Supply, Switch }
 import ../state
 import ./effect_fields { EffectFields }
 import ./job_field { JobField, Placement }
@@ -48,6 +48,7 @@ pub view QuoteDialog(stage: Stage, purpose: Purpose, on.close) {
     }
 
     is_out_of_date = @edited is some(seen) and not state.current.plan.holds(seen)
+    repriced = state.current.repriced_by(@edited, entered, job)
     state.save_quote(@edited, entered, job) catch problem {
       match problem {
         project.UnknownUse(_) => ask_for_another("use")
@@ -61,6 +62,7 @@ pub view QuoteDialog(stage: Stage, purpose: Purpose, on.close) {
       toasts.show("Another tab changed this quote, so yours was added as a new one.")
     }
 
+    if repriced is some(was) { say_what_is_kept(was) }
     on.close()
   }
 
@@ -105,6 +107,26 @@ pub view QuoteDialog(stage: Stage, purpose: Purpose, on.close) {
       </footer>
     </form>
   </AlertDialog>
+}
+
+fn say_what_is_kept(was: Measure) {
+  if was.units() == 0 { return }
+  now = state.current.plan.measures.first_where(measure => measure.id == was.id)
+    else panic("a quote with a new price is still chosen")
+  (name, units) = (now.quote.name, now.units())
+  if units == 0 {
+    toasts.show("Money ran short, so “{name}” no longer buys any units.", kind: :warning)
+    return
+  }
+
+  cost = "{if units == 1 { "costs" } else { "cost" }} {wording.money(now.money)}"
+  kept = "“{name}” keeps {units.with_noun("unit", "units")}, which now {cost}."
+  missing = min(was.units(), now.quote.max_units) - units
+  if missing == 0 {
+    toasts.show(kept)
+  } else {
+    toasts.show("{kept} Money ran short for {missing.with_commas()} more.", kind: :warning)
+  }
 }
 
 fn ask_for_another(missing: Str) {

@@ -1,7 +1,7 @@
 import json
 import test_tabs { BrowserTab, css, open_tab, role }
 import ../rules/example { example_project }
-import ./helpers { enter, headline, open_energy, units_bought }
+import ./helpers { enter, headline, open_energy, open_with_rivals, totals, units_bought }
 
 with test_tabs
 
@@ -67,13 +67,143 @@ test "saving a quote as it was, or canceling an edit, changes nothing" {
   expect tab.is_disabled("Undo")
 }
 
+fn set_price(tab: BrowserTab, name: Str, price: Str) {
+  tab.click("Edit {name}")
+  enter(tab, "Price per unit", price)
+}
+
+// What the toasts say, without the buttons that dismiss them.
+fn notices(tab: BrowserTab) -> List<Text> {
+  tab.texts(css("[data-kind]")).map(text => text.replace(" ×", ""))
+}
+
+test "a dearer quote keeps its units with unassigned money, and the page says so" {
+  tab = open_tab("/")
+  set_price(tab, "Insulation", "7100")
+  expect notices(tab) == ["“Insulation” keeps 4 units, which now cost $28,400."]
+  if each(false, true) { tab.reload() }
+  expect units_bought(tab)[0] == 4 and tab.value("Money for Insulation") == "28400"
+  expect totals(tab) == "41.62 t, $32,710, $111,350"
+  expect tab.value("Money for Heat pumps") == "53000" and tab.is_visible("$3,650 not yet assigned")
+}
+
+test "a cheaper quote buys no more, and gives back the rest of its money" {
+  tab = open_tab("/")
+  set_price(tab, "Heat pumps", "13000")
+  expect units_bought(tab)[3] == 3 and tab.value("Money for Heat pumps") == "39000"
+  expect totals(tab) == "41.62 t, $32,710, $101,950" and tab.is_visible("$18,050 not yet assigned")
+}
+
+test "a new price takes another measure's leftover, and one Undo takes it all back" {
+  tab = open_tab("/")
+  set_price(tab, "Solar panels", "1050")
+  expect units_bought(tab) == [4, 5, 3, 3, 0, 0, 30]
+  expect tab.value("Money for Solar panels") == "31500"
+  expect tab.value("Money for Heat pumps") == "51050"
+  expect totals(tab) == "41.62 t, $32,710, $116,950" and tab.is_visible("$0 not yet assigned")
+
+  tab.click("Undo")
+  expect tab.is_visible("30 of 120 at $850") and tab.value("Money for Solar panels") == "25500"
+  expect tab.value("Money for Heat pumps") == "53000" and tab.is_disabled("Undo")
+}
+
+test "a new price with less room keeps as many units as fit" {
+  tab = open_tab("/")
+  tab.click("Edit LED lighting")
+  tab.type("Price per unit", "2500")
+  enter(tab, "Room for", "2")
+  expect units_bought(tab)[2] == 2 and tab.value("Money for LED lighting") == "5000"
+  expect totals(tab) == "46.24 t, $30,598, $108,750"
+  expect notices(tab) == ["“LED lighting” keeps 2 units, which now cost $5,000."]
+}
+
+test "an edit that leaves the price alone keeps the money, and says nothing" {
+  tab = open_tab("/")
+  tab.click("Edit Heat pumps")
+  tab.type("Price per unit", each("16000", "16000.00"))
+  enter(tab, "Upkeep per unit", "200")
+  expect tab.value("Money for Heat pumps") == "53000" and tab.is_visible("$5,000 unspent")
+  expect totals(tab) == "41.62 t, $32,860, $110,950" and notices(tab).is_empty()
+}
+
+test "a quote that bought no units has no money after a new price, and the page says nothing" {
+  tab = open_tab("/")
+  enter(tab, "Money for Electric water heater", "4000")
+  expect tab.is_visible("$50 not yet assigned")
+  set_price(tab, "Electric water heater", "3900")
+  expect units_bought(tab)[4] == 0 and tab.value("Money for Electric water heater") == "0"
+  expect totals(tab) == "41.62 t, $32,710, $110,950" and tab.is_visible("$4,050 not yet assigned")
+  expect notices(tab).is_empty()
+}
+
+test "a rival's new price moves no money until it's chosen, and a saved plan keeps its units" {
+  tab = open_tab("/")
+  tab.click("Add a rival: Insulation")
+  tab.type("Name", "Aerogel")
+  tab.type("Price per unit", "9000")
+  enter(tab, "All the units together save", "38")
+  set_price(tab, "Aerogel", "8500")
+  expect tab.value("Money for Insulation") == "28000" and tab.is_visible("$4,050 not yet assigned")
+  expect tab.texts(css(".rival :is(p, dd)"))
+    == ["4 units at $8,500", "43.51 t", "$31,845", "$116,950"]
+  expect notices(tab).is_empty()
+
+  tab.click("Choose Aerogel")
+  tab.click("Save plan")
+  enter(tab, "Plan name", "Thick walls")
+  set_price(tab, "Aerogel", "8250.50")
+  expect notices(tab).has("“Aerogel” keeps 4 units, which now cost $33,002.")
+  expect units_bought(tab)[0] == 4 and tab.value("Money for Aerogel") == "33002"
+  expect tab.value("Money for Heat pumps") == "51050" and tab.is_visible("$998 not yet assigned")
+
+  tab.click("Compare")
+  cells = tab.texts(css(".title b, .title b + small, .cut b, .cost b, .spent"))
+  for name in ["On the sliders now", "Thick walls"] {
+    at = cells.find(name) else panic("Compare lists every plan")
+    expect cells[at + 1].starts_with("Aerogel ×4, ")
+    expect cells[at + 2..at + 5] == ["43.51 t", "$31,845", "$115,952"]
+  }
+}
+
 test "a price that's too high for all of a quote's units keeps as many as the money covers" {
   tab = open_tab("/")
+  (price, units, money, notice) = each(
+    (
+      "10000",
+      3,
+      "30000",
+      "“Insulation” keeps 3 units, which now cost $30,000. Money ran short for 1 more.",
+    ),
+    (
+      "20000",
+      1,
+      "20000",
+      "“Insulation” keeps 1 unit, which now costs $20,000. Money ran short for 3 more.",
+    ),
+    ("40000", 0, "0", "Money ran short, so “Insulation” no longer buys any units."),
+  )
+  set_price(tab, "Insulation", price)
+  expect units_bought(tab) == [units, 5, 3, 3, 0, 0, 30] and notices(tab) == [notice]
+  expect tab.value("Money for Insulation") == money and tab.value("Money for Heat pumps") == "53000"
+}
+
+test "a quote that moves with a new price has no money, and the page says nothing" {
+  tab = open_with_rivals()
   tab.click("Edit Insulation")
-  tab.type("Price per unit", "10000")
-  tab.click("Save quote")
-  expect units_bought(tab) == [3, 5, 3, 3, 0, 0, 30]
-    and tab.value("Money for Insulation") == "30000"
+  tab.type("Same job as", "A job of its own")
+  enter(tab, "Price per unit", "7100")
+  expect tab.value("Money for Insulation") == "0" and notices(tab).is_empty()
+}
+
+test "a new price keeps the units that another tab has slid or chosen meanwhile" {
+  first = open_with_rivals()
+  second = open_tab("/")
+  first.click("Edit Aerogel")
+  second.click("Choose Aerogel")
+  second.click("Less for Aerogel")
+  enter(first, "Price per unit", "6000")
+  expect notices(first) == ["“Aerogel” keeps 3 units, which now cost $18,000."]
+  expect units_bought(second) == [3, 5, 3, 3, 0, 0, 30]
 }
 
 test "a removed quote comes back with Undo" {
