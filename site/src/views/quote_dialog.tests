@@ -1,5 +1,5 @@
 import json
-import test_tabs { BrowserTab, css, open_tab, role }
+import test_tabs { BrowserTab, css, open_blank_tab, open_tab, role }
 import ../rules/example { example_project }
 import ./helpers { enter, headline, open_energy, open_with_rivals, totals, units_bought }
 
@@ -310,4 +310,31 @@ test "a supply's form says to enter only the output that will be used" {
   tab = open_tab("/")
   tab.click(each("Add a quote: Clean the supply", "Edit Solar panels"))
   expect tab.has_text(css("#quote"), "enter only the output that the office expects to use")
+}
+
+test "each number field shows seven digits and its unit, on a phone and on wider screens" {
+  set_time_limit(120s)
+  tab = open_blank_tab()
+  if each(false, true) { tab.add_touch_screen() }
+  tab.visit("/")
+  forms: List<(Text, List<Text>)> = [
+    ("Insulation", ["All the units together save"]),
+    ("Heat pumps", ["One unit replaces up to", "And for that it draws"]),
+    ("Electric cars", ["One unit replaces up to", "And for that it draws"]),
+    ("Solar panels", ["One unit supplies", "Its power costs"]),
+  ]
+  for (name, fields) in forms {
+    tab.click("Edit {name}")
+    for field in fields + ["Price per unit", "Room for", "Upkeep per unit"] {
+      tab.type(field, "1234567")
+    }
+
+    for width in [360, 412, 540, 1200] {
+      tab.resize(width, 740)
+      expect not tab.overflows_horizontally(css("#quote .input input"))
+      expect not tab.overflows_horizontally(css("html, dialog, #quote, #quote :is(.input, .unit)"))
+    }
+
+    tab.click("Cancel")
+  }
 }
