@@ -27,9 +27,11 @@ These hold for every office, quote and budget, whenever a calculation finishes. 
 | A measure buys as many whole units as its money covers. The rest is less than one unit's price, and counts as unspent. | quote.stet, plan.stet |
 | A measure that's slid gets the sum that's asked for, as far as its quote and the unspent money allow. That never changes what another buys. | plan.stet |
 | A smaller budget takes back no more money than it must: leftovers first, and then from the last measures. If it covers what's spent, no unit is lost. | plan.stet |
-| Adding, editing, removing or dragging a quote leaves the other measures their quotes, their money and their order. An edited quote that stays in its job keeps its money, up to its full cost. Removing a use removes just the quotes that work on it, chosen or not. | plan.stet, project.stet |
+| Adding, editing, removing or dragging a quote leaves the other measures their quotes, their order and, but for a new price, their money. An edited quote that keeps its job and its price keeps its money, up to its full cost. Removing a use removes just the quotes that work on it, chosen or not. | plan.stet, project.stet |
+| At a new price, a chosen quote that stays in its job has just the money for the units that it had, or for fewer only if it has no room for them or the budget wouldn't cover another. Other measures lose only leftovers, and only what the unassigned money doesn't cover. | plan.stet, project.stet |
+| Saving a quote, at a new price or not, never changes what another job buys, and never makes any job buy more units than it had. | project.stet |
 | No plan buys from two quotes of one job, however it was made. Every job has exactly one chosen quote, and its rivals are in the same stage. | plan.stet |
-| A saved quote is in the job that was named, or else alone in one. A quote that moves has no money, and is a rival or last in its stage. No other quote is lost, and the other measures keep their money. If a chosen quote is removed, its oldest remaining rival is chosen, with no money. | plan.stet, project.stet |
+| A saved quote is in the job that was named, or else alone in one. A quote that moves has no money, and is a rival or last in its stage. No other quote is lost, and the other measures keep their money, but for the leftovers that a new price takes. If a chosen quote is removed, its oldest remaining rival is chosen, with no money. | plan.stet, project.stet |
 | Choosing a rival buys the same share of the job, rounded up, in whole units, and fewer only if the budget wouldn't cover another. The job keeps its place, and no other loses a unit. | plan.stet |
 | Choosing a rival gives the units, cut, running cost and spending that were worked out to show beside it. It's only refused if they're out of date. | choice.stet, project.stet |
 | Saving or removing a quote, or removing a use, loses no quote or use but those that its dialog showed, whatever another tab has done since. | project.stet |
@@ -62,6 +64,7 @@ These hold for every office, quote and budget, whenever a calculation finishes. 
 - That a project reads back from its text as it was written, that a file from the first version opens, and that an unknown name is refused.
 - How good a suggestion is. It matches an exhaustive search in the tests, but not always: over 150 variations of the example, it missed the biggest cut in 11, by 1.7% at most. With three rivals added, over 51 budgets, it missed in 10, by 3.2% at most.
 - That Suggest tries the rivals, that a chosen quote that moves leaves its job to the oldest rival, and that a form knows its job through another tab's changes.
+- Whose leftovers a slider or a new price takes first. For a new price, that's compared with a plain model, after random edits.
 - That project.stet's short methods, such as those that slide by id or rename a use, make the change that's asked for.
 - Everything that the page draws and does, with undo, two open tabs and a phone's screen.
 

@@ -257,13 +257,17 @@ pub fn Plan.put_quote(edit self, id: Int, quote: Quote, job_id: Int? = none) {
     measure.id == id and measure.quote == quote and measure.money == min(had, quote.full_cost())
   }
 
+  claim total_money(@measures) == total_money(old @measures) - had + min(had, quote.full_cost())
+
   // A new quote comes last in its stage, and one that stays in its stage keeps its place.
   claim if old @position_of(id) is none {
     @measures.has(Measure { id, quote, job_id }) and is_placed(@measures, id, none)
   }
 
   claim every at, measure in old @measures {
-    if measure.id == id and measure.quote.stage() == quote.stage() { @measures[at].id == id }
+    if measure.id == id and measure.quote.stage() == quote.stage() {
+      @measures[at].id == id and has_same_places(self, old self)
+    }
   }
 
   if @position_of(id) is some(at) {
@@ -348,15 +352,53 @@ pub fn Plan.change_quote(edit self, offer: Offer, quote: Quote) {
   }
 }
 
+// The measure has this quote, and just the money for the units that it had, as far as its room and
+// the budget allow. The others lose only leftovers, and only once nothing is unassigned.
+pub spec fn is_repriced(now: Plan, was: Plan, had: Measure, quote: Quote) -> Bool {
+  now.budget == was.budget
+    and now.rivals == was.rivals
+    and (quote.stage() != had.quote.stage() or has_same_places(now, was))
+    and (any at, measure in now.measures {
+      has_same_quote(measure, Measure { ..had, quote, money: 0 })
+        and buys_up_to(now, at, min(had.units(), quote.max_units))
+        and total_money(now.measures)
+          == min(was.budget, total_money(was.measures) - had.money + measure.money)
+    })
+    and every other in was.measures {
+      other.id == had.id
+        or any it in now.measures { buys_the_same(it, other) and it.money <= other.money }
+    }
+}
+
+pub spec fn buys_no_more(now: Plan, was: Plan) -> Bool {
+  every measure in now.measures {
+    measure.units() == 0 or any had in was.measures {
+      had.job() == measure.job() and measure.units() <= had.units()
+    }
+  }
+}
+
 // Changes a chosen quote, and gives it just the money for the units that it had, as far as its room
 // and the money in reach allow.
 pub fn Plan.reprice(edit self, was: Measure, quote: Quote) {
   proved require @measures.has(was)
   proved require quote.stage() == was.quote.stage() or @rivals.all(rival => rival.job != was.job())
+  claim is_repriced(self, old self, was, quote)
+  claim buys_no_more(self, old self)
+  claim every offer: Offer {
+    @holds(offer)
+      == if offer.id == was.id {
+        offer == Offer { ..was.offer(), quote }
+      } else {
+        (old self).holds(offer)
+      }
+  }
 
-  @change_quote(was.offer(), quote)
+  @put_quote(was.id, quote)
   at = @position_of(was.id) else panic("a changed quote is still chosen")
+  spec edited = self
   @slide_units(at, min(was.units(), quote.max_units))
+  proof sliding_keeps_offers(self, edited)
 }
 
 // The position of this rival's job among the measures.
@@ -438,6 +480,7 @@ fn Plan.slide_units(edit self, at: Size, units: Int) {
   require at < @measures.size and 0 <= units <= @measures[at].quote.max_units
   claim has_same_terms(self, old self) and buys_up_to(self, at, units)
   claim every i, other in old @measures { i == at or buys_the_same(@measures[i], other) }
+  claim every i, other in old @measures { i == at or @measures[i].money <= other.money }
   claim total_money(@measures)
     == min(@budget, total_money(old @measures) - old @measures[at].money + @measures[at].money)
 

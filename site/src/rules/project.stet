@@ -224,7 +224,6 @@ pub fn Project.save_quote(edit self, seen: Offer?, quote: Quote, job: Int?) {
     == (has_use_for(old @office.uses, quote)
       and if job is some(named) { has_job(old @plan.measures, named, quote.stage()) })
   claim if fails { identical(self, old self) } else { @plan.offers().any(it => it.quote == quote) }
-  claim keeps_unseen(@plan, old @plan, seen)
   claim @office == old @office and @saved_plans == old @saved_plans
 
   // The quote is in the job that was named, or else in one that has no other.
@@ -234,14 +233,33 @@ pub fn Project.save_quote(edit self, seen: Offer?, quote: Quote, job: Int?) {
     }
   }
 
-  // An edited quote that stays in its job keeps its money, and the id by which saved plans know it.
+  // An edited quote that stays in its job keeps the id by which saved plans know it. It keeps its
+  // money too, or at a new price, its units.
   claim every was in old @plan.measures {
     if succeeds and seen == was.offer() and stays_put(was.offer(), job, old @plan.rivals) {
-      any now in @plan.measures {
-        now.id == was.id and now.quote == quote and now.money == min(was.money, quote.full_cost())
+      if quote.price == was.quote.price {
+        any now in @plan.measures {
+          now.id == was.id and now.quote == quote and now.money == min(was.money, quote.full_cost())
+        }
+      } else {
+        plan.is_repriced(@plan, old @plan, was, quote)
       }
     }
   }
+
+  // No other save touches the rest of the plan, even its leftovers.
+  claim keeps_unseen(@plan, old @plan, seen) or any was in old @plan.measures {
+    seen == was.offer()
+      and stays_put(was.offer(), job, old @plan.rivals)
+      and quote.price != was.quote.price
+  }
+
+  // Whatever is saved, it never changes what another job buys, and no job buys more than it did.
+  claim every was in old @plan.measures {
+    seen == was.offer() or any now in @plan.measures { plan.buys_the_same(now, was) }
+  }
+
+  claim plan.buys_no_more(@plan, old @plan)
 
   if not has_use_for(@office.uses, quote) { fail UnknownUse {} }
   if job is some(named) and not has_job(@plan.measures, named, quote.stage()) { fail UnknownJob {} }
