@@ -19,36 +19,69 @@ site/src/rules has the arithmetic and its claims, site/src/state.stet has the sa
 
 ## What's proved
 
-These hold for every office, quote and budget, whenever a calculation finishes. The proofs stop at the edge of site/src/rules: that a control calls the right rule, and that the page draws its answer, is only tested. A measure is a job's chosen quote.
+These rules hold for every office, quote and budget, whenever a calculation finishes. The proofs cover site/src/rules, where the files named below are. That a control calls the right rule, and that the page draws and stores its answer, is only tested. So are Undo and hearing what another tab has done.
 
-| Rule | File in site/src/rules |
-|-|-|
-| Spending never exceeds the budget. What's spent and what's unspent make up the budget, to the cent. | plan.stet |
-| A measure buys as many whole units as its money covers. The rest is less than one unit's price, and counts as unspent. | quote.stet, plan.stet |
-| A measure that's slid gets the sum that's asked for, as far as its quote and the unspent money allow. That never changes what another buys. | plan.stet |
-| A smaller budget takes back no more money than it must: leftovers first, and then from the last measures. If it covers what's spent, no unit is lost. | plan.stet |
-| Adding, editing, removing or dragging a quote leaves the other measures their quotes, their order and, but for a new price, their money. An edited quote that keeps its job and its price keeps its money, up to its full cost. Removing a use removes just the quotes that work on it, chosen or not. | plan.stet, project.stet |
-| At a new price, a chosen quote that stays in its job has just the money for the units that it had, or for fewer only if it has no room for them or the budget wouldn't cover another. Other measures lose only leftovers, and only what the unassigned money doesn't cover. | plan.stet, project.stet |
-| Saving a quote, at a new price or not, never changes what another job buys, and never makes any job buy more units than it had. | project.stet |
-| No plan buys from two quotes of one job, however it was made. Every job has exactly one chosen quote, and its rivals are in the same stage. | plan.stet |
-| A saved quote is in the job that was named, or else alone in one. A quote that moves has no money, and is a rival or last in its stage. No other quote is lost, and the other measures keep their money, but for the leftovers that a new price takes. If a chosen quote is removed, its oldest remaining rival is chosen, with no money. | plan.stet, project.stet |
-| Choosing a rival buys the same share of the job, rounded up, in whole units, and fewer only if the budget wouldn't cover another. The job keeps its place, and no other loses a unit. | plan.stet |
-| Choosing a rival gives the units, cut, running cost and spending that were worked out to show beside it. It's only refused if they're out of date. | choice.stet, project.stet |
-| Saving or removing a quote, or removing a use, loses no quote or use but those that its dialog showed, whatever another tab has done since. | project.stet |
-| Each measure acts once, in sequence: using less, then switching fuels, then cleaning the supply. | plan.stet, sequence.stet |
-| A measure saves, draws and supplies just what its whole units are quoted to, from the use that it names and the energy that earlier measures leave. Leftover money adds nothing. | sequence.stet |
-| No energy is saved twice. For each use, what the measures save and what's left add up to today's use, and no measure takes more than is left. Clean power only counts against electricity that's still needed. | sequence.stet |
-| The measures' savings add up to the total cut, which is today's emissions less those of the energy that's left, by your own factors. It's never more than the office emits. | office.stet, sequence.stet |
-| The chart's stairs are the plan's own steps. The first starts at today's level, each other one where the last ended, and the last ends at what remains. So they still add up once they're rounded, and rounding moves each by less than 0.01 t. | report.stet |
-| The target and each measure's overlap are right to the nearest 0.01 t, the running cost and each cost per ton to the nearest whole unit of money, and the payback to the nearest tenth of a year. | report.stet |
-| Saving a plan keeps the units that it buys and their order, and changes no plan with another name. Deleting one leaves the rest. A saved plan never comes back with more, and comes back unit for unit if it still fits. Of its quotes that share a job, the first in its order is chosen, and a job with none of them keeps its choice. A chosen quote only gets fewer for lack of room, or of money once the earlier ones are paid for. | project.stet, saved_plan.stet |
-| A saved plan is worked out and paid for in its own order, stage by stage, and the measures that it doesn't buy stay put. Opening it gives the very plan whose figures Compare has. | plan.stet, saved_plan.stet, project.stet |
-| Dragging measures or choosing a rival never changes what a saved plan buys, their order, any of its figures in Compare, or whether it's cut back. | saved_plan.stet, comparison.stet |
-| A change of unit happens whole or not at all. It changes no other fuel, no money on a slider, no quote's price or room, and no saved plan's list of purchases. It's refused just when a converted amount would be outside its limits, or the fuel's figures have changed since the form opened. | project.stet |
-| Converting changes just that fuel's uses and what each switch on them replaces, chosen or not, to the nearest whole unit. The factor and the price are converted to the nearest fifth place. Halves go up. The sizes of a therm and a gallon are only tested. | conversion.stet |
-| Each plan that's compared has its own cut, distance from the target, running cost, spending and payback. A saved one is marked as cut back just when it buys less than was saved. | comparison.stet |
-| The search for a suggestion keeps the budget and each job's quotes and place, and never ends on a plan that's worse for the aim than its start. Asked to meet a target that's already met, it stays on target and spends no more. The sliders get the units that it found, and a job in which it buys nothing keeps its choice. | suggest.stet, saved_plan.stet |
-| No change can make a project that breaks the rules which are checked on reading, below. | plan.stet, project.stet |
+A **job** is one improvement, such as insulating, and may have several quotes. The chosen one is a **measure**, and the others are its **rivals**. A quote's **room** is the most units that can be bought. A measure's **leftover** is money on its slider that's too small for another unit. The three **stages** are using less, switching fuels and cleaning the supply.
+
+**Money** (plan.stet, quote.stet)
+
+- Spending never exceeds the budget. What's spent and what's unspent make up the budget, to the cent.
+- A measure buys as many whole units as its money covers. Its leftover counts as unspent.
+- A slider gets the sum that's asked for, as far as its room and the unspent money allow. That never changes what another measure buys.
+- A smaller budget takes back no more money than it must: leftovers first, and then from the last measures. If it covers what's spent, no unit is lost.
+
+**Savings and figures** (sequence.stet, office.stet, report.stet, plan.stet)
+
+- Each measure acts once, and the stages act in sequence.
+- A measure does just what its whole units are quoted to do, to the energy that earlier measures leave. A leftover adds nothing.
+- No energy is saved twice. For each use, what the measures save and what's left add up to today's use, and no measure takes more than is left. Clean power only counts against electricity that's still needed.
+- The measures' savings add up to the total cut. That's today's emissions less those of the energy that's left, by your own factors, and is never more than the office emits.
+- The chart's steps are the plan's own, and lead without a gap from today's emissions to what remains. They still add up once they're rounded, which moves each by less than 0.01 t.
+- The target and each measure's overlap are right to the nearest 0.01 t. The running cost and each cost per ton are right to the nearest whole unit of money, and the payback to the nearest tenth of a year.
+
+**Changing quotes** (plan.stet, project.stet)
+
+These rules are about the plan on the sliders. A new price can still change what a saved plan can afford, in any of its jobs. Two things here are only tested: telling whether a quote that you save stays in its job or moves to the one that you picked, and that an ordinary edit or a move keeps the other jobs in order.
+
+- Saving a quote, at a new price or not, never changes what another job buys, and never makes any job buy more units than it had.
+- At a new price, a measure that stays in its job keeps its units, and has just the money for them. It keeps fewer only for lack of room or of budget. Other measures lose only leftovers, and only once the unassigned money has gone.
+- At the same price, a measure that stays in its job keeps its money, up to the cost of all its units.
+- A quote that moves has no money. It becomes a rival, or a job of its own at the end of its stage.
+- If a chosen quote is removed, its oldest remaining rival is chosen, with no money.
+- Adding, editing, removing or dragging a quote leaves the other measures their quotes and their order. They keep their money too, except for the leftovers that a new price takes.
+- Removing a use removes just the quotes that work on it, chosen or not.
+- Saving or removing a quote, or removing a use, loses only what its dialog showed, even if the project has changed since the dialog opened.
+
+**Rivals** (plan.stet, choice.stet, project.stet)
+
+- No plan buys from two quotes of one job. Every job has exactly one chosen quote, and its rivals are in the same stage.
+- Choosing a rival buys the same share of the job, rounded up to whole units, or as many as the budget covers. The job keeps its place, and no other job loses a unit.
+- Choosing a rival gives the units, cut, running cost and spending that were worked out to show beside it. It's only refused if those are out of date.
+
+**Saved plans** (saved_plan.stet, comparison.stet, project.stet, plan.stet)
+
+- Saving a plan keeps the units that it buys, and their order. It changes no plan with another name, ignoring capitals. Deleting a plan leaves the rest.
+- A saved plan never comes back with more units, and comes back unit for unit if it still fits.
+- It's worked out and paid for in its own order, stage by stage. A measure gets fewer units only for lack of room, or of money once the earlier ones are paid for.
+- Opening it chooses the quotes that it bought. If several of those now share a job, only the first is chosen. A job in which it bought nothing keeps its chosen quote and its place in the list, and has no money.
+- Compare has each plan's own cut, distance from the target, running cost, spending and payback, and opening a plan gives those very figures. A saved plan is marked as cut back exactly when it buys less than was saved.
+- Dragging a measure or choosing a rival never changes a saved plan's purchases, their order, its figures or whether it's cut back.
+
+**Changing a fuel's unit** (conversion.stet, project.stet)
+
+- The change happens whole or not at all. It's refused exactly when a converted amount would be outside its limits, or the fuel's unit, factor or price has changed since the form opened.
+- It changes no other fuel, no money on a slider, no quote's price or room, and no saved plan's list of purchases.
+- That fuel's uses, and what each switch on them replaces, are converted to the nearest whole unit, for rivals too. The factor and the price are converted to five decimal places. Halves go up. The sizes of a therm and a gallon are only tested.
+
+**Suggest** (suggest.stet, saved_plan.stet)
+
+- A suggestion keeps the budget, and each job's quotes and place. It's never worse for your aim than the plan that it started from.
+- If the target is already met, "Meet the target for less" stays on target and spends no more.
+- The sliders get the units that were found. A job in which nothing is bought keeps its chosen quote.
+
+**The whole project** (plan.stet, project.stet)
+
+- No change can make a project that breaks the rules which are checked on reading, below.
 
 ## What's checked at run time
 
@@ -88,7 +121,7 @@ These rules are for a chosen quote that's saved with a new price and stays in it
 
 - It keeps its units, or as many as there's now room for, and its money becomes just what they cost. So it has no leftover, and one that bought no units has no money.
 - Money that it no longer needs becomes unassigned. Extra money comes from what's unassigned, and then from other measures' leftovers, last measure first, as for a slider.
-- **A new price never changes what another job buys, and never makes its own job buy more units than it had.**
+- **A new price never changes what another job buys, and never makes its own job buy more units than it had.** That's on the sliders. A saved plan is still worked out at the current prices, so a higher one can cut back any of its later purchases, which Compare marks.
 - If it buys any units, the page says how many it keeps, and what they now cost. One Undo takes back the edit and all the money that moved.
 - The ticket didn't say what happens if that money isn't enough. The budget and the other jobs' units come first, so the price is saved, the quote keeps as many whole units as the money covers, and the page says that money ran short, even if it covers none. It takes no money for a unit that it can't buy.
 
