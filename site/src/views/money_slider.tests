@@ -1,3 +1,4 @@
+import random
 import test_tabs { BrowserTab, css, open_blank_tab }
 import ./helpers { totals }
 
@@ -14,13 +15,22 @@ fn open_phone() -> BrowserTab {
   tab
 }
 
-// Puts a finger on a slider, at this share of its length, and moves it by each of these offsets
-// from there. Returns whether the page scrolled.
-fn swipe(tab: BrowserTab, slider: Str, share: F64, path: [(F64, F64)]) -> Bool {
-  x = tab.bounding_box(slider).width * share
-  tab.finger_down(slider, x, 15.0)
+// Puts a finger on a control, at this share of its width, and moves it to each of these offsets
+// from there, or to the screen's edge. Returns whether the page scrolled.
+fn swipe(tab: BrowserTab, control: Str, share: F64, path: [(F64, F64)]) -> Bool {
+  x = tab.bounding_box(control).width * share
+  tab.finger_down(control, x, 15.0)
+  start = tab.bounding_box(control)
   top = tab.bounding_box(css("h1")).y
-  for (right, down) in path { tab.finger_move(slider, x + right, 15.0 + down) }
+  for (right, down) in path {
+    now = tab.bounding_box(control)
+    tab.finger_move(
+      control,
+      (start.x + x + right).clamp(1.0, 389.0) - now.x,
+      (start.y + 15.0 + down).clamp(1.0, 799.0) - now.y,
+    )
+  }
+
   tab.finger_up()
   tab.bounding_box(css("h1")).y != top
 }
@@ -53,4 +63,38 @@ test "a sideways drag is one step to undo, and a scroll leaves it to redo" {
   expect money(tab, "Insulation") == ["28000", "28000"]
   tab.tap("Redo")
   expect money(tab, "Insulation") == ["0", "0"]
+}
+
+// The stored project, and whether there's a step to undo and one to redo.
+fn history(tab: BrowserTab) -> (Text?, Bool, Bool) {
+  (tab.stored(:local, "project"), tab.is_enabled("Undo"), tab.is_enabled("Redo"))
+}
+
+// Each swipe's control and place are drawn, and every direction is tried.
+test "a finger that scrolls changes nothing, and any other makes one step at most" {
+  set_time_limit(120s)
+  tab = open_phone()
+  for button in ["Less for LED lighting", "Less for Smart controls", "Undo"] { tab.tap(button) }
+  names = ["Insulation", "Heat pumps", "Electric water heater", "Solar panels"]
+  controls = names.map(name => "Slide money to {name}") + ["Less for Heat pumps"]
+  (seed, waver) = each((1, (0.0, 0.0)), (2, (12.0, 0.0)), (3, (0.0, -12.0)))
+  var draws = random.new(seed), scrolls = 0, steps = 0
+  for right in [-90.0, -80.0, 0.0, 30.0, 90.0] {
+    for down in [-90.0, -80.0, 0.0, 30.0, 90.0] {
+      before = history(tab)
+      control = controls[draws.below(controls.size)]
+      if swipe(tab, control, 0.05 + 0.9 * draws.float(), [waver, (right, down)]) {
+        scrolls += 1
+        expect history(tab) == before
+      } else if history(tab).0 != before.0 {
+        steps += 1
+        tab.press("ctrl+z")
+        expect history(tab).0 == before.0
+      }
+
+      for name in names { expect money(tab, name)[0] == money(tab, name)[1] }
+    }
+  }
+
+  expect scrolls >= 5 and steps >= 5
 }
