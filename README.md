@@ -125,6 +125,10 @@ These rules are for a chosen quote that's saved with a new price and stays in it
 - If it buys any units, the page says how many it keeps, and what they now cost. One Undo takes back the edit and all the money that moved.
 - The ticket didn't say what happens if that money isn't enough. The budget and the other jobs' units come first, so the price is saved, the quote keeps as many whole units as the money covers, and the page says that money ran short, even if it covers none. It takes no money for a unit that it can't buy.
 
+## Nothing changes behind your back
+
+- **Scrolling never changes the project.** A swipe that scrolls leaves the money, Undo and Redo as they were, wherever it starts, and so does a touch that stops the page gliding. A tap or a sideways drag on a slider moves money, as one step to undo.
+
 ## What the brief left open
 
 - A ton is a metric ton of CO₂e, and the target is a percentage cut from today. The starting factors and prices are rough, and come from no official table.

@@ -1,4 +1,5 @@
 // A slider for one measure's money, with buttons and keys that go by whole units.
+import browser
 import icons { Icon }
 import ../rules/amounts { Money }
 import ../rules/quote { Measure }
@@ -7,6 +8,13 @@ import ./wording
 
 // More marks than this would run together.
 const most_marks = 40
+
+// A browser has chosen whether to scroll by the time that a finger has gone this many pixels.
+const deciding_distance = 16.0
+
+// The browser moves the thumb as soon as a finger lands, even one that goes on to scroll. So that
+// position is only held, until the finger goes sideways or is lifted.
+type Finger = undecided(landing: PointerEvent, held: Int?) | scrolling
 
 // `reach` is the most money that the measure can be given.
 pub view MoneySlider(
@@ -17,6 +25,8 @@ pub view MoneySlider(
   on.drag: Money,
   on.release,
 ) {
+  var finger: Finger? = none
+
   live name = measure.quote.name
   live price = measure.quote.price
   live end = min(measure.quote.full_cost(), budget)
@@ -31,7 +41,33 @@ pub view MoneySlider(
     if @one_more <= reach { on.step(@one_more) }
   }
 
-  <div class="slider">
+  fn move_thumb(position: Int) {
+    match @finger {
+      none => on.drag(round_sum(position, @end))
+      some(:undecided(landing, _)) => @finger = :undecided(landing, position)
+      some(:scrolling) => {}
+    }
+  }
+
+  fn accept_finger() {
+    some(:undecided(_, held)) = @finger else return
+    @finger = none
+    if held is some(position) { move_thumb(position) }
+  }
+
+  fn accept_if_sideways(now: PointerEvent) {
+    some(:undecided(landing, _)) = @finger else return
+    (across, down) = (now.client_x - landing.client_x, now.client_y - landing.client_y)
+    if across.abs() > max(down.abs(), deciding_distance) { accept_finger() }
+  }
+
+  fn release() {
+    @finger = none
+    on.release()
+  }
+
+  // If the input had both this handler and one for pointerdown, it would capture the mouse.
+  <div class="slider" on.pointermove={accept_if_sideways(event)}>
     <button
       class="icon small"
       aria-label="Less for {@name}"
@@ -52,9 +88,24 @@ pub view MoneySlider(
       style.--spent="{scale.percent(measure.spent().units, @end.units)}%"
       style.--money="{scale.percent(measure.money.units, @end.units)}%"
       style.--reach="{scale.percent(reach.units, @end.units)}%"
-      on.input={on.drag(round_sum(value, @end))}
+      on.input={move_thumb(value)}
       on.change={on.release()}
-      on.pointerup={on.release()}
+      on.pointerdown={
+        @finger = if event.touch or event.pen { :undecided(event, none) } else { none }
+      }
+      // A touch has no pointerdown while another finger scrolls, and isn't cancelable while the
+      // page glides.
+      on.touchstart={
+        is_gliding = browser.event_of(event.handle)?.cancelable == false
+        if @finger is none or is_gliding { @finger = :scrolling }
+      }
+      // A finger that scrolls has no pointerup, and may move the thumb until its touch ends.
+      on.pointerup={
+        accept_finger()
+        release()
+      }
+      on.touchend={release()}
+      on.touchcancel={release()}
       on.keydown.right.prevent={add_unit()}
       on.keydown.up.prevent={add_unit()}
       on.keydown.left.prevent={on.step(@one_fewer)}

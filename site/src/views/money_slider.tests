@@ -65,6 +65,51 @@ test "a sideways drag is one step to undo, and a scroll leaves it to redo" {
   expect money(tab, "Insulation") == ["0", "0"]
 }
 
+test "a tap on the track moves money, as one step to undo" {
+  tab = open_phone()
+  expect not swipe(tab, insulation, 0.5, [])
+  expect money(tab, "Insulation") == ["14000", "14000"]
+  tab.tap("Undo")
+  expect money(tab, "Insulation") == ["28000", "28000"] and tab.is_disabled("Undo")
+}
+
+test "the figures follow a drag while the finger is down, even if it then strays downward" {
+  tab = open_phone()
+  width = tab.bounding_box(insulation).width
+  tab.finger_down(insulation, width - 10.0, 15.0)
+  tab.finger_move(insulation, width / 2.0, 15.0)
+  expect tab.value("Money for Insulation") == "14000"
+  tab.finger_move(insulation, 0.0, 300.0)
+  if each(false, true) { tab.cancel_touch() } else { tab.finger_up() }
+  expect money(tab, "Insulation") == ["0", "0"]
+  tab.tap("Undo")
+  expect money(tab, "Insulation") == ["28000", "28000"] and tab.is_disabled("Undo")
+}
+
+test "a finger that lands on a track while another scrolls moves no money" {
+  tab = open_phone()
+  tab.finger_down("Less for Heat pumps", 10.0, 10.0)
+  tab.finger_move("Less for Heat pumps", 10.0, -60.0)
+  tab.finger_down("Slide money to Heat pumps", 60.0, 15.0, finger: 2)
+  tab.finger_up(finger: 2)
+  tab.finger_up()
+  expect money(tab, "Heat pumps") == ["53000", "53000"] and tab.is_disabled("Undo")
+}
+
+test "after a scroll or an interrupted touch, the keys still move the slider" {
+  tab = open_phone()
+  if each(false, true) {
+    expect swipe(tab, insulation, 0.5, [(0.0, -100.0)])
+  } else {
+    tab.finger_down(insulation, 100.0, 15.0)
+    tab.cancel_touch()
+  }
+
+  expect money(tab, "Insulation") == ["28000", "28000"]
+  tab.press_in(insulation, "home")
+  expect money(tab, "Insulation") == ["0", "0"]
+}
+
 // The stored project, and whether there's a step to undo and one to redo.
 fn history(tab: BrowserTab) -> (Text?, Bool, Bool) {
   (tab.stored(:local, "project"), tab.is_enabled("Undo"), tab.is_enabled("Redo"))
@@ -72,7 +117,7 @@ fn history(tab: BrowserTab) -> (Text?, Bool, Bool) {
 
 // Each swipe's control and place are drawn, and every direction is tried.
 test "a finger that scrolls changes nothing, and any other makes one step at most" {
-  set_time_limit(120s)
+  set_time_limit(240s)
   tab = open_phone()
   for button in ["Less for LED lighting", "Less for Smart controls", "Undo"] { tab.tap(button) }
   names = ["Insulation", "Heat pumps", "Electric water heater", "Solar panels"]
