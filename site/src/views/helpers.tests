@@ -25,6 +25,11 @@ pub fn totals(tab: BrowserTab) -> Text {
   "{headline(tab)[0]}, {headline(tab)[2]}, {tab.texts(css(".spending b"))[0].cut(' ').0}"
 }
 
+// What the toasts say, without the buttons that dismiss them.
+pub fn notices(tab: BrowserTab) -> List<Text> {
+  tab.texts(css("[data-kind]")).map(text => text.replace(" ×", ""))
+}
+
 // Opens the example with three rivals: Aerogel, LED tubes and Ground source.
 pub fn open_with_rivals() -> BrowserTab {
   tab = open_tab("/")

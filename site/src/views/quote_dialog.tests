@@ -1,7 +1,7 @@
 import json
 import test_tabs { BrowserTab, css, open_blank_tab, open_tab, role }
 import ../rules/example { example_project }
-import ./helpers { enter, headline, open_energy, open_with_rivals, totals, units_bought }
+import ./helpers { enter, headline, notices, open_energy, open_with_rivals, totals, units_bought }
 
 with test_tabs
 
@@ -70,11 +70,6 @@ test "saving a quote as it was, or canceling an edit, changes nothing" {
 fn set_price(tab: BrowserTab, name: Str, price: Str) {
   tab.click("Edit {name}")
   enter(tab, "Price per unit", price)
-}
-
-// What the toasts say, without the buttons that dismiss them.
-fn notices(tab: BrowserTab) -> List<Text> {
-  tab.texts(css("[data-kind]")).map(text => text.replace(" ×", ""))
 }
 
 test "a dearer quote keeps its units with unassigned money, and the page says so" {
