@@ -1,4 +1,4 @@
-import test_tabs { open_tab, role }
+import test_tabs { BrowserTab, css, open_tab, role }
 import ./helpers { enter, headline, notices, open_energy, totals }
 
 with test_tabs
@@ -33,4 +33,45 @@ test "an entry is explained on the next screen, whether or not Enter has refused
   expect notices(tab).last()
     == "Yearly use for Heating wasn’t changed. Enter a whole number. It’s still 9,000 therms."
   expect tab.is_disabled("Undo")
+}
+
+// The labels of the screen's fields that save without a button. They're read from the page, so a
+// field that's added later is tested too.
+fn fields_without_button(tab: BrowserTab) -> List<Text> {
+  labels = tab.screen().split('<').list()[1..].map(rest => Text(rest.cut(':').0))
+  labels.filter(
+    label => tab.count(css("input[aria-label='{label}']:not([type=range], form:has(button) *)")) > 0
+  )
+}
+
+test "every refused entry is named on the next screen, with its reason and the value in use" {
+  set_time_limit(120s)
+  tab = open_tab("/")
+  (screen, count) = each(("Plan", 9), ("Energy", 16))
+  tab.click(role(:tab, screen))
+  labels = fields_without_button(tab)
+  expect labels.size == count
+  for label in labels {
+    in_use = tab.value(label)
+    typed = if in_use.to_float() is none { " " } else { "0.1234567" }
+    enter(tab, label, typed)
+    [reason] = tab.texts(css(".field-error")) else panic("{label} takes {typed}")
+    for way_out in ["click", "tap", "keys"] {
+      // The first entry has been refused by Enter, and the others haven't.
+      if way_out != "click" { tab.type(label, typed) }
+      match way_out {
+        "click" => tab.click(role(:tab, "Compare"))
+        "tap" => tab.tap(role(:tab, "Compare"))
+        else => tab.press_in(role(:tab, screen), "end")
+      }
+
+      expect tab.is_visible("Compare plans") and notices(tab).size == 1
+      expect notices(tab)[0].starts_with("{label} wasn’t changed. {reason} It’s still ")
+      expect notices(tab)[0].replace(",", "").replace("“", "").contains("still {in_use}")
+      tab.click("Dismiss")
+      tab.click(role(:tab, screen))
+    }
+  }
+
+  expect tab.stored(:local, "project") is none
 }
