@@ -128,6 +128,7 @@ These rules are for a chosen quote that's saved with a new price and stays in it
 ## Nothing changes behind your back
 
 - **Scrolling never changes the project.** A swipe that scrolls leaves the money, Undo and Redo as they were, wherever it starts, and so does a touch that stops the page gliding. A tap or a sideways drag on a slider moves money, as one step to undo.
+- The target, the budget, a measure's money, a use's name and amount, and a fuel's factor and price save without a button. If one refuses an entry and the screen then changes, a message on the new screen names the field, says why, and gives the value that's still in use. It stays until it's dismissed, or that field takes another entry.
 
 ## What the brief left open
 

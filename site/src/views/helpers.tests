@@ -27,7 +27,7 @@ pub fn totals(tab: BrowserTab) -> Text {
 
 // What the toasts say, without the buttons that dismiss them.
 pub fn notices(tab: BrowserTab) -> List<Text> {
-  tab.texts(css("[data-kind]")).map(text => text.replace(" ×", ""))
+  tab.texts(css("[data-kind]")).map(text => text.cut_text(" OK ").0.replace(" ×", ""))
 }
 
 // Opens the example with three rivals: Aerogel, LED tubes and Ground source.

@@ -1,12 +1,13 @@
 // One job: its money, what that buys and cuts, and its rivals.
 import icons { Icon }
-import ../rules/amounts { Funds, Money }
+import ../rules/amounts { Money }
 import ../rules/quote { Measure, Offer }
 import ../rules/report { Stair }
 import ../rules/sequence { Step }
 import ../state
 import ./money_slider { MoneySlider }
 import ./rivals { Rivals }
+import ./saved_field { SavedField }
 import ./wording
 
 pub view MeasureRow(stair: Stair, on.edit: Offer, on.add_rival) {
@@ -41,50 +42,12 @@ pub view MeasureRow(stair: Stair, on.edit: Offer, on.add_rival) {
         on.drag={state.drag(@measure.id, value)}
         on.release={state.end_drag()}
       />
-      <MoneyBox measure={@measure}/>
+      <SavedField field={:money(@measure.id)}/>
     </div>
     <Notes stair={stair} reach={@reach}/>
     <Rivals chosen={@measure} on.edit={on.edit(value)} on.add={on.add_rival()}/>
   </div>
 }
-
-// A refused entry stays, with its message, until it's mended or the money is moved some other way.
-view MoneyBox(measure: Measure) {
-  var has_entry = false
-  var entries_dropped = 0
-
-  task drop_entry {
-    restart on measure.money
-
-    if @has_entry { @entries_dropped += 1 }
-    @has_entry = false
-  }
-
-  // allow(form-timing): this form has just one field.
-  <form
-    key={@entries_dropped}
-    on.change={
-      @has_entry = true
-      form.submit()
-    }
-    on.submit={
-      set_money(measure.id, form)
-      @has_entry = false
-      form.reset()
-    }
-  >
-    <input
-      class="sum"
-      name="money"
-      aria-label="Money for {measure.quote.name}"
-      inputmode="decimal"
-      autocomplete="off"
-      value={wording.plain(measure.money)}
-    />
-  </form>
-}
-
-fn set_money(id: Int, money: Funds) { state.slide(id, money) }
 
 view Notes(stair: Stair, reach: Money) {
   live measure = stair.step.measure

@@ -1,55 +1,17 @@
 // The target, the budget, and where the money has gone.
-import widgets/toasts
-import ../rules/amounts { Funds, Money }
+import ../rules/amounts { Money }
 import ../rules/plan { Plan }
 import ../state
-import ./number_field { NumberField }
+import ./saved_field { SavedField }
 import ./scale
 import ./wording
 
 pub view Pot() {
   <section class="card pot" aria-label="Target and budget">
-    // allow(form-timing): this form has just one field.
-    <form
-      on.change={form.submit()}
-      on.submit={
-        state.set_target(form)
-        form.reset()
-      }
-    >
-      <NumberField
-        name="cut"
-        label="Target cut"
-        shown={wording.plain(state.current.target_cut)}
-        unit="%"
-      />
-    </form>
-    // This waits for the whole number, since a "1" on the way to "150000" would empty the plan.
-    // allow(form-timing): this form has just one field.
-    <form
-      on.change={form.submit()}
-      on.submit={
-        set_budget(form)
-        form.reset()
-      }
-    >
-      <NumberField
-        name="budget"
-        label="Budget"
-        shown={wording.plain(state.current.plan.budget)}
-        unit={wording.currency_code()}
-      />
-    </form>
+    <SavedField field={:target}/>
+    <SavedField field={:budget}/>
     <Spending plan={state.current.plan}/>
   </section>
-}
-
-fn set_budget(budget: Funds) {
-  if budget < state.current.plan.spent() {
-    toasts.show("The last measures were cut back to fit the smaller budget.")
-  }
-
-  state.set_budget(budget)
 }
 
 view Spending(plan: Plan) {

@@ -4,9 +4,8 @@ import extra/data_table { column }
 import ../rules/office { Fuel, Rate, Unit }
 import ../rules/project { Currency }
 import ../state
-import ./number_field { NumberField }
+import ./saved_field { SavedField }
 import ./unit_dialog { UnitDialog }
-import ./wording
 
 data Row is fields.Fields { fuel: Fuel }
 
@@ -74,37 +73,7 @@ view RateCell(fuel: Fuel, field: Str, on.choose: Choosing) {
     >
       for unit in Unit.all { <option value={unit.name}>{unit.plural}</option> }
     </select>
-    // allow(form-timing): this form has just one field.
-    "factor" => <form
-      on.change={form.submit()}
-      on.submit={
-        state.set_factor(fuel, form)
-        form.reset()
-      }
-    >
-      <NumberField
-        name="factor"
-        label="{fuel.label} factor"
-        shown={wording.plain(@rate.factor)}
-        unit="kg/{@rate.unit.singular}"
-        hides_label
-      />
-    </form>
-    // allow(form-timing): this form has just one field.
-    else => <form
-      on.change={form.submit()}
-      on.submit={
-        state.set_tariff(fuel, form)
-        form.reset()
-      }
-    >
-      <NumberField
-        name="tariff"
-        label="{fuel.label} price"
-        shown={wording.plain(@rate.tariff)}
-        unit="{wording.currency_code()}/{@rate.unit.singular}"
-        hides_label
-      />
-    </form>
+    "factor" => <SavedField field={:factor(fuel)} hides_label/>
+    else => <SavedField field={:tariff(fuel)} hides_label/>
   }
 }

@@ -1,4 +1,4 @@
-import test_tabs { BrowserTab, css, open_tab, role }
+import test_tabs { BrowserTab, css, open_tab, role, wait }
 import ./helpers { enter, headline, notices, open_energy, totals }
 
 with test_tabs
@@ -9,7 +9,7 @@ test "a factor that's refused on the way to Plan is explained there" {
   tab.click("Plan")
   expect headline(tab)[1] == "4.88 t short"
   expect notices(tab) == [
-    "Electricity factor wasn’t changed. Enter a plain number such as 1.50, with at most 5 decimal places. It’s still 0.35 kg/kWh.",
+    "Electricity factor wasn’t changed. Enter a plain number such as 1.50000, with at most 5 decimal places. It’s still 0.35 kg/kWh.",
   ]
 
   tab.click("Energy")
@@ -30,9 +30,37 @@ test "an entry is explained on the next screen, whether or not Enter has refused
   tab.click("Energy")
   tab.type("Yearly use for Heating", "12000.5")
   tab.click(role(:tab, "Plan"))
-  expect notices(tab).last()
+  expect notices(tab).first()
     == "Yearly use for Heating wasn’t changed. Enter a whole number. It’s still 9,000 therms."
   expect tab.is_disabled("Undo")
+}
+
+test "the reason outlasts other work on the screen, and the message waits to be read" {
+  tab = open_tab("/")
+  enter(tab, "Target cut", "140")
+  tab.click("Less for Insulation")
+  enter(tab, "Money for LED lighting", "-1")
+  wait(1m)
+  tab.click("Compare")
+  wait(5m)
+  expect notices(tab).sorted() == [
+    "Money for LED lighting wasn’t changed. Enter a sum from 0 to 1,000,000,000. It’s still 7,200 USD.",
+    "Target cut wasn’t changed. Enter a percentage from 0 to 100. It’s still 40%.",
+  ]
+}
+
+test "nothing is said of an entry that has been mended, overtaken or removed with its use" {
+  tab = open_tab("/")
+  enter(tab, "Budget", "90k")
+  enter(tab, "Budget", each("120000", "130000"))
+  enter(tab, "Money for Insulation", "lots")
+  tab.click("Less for Insulation")
+  tab.click("Energy")
+  enter(tab, "Yearly use for Heating", "lots")
+  tab.click("Remove Heating")
+  tab.click(role(:button, "Remove"))
+  tab.click("Compare")
+  expect notices(tab).is_empty()
 }
 
 // The labels of the screen's fields that save without a button. They're read from the page, so a

@@ -9,6 +9,7 @@ import ../rules/office { Fuel, Use }
 import ../rules/project
 import ../state
 import ./number_field { NumberField }
+import ./saved_field { SavedField }
 import ./wording
 
 pub view Uses() {
@@ -46,33 +47,9 @@ pub view Uses() {
 
 view UseCell(use: Use, field: Str) {
   match field {
-    // allow(form-timing): this form has just one field.
-    "name" => <form
-      on.change={form.submit()}
-      on.submit={
-        state.rename_use(use.id, form)
-        form.reset()
-      }
-    >
-      <input name="name" aria-label="Name of {use.name}" value={use.name}/>
-    </form>
+    "name" => <SavedField field={:use_name(use.id)}/>
     "fuel" => "{use.fuel.label}"
-    // allow(form-timing): this form has just one field.
-    "amount" => <form
-      on.change={form.submit()}
-      on.submit={
-        state.set_amount(use.id, form)
-        form.reset()
-      }
-    >
-      <NumberField
-        name="amount"
-        label="Yearly use for {use.name}"
-        shown="{use.amount}"
-        unit={state.current.office.rate(use.fuel).unit.plural}
-        hides_label
-      />
-    </form>
+    "amount" => <SavedField field={:amount(use.id)} hides_label/>
     "emissions" => <span class="emissions">
       {wording.tons(amounts.tons(state.current.office.carbon(use.fuel, use.amount)))}
     </span>

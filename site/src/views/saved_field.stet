@@ -1,0 +1,166 @@
+// The fields that save without a button, at Enter or when the person moves on.
+import locale
+import notices { Notice }
+import page
+import widgets/toasts
+import ../rules/amounts { Energy, Factor, Funds, Name, Percent, Tariff }
+import ../rules/office { Fuel }
+import ../state
+import ./number_field { NumberField }
+import ./wording
+
+pub type Field =
+  | target
+  | budget
+  | money(measure_id: Int)
+  | use_name(use_id: Int)
+  | amount(use_id: Int)
+  | factor(Fuel)
+  | tariff(Fuel)
+
+// What a field stands for now. `plain` is its value as it would be typed, and `in_words` as a
+// message gives it.
+data Setting { label: Text, unit: Text, plain: Text, in_words: Text }
+
+fn Setting.of<D: Decimal>(label: Str, number: D, unit: Str) -> Setting {
+  in_words = "{locale.number(number, max_decimals: 5)}{if unit == "%" { "" } else { " " }}{unit}"
+  Setting { label, unit, plain: wording.plain(number), in_words }
+}
+
+// Returns none if the field's measure or use has gone.
+fn Field.setting(self) -> Setting? {
+  (office, plan, currency) = (state.current.office, state.current.plan, wording.currency_code())
+  match self {
+    :target => Setting.of("Target cut", state.current.target_cut, "%")
+    :budget => Setting.of("Budget", plan.budget, currency)
+    :money(id) => {
+      measure = try plan.measures.first_where(it => it.id == id)
+      Setting.of("Money for {measure.quote.name}", measure.money, currency)
+    }
+    :use_name(id) => {
+      name = (try office.uses.first_where(it => it.id == id)).name
+      Setting { label: "Name of {name}", unit: "", plain: name, in_words: "“{name}”" }
+    }
+    :amount(id) => {
+      use = try office.uses.first_where(it => it.id == id)
+      Setting {
+        label: "Yearly use for {use.name}",
+        unit: office.rate(use.fuel).unit.plural,
+        plain: "{use.amount}",
+        in_words: wording.energy(use.amount, use.fuel),
+      }
+    }
+    :factor(fuel) => {
+      rate = office.rate(fuel)
+      Setting.of("{fuel.label} factor", rate.factor, "kg/{rate.unit.singular}")
+    }
+    :tariff(fuel) => {
+      rate = office.rate(fuel)
+      Setting.of("{fuel.label} price", rate.tariff, "{currency}/{rate.unit.singular}")
+    }
+  }
+}
+
+pub view SavedField(field: Field, hides_label: Bool = false) {
+  var id: HtmlName = "field-{page.uuid()}"
+  var is_refused = false
+  var entries_dropped = 0
+
+  live setting = field.setting()
+  live notice = notices.all.first_where(it => it.form == @id)
+
+  // A refused sum stays, with its message, until it's mended or the money is moved some other way.
+  task drop_refused_sum {
+    restart on @setting?.plain
+
+    if field is :money(_) and @is_refused {
+      @entries_dropped += 1
+      @is_refused = false
+    }
+  }
+
+  task explain_when_gone {
+    _exit = on_exit(() => if @is_refused { explain(field, reason_in(@notice)) })
+    await until false
+  }
+
+  shown = @setting else return
+
+  // allow(form-timing): this form has just one field.
+  <form
+    id={@id}
+    key={@entries_dropped}
+    on.change={form.submit()}
+    on.submit={
+      // If the entry doesn't fit its type, the handler ends at the call.
+      @is_refused = true
+      match field {
+        :target => save_target(form)
+        :budget => save_budget(form)
+        :money(measure_id) => save_money(measure_id, form)
+        :use_name(use_id) => save_name(use_id, form)
+        :amount(use_id) => save_amount(use_id, form)
+        :factor(fuel) => save_factor(fuel, form)
+        :tariff(fuel) => save_tariff(fuel, form)
+      }
+
+      @is_refused = false
+      form.reset()
+      explain.stop_for(field)
+    }
+  >
+    match field {
+      :use_name(_) => <input name="entry" aria-label={shown.label} value={shown.plain}/>
+      :money(_) => <input
+        class="sum"
+        name="entry"
+        aria-label={shown.label}
+        inputmode="decimal"
+        autocomplete="off"
+        value={shown.plain}
+      />
+      else => <NumberField
+        name="entry"
+        label={shown.label}
+        shown={shown.plain}
+        unit={shown.unit}
+        hides_label={hides_label}
+      />
+    }
+  </form>
+}
+
+// The words that were shown beside the field, which the notice begins with its label.
+fn reason_in(notice: Notice?) -> Text {
+  shown = notice else return "That entry wasn’t valid."
+  shown.text.strip_prefix("{shown.label}: ") else shown.text
+}
+
+// The message stays until it's dismissed, or the field takes another entry.
+action explain(field: Field, reason: Text) {
+  restart if running for field
+
+  setting = field.setting() else return
+  message = "{setting.label} wasn’t changed. {reason} It’s still {setting.in_words}."
+  _ = await toasts.show_with_button(message, "OK", kind: :error, duration: 0s)
+}
+
+fn save_target(entry: Percent) { state.set_target(entry) }
+
+fn save_budget(entry: Funds) {
+  if entry < state.current.plan.spent() {
+    toasts.show("The last measures were cut back to fit the smaller budget.")
+  }
+
+  state.set_budget(entry)
+}
+
+fn save_money(id: Int, entry: Funds) { state.slide(id, entry) }
+
+fn save_name(id: Int, entry: Name) { state.rename_use(id, entry) }
+
+fn save_amount(id: Int, entry: Energy) { state.set_amount(id, entry) }
+
+fn save_factor(fuel: Fuel, entry: Factor) { state.set_factor(fuel, entry) }
+
+fn save_tariff(fuel: Fuel, entry: Tariff) { state.set_tariff(fuel, entry) }
