@@ -63,6 +63,33 @@ test "nothing is said of an entry that has been mended, overtaken or removed wit
   expect notices(tab).is_empty()
 }
 
+test "the page asks before it's left with an entry that isn't saved, refused or not" {
+  tab = open_tab("/")
+  tab.type(each("Budget", "Money for Insulation"), "15k")
+  if each(false, true) { tab.press("enter") }
+  tab.reload()
+  expect tab.browser_messages() == ["Leave site?"]
+}
+
+test "an entry waits through another tab's changes, even to its own field" {
+  (first, second) = (open_tab("/"), open_tab("/"))
+  field = each("Budget", "Money for Insulation")
+  first.type(field, "2100")
+  enter(second, field, "14000")
+  first.press("0")
+  first.press("enter")
+  expect second.value(field) == "21000"
+}
+
+test "if another tab takes away a field in the middle of an entry, the page says so" {
+  (first, second) = (open_tab("/"), open_tab("/"))
+  (field, ending) = each(("Budget", " It’s still 50,000 USD."), ("Money for Insulation", ""))
+  first.type(field, "15")
+  second.click("Start your own")
+  expect notices(first)
+    == ["{field} wasn’t changed. It left the screen before your entry was saved.{ending}"]
+}
+
 // The labels of the screen's fields that save without a button. They're read from the page, so a
 // field that's added later is tested too.
 fn fields_without_button(tab: BrowserTab) -> List<Text> {
