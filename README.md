@@ -12,6 +12,7 @@ Changes can be undone, and everything can be saved to a file and opened elsewher
 
     stet run --watch    # serves the page, and needs Node 22.15 or later
     stet test           # runs the tests, some of them in Chromium
+    stet test --scripts # also switches Chromium's own tabs, by the script in test/
     stet prove          # proves the claims
     stet release        # writes the site to site/dist
 
@@ -128,7 +129,8 @@ These rules are for a chosen quote that's saved with a new price and stays in it
 ## Nothing changes behind your back
 
 - **Scrolling never changes the project.** A swipe that scrolls leaves the money, Undo and Redo as they were, wherever it starts, and so does a touch that stops the page gliding. A tap or a sideways drag on a slider moves money, as one step to undo.
-- The target, the budget, a measure's money, a use's name and amount, and a fuel's factor and price save without a button. If one refuses an entry and the screen then changes, a message on the new screen names the field, says why, and gives the value that's still in use. It stays until it's dismissed, or that field takes another entry.
+- **Nor does looking at another tab or window.** The target, the budget, a measure's money, a use's name and amount, and a fuel's factor and price save without a button: at Enter, or when you move on within the page. Until then an entry waits as it was typed, and the browser asks before the page is left.
+- If one of those fields refuses an entry and the screen then changes, a message on the new screen names the field, says why, and gives the value that's still in use. It stays until it's dismissed, or that field takes another entry. There's such a message too if another tab takes a field away while its entry waits.
 
 ## What the brief left open
 
@@ -151,7 +153,7 @@ These rules are for a chosen quote that's saved with a new price and stays in it
   - If another tab has changed that fuel's unit, factor or price since the form opened, nothing is saved. A quote's form that's open in another tab shows the new unit, but the number in it isn't converted.
 - Changing the currency converts nothing.
 - If two tabs edit the same quote at once, the later save is added as a new quote. A quote or a use isn't removed if another tab has changed it since its dialog opened. If one removes a use while the other edits a quote for it, that quote can't be saved until it's given another. A change in another tab clears this one's undo history, and so does a reload. If two tabs save within a few milliseconds, one change may be lost.
-- The browser asks before the page is left with a half-filled quote, new use or change of unit, or with changes that it couldn't store. Escape cancels a quote's form. Any other field is saved at Enter, or when the focus leaves it.
+- The browser asks before the page is left with a half-filled quote, new use or change of unit, or with changes that it couldn't store. Escape cancels a quote's form.
 - A browser that's killed may lose the last minute's changes.
 - If the stored project can't be read, the page shows the example. From then on, the ⋯ menu can save the old text to a file.
 

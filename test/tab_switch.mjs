@@ -64,6 +64,16 @@ for (const [screen, count] of [["Plan", 9], ["Energy", 16]]) {
   })
 }
 
+await test("a press on a slider saves the waiting entry, and then moves the money", async tab => {
+  await tab.retype("Money for Insulation", "7000")
+  await tab.lookAway()
+  await tab.comeBack()
+  await tab.click("Slide money to Insulation")
+  await expect(() => tab.read("Money for Insulation", "value"), "14000")
+  await tab.click("Undo")
+  await expect(() => tab.read("Money for Insulation", "value"), "7000")
+})
+
 await test("the browser asks before the page is left, until the entry is saved", async tab => {
   for (const isSaved of [false, true]) {
     await tab.retype("Target cut", "25")

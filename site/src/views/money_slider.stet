@@ -41,6 +41,17 @@ pub view MoneySlider(
     if @one_more <= reach { on.step(@one_more) }
   }
 
+  fn press(pointer: PointerEvent) {
+    if pointer.touch or pointer.pen {
+      @finger = :undecided(pointer, none)
+      return
+    }
+
+    // The browser moves the thumb before the focus, and a waiting entry has to be saved first.
+    document.active_element?.as<HTMLElement>()?.blur()
+    @finger = none
+  }
+
   fn move_thumb(position: Int) {
     match @finger {
       none => on.drag(round_sum(position, @end))
@@ -90,9 +101,7 @@ pub view MoneySlider(
       style.--reach="{scale.percent(reach.units, @end.units)}%"
       on.input={move_thumb(value)}
       on.change={on.release()}
-      on.pointerdown={
-        @finger = if event.touch or event.pen { :undecided(event, none) } else { none }
-      }
+      on.pointerdown={press(event)}
       // A touch has no pointerdown while another finger scrolls, and isn't cancelable while the
       // page glides.
       on.touchstart={

@@ -1,7 +1,10 @@
 // The fields that save without a button, at Enter or when the person moves on.
+import browser
+import form_state
 import locale
 import notices { Notice }
 import page
+import router
 import widgets/toasts
 import ../rules/amounts { Energy, Factor, Funds, Name, Percent, Tariff }
 import ../rules/office { Fuel }
@@ -61,9 +64,12 @@ fn Field.setting(self) -> Setting? {
   }
 }
 
+// Something that has been typed and not saved, and what its field stood for when it was begun.
+data Entry { begun_on: Setting, is_refused: Bool = false }
+
 pub view SavedField(field: Field, hides_label: Bool = false) {
   var id: HtmlName = "field-{page.uuid()}"
-  var is_refused = false
+  var entry: Entry? = none
   var entries_dropped = 0
 
   live setting = field.setting()
@@ -73,16 +79,25 @@ pub view SavedField(field: Field, hides_label: Bool = false) {
   task drop_refused_sum {
     restart on @setting?.plain
 
-    if field is :money(_) and @is_refused {
+    if field is :money(_) and @entry?.is_refused == true {
       @entries_dropped += 1
-      @is_refused = false
+      @entry = none
     }
   }
 
+  task ask_before_losing_entry {
+    run while form_state.is_dirty(@id)
+
+    await router.ask_before_leaving("Leave without saving?")
+  }
+
   task explain_when_gone {
-    _exit = on_exit(() => if @is_refused { explain(field, reason_in(@notice)) })
+    _exit = on_exit(() => if @entry is some(entry) { explain_loss(field, entry, @notice) })
     await until false
   }
+
+  // A look at another tab or window sends a change and a focusout too, and isn't moving on.
+  fn has_moved_on() -> Bool { @entry?.is_refused == false and document.has_focus() }
 
   shown = @setting else return
 
@@ -90,10 +105,15 @@ pub view SavedField(field: Field, hides_label: Bool = false) {
   <form
     id={@id}
     key={@entries_dropped}
-    on.change={form.submit()}
+    on.input={@entry = Entry { begun_on: @entry?.begun_on else shown }}
+    on.change={if has_moved_on() { form.submit() }}
+    // After a look away, there's no second change unless more is typed.
+    on.focusout={if has_moved_on() { form.submit() }}
     on.submit={
+      begun_on = @entry?.begun_on else return
+
       // If the entry doesn't fit its type, the handler ends at the call.
-      @is_refused = true
+      @entry = Entry { begun_on, is_refused: true }
       match field {
         :target => save_target(form)
         :budget => save_budget(form)
@@ -104,7 +124,7 @@ pub view SavedField(field: Field, hides_label: Bool = false) {
         :tariff(fuel) => save_tariff(fuel, form)
       }
 
-      @is_refused = false
+      @entry = none
       form.reset()
       explain.stop_for(field)
     }
@@ -130,18 +150,22 @@ pub view SavedField(field: Field, hides_label: Bool = false) {
   </form>
 }
 
-// The words that were shown beside the field, which the notice begins with its label.
-fn reason_in(notice: Notice?) -> Text {
-  shown = notice else return "That entry wasn’t valid."
-  shown.text.strip_prefix("{shown.label}: ") else shown.text
+// `notice` is the message that was beside the field, which begins with its label.
+fn explain_loss(field: Field, entry: Entry, notice: Notice?) {
+  if not entry.is_refused {
+    explain(field, entry, "It left the screen before your entry was saved.")
+  } else if field.setting() is not none {
+    reason = notice.map(it => Text(it.text.strip_prefix("{it.label}: ") else it.text))
+    explain(field, entry, reason else "That entry wasn’t valid.")
+  }
 }
 
 // The message stays until it's dismissed, or the field takes another entry.
-action explain(field: Field, reason: Text) {
+action explain(field: Field, entry: Entry, reason: Text) {
   restart if running for field
 
-  setting = field.setting() else return
-  message = "{setting.label} wasn’t changed. {reason} It’s still {setting.in_words}."
+  in_use = field.setting().map(it => " It’s still {it.in_words}.") else ""
+  message = "{entry.begun_on.label} wasn’t changed. {reason}{in_use}"
   _ = await toasts.show_with_button(message, "OK", kind: :error, duration: 0s)
 }
 

@@ -71,6 +71,17 @@ test "the page asks before it's left with an entry that isn't saved, refused or 
   expect tab.browser_messages() == ["Leave site?"]
 }
 
+test "a press on a slider saves the waiting entry, and then moves the money" {
+  tab = open_tab("/")
+  tab.type("Money for Insulation", "7000")
+  tab.point_at("Slide money to Insulation", 1.0, 15.0)
+  tab.pointer_down()
+  tab.pointer_up()
+  expect tab.value("Money for Insulation") == "0" and tab.is_focused("Slide money to Insulation")
+  tab.click("Undo")
+  expect tab.value("Money for Insulation") == "7000"
+}
+
 test "an entry waits through another tab's changes, even to its own field" {
   (first, second) = (open_tab("/"), open_tab("/"))
   field = each("Budget", "Money for Insulation")
