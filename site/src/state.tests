@@ -1,5 +1,5 @@
 import json
-import test_tabs { BrowserTab, open_tab }
+import test_tabs { BrowserTab, css, open_tab }
 import ./views/helpers { enter, units_bought }
 
 with test_tabs
@@ -112,4 +112,24 @@ test "changes that can't be stored still build on each other, and can be undone"
   expect units_bought(tab)[..3] == [3, 4, 2]
   tab.click("Undo")
   expect units_bought(tab)[..3] == [3, 4, 3]
+}
+
+test "Undo after a failed save doesn't erase a plan that another tab has saved since" {
+  (first, second) = (open_tab("/"), open_tab("/"))
+  first.set_storage_full(true)
+  first.click("Less for Insulation")
+  first.set_storage_full(false)
+  second.click("Save plan")
+  enter(second, "Plan name", "Theirs")
+  if first.is_enabled("Undo") { first.click("Undo") }
+  for tab in [first, second] {
+    tab.reload()
+    tab.click("Compare")
+    cells = tab.texts(css(".title b, .title b + small, .cut b, .cost b, .spent"))
+    at = cells.find("Theirs")
+    expect at is not none
+    expect at is some(row)
+      and cells[row + 1].starts_with("Insulation ×4, ")
+      and cells[row + 2..row + 5] == ["41.62 t", "$32,710", "$110,950"]
+  }
 }
