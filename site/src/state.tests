@@ -133,3 +133,36 @@ test "Undo after a failed save doesn't erase a plan that another tab has saved s
       and cells[row + 2..row + 5] == ["41.62 t", "$32,710", "$110,950"]
   }
 }
+
+const own_moves = ["Less for Solar panels", "Undo", "Redo"]
+
+test "whichever save has failed, nothing that this tab does next loses another tab's work" {
+  tab = open_tab("/")
+  for button in ["Less for Insulation", "Less for Insulation", "Undo"] { tab.click(button) }
+  tab.set_storage_full(true)
+  tab.click(each(own_moves))
+  tab.set_storage_full(false)
+  save_elsewhere(tab, "Theirs", is_heard: each(false, true))
+  for button in [each(own_moves), "Undo", "Undo", "Undo", "Redo", "Less for Solar panels"] {
+    if tab.is_enabled(button) { tab.click(button) }
+    expect stored_project(tab).position_of_saved("Theirs") is not none
+
+    // What's shown is what's stored, or else the page says that it isn't.
+    is_stored = units_bought(tab) == stored_project(tab).plan.measures.map(it => it.units())
+    expect is_stored or tab.screen().contains("This browser isn’t keeping your changes.")
+  }
+}
+
+test "in a lone tab, Undo and Redo work while storage is full, and are stored once it isn't" {
+  tab = open_tab("/")
+  if each(false, true) { tab.click("Less for LED lighting") }
+  tab.set_storage_full(true)
+  for (button, units) in [("Less for Insulation", 3), ("Undo", 4), ("Redo", 3), ("Undo", 4)] {
+    tab.click(button)
+    expect units_bought(tab)[0] == units
+  }
+
+  tab.set_storage_full(false)
+  tab.click("Redo")
+  expect stored_project(tab).plan.measures[0].units() == 3 and tab.count(css(".alert")) == 0
+}
