@@ -131,6 +131,7 @@ These rules are for a chosen quote that's saved with a new price and stays in it
 - **Scrolling never changes the project.** A swipe that scrolls leaves the money, Undo and Redo as they were, wherever it starts, and so does a touch that stops the page gliding. A tap or a sideways drag on a slider moves money, as one step to undo.
 - **Nor does looking at another tab or window.** The target, the budget, a measure's money, a use's name and amount, and a fuel's factor and price save without a button: at Enter, or when you move on within the page. Until then an entry waits as it was typed, and the browser asks before the page is left.
 - If one of those fields refuses an entry and the screen then changes, a message on the new screen names the field, says why, and gives the value that's still in use. It stays until it's dismissed, or that field takes another entry. There's such a message too if another tab takes a field away while its entry waits.
+- **Undo and Redo never erase what another tab has saved.** In a lone tab, they work while storage is full. If another tab saves after this one has failed to, this one stores nothing more until it's reloaded, and goes on saying that its changes aren't being kept.
 
 ## What the brief left open
 
@@ -152,7 +153,7 @@ These rules are for a chosen quote that's saved with a new price and stays in it
   - For any other pair, both must be filled in, and the amounts stay as entered.
   - If another tab has changed that fuel's unit, factor or price since the form opened, nothing is saved. A quote's form that's open in another tab shows the new unit, but the number in it isn't converted.
 - Changing the currency converts nothing.
-- If two tabs edit the same quote at once, the later save is added as a new quote. A quote or a use isn't removed if another tab has changed it since its dialog opened. If one removes a use while the other edits a quote for it, that quote can't be saved until it's given another. A change in another tab clears this one's undo history, and so does a reload. If two tabs save within a few milliseconds, one change may be lost.
+- If two tabs edit the same quote at once, the later save is added as a new quote. A quote or a use isn't removed if another tab has changed it since its dialog opened. If one removes a use while the other edits a quote for it, that quote can't be saved until it's given another. Undo reaches back 200 steps. Taking in another tab's change clears this one's undo history, and so does a reload. If two tabs save within a few milliseconds, one change may be lost.
 - The browser asks before the page is left with a half-filled quote, new use or change of unit, or with changes that it couldn't store. Escape cancels a quote's form.
 - A browser that's killed may lose the last minute's changes.
 - If the stored project can't be read, the page shows the example. From then on, the ⋯ menu can save the old text to a file.

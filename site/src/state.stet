@@ -72,16 +72,20 @@ fn forget_history() {
 pub fn step_back() {
   catch_up()
   var restored = copy @slot.value
-  if @history.undo(edit restored) { @slot.set(restored) }
+  if @history.undo(edit restored) { restore(restored) }
   end_drag()
 }
 
 pub fn step_forward() {
   catch_up()
   var restored = copy @slot.value
-  if @history.redo(edit restored) { @slot.set(restored) }
+  if @history.redo(edit restored) { restore(restored) }
   end_drag()
 }
+
+// A slot whose save has failed hears nothing more of other tabs, so the history may be older than
+// what's stored. `set` would save over that, and `change` won't.
+fn restore(restored: Project) { @slot.change(it => it = copy restored) }
 
 pub fn slide(id: Int, money: Money) { change(it => it.slide(id, money)) }
 
