@@ -1,5 +1,8 @@
 // A number is typed in one unit, and its fuel gets another before it's saved.
+import json
 import test_tabs { BrowserTab, css, open_tab }
+import ../rules/example { example_project }
+import ../rules/office { Rate }
 import ./helpers { enter, notices, open_energy, totals }
 
 with test_tabs
@@ -29,4 +32,51 @@ test "a switch's form is refused once its fuel has another unit, and works when 
   expect first.texts(css(".rival :is(h5, p, dd)"))
     == ["Twin", "3 units at $16,000", "41.62 t", "$32,710", "$110,950"]
   expect totals(first) == "41.62 t, $32,710, $110,950"
+}
+
+// Changes gas to kWh as another tab would, which a frozen tab doesn't hear.
+fn convert_elsewhere(tab: BrowserTab, is_heard: Bool) -> Text {
+  var theirs = example_project()
+  in_kwh = Rate { unit: :kwh, factor: 0.18084, tariff: 0.05118 }
+  theirs.change_unit(:natural_gas, theirs.office.rate(:natural_gas), in_kwh, true)
+  tab.store(:local, "project", json.encode(theirs), is_heard: is_heard)
+  json.encode(theirs)
+}
+
+// Each place that takes a number in a fuel's unit: what opens it, what else it needs, and its
+// field.
+const places: List<(Text, List<(Text, Text)>, Text)> = [
+  ("Edit Heat pumps", [], "One unit replaces up to"),
+  ("Add a rival: Heat pumps", [("Name", "Twin")], "One unit replaces up to"),
+  (
+    "Add a quote: Switch fuels",
+    [("Name", "Boiler"), ("Price per unit", "900"), ("And for that it draws", "5")],
+    "One unit replaces up to",
+  ),
+  ("Energy", [], "Yearly use for Heating"),
+  ("Energy", [], "Natural gas factor"),
+  ("Energy", [], "Natural gas price"),
+  ("Energy", [("Another use", "Kitchen"), ("Its fuel", "Natural gas")], "Its yearly use"),
+]
+
+test "a number that was begun in one unit is never saved in another, and the page says so" {
+  set_time_limit(120s)
+  tab = open_tab("/")
+  (opener, others, field) = each(places)
+  tab.click(opener)
+  for (label, text) in others { tab.type(label, text) }
+  tab.type(field, "1")
+  theirs = convert_elsewhere(tab, is_heard: each(false, true))
+  tab.press("2")
+  tab.press("enter")
+  expect tab.stored(:local, "project") == theirs
+  expect notices(tab).size == 1 and notices(tab)[0].contains("unit has changed")
+}
+
+test "other quotes' forms still save after a change of unit" {
+  tab = open_tab("/")
+  tab.click("Add a rival: {each("Insulation", "Electric cars", "Solar panels")}")
+  _ = convert_elsewhere(tab, is_heard: each(false, true))
+  enter(tab, "Name", "Twin")
+  expect tab.texts(css(".rival h5")) == ["Twin"] and notices(tab).is_empty()
 }
