@@ -50,6 +50,7 @@ These rules are about the plan on the sliders. A new price can still change what
 - A quote that moves has no money. It becomes a rival, or a job of its own at the end of its stage.
 - If a chosen quote is removed, its oldest remaining rival is chosen, with no money.
 - Adding, editing, removing or dragging a quote leaves the other measures their quotes and their order. They keep their money too, except for the leftovers that a new price takes.
+- A switch isn't saved if its fuel's unit differs from the one that its form passes along, and no other quote is refused for that. That the form passes the units that it opened with is only tested.
 - Removing a use removes just the quotes that work on it, chosen or not.
 - Saving or removing a quote, or removing a use, loses only what its dialog showed, even if the project has changed since the dialog opened.
 
@@ -131,6 +132,7 @@ These rules are for a chosen quote that's saved with a new price and stays in it
 - **Scrolling never changes the project.** A swipe that scrolls leaves the money, Undo and Redo as they were, wherever it starts, and so does a touch that stops the page gliding. A tap or a sideways drag on a slider moves money, as one step to undo.
 - **Nor does looking at another tab or window.** The target, the budget, a measure's money, a use's name and amount, and a fuel's factor and price save without a button: at Enter, or when you move on within the page. Until then an entry waits as it was typed, and the browser asks before the page is left.
 - If one of those fields refuses an entry and the screen then changes, a message on the new screen names the field, says why, and gives the value that's still in use. It stays until it's dismissed, or that field takes another entry. There's such a message too if another tab takes a field away while its entry waits.
+- **A number is saved in the unit that it was entered in, or the page says that it wasn't.** A switch's form keeps the units that it opened with. If its fuel has another when it's saved, nothing changes, the form closes, and the page says to open it again. That goes for a new quote, a rival and an edit, and other quotes' forms aren't affected.
 - **Undo and Redo never erase what another tab has saved.** In a lone tab, they work while storage is full. If another tab saves after this one has failed to, this one stores nothing more until it's reloaded, and goes on saying that its changes aren't being kept.
 
 ## What the brief left open
@@ -151,7 +153,7 @@ These rules are for a chosen quote that's saved with a new price and stays in it
 - Choosing another unit for a fuel opens a form with the factor and the price for that unit. Nothing changes until it's saved, and one Undo takes it all back. Electricity is always in kWh.
   - Between therms and kWh (29.3071 to a therm), or gallons and liters (3.78541 to a US gallon), both start converted to the nearest fifth place. "Convert the amounts too" starts ticked, and converts that fuel's yearly uses, and what each switch on them replaces, to the nearest whole unit. Halves go up. If an amount would be outside its limits, the form names the first such use or quote, and nothing changes.
   - For any other pair, both must be filled in, and the amounts stay as entered.
-  - If another tab has changed that fuel's unit, factor or price since the form opened, nothing is saved. A quote's form that's open in another tab shows the new unit, but the number in it isn't converted.
+  - If another tab has changed that fuel's unit, factor or price since the form opened, nothing is saved.
 - Changing the currency converts nothing.
 - If two tabs edit the same quote at once, the later save is added as a new quote. A quote or a use isn't removed if another tab has changed it since its dialog opened. If one removes a use while the other edits a quote for it, that quote can't be saved until it's given another. Undo reaches back 200 steps. Taking in another tab's change clears this one's undo history, and so does a reload. If two tabs save within a few milliseconds, one change may be lost.
 - The browser asks before the page is left with a half-filled quote, new use or change of unit, or with changes that it couldn't store. Escape cancels a quote's form.

@@ -5,7 +5,7 @@ import extra/undo { History }
 import ./rules/amounts { Energy, Factor, Funds, Money, Name, Percent, Tariff }
 import ./rules/choice { Prospect }
 import ./rules/example { example_project }
-import ./rules/office { Fuel, Rate, Use }
+import ./rules/office { Fuel, Office, Rate, Use }
 import ./rules/project { Currency, Project, read_project }
 import ./rules/quote { Offer, Quote }
 import ./rules/report { Report }
@@ -119,8 +119,8 @@ pub fn change_unit(fuel: Fuel, seen: Rate, rate: Rate, converts_amounts: Bool) {
   change(it => it.change_unit(fuel, seen, rate, converts_amounts))
 }
 
-pub fn save_quote(seen: Offer?, quote: Quote, job: Int?) {
-  change(it => it.save_quote(seen, quote, job))
+pub fn save_quote(seen: Offer?, quote: Quote, job: Int?, seen_office: Office) {
+  change(it => it.save_quote(seen, quote, job, seen_office))
 }
 
 pub fn remove_quote(seen: Offer) { change(it => it.remove_quote(seen)) }

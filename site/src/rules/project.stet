@@ -51,6 +51,9 @@ pub type UnknownUse {}
 // A quote is to join a job that its stage doesn't have.
 pub type UnknownJob {}
 
+// A switch was entered in a unit that its fuel no longer has.
+pub type UnitChanged {}
+
 // What was to be removed, converted or chosen has changed, or gone, since it was seen.
 pub type OutOfDate {}
 
@@ -218,13 +221,21 @@ spec fn keeps_unseen(now: Plan, was: Plan, seen: Offer?) -> Bool {
 
 // Replaces the quote that was seen. If there's none, or another tab has changed, moved or removed
 // it meanwhile, this one is added. That tab may have removed its use or its job too. `job` is none
-// for a job of its own.
-pub fn Project.save_quote(edit self, seen: Offer?, quote: Quote, job: Int?) {
+// for a job of its own, and `seen_office` gives the units that the quote was entered in.
+pub fn Project.save_quote(edit self, seen: Offer?, quote: Quote, job: Int?, seen_office: Office) {
   claim succeeds
     == (has_use_for(old @office.uses, quote)
+      and not has_new_unit(quote, old @office, seen_office)
       and if job is some(named) { has_job(old @plan.measures, named, quote.stage()) })
   claim if fails { identical(self, old self) } else { @plan.offers().any(it => it.quote == quote) }
   claim @office == old @office and @saved_plans == old @saved_plans
+
+  // What a switch replaces is never taken into another unit.
+  claim if succeeds and quote.effect is :switch_fuel(switch) {
+    every use in @office.uses {
+      use.id != switch.use_id or @office.rate(use.fuel).unit == seen_office.rate(use.fuel).unit
+    }
+  }
 
   // The quote is in the job that was named, or else in one that has no other.
   claim if succeeds {
@@ -262,6 +273,7 @@ pub fn Project.save_quote(edit self, seen: Offer?, quote: Quote, job: Int?) {
   claim plan.buys_no_more(@plan, old @plan)
 
   if not has_use_for(@office.uses, quote) { fail UnknownUse {} }
+  if has_new_unit(quote, @office, seen_office) { fail UnitChanged {} }
   if job is some(named) and not has_job(@plan.measures, named, quote.stage()) { fail UnknownJob {} }
   if @repriced_by(seen, quote, job) is some(was) {
     @plan.reprice(was, quote)
@@ -281,6 +293,20 @@ pub fn Project.save_quote(edit self, seen: Offer?, quote: Quote, job: Int?) {
 
   proof has_sound_offers(old self)
   proof sound_offers_suffice(@plan, @office.uses, @saved_plans, @next_id)
+}
+
+// Whether a switch's fuel has another unit than it had. Another project may have given its use's
+// id to a use of another fuel, so the fuel that was seen there counts too.
+fn has_new_unit(quote: Quote, now: Office, seen: Office) -> Bool {
+  claim if result { quote.stage() == :switch_fuel }
+
+  :switch_fuel(switch) = quote.effect else return false
+  now.uses.any(use => {
+    unit = now.rate(use.fuel).unit
+    use.id == switch.use_id
+      and (seen.rate(use.fuel).unit != unit
+        or seen.uses.any(was => was.id == use.id and seen.rate(was.fuel).unit != unit))
+  })
 }
 
 // The measure that's to keep its units, if saving this gives a new price to a chosen quote that

@@ -60,7 +60,7 @@ pub fn offer_named(sample: Project, name: Str) -> Offer {
 }
 
 pub fn add_rival(edit sample: Project, to: Str, rival: Quote) {
-  sample.save_quote(none, rival, offer_named(sample, to).job)
+  sample.save_quote(none, rival, offer_named(sample, to).job, sample.office)
 }
 
 // The page's example, with rivals for three of its jobs.

@@ -34,6 +34,18 @@ test "a switch's form is refused once its fuel has another unit, and works when 
   expect totals(first) == "41.62 t, $32,710, $110,950"
 }
 
+test "a switch's form keeps the unit that it opened with, and saves if that comes back" {
+  (first, second) = (open_tab("/"), open_energy())
+  first.click("Edit Heat pumps")
+  change_unit(second, "Natural gas", "kWh")
+  expect first.texts(css(".input:has([name=replaces]) .unit")) == ["therms/year"]
+  first.type("One unit replaces up to", "2000")
+  second.click("Undo")
+  first.click("Save quote")
+  first.click("Edit Heat pumps")
+  expect first.value("One unit replaces up to") == "2000" and notices(first).is_empty()
+}
+
 // Changes gas to kWh as another tab would, which a frozen tab doesn't hear.
 fn convert_elsewhere(tab: BrowserTab, is_heard: Bool) -> Text {
   var theirs = example_project()

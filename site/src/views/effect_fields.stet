@@ -1,12 +1,13 @@
 // The fields of a quote's form that say what it does, which differ from stage to stage.
 import unicode
-import ../rules/office { Use }
+import ../rules/office { Office, Use }
 import ../rules/quote { Effect, Quote, Stage }
 import ../state
 import ./number_field { NumberField }
 import ./wording
 
-pub view EffectFields(stage: Stage, given: Quote?) {
+// The form keeps the units of `seen_office`, the office as it was when the form opened.
+pub view EffectFields(stage: Stage, given: Quote?, seen_office: Office) {
   var use_id: Int? = if given is some(existing) {
     existing.use_id()
   } else {
@@ -25,7 +26,7 @@ pub view EffectFields(stage: Stage, given: Quote?) {
   }
   match stage {
     :use_less => <SavingFields given={given?.effect}/>
-    :switch_fuel => <SwitchFields given={given?.effect} use={@chosen}/>
+    :switch_fuel => <SwitchFields given={given?.effect} use={@chosen} seen_office={seen_office}/>
     :clean_supply => <SupplyFields given={given?.effect}/>
   }
 }
@@ -49,14 +50,14 @@ view SavingFields(given: Effect?) {
   </small>
 }
 
-view SwitchFields(given: Effect?, use: Use?) {
+view SwitchFields(given: Effect?, use: Use?, seen_office: Office) {
   (replaces, draws) = if given is some(:switch_fuel(switch)) {
     ("{switch.replaces}", "{switch.draws}")
   } else {
     ("", "")
   }
 
-  unit = state.current.office.rate(use?.fuel else :electricity).unit
+  unit = seen_office.rate(use?.fuel else :electricity).unit
 
   <div class="entries">
     <NumberField

@@ -32,6 +32,7 @@ fn Purpose.source(self) -> Offer? {
 // A click outside doesn't close this, so no typing is lost.
 pub view QuoteDialog(stage: Stage, purpose: Purpose, on.close) {
   var placement = Placement.of(purpose.source()?.job, state.current.plan)
+  var seen_office = state.current.office
 
   live title = title_for(purpose)
   live given = purpose.source()?.quote
@@ -49,10 +50,17 @@ pub view QuoteDialog(stage: Stage, purpose: Purpose, on.close) {
 
     is_out_of_date = @edited is some(seen) and not state.current.plan.holds(seen)
     repriced = state.current.repriced_by(@edited, entered, job)
-    state.save_quote(@edited, entered, job) catch problem {
+    state.save_quote(@edited, entered, job, @seen_office) catch problem {
       match problem {
         project.UnknownUse(_) => ask_for_another("use")
         project.UnknownJob(_) => ask_for_another("job")
+        project.UnitChanged(_) => {
+          toasts.show(
+            "This fuel’s unit has changed, so nothing was saved. Open the form again.",
+            kind: :error,
+          )
+          on.close()
+        }
       }
 
       return
@@ -94,7 +102,7 @@ pub view QuoteDialog(stage: Stage, purpose: Purpose, on.close) {
     >
       <hgroup><h2>{@title}</h2><p>{examples(stage)}</p></hgroup>
       <TermsFields name={@edited?.quote.name else ""} given={@given}/>
-      <EffectFields stage={stage} given={@given}/>
+      <EffectFields stage={stage} given={@given} seen_office={@seen_office}/>
       <JobField stage={stage} edited={@edited} placement={edit @placement}/>
       <footer>
         if @edited is some(existing) {
