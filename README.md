@@ -133,6 +133,8 @@ These rules are for a chosen quote that's saved with a new price and stays in it
 - **Nor does looking at another tab or window.** The target, the budget, a measure's money, a use's name and amount, and a fuel's factor and price save without a button: at Enter, or when you move on within the page. Until then an entry waits as it was typed, and the browser asks before the page is left.
 - If one of those fields refuses an entry and the screen then changes, a message on the new screen names the field, says why, and gives the value that's still in use. It stays until it's dismissed, or that field takes another entry. There's such a message too if another tab takes a field away while its entry waits.
 - **A number is saved in the unit that it was entered in, or the page says that it wasn't.** A switch's form keeps the units that it opened with. If its fuel has another when it's saved, nothing changes, the form closes, and the page says to open it again. That goes for a new quote, a rival and an edit, and other quotes' forms aren't affected.
+  - A field that saves without a button drops an entry whose unit or currency has changed since it was begun, and gives the value that's in use.
+  - A new use whose fuel's unit has changed since its amount was begun isn't added. The form stays, and a second press adds it in the new unit.
 - **Undo and Redo never erase what another tab has saved.** In a lone tab, they work while storage is full. If another tab saves after this one has failed to, this one stores nothing more until it's reloaded, and goes on saying that its changes aren't being kept.
 
 ## What the brief left open

@@ -92,3 +92,34 @@ test "other quotes' forms still save after a change of unit" {
   enter(tab, "Name", "Twin")
   expect tab.texts(css(".rival h5")) == ["Twin"] and notices(tab).is_empty()
 }
+
+test "a field that has dropped an entry shows the converted value, and takes the next one" {
+  tab = open_energy()
+  tab.type("Yearly use for Heating", "12")
+  _ = convert_elsewhere(tab, is_heard: each(false, true))
+  tab.press("tab")
+  expect tab.value("Yearly use for Heating") == "263764"
+    and notices(tab) == [
+      "Yearly use for Heating wasn’t changed. Its unit has changed since you began to type. It’s still 263,764 kWh.",
+    ]
+  enter(tab, "Yearly use for Heating", "100000")
+  expect tab.texts(css(".emissions"))[0] == "18.08 t" and notices(tab).is_empty()
+}
+
+test "a new use is only stopped once, and only if its amount came before the change of unit" {
+  tab = open_energy()
+  tab.type("Another use", "Kitchen")
+  last = each("unit", "fuel", "amount")
+  if last != "amount" { tab.type("Its yearly use", "1000") }
+  if last != "fuel" { tab.type("Its fuel", "Natural gas") }
+  change_unit(tab, "Natural gas", "kWh")
+  if last == "amount" { tab.type("Its yearly use", "1000") }
+  if last == "fuel" { tab.type("Its fuel", "Natural gas") }
+  if last == "unit" {
+    tab.click("Add use")
+    expect tab.count(css(".emissions")) == 5 and tab.value("Its yearly use") == "1000"
+  }
+
+  tab.click("Add use")
+  expect tab.texts(css(".emissions"))[5..] == ["0.18 t"]
+}

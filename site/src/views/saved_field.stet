@@ -110,7 +110,15 @@ pub view SavedField(field: Field, hides_label: Bool = false) {
     // After a look away, there's no second change unless more is typed.
     on.focusout={if has_moved_on() { form.submit() }}
     on.submit={
+      state.catch_up()
       begun_on = @entry?.begun_on else return
+      unit = @setting?.unit else return
+      if unit != begun_on.unit {
+        explain(field, begun_on.label, "Its unit has changed since you began to type.")
+        @entry = none
+        form.reset()
+        return
+      }
 
       // If the entry doesn't fit its type, the handler ends at the call.
       @entry = Entry { begun_on, is_refused: true }
@@ -153,19 +161,19 @@ pub view SavedField(field: Field, hides_label: Bool = false) {
 // `notice` is the message that was beside the field, which begins with its label.
 fn explain_loss(field: Field, entry: Entry, notice: Notice?) {
   if not entry.is_refused {
-    explain(field, entry, "It left the screen before your entry was saved.")
+    explain(field, entry.begun_on.label, "It left the screen before your entry was saved.")
   } else if field.setting() is not none {
     reason = notice.map(it => Text(it.text.strip_prefix("{it.label}: ") else it.text))
-    explain(field, entry, reason else "That entry wasn’t valid.")
+    explain(field, entry.begun_on.label, reason else "That entry wasn’t valid.")
   }
 }
 
 // The message stays until it's dismissed, or the field takes another entry.
-action explain(field: Field, entry: Entry, reason: Text) {
+action explain(field: Field, label: Text, reason: Text) {
   restart if running for field
 
   in_use = field.setting().map(it => " It’s still {it.in_words}.") else ""
-  message = "{entry.begun_on.label} wasn’t changed. {reason}{in_use}"
+  message = "{label} wasn’t changed. {reason}{in_use}"
   _ = await toasts.show_with_button(message, "OK", kind: :error, duration: 0s)
 }
 

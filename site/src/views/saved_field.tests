@@ -1,4 +1,6 @@
+import json
 import test_tabs { BrowserTab, css, open_tab, role, wait }
+import ../rules/project { Project }
 import ./helpers { enter, headline, notices, open_energy, totals }
 
 with test_tabs
@@ -99,6 +101,15 @@ test "if another tab takes away a field in the middle of an entry, the page says
   second.click("Start your own")
   expect notices(first)
     == ["{field} wasn’t changed. It left the screen before your entry was saved.{ending}"]
+}
+
+test "the page says so too if it only hears at Enter that the field has gone" {
+  tab = open_tab("/")
+  tab.type("Money for Insulation", "15")
+  tab.store(:local, "project", json.encode(Project.blank()), is_heard: false)
+  tab.press("enter")
+  expect notices(tab)
+    == ["Money for Insulation wasn’t changed. It left the screen before your entry was saved."]
 }
 
 // The labels of the screen's fields that save without a button. They're read from the page, so a

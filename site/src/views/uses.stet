@@ -5,7 +5,7 @@ import extra/data_table { column }
 import widgets/dialog
 import widgets/toasts
 import ../rules/amounts { Energy, Name }
-import ../rules/office { Fuel, Use }
+import ../rules/office { Fuel, Unit, Use }
 import ../rules/project
 import ../state
 import ./number_field { NumberField }
@@ -83,15 +83,32 @@ action remove(use: Use) {
 view NewUse() {
   var fuel = Fuel.electricity
 
-  fn add(name: Name, amount: Energy) { state.add_use(name, @fuel, amount) }
+  // The unit that was beside the amount when it was begun, or when its fuel was chosen.
+  var seen_unit: Unit? = none
+
+  live unit = state.current.office.rate(@fuel).unit
+
+  // Returns false if the person has to look at the amount again.
+  fn add(name: Name, amount: Energy) -> Bool {
+    state.catch_up()
+    if @seen_unit is some(seen) and seen != @unit {
+      toasts.show(
+        "This fuel’s unit has changed to {@unit.plural}, so nothing was added. Check the yearly use, and add it again.",
+        kind: :error,
+      )
+      @seen_unit = @unit
+      return false
+    }
+
+    state.add_use(name, @fuel, amount)
+    @seen_unit = none
+    true
+  }
 
   <form
     id="new-use"
     class="new-use"
-    on.submit={
-      add(form)
-      form.reset()
-    }
+    on.submit={if add(form) { form.reset() }}
   >
     <div class="entry">
       <label>
@@ -100,7 +117,7 @@ view NewUse() {
     </div>
     <label>
       "Its fuel"
-      <select value={edit @fuel}>
+      <select value={edit @fuel} on.change={if @seen_unit is not none { @seen_unit = @unit }}>
         for choice in Fuel.all { <option value={choice.name}>{choice.label}</option> }
       </select>
     </label>
@@ -108,7 +125,8 @@ view NewUse() {
       name="amount"
       label="Its yearly use"
       shown=""
-      unit={state.current.office.rate(@fuel).unit.plural}
+      unit={@unit.plural}
+      on.input={@seen_unit = if value.is_empty() { none } else { @seen_unit else @unit }}
     />
     <button><Icon name={icons.plus}/>"Add use"</button>
   </form>
