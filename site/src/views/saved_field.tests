@@ -112,6 +112,24 @@ test "the page says so too if it only hears at Enter that the field has gone" {
     == ["Money for Insulation wasn’t changed. It left the screen before your entry was saved."]
 }
 
+test "a sum that a measure can't have in full is never cut down without a word" {
+  tab = open_tab("/")
+  (name, typed, kept) = each(
+    ("Insulation", "28000", "28,000"),
+    ("Insulation", "28000.01", "28,000"),
+    ("Solar panels", "34550", "34,550"),
+    ("Solar panels", "99999", "34,550"),
+  )
+  enter(tab, "Money for {name}", typed)
+  expect tab.value("Money for {name}") == kept.replace(",", "")
+  if typed == kept.replace(",", "") {
+    expect notices(tab).is_empty()
+  } else {
+    expect notices(tab)
+      == ["“{name}” has ${kept}, which is all that its room and the budget allow."]
+  }
+}
+
 // The labels of the screen's fields that save without a button. They're read from the page, so a
 // field that's added later is tested too.
 fn fields_without_button(tab: BrowserTab) -> List<Text> {
