@@ -187,7 +187,13 @@ fn save_budget(entry: Funds) {
   state.set_budget(entry)
 }
 
-fn save_money(id: Int, entry: Funds) { state.slide(id, entry) }
+fn save_money(id: Int, entry: Funds) {
+  state.slide(id, entry)
+  if state.current.plan.measures.first_where(it => it.id == id) is some(now) and now.money < entry {
+    kept = "“{now.quote.name}” has {wording.money(now.money)}"
+    toasts.show("{kept}, which is all that its room and the budget allow.", kind: :warning)
+  }
+}
 
 fn save_name(id: Int, entry: Name) { state.rename_use(id, entry) }
 
