@@ -97,11 +97,11 @@ These rules are about the plan on the sliders. A new price can still change what
 - The total overlap, Compare's lists of purchases, and the figures that a view works out for itself, such as the percentage cut. These are compared with answers that were worked out by hand, as are the proved formulas.
 - That a calculation always finishes, which is tried on very large entries and on random edits.
 - That a project reads back from its text as it was written, that a file from the first version opens, and that an unknown name is refused.
-- How good a suggestion is. It matches an exhaustive search in the tests, but not always: over 150 variations of the example, it missed the biggest cut in 11, by 1.7% at most. With three rivals added, over 51 budgets, it missed in 10, by 3.2% at most.
+- How good a suggestion is. It matches an exhaustive search in the tests, but not always: over 150 variations of the example, it missed the biggest cut in 11, by 1.7% at most. With three rivals added, over 51 budgets, it missed in 10, by 3.2% at most. "Meet the target for less" can miss by far more: with one large quote, it has been seen to spend $100,000 where $67,000 would do.
 - That Suggest tries the rivals, that a chosen quote that moves leaves its job to the oldest rival, and that a form knows its job through another tab's changes.
 - Whose leftovers a slider or a new price takes first. For a new price, that's compared with a plain model, after random edits.
 - That project.stet's short methods, such as those that slide by id or rename a use, make the change that's asked for.
-- Everything that the page draws and does, with undo, two open tabs and a phone's screen.
+- Everything that the page draws and does, with undo, two open tabs and a phone's screen. Touch is emulated, and a switch of tabs is tried in Chromium with no window. A touch that stops the page gliding was only tried by hand.
 
 ## Jobs and rival quotes
 
@@ -158,7 +158,7 @@ These rules are for a chosen quote that's saved with a new price and stays in it
   - If another tab has changed that fuel's unit, factor or price since the form opened, nothing is saved.
 - Changing the currency converts nothing.
 - If two tabs edit the same quote at once, the later save is added as a new quote. A quote or a use isn't removed if another tab has changed it since its dialog opened. If one removes a use while the other edits a quote for it, that quote can't be saved until it's given another. Undo reaches back 200 steps. Taking in another tab's change clears this one's undo history, and so does a reload. If two tabs save within a few milliseconds, one change may be lost.
-- The browser asks before the page is left with a half-filled quote, new use or change of unit, or with changes that it couldn't store. Escape cancels a quote's form.
+- The browser asks before the page is left with a half-filled quote, new use or change of unit, or with changes that it couldn't store. Escape cancels a quote's form. A half-filled form is lost, with no question, when its screen goes, as on a visit to another screen or when another tab starts afresh.
 - A browser that's killed may lose the last minute's changes.
 - If the stored project can't be read, the page shows the example. From then on, the ⋯ menu can save the old text to a file.
 
