@@ -50,7 +50,7 @@ These rules are about the plan on the sliders. A new price can still change what
 - A quote that moves has no money. It becomes a rival, or a job of its own at the end of its stage.
 - If a chosen quote is removed, its oldest remaining rival is chosen, with no money.
 - Adding, editing, removing or dragging a quote leaves the other measures their quotes and their order. They keep their money too, except for the leftovers that a new price takes.
-- A switch isn't saved if its fuel's unit differs from the one that its form passes along, and no other quote is refused for that. That the form passes the units that it opened with is only tested.
+- A switch isn't saved if its fuel has another unit than it was entered in. Only a switch is refused for that, and only if its own fuel's unit, or its use's fuel, has changed. That a form remembers the units that it opened with is only tested, as are the units of the fields under Energy.
 - Removing a use removes just the quotes that work on it, chosen or not.
 - Saving or removing a quote, or removing a use, loses only what its dialog showed, even if the project has changed since the dialog opened.
 

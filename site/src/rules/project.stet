@@ -299,6 +299,13 @@ pub fn Project.save_quote(edit self, seen: Offer?, quote: Quote, job: Int?, seen
 // id to a use of another fuel, so the fuel that was seen there counts too.
 fn has_new_unit(quote: Quote, now: Office, seen: Office) -> Bool {
   claim if result { quote.stage() == :switch_fuel }
+  claim if result {
+    any use in now.uses {
+      quote.use_id() == use.id
+        and (seen.rate(use.fuel).unit != now.rate(use.fuel).unit
+          or any was in seen.uses { was.id == use.id and was.fuel != use.fuel })
+    }
+  }
 
   :switch_fuel(switch) = quote.effect else return false
   now.uses.any(use => {
