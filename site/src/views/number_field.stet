@@ -1,11 +1,25 @@
 // A form's field for a number, with its unit beside it. A message about it appears below. Even a
 // lone field gets a form, since only there does a bad entry show the message of its type.
-pub view NumberField(name: HtmlName, label: Str, shown: Str, unit: Str, hides_label: Bool = false, ...input) {
+pub view NumberField(
+  name: HtmlName,
+  label: Str,
+  shown: Str,
+  unit: Str,
+  hides_label: Bool = false,
+  ...input,
+) {
   <div class="entry">
     <label>
       <span class.sr-only={hides_label}>{label}</span>
       <span class="input">
-        <input name={name} aria-label={label} inputmode="decimal" autocomplete="off" value={shown} .../>
+        <input
+          name={name}
+          aria-label={label}
+          inputmode="decimal"
+          autocomplete="off"
+          value={shown}
+          ...
+        />
         <span class="unit">{unit}</span>
       </span>
     </label>

@@ -105,11 +105,7 @@ view NewUse() {
     true
   }
 
-  <form
-    id="new-use"
-    class="new-use"
-    on.submit={if add(form) { form.reset() }}
-  >
+  <form id="new-use" class="new-use" on.submit={if add(form) { form.reset() }}>
     <div class="entry">
       <label>
         "Another use" <input name="name" placeholder="Such as Kitchen" autocomplete="off"/>
