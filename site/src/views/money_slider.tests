@@ -1,6 +1,8 @@
+import json
 import random
-import test_tabs { BrowserTab, css, open_blank_tab }
-import ./helpers { totals }
+import test_tabs { BrowserTab, css, open_blank_tab, role }
+import ../rules/project { Project }
+import ./helpers { notices, totals, units_bought }
 
 with test_tabs
 
@@ -142,4 +144,61 @@ test "a finger that scrolls changes nothing, and any other makes one step at mos
   }
 
   expect scrolls >= 5 and steps >= 5
+}
+
+test "a finger on a slider comes after the sum that was typed in its box" {
+  tab = open_phone()
+  (share, right, sum, figures) = each(
+    (0.96, -230.0, "0", "30.24 t, $36,335, $82,950"),
+    (0.5, 0.0, "14000", "36.96 t, $34,432, $96,950"),
+  )
+  tab.type("Money for Insulation", "7000")
+  expect not swipe(tab, insulation, share, [(right, 0.0)])
+  expect money(tab, "Insulation") == [sum, sum]
+  for screen in ["Compare", "Plan"] { tab.tap(role(:tab, screen)) }
+  expect money(tab, "Insulation") == [sum, sum] and totals(tab) == figures
+  tab.tap("Undo")
+  expect money(tab, "Insulation") == ["7000", "7000"] and totals(tab) == "33.60 t, $35,384, $89,950"
+  tab.tap("Undo")
+  expect money(tab, "Insulation") == ["28000", "28000"] and tab.is_disabled("Undo")
+}
+
+test "a drag can spend the larger budget that was typed before it" {
+  tab = open_phone()
+  tab.type("Budget", "200000")
+  expect not swipe(tab, solar, 0.27, [(230.0, 0.0)])
+  expect money(tab, "Solar panels") == ["102000", "102000"] and units_bought(tab)[6] == 120
+  expect tab.is_visible("$12,550 unspent") and totals(tab) == "59.26 t, $25,186, $187,450"
+  tab.tap("Undo")
+  expect money(tab, "Solar panels") == ["25500", "25500"] and tab.value("Budget") == "200000"
+}
+
+test "a smaller budget cuts the plan back before a drag frees any money" {
+  tab = open_phone()
+  tab.type("Budget", "60000")
+  expect not swipe(tab, insulation, 0.96, [(-230.0, 0.0)])
+  expect notices(tab) == ["The last measures were cut back to fit the smaller budget."]
+  expect units_bought(tab) == [0, 5, 3, 1, 0, 0, 0] and totals(tab) == "13.11 t, $39,533, $25,450"
+  expect money(tab, "Insulation") == ["0", "0"] and money(tab, "Solar panels") == ["0", "0"]
+}
+
+test "a budget that's refused says why, and the drag after it is the only step to undo" {
+  tab = open_phone()
+  tab.type("Budget", "90k")
+  expect not swipe(tab, insulation, 0.96, [(-230.0, 0.0)])
+  expect tab.texts(css(".pot .field-error"))
+    == ["Enter a plain number such as 1.50, with at most 2 decimal places."]
+  expect json.decode<Project>(tab.stored(:local, "project") else "").plan.budget == 120_000
+  expect money(tab, "Insulation") == ["0", "0"] and totals(tab) == "30.24 t, $36,335, $82,950"
+  tab.tap("Undo")
+  expect money(tab, "Insulation") == ["28000", "28000"] and tab.is_disabled("Undo")
+}
+
+test "an entry can be finished after a swipe that scrolls" {
+  tab = open_phone()
+  tab.type("Budget", "15")
+  expect swipe(tab, insulation, 0.5, [(0.0, -165.0)]) and tab.is_disabled("Undo")
+  for key in ["0", "0", "0", "0", "enter"] { tab.press(key) }
+  expect tab.value("Budget") == "150000" and tab.is_visible("$39,050 unspent")
+  expect totals(tab) == "41.62 t, $32,710, $110,950"
 }
