@@ -1,6 +1,8 @@
 import json
 import random
 import test_tabs { BrowserTab, css, open_blank_tab, role }
+import ../rules/amounts { Money }
+import ../rules/example { example_project }
 import ../rules/project { Project }
 import ./helpers { notices, totals, units_bought }
 
@@ -201,4 +203,86 @@ test "an entry can be finished after a swipe that scrolls" {
   for key in ["0", "0", "0", "0", "enter"] { tab.press(key) }
   expect tab.value("Budget") == "150000" and tab.is_visible("$39,050 unspent")
   expect totals(tab) == "41.62 t, $32,710, $110,950"
+}
+
+// Taps or clicks a control at this share of its width, or drags from there to the right.
+fn work(tab: BrowserTab, control: Str, share: F64, right: F64, by_finger: Bool) {
+  if by_finger {
+    expect not swipe(tab, control, share, [(right, 0.0)])
+    return
+  }
+
+  x = tab.bounding_box(control).width * share
+  tab.point_at(control, x, 15.0)
+  tab.pointer_down()
+  tab.point_at(control, x + right, 15.0)
+  tab.pointer_up()
+}
+
+// What the page says, and then the project after a change of screen and after each Undo.
+fn aftermath(tab: BrowserTab) -> List<Text> {
+  var seen = notices(tab) + tab.texts(css(".field-error"))
+  for field in ["Target cut", "Budget", "Money for Insulation"] { seen.push(tab.value(field)) }
+  tab.click(role(:tab, "Compare"))
+  loop {
+    seen.push(tab.stored(:local, "project") else "")
+    if tab.is_disabled("Undo") { return seen }
+    tab.press("ctrl+z")
+  }
+}
+
+// A new budget can change what a place on a track stands for, and a new sum can move the thumb
+// from under the finger. So the places include the thumb's own, and a track that had no length.
+test "whatever is waiting, a finger does just what Enter and then a mouse would" {
+  set_time_limit(240s)
+  (budget, field, typed) = each(
+    (120_000, "Target cut", "25"),
+    (120_000, "Budget", "60000"),
+    (120_000, "Budget", "90k"),
+    (0, "Budget", "200000"),
+    (120_000, "Money for Insulation", "7000"),
+    (120_000, "Money for Insulation", "lots"),
+    (120_000, "Money for Heat pumps", "0"),
+  )
+  var start = example_project()
+  start.set_budget(Money(budget))
+  tab = open_phone()
+  tab.store(:local, "project", json.encode(start))
+  for (control, share, right) in [
+    (insulation, 0.99, 0.0),
+    (solar, 0.8, 0.0),
+    (solar, 0.27, 100.0),
+    ("One more of Smart controls", 0.5, 0.0),
+  ] {
+    var outcomes = List<List<Text>>()
+    for by_finger in [false, true] {
+      tab.reload()
+      tab.type(field, typed)
+      if not by_finger { tab.press("enter") }
+      work(tab, control, share, right, by_finger)
+      outcomes.push(aftermath(tab))
+    }
+
+    expect outcomes[1] == outcomes[0]
+  }
+}
+
+test "whatever is waiting, a swipe that scrolls leaves it to be finished" {
+  set_time_limit(120s)
+  tab = open_phone()
+  for field in ["Target cut", "Budget", "Money for Insulation", "Money for Heat pumps"] {
+    before = history(tab)
+    tab.type(field, "1")
+    for (control, path) in [
+      ("Slide money to Heat pumps", (0.0, -90.0)),
+      (insulation, (30.0, 90.0)),
+    ] {
+      expect swipe(tab, control, 0.5, [path])
+      expect history(tab) == before and tab.is_focused(field)
+    }
+
+    for key in ["7", "enter"] { tab.press(key) }
+    expect tab.value(field) == "17" and history(tab).0 != before.0
+    tab.tap("Undo")
+  }
 }
