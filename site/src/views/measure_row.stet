@@ -36,7 +36,6 @@ pub view MeasureRow(stair: Stair, on.edit: Offer, on.add_rival) {
     <div class="line">
       <MoneySlider
         measure={@measure}
-        budget={@plan.budget}
         reach={@reach}
         on.step={state.slide(@measure.id, value)}
         on.drag={state.drag(@measure.id, value)}

@@ -3,7 +3,6 @@
 /* From the left, the track shows what's spent, what's left over, what's in reach, and the rest. It's
    as long as the path of the thumb's center. */
 input {
-  --thumb: 1.15rem;
   --track: calc(100% - var(--thumb));
   --marks: none;
   flex: 1;

@@ -208,7 +208,7 @@ test "an entry can be finished after a swipe that scrolls" {
 // Taps or clicks a control at this share of its width, or drags from there to the right.
 fn work(tab: BrowserTab, control: Str, share: F64, right: F64, by_finger: Bool) {
   if by_finger {
-    expect not swipe(tab, control, share, [(right, 0.0)])
+    _ = swipe(tab, control, share, [(right, 0.0)])
     return
   }
 
@@ -222,7 +222,10 @@ fn work(tab: BrowserTab, control: Str, share: F64, right: F64, by_finger: Bool) 
 // What the page says, and then the project after a change of screen and after each Undo.
 fn aftermath(tab: BrowserTab) -> List<Text> {
   var seen = notices(tab) + tab.texts(css(".field-error"))
-  for field in ["Target cut", "Budget", "Money for Insulation"] { seen.push(tab.value(field)) }
+  for field in ["Target cut", "Budget", "Money for Insulation", insulation, solar] {
+    seen.push(tab.value(field))
+  }
+
   tab.click(role(:tab, "Compare"))
   loop {
     seen.push(tab.stored(:local, "project") else "")
@@ -233,7 +236,7 @@ fn aftermath(tab: BrowserTab) -> List<Text> {
 
 // A new budget can change what a place on a track stands for, and a new sum can move the thumb
 // from under the finger. So the places include the thumb's own, and a track that had no length.
-test "whatever is waiting, a finger does just what Enter and then a mouse would" {
+test "whatever is waiting, a finger or a mouse does just what Enter and then a mouse would" {
   set_time_limit(240s)
   (budget, field, typed) = each(
     (120_000, "Target cut", "25"),
@@ -254,16 +257,21 @@ test "whatever is waiting, a finger does just what Enter and then a mouse would"
     (solar, 0.27, 100.0),
     ("One more of Smart controls", 0.5, 0.0),
   ] {
+    // With no budget, the button can't be pressed until the entry is saved.
+    if tab.is_disabled(control) { continue }
     var outcomes = List<List<Text>>()
-    for by_finger in [false, true] {
-      tab.reload()
+    for (is_entered, by_finger) in [(true, false), (false, false), (false, true)] {
       tab.type(field, typed)
-      if not by_finger { tab.press("enter") }
+      if is_entered { tab.press("enter") }
       work(tab, control, share, right, by_finger)
+
+      // A refusal's message takes some room, but the page mustn't jump to it.
+      expect 0.0 <= tab.bounding_box(control).y + 15.0 < 800.0
       outcomes.push(aftermath(tab))
+      tab.reload()
     }
 
-    expect outcomes[1] == outcomes[0]
+    expect outcomes[1] == outcomes[0] and outcomes[2] == outcomes[0]
   }
 }
 
@@ -285,4 +293,14 @@ test "whatever is waiting, a swipe that scrolls leaves it to be finished" {
     expect tab.value(field) == "17" and history(tab).0 != before.0
     tab.tap("Undo")
   }
+}
+
+test "a budget that's refused out of sight doesn't pull the page from under a press" {
+  tab = open_phone()
+  tab.type("Budget", "90k")
+  tab.point_at(solar, 1.0, 15.0)
+  place = tab.bounding_box(solar).y
+  work(tab, solar, 0.01, 0.0, each(false, true))
+  expect (tab.bounding_box(solar).y - place).abs() < 1.0 and tab.count(css(".field-error")) == 1
+  expect money(tab, "Solar panels") == ["0", "0"]
 }

@@ -158,6 +158,15 @@ pub view SavedField(field: Field, hides_label: Bool = false) {
   </form>
 }
 
+// Gives a control the focus, and waits until any entry has been saved or refused. A blur wouldn't
+// do, since a field that refuses its entry then takes the focus back, and scrolls the page.
+pub fn move_on_to(control: HTMLElement) {
+  control.focus(focus_visible: false, prevent_scroll: true)
+
+  // The field has heard by the first draw, and its form has been sent by the second.
+  for _ in 0..2 { await next_draw() }
+}
+
 // `notice` is the message that was beside the field, which begins with its label.
 fn explain_loss(field: Field, entry: Entry, notice: Notice?) {
   if not entry.is_refused {
