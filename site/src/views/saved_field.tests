@@ -170,3 +170,12 @@ test "every refused entry is named on the next screen, with its reason and the v
 
   expect tab.stored(:local, "project") is none
 }
+
+test "a tap on a button counts, though the entry that it ends is refused" {
+  tab = open_tab("/")
+  tab.resize(390, 800)
+  tab.type("Budget", "90k")
+  tab.point_at("Less for Insulation", 10.0, 10.0)
+  tab.tap("Less for Insulation")
+  expect tab.count(css(".field-error")) == 1 and tab.value("Money for Insulation") == "21000"
+}
