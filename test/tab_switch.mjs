@@ -1,7 +1,7 @@
 #!/usr/bin/env node
 // Looks at another of the browser's tabs in the middle of an entry.
 import assert from "node:assert/strict"
-import { expect, finish, test } from "./support/chromium.mjs"
+import { expect, fieldsWithoutButton, finish, test } from "./support/chromium.mjs"
 
 const headline = tab => tab.texts(".headline dt + dd")
 
@@ -34,10 +34,6 @@ await test("a yearly use is saved whole by a click on Plan", async tab => {
   await expect(async () => (await tab.texts(".headline dd"))[1], "37.1% of today’s 133.99 t")
   await expect(async () => (await tab.texts(".spending b"))[0], "$110,950 spent")
 })
-
-// The fields are read from the page, so one that's added later is tested too.
-const fieldsWithoutButton = `[...document.querySelectorAll("input:not([type=range], [type=file], form:has(button) *)")]
-  .map(it => it.ariaLabel)`
 
 for (const [screen, count] of [["Plan", 9], ["Energy", 16]]) {
   await test(`on ${screen}, every field waits where it was, and then saves it all`, async tab => {

@@ -66,6 +66,10 @@ export async function expect(read, expected) {
   assert.deepEqual(await read(), expected)
 }
 
+// The fields are read from the page, so one that's added later is tested too.
+export const fieldsWithoutButton = `[...document.querySelectorAll("input:not([type=range], [type=file], form:has(button) *)")]
+  .map(it => it.ariaLabel)`
+
 async function openTab(url, browserContextId) {
   const { targetId } = await send("Target.createTarget", { url, browserContextId })
   const { sessionId } = await send("Target.attachToTarget", { targetId, flatten: true })
@@ -101,6 +105,7 @@ export async function test(title, steps) {
 
   const tab = {
     run,
+    drawn,
     read: (label, property) => run(`${control(label)}.${property}`),
     texts: selector =>
       run(`[...document.querySelectorAll(${JSON.stringify(selector)})].map(it => it.textContent)`),
@@ -110,13 +115,12 @@ export async function test(title, steps) {
     async type(text) {
       for (const key of text) await press(key, 0, key)
     },
-    async click(label) {
+    async click(label, whileDown) {
       const { x, y, width, height } = await tab.read(label, "getBoundingClientRect().toJSON()")
       const point = { x: x + width / 2, y: y + height / 2, button: "left", clickCount: 1 }
-      for (const type of ["mousePressed", "mouseReleased"]) {
-        await call("Input.dispatchMouseEvent", { type, ...point })
-      }
-
+      await call("Input.dispatchMouseEvent", { type: "mousePressed", ...point })
+      await whileDown?.()
+      await call("Input.dispatchMouseEvent", { type: "mouseReleased", ...point })
       await drawn()
     },
     async retype(label, text) {
