@@ -12,7 +12,7 @@ Changes can be undone, and everything can be saved to a file and opened elsewher
 
     stet run --watch    # serves the page, and needs Node 22.15 or later
     stet test           # runs the tests, some of them in Chromium
-    stet test --scripts # also switches Chromium's own tabs, by the script in test/
+    stet test --scripts # also drives Chromium's own tabs and mouse, by the scripts in test/
     stet prove          # proves the claims
     stet release        # writes the site to site/dist
 
@@ -132,6 +132,7 @@ These rules are for a chosen quote that's saved with a new price and stays in it
 - **Scrolling never changes the project.** A swipe that scrolls leaves the money, Undo and Redo as they were, wherever it starts, and so does a touch that stops the page gliding. A tap or a sideways drag on a slider moves money, as one step to undo.
 - **What you did last is what counts.** A tap or a sideways drag on any slider is moving on within the page, as a mouse's press is. An entry that's waiting in the target, the budget or a money box is first saved, or refused with its usual message, and then the money moves, by the budget that's now in use. Each is one step to undo. A swipe that scrolls leaves the entry waiting, and you can go on typing.
 - **Looking at another tab or window changes nothing.** The target, the budget, a measure's money, a use's name and amount, and a fuel's factor and price save without a button: at Enter, or when you move on within the page. Until then an entry waits as it was typed, and the browser asks before the page is left.
+- A refusal's message takes no room until the press that ended the entry is over, so that press still reaches its button.
 - If one of those fields refuses an entry and the screen then changes, a message on the new screen names the field, says why, and gives the value that's still in use. It stays until it's dismissed, or that field takes another entry. There's such a message too if another tab takes a field away while its entry waits.
 - **A number is saved in the unit that it was entered in, or the page says that it wasn't.** A switch's form keeps the units that it opened with. If its fuel has another when it's saved, nothing changes, the form closes, and the page says to open it again. That goes for a new quote, a rival and an edit, and other quotes' forms aren't affected.
   - A field that saves without a button drops an entry whose unit or currency has changed since it was begun, and gives the value that's in use.

@@ -58,3 +58,9 @@ main > .alert { margin-bottom: 1rem }
 .entry { min-width: 0 }
 .entry .field-error { display: block; margin: .25rem 0 0 }
 .input:has([aria-invalid=true]) { border-color: var(--destructive) }
+
+/* A message may appear as a press takes the focus. It gets no room until the press is over, or it would
+   move the button from under it. */
+.field-error { animation: await-release 1ms step-end }
+:root:active .field-error { animation-play-state: paused }
+@keyframes await-release { from { height: 0; margin: 0; overflow: hidden } }

@@ -1,6 +1,7 @@
 .energy { display: grid; grid-template-columns: minmax(0, 52rem); justify-content: center; gap: 1rem; align-items: start }
 .energy :global(td) { padding-block: .4rem }
-.energy :global(td form) { gap: .2rem; white-space: normal }
+.energy :global(td form) { gap: 0; white-space: normal }
+.energy :global(td form > .field-error) { margin-top: .5rem }
 
 @media (width >= 89rem) {
   .energy { grid-template-columns: repeat(2, minmax(0, 1fr)) }
