@@ -38,6 +38,7 @@ A **job** is one improvement, such as insulating, and may have several quotes. T
 - No energy is saved twice. For each use, what the measures save and what's left add up to today's use, and no measure takes more than is left. Clean power only counts against electricity that's still needed.
 - The measures' savings add up to the total cut. That's today's emissions less those of the energy that's left, by your own factors, and is never more than the office emits.
 - The chart's steps are the plan's own, and lead without a gap from today's emissions to what remains. They still add up once they're rounded, which moves each by less than 0.01 t.
+- The headline's percentage is the tons that are cut or added, divided by today's, to the nearest tenth. Both amounts are taken as they're shown, and an exact half goes up. It's 0% if today's are shown as 0.00 t.
 - The target and each measure's overlap are right to the nearest 0.01 t. The running cost and each cost per ton are right to the nearest whole unit of money, and the payback to the nearest tenth of a year.
 
 **Changing quotes** (plan.stet, project.stet)
@@ -94,7 +95,7 @@ These rules are about the plan on the sliders. A new price can still change what
 
 ## What's only tested
 
-- The total overlap, Compare's lists of purchases, and the figures that a view works out for itself, such as the percentage cut. These are compared with answers that were worked out by hand, as are the proved formulas.
+- The total overlap, Compare's lists of purchases, and the figures that a view works out for itself, such as how much of a measure isn't needed. These are compared with answers that were worked out by hand, as are the proved formulas.
 - That a calculation always finishes, which is tried on very large entries and on random edits.
 - That a project reads back from its text as it was written, that a file from the first version opens, and that an unknown name is refused.
 - How good a suggestion is. It matches an exhaustive search in the tests, but not always: over 150 variations of the example, it missed the biggest cut in 11, by 1.7% at most. With three rivals added, over 51 budgets, it missed in 10, by 3.2% at most. "Meet the target for less" can miss by far more: with one large quote, it has been seen to spend $100,000 where $67,000 would do.

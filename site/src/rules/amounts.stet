@@ -27,6 +27,9 @@ pub type Carbon = i128
 // Metric tons of CO₂e, as they're shown.
 pub type Tons = Decimal(2)
 
+// A percentage that's worked out. Unlike a Percent, it can be over 100.
+pub type Share = Decimal(1)
+
 pub type Years = Decimal(1)
 
 // Rounds to the nearest hundredth of a ton, which is a million of Carbon's units.

@@ -1,5 +1,5 @@
 // The figures that the page shows for a plan.
-import ./amounts { Percent, Tons, Years, tons }
+import ./amounts { Percent, Share, Tons, Years, tons }
 import ./office { Fuel, Office }
 import ./plan { Plan, funded }
 import ./sequence { Outcome, Step }
@@ -40,6 +40,18 @@ spec fn leads_from(start: Tons, stairs: [Stair]) -> Bool {
 spec fn level_after(start: Tons, stairs: [Stair]) -> Tons { stairs.last()?.to else start }
 
 pub fn Report.cut(self) -> Tons { @today - @remaining }
+
+// The tons that are cut or added, as a percentage of today's. Both are taken as they're shown.
+pub fn Report.share_of_today(self) -> Share {
+  // It's the nearest tenth, and a half goes up. A percentage's units are thousandths.
+  spec error = result.units * @today.units - (@today.units - @remaining.units).abs() * 1000
+  claim if @today > 0 { -@today.units < 2 * error <= @today.units } else { result == 0 }
+
+  // A plan that adds no carbon is never said to cut more than all of it, or less than none.
+  claim if 0 <= @remaining <= @today { 0 <= result <= 100 }
+
+  Share.units(ratio(i128(@cut().abs().units) * 1000, @today.units) else 0)
+}
 
 pub fn Report.target_cut(self) -> Tons {
   claim @target + result == @today

@@ -2,11 +2,10 @@
 import locale
 import ../rules/amounts { Money }
 import ../rules/report { Report }
-import ./scale
 import ./wording
 
 pub view Headline(figures: Report) {
-  live share = scale.percent(figures.cut().abs().units, figures.today.units)
+  live share = figures.share_of_today()
 
   <dl class="stats headline">
     <div>
