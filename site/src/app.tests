@@ -1,5 +1,5 @@
-import test_tabs { css, open_tab, role }
-import ./views/helpers { enter, units_bought }
+import test_tabs { BrowserTab, css, open_tab, role }
+import ./views/helpers { enter, open_phone, units_bought }
 
 with test_tabs
 
@@ -13,6 +13,22 @@ test "every screen fits a phone" {
   }
 
   expect tab.bounding_box("Natural gas price").width > 70.0
+}
+
+fn expect_redo_beside_undo(tab: BrowserTab) {
+  (undo, redo) = (tab.bounding_box("Undo"), tab.bounding_box("Redo"))
+  expect redo.y == undo.y and 0.0 <= redo.x - (undo.x + undo.width) <= 8.0
+  expect [undo, redo].all(button => button.width >= 44.0 and button.height >= 44.0)
+  expect not tab.overflows_horizontally(css("html"))
+}
+
+test "on a phone, Redo is just to the right of Undo on every screen" {
+  tab = open_phone()
+  tab.resize(each(360, 375, 390, 412), 800)
+  for screen in ["Plan", "Compare", "Energy"] {
+    tab.tap(role(:tab, screen))
+    expect_redo_beside_undo(tab)
+  }
 }
 
 test "clicking and typing at random never breaks the page" {

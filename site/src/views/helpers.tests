@@ -1,10 +1,18 @@
 import json
-import test_tabs { BrowserTab, css, open_tab }
+import test_tabs { BrowserTab, css, open_blank_tab, open_tab }
 import ../rules/samples { rival_project }
 
 pub fn open_energy() -> BrowserTab {
   tab = open_tab("/")
   tab.click("Energy")
+  tab
+}
+
+pub fn open_phone() -> BrowserTab {
+  tab = open_blank_tab()
+  tab.add_touch_screen()
+  tab.visit("/")
+  tab.resize(390, 800)
   tab
 }
 

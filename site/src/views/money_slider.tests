@@ -1,23 +1,15 @@
 import json
 import random
-import test_tabs { BrowserTab, css, open_blank_tab, role }
+import test_tabs { BrowserTab, css, role }
 import ../rules/amounts { Money }
 import ../rules/example { example_project }
 import ../rules/project { Project }
-import ./helpers { notices, totals, units_bought }
+import ./helpers { notices, open_phone, totals, units_bought }
 
 with test_tabs
 
 const insulation = "Slide money to Insulation"
 const solar = "Slide money to Solar panels"
-
-fn open_phone() -> BrowserTab {
-  tab = open_blank_tab()
-  tab.add_touch_screen()
-  tab.visit("/")
-  tab.resize(390, 800)
-  tab
-}
 
 // Puts a finger on a control, at this share of its width, and moves it to each of these offsets
 // from there, or to the screen's edge. Returns whether the page scrolled.
