@@ -31,6 +31,17 @@ test "on a phone, Redo is just to the right of Undo on every screen" {
   }
 }
 
+// Each step is less than a button is wide, so a line's end falls between every two of them.
+test "Redo stays beside Undo at every width, with or without the example's note" {
+  set_time_limit(120s)
+  tab = open_phone()
+  if each(false, true) { tab.tap("Start your own") }
+  for width in 360..1100 by 20 {
+    tab.resize(width, 800)
+    expect_redo_beside_undo(tab)
+  }
+}
+
 test "clicking and typing at random never breaks the page" {
   set_time_limit(120s)
   tab = open_tab("/")
