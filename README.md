@@ -152,6 +152,7 @@ These rules are for a chosen quote that's saved with a new price and stays in it
 - A slider takes unassigned money, then other measures' leftovers, and then stops. A smaller budget takes leftovers first, and then units from the last measures.
 - The box beside a slider shows its sum without trailing zeros, and says what it accepts when it refuses one. If the measure can't have all of a typed sum, the page says how much it has.
 - Each number field in a quote's form shows at least seven digits and its unit, even on a screen 360 px wide.
+- Undo and Redo sit side by side at every width from 360 px. If they don't fit beside the other buttons, they go to the next line together.
 - The running cost is the year's energy bills and upkeep. Payback divides what's spent by the fall in that cost, with no interest or inflation.
 - A saved plan keeps the units that it buys and the order of those measures, so dragging never changes it. Compare works it out and lists it in that order, by your current figures. The stages always keep their sequence. If the plan no longer fits the budget or the quotes, it's paid for in its own order, shown cut back, and says so. A plan from an older version has the order in which its purchases were stored.
 - **Open** restores a plan's order with its money, as one step to undo. Within each stage, its measures take the places that they now hold between them, and the others stay put. **Suggest** keeps the order shown.

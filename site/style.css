@@ -35,11 +35,12 @@ main > .alert { margin-bottom: 1rem }
 .masthead { display: flex; flex-wrap: wrap; align-items: center; gap: .5rem 2rem; padding: .9rem 0 }
 .masthead .example { margin: 0 .75rem 0 0; color: var(--muted-foreground); font-size: .875rem }
 .masthead .tools { display: flex; align-items: center; margin-inline-start: auto }
+.masthead .history { display: flex }
 .masthead h1 { display: flex; align-items: center; gap: .6rem; font-size: 1.2rem }
 .masthead h1 svg { box-sizing: content-box; padding: .4rem; border-radius: 8px; background: var(--primary); color: var(--primary-foreground) }
 
 @media (width < 42rem) {
-  .masthead { gap: 0; padding-block: .6rem }
+  .masthead { justify-content: end; gap: 0; padding-block: .6rem }
   .masthead h1 { width: 100% }
   .masthead .tools { display: contents }
   .masthead [role=tablist] { margin-inline-end: auto }

@@ -51,7 +51,7 @@ view Page() {
       </tabs.Tabs>
       <div class="tools">
         <ProjectMenu on.blank={@screen = :energy}/>
-        <UndoButtons/>
+        <div class="history"><UndoButtons/></div>
       </div>
     </header>
     <main>
