@@ -131,7 +131,8 @@ These rules are for a chosen quote that's saved with a new price and stays in it
 ## Nothing changes behind your back
 
 - **Scrolling never changes the project.** A swipe that scrolls leaves the money, Undo and Redo as they were, wherever it starts, and so does a touch that stops the page gliding. A tap or a sideways drag on a slider moves money, as one step to undo.
-- **What you did last is what counts.** A tap or a sideways drag on any slider is moving on within the page, as a mouse's press is. An entry that's waiting in the target, the budget or a money box is first saved, or refused with its usual message, and then the money moves, by the budget that's now in use. Each is one step to undo. A swipe that scrolls leaves the entry waiting, and you can go on typing. So does a finger that drags a job to another place.
+- **What you did last is what counts.** A tap or a sideways drag on any slider is moving on within the page, as a mouse's press is. An entry that's waiting in the target, the budget or a money box is first saved, or refused with its usual message, and then the money moves, by the budget that's now in use. Each is one step to undo. A swipe that scrolls leaves the entry waiting, and you can go on typing. So does a finger that drags a job to another place, so a smaller budget that's saved afterward cuts back by the new order.
+- A sum that a measure's box has refused is dropped, with its message, once that measure's own slider moves its money.
 - **Looking at another tab or window changes nothing.** The target, the budget, a measure's money, a use's name and amount, and a fuel's factor and price save without a button: at Enter, or when you move on within the page. Until then an entry waits as it was typed, and the browser asks before the page is left.
 - A refusal's message takes no room until the press that ended the entry is over, so that press still reaches its button.
 - If one of those fields refuses an entry and the screen then changes, a message on the new screen names the field, says why, and gives the value that's still in use. It stays until it's dismissed, or that field takes another entry. There's such a message too if another tab takes a field away while its entry waits.
