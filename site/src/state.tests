@@ -1,6 +1,5 @@
-import json
 import test_tabs { BrowserTab, css, open_tab }
-import ./views/helpers { enter, units_bought }
+import ./views/helpers { enter, save_plan_as, store_project, stored_project, units_bought }
 
 with test_tabs
 
@@ -45,16 +44,11 @@ test "Undo can't erase another tab's work" {
   expect first.is_disabled("Undo") and units_bought(first)[0] == 2
 }
 
-fn stored_project(tab: BrowserTab) -> Project {
-  text = tab.stored(:local, "project") else return example_project()
-  read_project(text) else panic("the page stores only projects")
-}
-
 // Saves a plan as another tab would. A tab that's frozen, or waits behind Back, doesn't hear that.
 fn save_elsewhere(tab: BrowserTab, name: Name, is_heard: Bool = false) {
   var theirs = stored_project(tab)
   theirs.save_plan(name)
-  tab.store(:local, "project", json.encode(theirs), is_heard: is_heard)
+  store_project(tab, theirs, is_heard: is_heard)
 }
 
 test "Undo can't erase work that this tab didn't hear of" {
@@ -119,8 +113,7 @@ test "Undo after a failed save doesn't erase a plan that another tab has saved s
   first.set_storage_full(true)
   first.click("Less for Insulation")
   first.set_storage_full(false)
-  second.click("Save plan")
-  enter(second, "Plan name", "Theirs")
+  save_plan_as(second, "Theirs")
   if first.is_enabled("Undo") { first.click("Undo") }
   for tab in [first, second] {
     tab.reload()

@@ -3,7 +3,7 @@ import json
 import test_tabs { BrowserTab, css, open_tab }
 import ../rules/example { example_project }
 import ../rules/office { Rate }
-import ./helpers { enter, notices, open_energy, totals }
+import ./helpers { enter, notices, open_energy, store_project, stored_text, totals }
 
 with test_tabs
 
@@ -19,11 +19,11 @@ test "a switch's form is refused once its fuel has another unit, and works when 
   first.click(each("Add a rival: Heat pumps", "Edit Heat pumps"))
   first.type("Name", "Twin")
   change_unit(second, "Natural gas", "kWh")
-  stored = second.stored(:local, "project")
+  stored = stored_text(second)
   first.click("Save quote")
   expect first.texts(css(".stage-switch_fuel :is(h4, h5)"))
     == ["Heat pumps", "Electric water heater", "Electric cars"]
-  expect notices(first) == [open_again] and second.stored(:local, "project") == stored
+  expect notices(first) == [open_again] and stored_text(second) == stored
 
   first.click("Add a rival: Heat pumps")
   expect first.value("One unit replaces up to") == "65941"
@@ -51,7 +51,7 @@ fn convert_elsewhere(tab: BrowserTab, is_heard: Bool) -> Text {
   var theirs = example_project()
   in_kwh = Rate { unit: :kwh, factor: 0.18084, tariff: 0.05118 }
   theirs.change_unit(:natural_gas, theirs.office.rate(:natural_gas), in_kwh, true)
-  tab.store(:local, "project", json.encode(theirs), is_heard: is_heard)
+  store_project(tab, theirs, is_heard: is_heard)
   json.encode(theirs)
 }
 
@@ -81,7 +81,7 @@ test "a number that was begun in one unit is never saved in another, and the pag
   theirs = convert_elsewhere(tab, is_heard: each(false, true))
   tab.press("2")
   tab.press("enter")
-  expect tab.stored(:local, "project") == theirs
+  expect stored_text(tab) == theirs
   expect notices(tab).size == 1 and notices(tab)[0].contains("unit has changed")
 }
 

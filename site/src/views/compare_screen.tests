@@ -1,6 +1,7 @@
 import test_tabs { BrowserTab, css, open_tab, role }
 import ./helpers {
-  enter, headline, move_to, open_with_rivals, remove_quote, saving_jobs, totals, units_bought,
+  enter, headline, move_to, open_file, open_with_rivals, remove_quote, save_plan_as, save_to_file,
+  saving_jobs, totals, units_bought,
 }
 
 with test_tabs
@@ -104,12 +105,10 @@ fn open_with_both_orders() -> BrowserTab {
   enter(tab, "And for that it draws", "240000")
   enter(tab, "Money for Heat pumps", "48000")
   tab.click("One more of Electric boiler")
-  tab.click("Save plan")
-  enter(tab, "Plan name", "Pumps first")
+  save_plan_as(tab, "Pumps first")
   tab.focus(css("li:has([data-measure='15']) > button"))
   for key in ["space", "up", "up", "up", "space"] { tab.press(key) }
-  tab.click("Save plan")
-  enter(tab, "Plan name", "Boiler first")
+  save_plan_as(tab, "Boiler first")
   tab
 }
 
@@ -130,11 +129,8 @@ test "a saved plan keeps its order after a drag, a reload and a trip through a f
   tab.reload()
   expect added_plans(tab) == both
 
-  tab.click("More")
-  tab.click("Save everything to a file")
   home = open_tab("/", browser: "home")
-  home.add_file("plans.json", "application/json", tab.downloads()[0].body)
-  home.type(css("input[type=file]"), "plans.json")
+  open_file(home, save_to_file(tab))
   expect added_plans(home) == both
 }
 
@@ -187,8 +183,7 @@ const cut_back = "Cut back to fit the current budget and quotes"
 test "a saved plan keeps the quotes that it bought, whichever are chosen now" {
   tab = open_with_rivals()
   tab.click("Choose Aerogel")
-  tab.click("Save plan")
-  enter(tab, "Plan name", "Thick walls")
+  save_plan_as(tab, "Thick walls")
   tab.click("Choose Insulation")
   tab.click("Choose LED tubes")
   rest = "Smart controls ×5, LED lighting ×3, Heat pumps ×3, Solar panels ×30"
@@ -213,8 +208,7 @@ test "a plan that bought two quotes is cut back for as long as they share a job"
   tab.type("Room for", "4")
   enter(tab, "All the units together save", "28")
   tab.click("One more of Foam")
-  tab.click("Save plan")
-  enter(tab, "Plan name", "Both")
+  save_plan_as(tab, "Both")
   first = compared(tab, "Both")
   expect first[0].contains("Foam ×1, ") and first[1..] == ["42.78 t", "$32,180", "$117,450"]
 

@@ -2,7 +2,7 @@ import json
 import test_tabs { css, open_tab, role }
 import ../rules/example { example_project }
 import ../rules/office { Unit }
-import ./helpers { enter, headline, open_energy, units_bought }
+import ./helpers { enter, headline, open_energy, store_text, units_bought }
 
 with test_tabs
 
@@ -127,7 +127,7 @@ test "whatever the two units, a person who types nothing gets the same gas or no
   shown = ["Natural gas unit", "Yearly use for Heating", "Natural gas factor", "Natural gas price"]
   tab = open_energy()
   for to in Unit.all {
-    tab.store(:local, "project", start)
+    store_text(tab, start)
     tab.type("Natural gas unit", to.plural)
     if tab.is_visible("Change unit") { tab.click("Change unit") }
     if tab.is_visible("Cancel") { tab.click("Cancel") }

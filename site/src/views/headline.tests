@@ -1,9 +1,8 @@
-import json
 import random
 import test_tabs { BrowserTab, css, open_tab, role }
 import ../rules/project { Project }
 import ../rules/quote { Effect, Quote, Supply, Switch }
-import ./helpers { enter }
+import ./helpers { enter, store_project }
 
 with test_tabs
 
@@ -78,7 +77,7 @@ test "the percentage is the nearest tenth to the two amounts that are shown with
     kilograms = 100 + draws.below(most)
     below_half = kilograms * (2 * draws.below(1000) + 1) / 2000
     for change in [below_half + 1, max(below_half - 9, 1)] {
-      tab.store(:local, "project", json.encode(office_with(kilograms, sign * change)))
+      store_project(tab, office_with(kilograms, sign * change))
       [tons, line] = cut_lines(tab) else panic("the headline has two lines")
       (part, share) = (hundredths(tons), hundredths(line))
       whole = hundredths(line.cut_text("today’s ").1 else panic("{line}"))
@@ -91,12 +90,12 @@ test "the percentage is the nearest tenth to the two amounts that are shown with
 test "an office that's shown to emit nothing has 0%, even if its plan adds carbon" {
   tab = open_tab("/")
   (today, change, tons) = each((0, -1, "0.00 t"), (4, 5000, "5.00 t"))
-  tab.store(:local, "project", json.encode(office_with(today, change)))
+  store_project(tab, office_with(today, change))
   expect cut_lines(tab) == [tons, "0% of today’s 0.00 t"]
 }
 
 test "a vast percentage is exact" {
   tab = open_tab("/")
-  tab.store(:local, "project", json.encode(office_with(30, 99_999_980)))
+  store_project(tab, office_with(30, 99_999_980))
   expect cut_lines(tab) == ["99,999.98 t", "333,333,266.7% of today’s 0.03 t"]
 }

@@ -1,5 +1,7 @@
 import json
 import test_tabs { BrowserTab, css, open_blank_tab, open_tab }
+import ../rules/example { example_project }
+import ../rules/project { Project, read_project }
 import ../rules/samples { rival_project }
 
 pub fn open_energy() -> BrowserTab {
@@ -41,7 +43,7 @@ pub fn notices(tab: BrowserTab) -> List<Text> {
 // Opens the example with three rivals: Aerogel, LED tubes and Ground source.
 pub fn open_with_rivals() -> BrowserTab {
   tab = open_tab("/")
-  tab.store(:local, "project", json.encode(rival_project()))
+  store_project(tab, rival_project())
   tab
 }
 
@@ -61,4 +63,38 @@ pub fn move_to(tab: BrowserTab, name: Str, job: Str) {
 pub fn remove_quote(tab: BrowserTab, name: Str) {
   tab.click("Edit {name}")
   tab.click("Remove quote")
+}
+
+pub fn save_plan_as(tab: BrowserTab, name: Str) {
+  tab.click("Save plan")
+  enter(tab, "Plan name", name)
+}
+
+// Stores text as another tab would. A tab that's frozen, or waits behind Back, doesn't hear that.
+pub fn store_text(tab: BrowserTab, text: Str, is_heard: Bool = true) {
+  tab.store(:local, "project", text, is_heard: is_heard)
+}
+
+pub fn store_project(tab: BrowserTab, theirs: Project, is_heard: Bool = true) {
+  store_text(tab, json.encode(theirs), is_heard: is_heard)
+}
+
+pub fn stored_text(tab: BrowserTab) -> Text? { tab.stored(:local, "project") }
+
+// What a new tab would open, which is the example until something has been stored.
+pub fn stored_project(tab: BrowserTab) -> Project {
+  text = stored_text(tab) else return example_project()
+  read_project(text) else panic("the page stores only projects")
+}
+
+// Saves everything to a file, and returns that file's bytes.
+pub fn save_to_file(tab: BrowserTab) -> List<u8> {
+  tab.click("More")
+  tab.click("Save everything to a file")
+  (tab.downloads().last() else panic("the page has offered a file")).body
+}
+
+pub fn open_file(tab: BrowserTab, bytes: [u8]) {
+  tab.add_file("plans.json", "application/json", bytes)
+  tab.type(css("input[type=file]"), "plans.json")
 }

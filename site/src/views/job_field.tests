@@ -1,7 +1,8 @@
-import json
 import test_tabs { BrowserTab, css, open_tab, role }
 import ../rules/example { example_project }
-import ./helpers { enter, move_to, open_with_rivals, remove_quote, saving_jobs, units_bought }
+import ./helpers {
+  enter, move_to, open_with_rivals, remove_quote, saving_jobs, store_project, units_bought,
+}
 
 with test_tabs
 
@@ -102,7 +103,7 @@ test "a quote whose job goes at the very moment of saving is refused, and stays 
   tab.click("Add a rival: Insulation")
   var theirs = example_project()
   theirs.remove_quote(example_project().plan.measures[0].offer())
-  tab.store(:local, "project", json.encode(theirs), is_heard: false)
+  store_project(tab, theirs, is_heard: false)
   enter(tab, "Name", "Wool")
   expect tab.is_visible(refusal) and tab.value("Name") == "Wool"
   tab.type("Same job as", "A job of its own")

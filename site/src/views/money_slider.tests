@@ -1,10 +1,10 @@
-import json
 import random
 import test_tabs { BrowserTab, css, role }
 import ../rules/amounts { Money }
 import ../rules/example { example_project }
-import ../rules/project { Project }
-import ./helpers { notices, open_phone, totals, units_bought }
+import ./helpers {
+  notices, open_phone, store_project, stored_project, stored_text, totals, units_bought,
+}
 
 with test_tabs
 
@@ -108,7 +108,7 @@ test "after a scroll or an interrupted touch, the keys still move the slider" {
 
 // The stored project, and whether there's a step to undo and one to redo.
 fn history(tab: BrowserTab) -> (Text?, Bool, Bool) {
-  (tab.stored(:local, "project"), tab.is_enabled("Undo"), tab.is_enabled("Redo"))
+  (stored_text(tab), tab.is_enabled("Undo"), tab.is_enabled("Redo"))
 }
 
 // Each swipe's control and place are drawn, and every direction is tried.
@@ -182,7 +182,7 @@ test "a budget that's refused says why, and the drag after it is the only step t
   expect not swipe(tab, insulation, 0.96, [(-230.0, 0.0)])
   expect tab.texts(css(".pot .field-error"))
     == ["Enter a plain number such as 1.50, with at most 2 decimal places."]
-  expect json.decode<Project>(tab.stored(:local, "project") else "").plan.budget == 120_000
+  expect stored_text(tab) is not none and stored_project(tab).plan.budget == 120_000
   expect money(tab, "Insulation") == ["0", "0"] and totals(tab) == "30.24 t, $36,335, $82,950"
   tab.tap("Undo")
   expect money(tab, "Insulation") == ["28000", "28000"] and tab.is_disabled("Undo")
@@ -220,7 +220,7 @@ fn aftermath(tab: BrowserTab) -> List<Text> {
 
   tab.click(role(:tab, "Compare"))
   loop {
-    seen.push(tab.stored(:local, "project") else "")
+    seen.push(stored_text(tab) else "")
     if tab.is_disabled("Undo") { return seen }
     tab.press("ctrl+z")
   }
@@ -242,7 +242,7 @@ test "whatever is waiting, a finger or a mouse does just what Enter and then a m
   var start = example_project()
   start.set_budget(Money(budget))
   tab = open_phone()
-  tab.store(:local, "project", json.encode(start))
+  store_project(tab, start)
   for (control, share, right) in [
     (insulation, 0.99, 0.0),
     (solar, 0.8, 0.0),

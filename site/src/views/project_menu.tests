@@ -1,5 +1,5 @@
 import test_tabs { css, open_tab, role }
-import ./helpers { enter, headline, units_bought }
+import ./helpers { enter, headline, open_file, save_to_file, store_text, units_bought }
 
 with test_tabs
 
@@ -40,17 +40,13 @@ test "work isn't replaced without asking" {
 test "a saved file opens in another browser" {
   (office, home) = (open_tab("/"), open_tab("/", browser: "home"))
   office.click("Less for Insulation")
-  office.click("More")
-  office.click("Save everything to a file")
-  home.add_file("plans.json", "application/json", office.downloads()[0].body)
-  home.type(css("input[type=file]"), "plans.json")
+  open_file(home, save_to_file(office))
   expect units_bought(home) == [3, 5, 3, 3, 0, 0, 30]
 }
 
 test "a file of some other kind is refused" {
   tab = open_tab("/")
-  tab.add_file("other.json", "application/json", `{"budget": 5}`.bytes)
-  tab.type(css("input[type=file]"), "other.json")
+  open_file(tab, `{"budget": 5}`.bytes)
   expect tab.is_visible("That file wasn’t saved by this planner, or has been damaged.")
   expect tab.is_disabled("Undo")
 }
@@ -58,8 +54,7 @@ test "a file of some other kind is refused" {
 test "a file whose quote works on a missing use is refused" {
   tab = open_tab("/")
   damaged = json.encode(example_project()).replace(`"use_id":1,`, `"use_id":99,`)
-  tab.add_file("plans.json", "application/json", damaged.bytes)
-  tab.type(css("input[type=file]"), "plans.json")
+  open_file(tab, damaged.bytes)
   expect tab.is_visible("That file wasn’t saved by this planner, or has been damaged.")
   expect tab.is_disabled("Undo")
 }
@@ -69,12 +64,11 @@ test "a file or a stored text with a misspelled name is refused" {
   (right, wrong) =
     each((`"rates"`, `"ratse"`), (`"saved_plans"`, `"saved_plan"`), (`"upkeep":150`, `"upkep":150`))
   damaged = json.encode(example_project()).replace(right, wrong)
-  tab.add_file("plans.json", "application/json", damaged.bytes)
-  tab.type(css("input[type=file]"), "plans.json")
+  open_file(tab, damaged.bytes)
   expect headline(tab) == ["41.62 t", "4.88 t short", "$32,710"] and tab.is_disabled("Undo")
   expect tab.is_visible("That file wasn’t saved by this planner, or has been damaged.")
 
-  tab.store(:local, "project", damaged)
+  store_text(tab, damaged)
   tab.reload()
   expect tab.has_text(css(".alert"), "couldn’t be read")
 }
@@ -85,29 +79,26 @@ const first_version: [u8] = embed "golden/first_version.json"
 test "what the first version saved still opens, with each plan in the order that was stored" {
   tab = open_tab("/")
   if each(true, false) {
-    tab.add_file("plans.json", "application/json", first_version)
-    tab.type(css("input[type=file]"), "plans.json")
+    open_file(tab, first_version)
   } else {
-    tab.store(:local, "project", first_version.utf8_lossy())
+    store_text(tab, first_version.utf8_lossy())
   }
 
   tab.click("Compare")
   expect tab.texts(css(".cut b")) == ["-36.30 t", "32.76 t", "31.92 t", "7.80 t", "-36.30 t"]
-  tab.click("More")
-  tab.click("Save everything to a file")
-  expect tab.downloads()[0].body == first_version
+  expect save_to_file(tab) == first_version
 }
 
 test "the page says so if what the browser kept can't be read" {
   tab = open_tab("/")
-  tab.store(:local, "project", "damaged")
+  store_text(tab, "damaged")
   tab.reload()
   expect tab.has_text(css(".alert"), "couldn’t be read")
 }
 
 test "work that can't be read can be saved to a file, even after new work has replaced it" {
   tab = open_tab("/")
-  tab.store(:local, "project", "damaged")
+  store_text(tab, "damaged")
   tab.reload()
   tab.click("Less for Insulation")
   tab.click("More")
@@ -124,7 +115,7 @@ test "every text that couldn't be read is offered once, whatever has happened si
     match each(Event.damage, Event.change, Event.reload) {
       :damage => if is_readable {
         damaged.push("damaged {at}")
-        tab.store(:local, "project", "damaged {at}")
+        store_text(tab, "damaged {at}")
         is_readable = false
       }
       :change => {

@@ -1,7 +1,9 @@
-import json
 import test_tabs { BrowserTab, css, open_blank_tab, open_tab, role }
 import ../rules/example { example_project }
-import ./helpers { enter, headline, notices, open_energy, open_with_rivals, totals, units_bought }
+import ./helpers {
+  enter, headline, notices, open_energy, open_with_rivals, save_plan_as, store_project, totals,
+  units_bought,
+}
 
 with test_tabs
 
@@ -144,8 +146,7 @@ test "a rival's new price moves no money until it's chosen, and a saved plan kee
   expect notices(tab).is_empty()
 
   tab.click("Choose Aerogel")
-  tab.click("Save plan")
-  enter(tab, "Plan name", "Thick walls")
+  save_plan_as(tab, "Thick walls")
   set_price(tab, "Aerogel", "8250.50")
   expect notices(tab).has("“Aerogel” keeps 4 units, which now cost $33,002.")
   expect units_bought(tab)[0] == 4 and tab.value("Money for Aerogel") == "33002"
@@ -280,7 +281,7 @@ test "a quote whose use goes at the very moment of saving is refused, and stays 
   var theirs = example_project()
   heating = copy theirs.office.uses[0]
   theirs.remove_use(heating, theirs.quotes_for(heating))
-  tab.store(:local, "project", json.encode(theirs), is_heard: false)
+  store_project(tab, theirs, is_heard: false)
   tab.click("Save quote")
   expect tab.is_visible("That use has just been removed. Choose another.")
   expect tab.value("Name") == "Loft"

@@ -1,7 +1,9 @@
-import json
 import test_tabs { BrowserTab, css, open_tab, role }
 import ../rules/samples { rival_project }
-import ./helpers { enter, open_with_rivals, saving_jobs, totals, units_bought }
+import ./helpers {
+  enter, open_file, open_with_rivals, save_to_file, saving_jobs, store_project, totals,
+  units_bought,
+}
 
 with test_tabs
 
@@ -27,10 +29,7 @@ test "each rival shows what choosing it would give, after a reload and from a fi
     ("One unit replaces up to", "4500"),
     ("And for that it draws", "27000"),
   ])
-  tab.click("More")
-  tab.click("Save everything to a file")
-  home.add_file("plans.json", "application/json", tab.downloads()[0].body)
-  home.type(css("input[type=file]"), "plans.json")
+  open_file(home, save_to_file(tab))
   if each(false, true) { tab.reload() }
 
   for it in [tab, home] {
@@ -75,7 +74,7 @@ test "a rival isn't chosen if another tab has changed its figures unheard" {
   tab = open_with_rivals()
   var theirs = rival_project()
   theirs.slide(12, 0)
-  tab.store(:local, "project", json.encode(theirs), is_heard: false)
+  store_project(tab, theirs, is_heard: false)
   tab.click("Choose Ground source")
   expect tab.is_visible("Another tab changed these figures, so nothing was chosen.")
   tab.click("Choose Ground source")

@@ -1,7 +1,6 @@
-import json
 import test_tabs { BrowserTab, css, open_tab, role, wait }
 import ../rules/project { Project }
-import ./helpers { enter, headline, notices, open_energy, totals }
+import ./helpers { enter, headline, notices, open_energy, store_project, stored_text, totals }
 
 with test_tabs
 
@@ -106,7 +105,7 @@ test "if another tab takes away a field in the middle of an entry, the page says
 test "the page says so too if it only hears at Enter that the field has gone" {
   tab = open_tab("/")
   tab.type("Money for Insulation", "15")
-  tab.store(:local, "project", json.encode(Project.blank()), is_heard: false)
+  store_project(tab, Project.blank(), is_heard: false)
   tab.press("enter")
   expect notices(tab)
     == ["Money for Insulation wasn’t changed. It left the screen before your entry was saved."]
@@ -168,7 +167,7 @@ test "every refused entry is named on the next screen, with its reason and the v
     }
   }
 
-  expect tab.stored(:local, "project") is none
+  expect stored_text(tab) is none
 }
 
 test "a tap on a button counts, though the entry that it ends is refused" {

@@ -1,8 +1,7 @@
-import json
 import test_tabs { css, open_tab }
 import ../rules/project { Project }
 import ../rules/quote { Effect, Quote, Switch }
-import ./helpers { enter, headline }
+import ./helpers { enter, headline, store_project }
 
 with test_tabs
 
@@ -76,7 +75,7 @@ test "the largest entries are exact in the page too" {
   vast.slide(id, 100)
 
   tab = open_tab("/")
-  tab.store(:local, "project", json.encode(vast))
+  store_project(tab, vast)
   tab.reload()
   expect tab.texts(css(".chart b"))
     == ["9,999,999.00 t", "+99,999,989,000.00 t", "100,009,988,999.00 t"]

@@ -1,5 +1,5 @@
 import test_tabs { BrowserTab, css, open_tab, role }
-import ./helpers { enter, headline, open_energy, units_bought }
+import ./helpers { enter, headline, open_energy, stored_text, units_bought }
 
 with test_tabs
 
@@ -26,7 +26,7 @@ test "gas in kWh has the same figures, and one Undo takes it all back" {
   tab = open_energy()
   tab.type("Natural gas unit", "kWh")
   expect offered(tab) == ["0.18084", "0.05118"] and tab.is_checked("Convert the amounts too")
-  expect tab.stored(:local, "project") is none
+  expect stored_text(tab) is none
   tab.click("Change unit")
   expect gas(tab) == ["kwh", "0.18084", "0.05118", "263764", "35169"]
   expect tab.texts(css(".total b"))[0] == "116.26 t"
