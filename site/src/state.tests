@@ -1,5 +1,7 @@
 import test_tabs { BrowserTab, css, open_tab }
-import ./views/helpers { enter, save_plan_as, store_project, stored_project, units_bought }
+import ./views/helpers {
+  compared, enter, save_plan_as, store_project, stored_project, units_bought,
+}
 
 with test_tabs
 
@@ -117,13 +119,9 @@ test "Undo after a failed save doesn't erase a plan that another tab has saved s
   if first.is_enabled("Undo") { first.click("Undo") }
   for tab in [first, second] {
     tab.reload()
-    tab.click("Compare")
-    cells = tab.texts(css(".title b, .title b + small, .cut b, .cost b, .spent"))
-    at = cells.find("Theirs")
-    expect at is not none
-    expect at is some(row)
-      and cells[row + 1].starts_with("Insulation ×4, ")
-      and cells[row + 2..row + 5] == ["41.62 t", "$32,710", "$110,950"]
+    row = compared(tab)[3]
+    expect row.starts_with("Theirs | Insulation ×4, ")
+    expect row.ends_with(" | 41.62 t | 4.88 t short | $32,710 | $110,950 | 11.0 years")
   }
 }
 

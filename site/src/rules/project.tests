@@ -373,11 +373,11 @@ fn Project.drag(edit self, drags: [(Place, Place)]) {
 }
 
 // The example, with a boiler that competes with its heat pumps, and a plan that buys both.
-fn with_rivals(drags: [(Place, Place)]) -> Project {
+fn with_boiler(drags: [(Place, Place)]) -> Project {
   var project = example_project()
   project.apply(:add_switch(1, 90, 2400))
   project.drag(drags)
-  project.save_plan("Rivals")
+  project.save_plan("Pumps and boiler")
   project
 }
 
@@ -387,7 +387,7 @@ test "no drag changes a saved plan, and opening one gives what Compare showed" (
   budget: Thousands,
   drags: [(Place, Place); 4],
 ) {
-  var project = with_rivals(before_saving)
+  var project = with_boiler(before_saving)
   for change in changes { project.apply(change) }
   project.set_budget(Money.units(budget * 100_000))
   shown = comparison.rows(project)
@@ -429,7 +429,7 @@ test "a choice gives what was shown, costs no other job a unit, and changes no s
   }
 }
 
-// Each measure's money after a new price, by the ticket's words.
+// A plain model of each measure's money after a new price, which shares no code with `reprice`.
 fn shares_after(was: Plan, at: Size, price: Price, room: UnitLimit) -> List<Money> {
   var shares: List<Money> = was.measures.map(measure => measure.money)
   others = was.spent() - was.measures[at].spent()

@@ -1,7 +1,7 @@
 import test_tabs { BrowserTab, css, open_tab, role }
 import ./helpers {
-  enter, headline, move_to, open_file, open_with_rivals, remove_quote, save_plan_as, save_to_file,
-  saving_jobs, totals, units_bought,
+  compared, enter, headline, move_to, open_file, open_with_rivals, remove_quote, save_plan_as,
+  save_to_file, saving_jobs, totals, units_bought,
 }
 
 with test_tabs
@@ -112,26 +112,21 @@ fn open_with_both_orders() -> BrowserTab {
   tab
 }
 
-// What Compare shows for the plans that were saved after the example's own.
-fn added_plans(tab: BrowserTab) -> List<Text> {
-  tab.click(role(:tab, "Compare"))
-  cells = tab.texts(css(".title b, .title b + small, .cut b, .gap, .cost b, .spent"))
-  List.filled_by(cells.size / 6, row => cells[row * 6..row * 6 + 6].join(" | "))[3..]
-}
+const cut_back = "Cut back to fit the current budget and quotes"
 
 test "a saved plan keeps its order after a drag, a reload and a trip through a file" {
   both: List<Text> = [
-    "Pumps first | Heat pumps ×3, Electric boiler ×1 | 7.80 t | 38.70 t short | $47,990 | $53,000",
-    "Boiler first | Electric boiler ×1, Heat pumps ×3 | -36.30 t | 82.80 t short | $68,150 | $53,000",
+    "Pumps first | Heat pumps ×3, Electric boiler ×1 | 7.80 t | 38.70 t short | $47,990 | $53,000 | Never",
+    "Boiler first | Electric boiler ×1, Heat pumps ×3 | -36.30 t | 82.80 t short | $68,150 | $53,000 | Never",
   ]
   tab = open_with_both_orders()
-  expect added_plans(tab) == both
+  expect compared(tab)[3..] == both
   tab.reload()
-  expect added_plans(tab) == both
+  expect compared(tab)[3..] == both
 
   home = open_tab("/", browser: "home")
   open_file(home, save_to_file(tab))
-  expect added_plans(home) == both
+  expect compared(home)[3..] == both
 }
 
 test "opening a plan brings back its order with its money, and one Undo takes back both" {
@@ -153,10 +148,11 @@ test "opening a plan brings back its order with its money, and one Undo takes ba
 test "a plan that's cut back is paid for in its own order" {
   tab = open_with_both_orders()
   enter(tab, "Budget", "50000")
-  expect added_plans(tab) == [
-    "Pumps first | Heat pumps ×3 | 16.87 t | 29.63 t short | $41,765 | $48,000",
-    "Boiler first | Electric boiler ×1, Heat pumps ×2 | -36.30 t | 82.80 t short | $68,000 | $37,000",
+  expect compared(tab)[3..] == [
+    "Pumps first | Heat pumps ×3 | {cut_back} | 16.87 t | 29.63 t short | $41,765 | $48,000 | 46.4 years",
+    "Boiler first | Electric boiler ×1, Heat pumps ×2 | {cut_back} | -36.30 t | 82.80 t short | $68,000 | $37,000 | Never",
   ]
+  tab.click("Compare")
   expect tab.count(css("tr:has([aria-label='Open Pumps first']) .warning")) == 1
   expect tab.count(css("tr:has([aria-label='Open Boiler first']) .warning")) == 1
 }
@@ -170,16 +166,6 @@ test "a suggestion keeps the order that's shown" {
   expect units_bought(tab) == [4, 10, 6, 0, 2, 1, 0, 40]
 }
 
-// A saved plan's purchases, any mark, and its cut, running cost and spending.
-fn compared(tab: BrowserTab, name: Str) -> List<Text> {
-  tab.click("Compare")
-  row = tab.texts(css("tr:has([aria-label='Open {name}']) :is(small, .figure b, .spent)"))
-  tab.click(role(:tab, "Plan"))
-  row
-}
-
-const cut_back = "Cut back to fit the current budget and quotes"
-
 test "a saved plan keeps the quotes that it bought, whichever are chosen now" {
   tab = open_with_rivals()
   tab.click("Choose Aerogel")
@@ -187,8 +173,10 @@ test "a saved plan keeps the quotes that it bought, whichever are chosen now" {
   tab.click("Choose Insulation")
   tab.click("Choose LED tubes")
   rest = "Smart controls ×5, LED lighting ×3, Heat pumps ×3, Solar panels ×30"
-  expect compared(tab, "Thick walls") == ["Aerogel ×4, {rest}", "43.51 t", "$31,845", "$118,950"]
-  expect compared(tab, "Solar first")[1..] == ["32.76 t", "$28,544", "$116,400"]
+  expect compared(tab)[3]
+    == "Thick walls | Aerogel ×4, {rest} | 43.51 t | 2.99 t short | $31,845 | $118,950 | 10.9 years"
+  expect compared(tab)[1]
+    == "Solar first | LED lighting ×6, Solar panels ×120 | 32.76 t | 13.74 t short | $28,544 | $116,400 | 8.2 years"
 
   tab.click("Compare")
   tab.click("Open Thick walls")
@@ -197,7 +185,8 @@ test "a saved plan keeps the quotes that it bought, whichever are chosen now" {
 
   remove_quote(tab, "Aerogel")
   expect saving_jobs(tab)[0] == "Insulation" and tab.value("Money for Insulation") == "0"
-  expect compared(tab, "Thick walls") == [rest, cut_back, "30.24 t", "$36,335", "$82,950"]
+  expect compared(tab)[3]
+    == "Thick walls | {rest} | {cut_back} | 30.24 t | 16.26 t short | $36,335 | $82,950 | 12.8 years"
 }
 
 test "a plan that bought two quotes is cut back for as long as they share a job" {
@@ -209,15 +198,17 @@ test "a plan that bought two quotes is cut back for as long as they share a job"
   enter(tab, "All the units together save", "28")
   tab.click("One more of Foam")
   save_plan_as(tab, "Both")
-  first = compared(tab, "Both")
-  expect first[0].contains("Foam ×1, ") and first[1..] == ["42.78 t", "$32,180", "$117,450"]
+  start = "Both | Insulation ×4, Smart controls ×5, LED lighting ×3"
+  end = "Heat pumps ×3, Solar panels ×30"
+  whole = "{start}, Foam ×1, {end} | 42.78 t | 3.72 t short | $32,180 | $117,450 | 11.1 years"
+  expect compared(tab)[3] == whole
 
   move_to(tab, "Foam", "Insulation")
   expect saving_jobs(tab)[0] == "Insulation, Foam" and units_bought(tab)[0] == 4
-  expect compared(tab, "Both")
-    == [first[0].replace("Foam ×1, ", ""), cut_back, "41.62 t", "$32,710", "$110,950"]
+  expect compared(tab)[3]
+    == "{start}, {end} | {cut_back} | 41.62 t | 4.88 t short | $32,710 | $110,950 | 11.0 years"
 
   move_to(tab, "Foam", "A job of its own")
   expect saving_jobs(tab).last() == "Foam" and tab.value("Money for Foam") == "0"
-  expect compared(tab, "Both") == first
+  expect compared(tab)[3] == whole
 }

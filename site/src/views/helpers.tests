@@ -1,5 +1,5 @@
 import json
-import test_tabs { BrowserTab, css, open_blank_tab, open_tab }
+import test_tabs { BrowserTab, css, open_blank_tab, open_tab, role }
 import ../rules/example { example_project }
 import ../rules/project { Project, read_project }
 import ../rules/samples { rival_project }
@@ -68,6 +68,21 @@ pub fn remove_quote(tab: BrowserTab, name: Str) {
 pub fn save_plan_as(tab: BrowserTab, name: Str) {
   tab.click("Save plan")
   enter(tab, "Plan name", name)
+}
+
+// Looks at Compare, and goes back to Plan. Each row is a plan's name, its purchases, any mark that
+// it's cut back, and its cut, distance from the target, running cost, spending and payback.
+pub fn compared(tab: BrowserTab) -> List<Text> {
+  tab.click(role(:tab, "Compare"))
+  cells = ":is(.title > *, .figure b, .gap, .spent, .payback)"
+
+  // The table counts its rows from 1, and the first has the headings.
+  rows = List.filled_by(
+    tab.count(css(".title")),
+    at => tab.texts(css("[aria-rowindex='{at + 2}'] {cells}")).join(" | "),
+  )
+  tab.click(role(:tab, "Plan"))
+  rows
 }
 
 // Stores text as another tab would. A tab that's frozen, or waits behind Back, doesn't hear that.

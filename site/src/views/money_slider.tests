@@ -198,7 +198,7 @@ test "an entry can be finished after a swipe that scrolls" {
 }
 
 // Taps or clicks a control at this share of its width, or drags from there to the right.
-fn work(tab: BrowserTab, control: Str, share: F64, right: F64, by_finger: Bool) {
+fn press_or_drag(tab: BrowserTab, control: Str, share: F64, right: F64, by_finger: Bool) {
   if by_finger {
     _ = swipe(tab, control, share, [(right, 0.0)])
     return
@@ -255,7 +255,7 @@ test "whatever is waiting, a finger or a mouse does just what Enter and then a m
     for (is_entered, by_finger) in [(true, false), (false, false), (false, true)] {
       tab.type(field, typed)
       if is_entered { tab.press("enter") }
-      work(tab, control, share, right, by_finger)
+      press_or_drag(tab, control, share, right, by_finger)
 
       // A refusal's message takes some room, but the page mustn't jump to it.
       expect 0.0 <= tab.bounding_box(control).y + 15.0 < 800.0
@@ -292,7 +292,7 @@ test "a budget that's refused out of sight doesn't pull the page from under a pr
   tab.type("Budget", "90k")
   tab.point_at(solar, 1.0, 15.0)
   place = tab.bounding_box(solar).y
-  work(tab, solar, 0.01, 0.0, each(false, true))
+  press_or_drag(tab, solar, 0.01, 0.0, each(false, true))
   expect (tab.bounding_box(solar).y - place).abs() < 1.0 and tab.count(css(".field-error")) == 1
   expect money(tab, "Solar panels") == ["0", "0"]
 }

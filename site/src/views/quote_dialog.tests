@@ -1,8 +1,8 @@
 import test_tabs { BrowserTab, css, open_blank_tab, open_tab, role }
 import ../rules/example { example_project }
 import ./helpers {
-  enter, headline, notices, open_energy, open_with_rivals, save_plan_as, store_project, totals,
-  units_bought,
+  compared, enter, headline, notices, open_energy, open_with_rivals, save_plan_as, store_project,
+  totals, units_bought,
 }
 
 with test_tabs
@@ -152,12 +152,10 @@ test "a rival's new price moves no money until it's chosen, and a saved plan kee
   expect units_bought(tab)[0] == 4 and tab.value("Money for Aerogel") == "33002"
   expect tab.value("Money for Heat pumps") == "51050" and tab.is_visible("$998 not yet assigned")
 
-  tab.click("Compare")
-  cells = tab.texts(css(".title b, .title b + small, .cut b, .cost b, .spent"))
-  for name in ["On the sliders now", "Thick walls"] {
-    at = cells.find(name) else panic("Compare lists every plan")
-    expect cells[at + 1].starts_with("Aerogel ×4, ")
-    expect cells[at + 2..at + 5] == ["43.51 t", "$31,845", "$115,952"]
+  rows = compared(tab)
+  for (at, name) in [(0, "On the sliders now"), (3, "Thick walls")] {
+    expect rows[at].starts_with("{name} | Aerogel ×4, ")
+    expect rows[at].ends_with(" | 43.51 t | 2.99 t short | $31,845 | $115,952 | 10.6 years")
   }
 }
 
