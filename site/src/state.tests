@@ -38,6 +38,30 @@ test "a slide that gets no more money isn't a step" {
   expect tab.value("Money for Insulation") == "28000" and tab.is_disabled("Undo")
 }
 
+test "a click on Undo saves a waiting entry, and then takes back just that" {
+  tab = open_tab("/")
+  tab.click("Less for Insulation")
+  tab.type("Budget", "130000")
+  tab.click("Undo")
+  expect tab.value("Budget") == "120000" and tab.value("Money for Insulation") == "21000"
+  tab.click("Redo")
+  expect tab.value("Budget") == "130000"
+}
+
+test "Undo reaches back 200 steps, and the same budget with a comma isn't one" {
+  set_time_limit(120s)
+  tab = open_tab("/")
+  enter(tab, "Budget", "120,000")
+  expect tab.is_disabled("Undo")
+  for budget in 120_001..=120_201 { enter(tab, "Budget", "{budget}") }
+  for _ in 0..200 {
+    expect tab.is_enabled("Undo")
+    tab.click("Undo")
+  }
+
+  expect tab.is_disabled("Undo") and tab.value("Budget") == "120001"
+}
+
 test "Undo can't erase another tab's work" {
   (first, second) = (open_tab("/"), open_tab("/"))
   first.click("Less for Insulation")

@@ -264,6 +264,9 @@ test "text whose jobs break a rule is refused" {
     // A job with two chosen quotes, and one whose id wasn't given out.
     (`"money":2250.00`, `"money":2250.00,"job_id":6`),
     (`"money":2250.00`, `"money":2250.00,"job_id":18`),
+    // A `job_id` that the page would have left out, and a chosen quote with a rival's `job`.
+    (`"money":2250.00`, `"money":2250.00,"job_id":7`),
+    (`"money":2250.00`, `"money":2250.00,"job":7`),
     // A rival with the id of a rival, a measure, a use, a saved plan or the next quote.
     (`"id":15`, `"id":16`),
     (`"id":15`, `"id":7`),

@@ -1,16 +1,11 @@
 // A number is typed in one unit, and its fuel gets another before it's saved.
 import json
-import test_tabs { BrowserTab, css, open_tab }
+import test_tabs { BrowserTab, css, open_tab, role }
 import ../rules/example { example_project }
 import ../rules/office { Rate }
-import ./helpers { enter, notices, open_energy, store_project, stored_text, totals }
+import ./helpers { change_unit, enter, notices, open_energy, store_project, stored_text, totals }
 
 with test_tabs
-
-fn change_unit(tab: BrowserTab, fuel: Str, unit: Str) {
-  tab.type("{fuel} unit", unit)
-  tab.click("Change unit")
-}
 
 const open_again = "This fuel’s unit has changed, so nothing was saved. Open the form again."
 
@@ -122,4 +117,47 @@ test "a new use is only stopped once, and only if its amount came before the cha
 
   tab.click("Add use")
   expect tab.texts(css(".emissions"))[5..] == ["0.18 t"]
+}
+
+test "a budget that was begun in another currency is dropped, and the page says so" {
+  (first, second) = (open_tab("/"), open_energy())
+  first.type("Budget", "15")
+  second.type("Currency", "EUR")
+  for key in ["0", "enter"] { first.press(key) }
+  expect first.value("Budget") == "120000"
+  expect notices(first) == [
+    "Budget wasn’t changed. Its unit has changed since you began to type. It’s still 120,000 EUR.",
+  ]
+}
+
+test "a new currency drops only sums and prices, and a fuel's new unit only that fuel's numbers" {
+  set_time_limit(120s)
+  (screen, field, is_money, is_gas) = each(
+    ("Plan", "Target cut", false, false),
+    ("Plan", "Budget", true, false),
+    ("Plan", "Money for Insulation", true, false),
+    ("Energy", "Name of Heating", false, false),
+    ("Energy", "Yearly use for Heating", false, true),
+    ("Energy", "Yearly use for Lighting", false, false),
+    ("Energy", "Natural gas factor", false, true),
+    ("Energy", "Gasoline factor", false, false),
+    ("Energy", "Natural gas price", true, true),
+    ("Energy", "Gasoline price", true, false),
+  )
+  tab = open_tab("/")
+  tab.click(role(:tab, screen))
+  tab.type(field, "12")
+  is_new_currency = each(false, true)
+  if is_new_currency {
+    var theirs = example_project()
+    theirs.currency = :eur
+    store_project(tab, theirs)
+  } else {
+    _ = convert_elsewhere(tab, is_heard: true)
+  }
+
+  tab.press("enter")
+  is_dropped = if is_new_currency { is_money } else { is_gas }
+  expect tab.is_disabled("Undo") == is_dropped
+  expect notices(tab).any(notice => notice.contains("unit has changed")) == is_dropped
 }

@@ -1,7 +1,7 @@
 import test_tabs { BrowserTab, css, open_tab, role }
 import ./helpers {
   compared, enter, headline, move_to, open_file, open_with_rivals, remove_quote, save_plan_as,
-  save_to_file, saving_jobs, totals, units_bought,
+  save_to_file, saving_jobs, suggest, totals, units_bought,
 }
 
 with test_tabs
@@ -79,8 +79,7 @@ test "a double click deletes one plan, and Undo brings it back" {
 // The lamp saves 48 kWh, which is $7.68 and 16.8 kg.
 test "a small saving's payback isn't thrown off by rounding" {
   tab = open_tab("/")
-  tab.click("Suggest")
-  tab.click("Put all the money back")
+  suggest(tab, "Put all the money back")
   tab.click("Add a quote: Use less")
   tab.type("Name", "Lamp")
   tab.type("Price per unit", "96")
@@ -96,8 +95,7 @@ test "a small saving's payback isn't thrown off by rounding" {
 // Saves three heat pumps and a boiler both ways round, and leaves the boiler first.
 fn open_with_both_orders() -> BrowserTab {
   tab = open_tab("/")
-  tab.click("Suggest")
-  tab.click("Put all the money back")
+  suggest(tab, "Put all the money back")
   tab.click("Add a quote: Switch fuels")
   tab.type("Name", "Electric boiler")
   tab.type("Price per unit", "5000")
@@ -159,8 +157,7 @@ test "a plan that's cut back is paid for in its own order" {
 
 test "a suggestion keeps the order that's shown" {
   tab = open_with_both_orders()
-  tab.click("Suggest")
-  tab.click("Cut the most carbon")
+  suggest(tab, "Cut the most carbon")
   expect tab.texts(css(".stage-switch_fuel h4"))
     == ["Electric boiler", "Heat pumps", "Electric water heater", "Electric cars"]
   expect units_bought(tab) == [4, 10, 6, 0, 2, 1, 0, 40]
@@ -211,4 +208,13 @@ test "a plan that bought two quotes is cut back for as long as they share a job"
   move_to(tab, "Foam", "A job of its own")
   expect saving_jobs(tab).last() == "Foam" and tab.value("Money for Foam") == "0"
   expect compared(tab)[3] == whole
+}
+
+test "a plan is saved with the sum that was typed just before" {
+  tab = open_tab("/")
+  tab.type("Money for Insulation", "7000")
+  save_plan_as(tab, "Thin")
+  purchases = "Insulation ×1, Smart controls ×5, LED lighting ×3, Heat pumps ×3, Solar panels ×30"
+  expect compared(tab)[3]
+    == "Thin | {purchases} | 33.60 t | 12.90 t short | $35,384 | $89,950 | 12.1 years"
 }

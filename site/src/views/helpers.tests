@@ -54,6 +54,28 @@ pub fn saving_jobs(tab: BrowserTab) -> List<Text> {
   })
 }
 
+pub fn add_rival(tab: BrowserTab, to: Str, name: Str, price: Str, room: Str, others: [(Str, Str)]) {
+  tab.click("Add a rival: {to}")
+  tab.type("Name", name)
+  tab.type("Price per unit", price)
+  tab.type("Room for", room)
+  for (field, text) in others { tab.type(field, text) }
+  tab.click("Save quote")
+}
+
+// The example, with a rival to its heat pumps that's chosen once the solar panels' money is free.
+pub fn open_with_ground_source() -> BrowserTab {
+  tab = open_tab("/")
+  add_rival(tab, "Heat pumps", "Ground source", "30000", "2", [
+    ("Upkeep per unit", "200"),
+    ("One unit replaces up to", "4500"),
+    ("And for that it draws", "27000"),
+  ])
+  enter(tab, "Money for Solar panels", "0")
+  tab.click("Choose Ground source")
+  tab
+}
+
 pub fn move_to(tab: BrowserTab, name: Str, job: Str) {
   tab.click("Edit {name}")
   tab.type("Same job as", job)
@@ -63,6 +85,16 @@ pub fn move_to(tab: BrowserTab, name: Str, job: Str) {
 pub fn remove_quote(tab: BrowserTab, name: Str) {
   tab.click("Edit {name}")
   tab.click("Remove quote")
+}
+
+pub fn change_unit(tab: BrowserTab, fuel: Str, unit: Str) {
+  tab.type("{fuel} unit", unit)
+  tab.click("Change unit")
+}
+
+pub fn suggest(tab: BrowserTab, aim: Str) {
+  tab.click("Suggest")
+  tab.click(aim)
 }
 
 pub fn save_plan_as(tab: BrowserTab, name: Str) {

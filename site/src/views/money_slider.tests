@@ -3,7 +3,8 @@ import test_tabs { BrowserTab, css, role }
 import ../rules/amounts { Money }
 import ../rules/example { example_project }
 import ./helpers {
-  notices, open_phone, store_project, stored_project, stored_text, totals, units_bought,
+  notices, open_phone, saving_jobs, store_project, stored_project, stored_text, totals,
+  units_bought,
 }
 
 with test_tabs
@@ -295,4 +296,15 @@ test "a budget that's refused out of sight doesn't pull the page from under a pr
   press_or_drag(tab, solar, 0.01, 0.0, each(false, true))
   expect (tab.bounding_box(solar).y - place).abs() < 1.0 and tab.count(css(".field-error")) == 1
   expect money(tab, "Solar panels") == ["0", "0"]
+}
+
+test "a finger that reorders leaves a budget waiting, which then cuts back by the new order" {
+  tab = open_phone()
+  tab.type("Budget", "30250")
+  rise = tab.bounding_box("Move Smart controls").y - tab.bounding_box("Move LED lighting").y
+  _ = swipe(tab, "Move LED lighting", 0.5, [(0.0, -20.0), (0.0, rise / 2.0), (0.0, rise - 20.0)])
+  expect saving_jobs(tab) == ["Insulation", "LED lighting", "Smart controls"]
+  expect tab.is_focused("Budget") and stored_project(tab).plan.budget == 120_000
+  tab.press("enter")
+  expect units_bought(tab) == [4, 0, 0, 0, 0, 0, 0]
 }

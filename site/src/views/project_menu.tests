@@ -1,5 +1,8 @@
 import test_tabs { css, open_tab, role }
-import ./helpers { enter, headline, open_file, save_to_file, store_text, units_bought }
+import ./helpers {
+  enter, headline, open_file, open_with_ground_source, save_to_file, store_text, totals,
+  units_bought,
+}
 
 with test_tabs
 
@@ -87,6 +90,17 @@ test "what the first version saved still opens, with each plan in the order that
   tab.click("Compare")
   expect tab.texts(css(".cut b")) == ["-36.30 t", "32.76 t", "31.92 t", "7.80 t", "-36.30 t"]
   expect save_to_file(tab) == first_version
+}
+
+// Its chosen rival has a `job_id`, and the quote that this displaced has a `job`.
+const chosen_rival: [u8] = embed "golden/chosen_rival.json"
+
+test "a project with a chosen rival is saved byte for byte as it always was, and opens the same" {
+  saved = save_to_file(open_with_ground_source())
+  expect saved.size == 2112 and saved == chosen_rival
+  home = open_tab("/", browser: "home")
+  open_file(home, saved)
+  expect totals(home) == "39.88 t, $33,273, $97,450" and save_to_file(home) == chosen_rival
 }
 
 test "the page says so if what the browser kept can't be read" {

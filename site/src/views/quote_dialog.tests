@@ -257,6 +257,18 @@ test "if two tabs edit one quote, both versions are kept" {
   expect first.is_visible("Another tab changed this quote, so yours was added as a new one.")
 }
 
+test "of two tabs' new prices for one quote, the later is a new quote that keeps no units" {
+  (first, second) = (open_tab("/"), open_tab("/"))
+  for tab in [first, second] { tab.click("Edit Insulation") }
+  enter(first, "Price per unit", "7100")
+  expect notices(first) == ["“Insulation” keeps 4 units, which now cost $28,400."]
+  enter(second, "Price per unit", "7200")
+  expect notices(second) == ["Another tab changed this quote, so yours was added as a new one."]
+  expect second.texts(css(".stage-use_less :is(h4, .buys)"))[6..]
+    == ["Insulation", "0 of 4 at $7,200"]
+  expect totals(second) == "41.62 t, $32,710, $111,350"
+}
+
 test "an edit keeps the money that another tab has slid meanwhile" {
   (first, second) = (open_tab("/"), open_tab("/"))
   first.click("Edit Insulation")

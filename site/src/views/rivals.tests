@@ -1,7 +1,7 @@
 import test_tabs { BrowserTab, css, open_tab, role }
 import ../rules/samples { rival_project }
 import ./helpers {
-  enter, open_file, open_with_rivals, save_to_file, saving_jobs, store_project, totals,
+  add_rival, enter, open_file, open_with_rivals, save_to_file, saving_jobs, store_project, totals,
   units_bought,
 }
 
@@ -9,15 +9,6 @@ with test_tabs
 
 fn beside(tab: BrowserTab, name: Str) -> Text {
   tab.texts(css(".rival:has([aria-label='Choose {name}']) :is(p, dd)")).join("; ")
-}
-
-fn add_rival(tab: BrowserTab, to: Str, name: Str, price: Str, room: Str, others: [(Str, Str)]) {
-  tab.click("Add a rival: {to}")
-  tab.type("Name", name)
-  tab.type("Price per unit", price)
-  tab.type("Room for", room)
-  for (field, text) in others { tab.type(field, text) }
-  tab.click("Save quote")
 }
 
 test "each rival shows what choosing it would give, after a reload and from a file too" {

@@ -64,6 +64,14 @@ test "nothing is said of an entry that has been mended, overtaken or removed wit
   expect notices(tab).is_empty()
 }
 
+test "a refused entry outlasts a change to its value, unless it's a measure's sum" {
+  (first, second) = (open_tab("/"), open_tab("/"))
+  (field, shown, errors) = each(("Budget", "lots", 1), ("Money for Insulation", "14000", 0))
+  enter(first, field, "lots")
+  enter(second, field, "14000")
+  expect first.value(field) == shown and first.count(css(".field-error")) == errors
+}
+
 test "the page asks before it's left with an entry that isn't saved, refused or not" {
   tab = open_tab("/")
   tab.type(each("Budget", "Money for Insulation"), "15k")

@@ -1,5 +1,8 @@
 import test_tabs { BrowserTab, css, open_tab, role }
-import ./helpers { enter, headline, open_energy, stored_text, units_bought }
+import ./helpers {
+  change_unit, enter, headline, open_energy, open_with_ground_source, stored_text, totals,
+  units_bought,
+}
 
 with test_tabs
 
@@ -141,4 +144,21 @@ test "the page asks before it's left with a factor typed in the form" {
   tab.type("New factor", "2")
   tab.reload()
   expect tab.browser_messages() == ["Leave site?"]
+}
+
+test "a chosen rival and the quote that it displaced are both converted" {
+  tab = open_with_ground_source()
+  expect units_bought(tab)[3] == 2 and totals(tab) == "39.88 t, $33,273, $97,450"
+  tab.click("Energy")
+  change_unit(tab, "Natural gas", "kWh")
+  tab.click(role(:tab, "Plan"))
+  expect units_bought(tab)[3] == 2 and totals(tab) == "39.88 t, $33,273, $97,450"
+  for (name, replaces) in [("Ground source", "131882"), ("Heat pumps", "65941")] {
+    tab.click("Edit {name}")
+    expect tab.value("One unit replaces up to") == replaces
+    tab.click("Cancel")
+  }
+
+  tab.click("Choose Heat pumps")
+  expect units_bought(tab)[3] == 4 and totals(tab) == "35.74 t, $35,368, $101,450"
 }
