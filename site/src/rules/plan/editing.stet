@@ -1,0 +1,188 @@
+// Adding a quote, changing one, giving it a new price, and moving it to another job.
+part of plan
+
+// Changes the chosen quote that has this id, which keeps its money, up to the cost of all its
+// units. If there's none, this adds a job with no money yet, which may be given an id of its own.
+pub fn Plan.put_quote(edit self, id: Int, quote: Quote, job_id: Int? = none) {
+  proved require job_id != id and @rivals.all(rival => rival.id != id)
+  proved require match @position_of(id) {
+    some(at) =>
+      @rivals.all(it => it.job != @measures[at].job() or it.quote.stage() == quote.stage())
+    none => @measures.all(measure => measure.job() != (job_id else id))
+  }
+
+  claim @budget == old @budget and keeps_others(@measures, old @measures, id)
+  claim @rivals == old @rivals
+  spec had = (old @measures).first_where(measure => measure.id == id)?.money else 0
+  claim any measure in @measures {
+    measure.id == id and measure.quote == quote and measure.money == min(had, quote.full_cost())
+  }
+
+  claim total_money(@measures) == total_money(old @measures) - had + min(had, quote.full_cost())
+
+  // A new quote comes last in its stage, and one that stays in its stage keeps its place.
+  claim if old @position_of(id) is none {
+    @measures.has(Measure { id, quote, job_id }) and is_placed(@measures, id, none)
+  }
+
+  claim every at, measure in old @measures {
+    if measure.id == id and measure.quote.stage() == quote.stage() {
+      @measures[at].id == id and has_same_places(self, old self)
+    }
+  }
+
+  if @position_of(id) is some(at) {
+    money = min(@measures[at].money, quote.full_cost())
+    @measures[at] = Measure { ..@measures[at], quote, money }
+  } else {
+    @measures.push(Measure { id, quote, job_id })
+  }
+
+  prove keeps_others(@measures, old @measures, id)
+  spec unsorted = @measures
+  sort_by_stage(edit @measures)
+  proof sorting_keeps_others(@measures, unsorted, old @measures, id)
+  prove if old @position_of(id) is none { is_placed(@measures, id, none) } by {
+    sorting_keeps_place(@measures, unsorted, id, none)
+  }
+}
+
+// Adds a rival, or if there's no such job, a job at the end of its stage.
+pub fn Plan.add(edit self, offer: Offer) {
+  proved require @position_of(offer.id) is none and @rivals.all(rival => rival.id != offer.id)
+  proved require @measures.all(
+    it => it.job() != offer.job or it.quote.stage() == offer.quote.stage()
+  )
+  claim has_taken(self, old self, offer) and keeps_others(@measures, old @measures, offer.id)
+  claim if has_job(old @measures, offer.job, offer.quote.stage()) {
+    @measures == old @measures and @rivals == old @rivals + [offer]
+  } else {
+    @rivals == old @rivals
+      and @measures.has(offer.as_chosen())
+      and is_placed(@measures, offer.id, none)
+  }
+
+  if has_job(@measures, offer.job, offer.quote.stage()) {
+    @rivals.push(offer)
+  } else {
+    @put_quote(offer.id, offer.quote, job_id: offer.as_chosen().job_id)
+  }
+}
+
+// Changes a quote where it is, whether it's chosen or a rival.
+pub fn Plan.change_quote(edit self, offer: Offer, quote: Quote) {
+  proved require @holds(offer)
+  proved require quote.stage() == offer.quote.stage()
+    or @rivals.all(rival => rival.job != offer.job)
+  claim has_taken(self, old self, Offer { ..offer, quote })
+  claim every was in old @measures {
+    was.id != offer.id
+      or @measures.has(Measure { ..was, quote, money: min(was.money, quote.full_cost()) })
+  }
+
+  claim if (old @rivals).has(offer) { @measures == old @measures }
+
+  if @rivals.find(offer) is some(at) {
+    @rivals[at].quote = quote
+  } else {
+    @put_quote(offer.id, quote)
+  }
+}
+
+// Changes a chosen quote, and gives it just the money for the units that it had, as far as its room
+// and the money in reach allow.
+pub fn Plan.reprice(edit self, was: Measure, quote: Quote) {
+  proved require @measures.has(was)
+  proved require quote.stage() == was.quote.stage() or @rivals.all(rival => rival.job != was.job())
+  claim is_repriced(self, old self, was, quote)
+  claim buys_no_more(self, old self)
+  claim every offer: Offer {
+    @holds(offer)
+      == if offer.id == was.id {
+        offer == Offer { ..was.offer(), quote }
+      } else {
+        (old self).holds(offer)
+      }
+  }
+
+  @put_quote(was.id, quote)
+  at = @position_of(was.id) else panic("a changed quote is still chosen")
+  spec edited = self
+  @slide_units(at, min(was.units(), quote.max_units))
+  proof sliding_keeps_offers(self, edited)
+}
+
+// A quote leaves its job, and its money with it, as if it were removed and then added to another.
+pub fn Plan.move_quote(edit self, offer: Offer) {
+  proved require @measures.all(
+    it => it.job() != offer.job or (it.id != offer.id and it.quote.stage() == offer.quote.stage())
+  )
+  claim has_taken(self, old self, offer)
+  claim every measure in @measures {
+    measure.money == 0 or (measure.id != offer.id and (old @measures).has(measure))
+  }
+
+  claim if has_job(old @measures, offer.job, offer.quote.stage()) {
+    @rivals.has(offer)
+  } else {
+    @measures.has(offer.as_chosen()) and is_placed(@measures, offer.id, none)
+  }
+
+  @remove(offer.id)
+  prove every measure in @measures { (old self).holds(measure.offer()) }
+  prove every rival in @rivals { @holds(rival) }
+  prove every measure in @measures { has_job(old @measures, measure.job(), measure.quote.stage()) }
+  @add(offer)
+}
+
+// Sets how much fuel each unit of a switch replaces.
+pub fn Plan.set_capacity(edit self, at: Size, replaces: Capacity) {
+  require at < @measures.size
+
+  if edit @measures[at].quote.effect is :switch_fuel(switch) { switch.replaces = replaces }
+}
+
+pub fn Plan.set_rival_capacity(edit self, at: Size, replaces: Capacity) {
+  require at < @rivals.size
+
+  if edit @rivals[at].quote.effect is :switch_fuel(switch) { switch.replaces = replaces }
+}
+
+// The rest of this file is what the claims above are stated in.
+
+// The plan has this quote in place of any with its id. It has gained and lost no other, and the
+// other chosen quotes are still chosen, with their money.
+pub spec fn has_taken(now: Plan, was: Plan, offer: Offer) -> Bool {
+  now.budget == was.budget
+    and now.holds(offer)
+    and (every measure in was.measures { measure.id == offer.id or now.measures.has(measure) })
+    and every other: Offer {
+      now.holds(other) == if other.id == offer.id { other == offer } else { was.holds(other) }
+    }
+}
+
+// The measure has this quote, and just the money for the units that it had, as far as its room and
+// the budget allow. The others lose only leftovers, and only once nothing is unassigned.
+pub spec fn is_repriced(now: Plan, was: Plan, had: Measure, quote: Quote) -> Bool {
+  now.budget == was.budget
+    and now.rivals == was.rivals
+    and (quote.stage() != had.quote.stage() or has_same_places(now, was))
+    and (any at, measure in now.measures {
+      has_same_quote(measure, Measure { ..had, quote, money: 0 })
+        and buys_up_to(now, at, min(had.units(), quote.max_units))
+        and total_money(now.measures)
+          == min(was.budget, total_money(was.measures) - had.money + measure.money)
+    })
+    and every other in was.measures {
+      other.id == had.id
+        or any it in now.measures { buys_the_same(it, other) and it.money <= other.money }
+    }
+}
+
+pub spec fn buys_no_more(now: Plan, was: Plan) -> Bool {
+  every measure in now.measures {
+    measure.units() == 0 or any had in was.measures {
+      had.job() == measure.job() and measure.units() <= had.units()
+    }
+  }
+}
