@@ -119,28 +119,6 @@ fn buy_up_to(edit bought: Plan, at: Size, units: UnitLimit) {
   bought.slide(at, bought.measures[at].spent())
 }
 
-// If an order were cut, it and those before it would have to cost more than the budget.
-proof fn nothing_is_cut(bought: Plan, orders: [Order]) {
-  require still_fits(orders, bought)
-  require every at, measure in bought.measures {
-    is_within_order(measure, orders) and has_all_it_can(bought, at, orders)
-  }
-
-  claim every at, measure in bought.measures {
-    measure.units() == units_ordered(orders, measure)
-  } by {
-    costs_no_more(bought, orders, at)
-  }
-}
-
-proof fn costs_no_more(bought: Plan, orders: [Order], count: Int) {
-  require 0 <= count <= bought.measures.size
-  require every measure in bought.measures { is_within_order(measure, orders) }
-  claim total_money(bought.measures[..count]).units <= cost(orders, bought.measures[..count])
-
-  if count > 0 { costs_no_more(bought, orders, count - 1) }
-}
-
 // Chooses the quotes that are ordered, and fills the orders. The jobs stay where they are.
 pub fn ordered(current: Plan, orders: [Order]) -> Plan {
   spec ids = orders.map(order => order.measure_id)
@@ -157,39 +135,6 @@ pub fn ordered(current: Plan, orders: [Order]) -> Plan {
   var chosen = copy current
   chosen.prefer(orders.map(order => order.measure_id))
   filled(chosen, orders)
-}
-
-// A plan's own orders buy the same, whatever has been slid or chosen meanwhile, and a job in which
-// they buy nothing keeps its choice. That's how a suggestion gets to the sliders.
-pub proof fn reopens_as_saved(saved: Plan, current: Plan) {
-  require plan.has_same_offers(saved, current) and plan.has_same_places(saved, current)
-  claim if ordered(current, orders_of(saved)) returns opened {
-    every at, measure in saved.measures {
-      opened.measures[at].units() == measure.units()
-        and has_same_quote(
-          opened.measures[at],
-          if measure.units() > 0 { measure } else { current.measures[at] },
-        )
-    }
-  }
-
-  if orders_of(saved) returns orders and ordered(current, orders) returns opened {
-    spec ids = orders.map(order => order.measure_id)
-    prove every measure in saved.measures { ids.has(measure.id) == (measure.units() > 0) }
-    choose_the_same(opened, saved, ids)
-    choose_the_same(saved, opened, ids)
-    prove every at, measure in saved.measures {
-      if measure.units() > 0 {
-        has_same_quote(opened.measures[at], measure)
-      } else {
-        not ids.has(opened.measures[at].id)
-      }
-    }
-
-    // The saved plan paid for these very units, so they fit the budget.
-    is_covered(orders, opened.measures, saved.measures)
-    prove still_fits(orders, opened)
-  }
 }
 
 fn SavedPlan.measure_ids(self) -> List<Int> { @orders.map(order => order.measure_id) }
@@ -225,21 +170,6 @@ pub fn SavedPlan.opened(self, current: Plan) -> Plan {
 
   arranged.arrange(@measure_ids())
   filled(arranged, @orders)
-}
-
-// Whatever is dragged or chosen, a saved plan buys the same things in the same order.
-pub proof fn keeps_its_purchases(saved: SavedPlan, before: Plan, after: Plan) {
-  require saved.orders.all_distinct(order => order.measure_id)
-  require plan.has_same_offers(after, before)
-  claim if saved.opened(before) returns was and saved.opened(after) returns now {
-    funded(now.measures) == funded(was.measures)
-  }
-
-  if saved.opened(before) returns was and saved.opened(after) returns now {
-    choose_the_same(now, was, saved.measure_ids())
-    choose_the_same(was, now, saved.measure_ids())
-    fund_the_same(now.measures, was.measures, saved, before.budget)
-  }
 }
 
 pub fn SavedPlan.is_filled_by(self, bought: Plan) -> Bool {

@@ -213,36 +213,6 @@ pub fn run(office: Office, plan: Plan) -> Outcome {
   outcome
 }
 
-proof fn electricity_is_part_of_the_whole(office: Office, uses: [Use]) {
-  claim carbon(office, :electricity, uses.sum(electric_part))
-    <= uses.sum(use => carbon(office, use.fuel, use.amount))
-
-  if uses.size > 0 {
-    electricity_is_part_of_the_whole(office, uses[..uses.size - 1])
-  }
-}
-
-pub spec fn funded_steps(steps: [Step]) -> [Step] { steps.filter(step => step.measure.money > 0) }
-
-pub spec fn has_same_effect(a: Outcome, b: Outcome) -> Bool {
-  a.left == b.left
-    and a.drawn == b.drawn
-    and a.supplied == b.supplied
-    and funded_steps(a.steps) == funded_steps(b.steps)
-}
-
-// Where the measures that have no money stand makes no difference.
-pub proof fn ignores_unfunded(office: Office, a: Plan, b: Plan) {
-  require office.uses.all_distinct(use => use.id) and funded(a.measures) == funded(b.measures)
-  claim if run(office, a) returns of_a and run(office, b) returns of_b {
-    has_same_effect(of_a, of_b)
-  }
-
-  if run(office, a) returns of_a and run(office, b) returns of_b {
-    take_the_same_steps(of_a.steps, of_b.steps, office)
-  }
-}
-
 // What a measure would cut if it were the only one, which is what a supplier would promise.
 pub fn cut_alone(office: Office, measure: Measure) -> Carbon {
   claim any step: Step {

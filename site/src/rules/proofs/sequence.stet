@@ -1,5 +1,26 @@
-// The steps that show that a measure with no money does nothing, wherever it stands.
+// The lemmas about a run of the measures, such as that one with no money does nothing.
 part of sequence
+
+// Where the measures that have no money stand makes no difference.
+pub proof fn ignores_unfunded(office: Office, a: Plan, b: Plan) {
+  require office.uses.all_distinct(use => use.id) and funded(a.measures) == funded(b.measures)
+  claim if run(office, a) returns of_a and run(office, b) returns of_b {
+    has_same_effect(of_a, of_b)
+  }
+
+  if run(office, a) returns of_a and run(office, b) returns of_b {
+    take_the_same_steps(of_a.steps, of_b.steps, office)
+  }
+}
+
+pub spec fn funded_steps(steps: [Step]) -> [Step] { steps.filter(step => step.measure.money > 0) }
+
+pub spec fn has_same_effect(a: Outcome, b: Outcome) -> Bool {
+  a.left == b.left
+    and a.drawn == b.drawn
+    and a.supplied == b.supplied
+    and funded_steps(a.steps) == funded_steps(b.steps)
+}
 
 spec fn all_act_as_quoted(steps: [Step], office: Office) -> Bool {
   (every step in steps { has_quoted_use(step, office.uses) })
@@ -49,5 +70,14 @@ proof fn take_the_same_steps(a: [Step], b: [Step], office: Office) {
     take_the_same_steps(a[..a.size - 1], b[..b.size - 1], office)
     prove of_a.measure == of_b.measure
     have_the_same_size(of_a, of_b, left_for_last(a, office))
+  }
+}
+
+proof fn electricity_is_part_of_the_whole(office: Office, uses: [Use]) {
+  claim carbon(office, :electricity, uses.sum(electric_part))
+    <= uses.sum(use => carbon(office, use.fuel, use.amount))
+
+  if uses.size > 0 {
+    electricity_is_part_of_the_whole(office, uses[..uses.size - 1])
   }
 }
