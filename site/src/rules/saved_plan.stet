@@ -84,7 +84,7 @@ pub fn filled(current: Plan, orders: [Order]) -> Plan {
 
     order = orders.first_where(it => it.measure_id == measure.id) else continue
     spec earlier = bought.measures
-    buy_up_to(edit bought, at, order.units)
+    bought.slide_units(at, order.units)
 
     // The earlier measures are as they were, and the later ones hold none of the money.
     prove every i in 0..=at { bought.measures[..i] == earlier[..i] }
@@ -102,21 +102,6 @@ pub fn filled(current: Plan, orders: [Order]) -> Plan {
 
   proof plan.sliding_keeps_offers(bought, current)
   bought
-}
-
-// Buys this many units of one measure, or as many as are in reach.
-fn buy_up_to(edit bought: Plan, at: Size, units: UnitLimit) {
-  require at < bought.measures.size
-  proved require every measure in bought.measures { measure.money == measure.spent() }
-  claim has_same_terms(bought, old bought)
-  claim every i, other in old bought.measures { i == at or bought.measures[i] == other }
-  claim bought.measures[at].money == bought.measures[at].spent()
-  claim bought.measures[at].units() <= units
-  claim bought.measures[at].units() == min(units, bought.measures[at].quote.max_units)
-    or total_money(bought.measures) + bought.measures[at].quote.price > bought.budget
-
-  bought.slide(at, bought.measures[at].quote.price * units)
-  bought.slide(at, bought.measures[at].spent())
 }
 
 // Chooses the quotes that are ordered, and fills the orders. The jobs stay where they are.

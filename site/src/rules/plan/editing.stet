@@ -108,7 +108,7 @@ pub fn Plan.reprice(edit self, was: Measure, quote: Quote) {
   @put_quote(was.id, quote)
   at = @position_of(was.id) else panic("a changed quote is still chosen")
   spec edited = self
-  @slide_units(at, min(was.units(), quote.max_units))
+  @slide_units(at, was.units())
   proof sliding_keeps_offers(self, edited)
 }
 

@@ -56,10 +56,11 @@ pub fn Plan.slide(edit self, at: Size, wanted: Money) {
   @measures[at].money = money
 }
 
-// Takes the money for these units, or for as many whole ones as are in reach.
-fn Plan.slide_units(edit self, at: Size, units: Int) {
-  require at < @measures.size and 0 <= units <= @measures[at].quote.max_units
-  claim has_same_terms(self, old self) and buys_up_to(self, at, units)
+// Gives a measure just the money for these units, or for as many whole ones as are in reach.
+pub fn Plan.slide_units(edit self, at: Size, units: Int) {
+  require at < @measures.size and units >= 0
+  claim has_same_terms(self, old self)
+  claim buys_up_to(self, at, min(units, @measures[at].quote.max_units))
   claim every i, other in old @measures { i == at or buys_the_same(@measures[i], other) }
   claim every i, other in old @measures { i == at or @measures[i].money <= other.money }
   claim total_money(@measures)
