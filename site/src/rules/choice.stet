@@ -19,7 +19,7 @@ pub data Prospect {
 // The plan has chosen this rival, and the page would show these figures for it.
 pub spec fn is_met(shown: Prospect, site: Office, chosen: Plan) -> Bool {
   (any measure in chosen.measures {
-    measure.offer() == shown.rival and measure.units() == shown.units
+    measure.offer == shown.rival and measure.units() == shown.units
   })
     and shown.spent == chosen.spent()
     and every target_cut: Percent {

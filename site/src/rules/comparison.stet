@@ -62,7 +62,7 @@ fn row_for(current: Project, bought: Plan, saved: read SavedPlan?) -> Row {
   Row {
     saved_id: saved?.id,
     name: saved?.name else "On the sliders now",
-    purchases: funded.map(measure => "{measure.quote.name} ×{measure.units()}").join(", "),
+    purchases: funded.map(measure => "{measure.offer.quote.name} ×{measure.units()}").join(", "),
     is_cut_back: saved is some(it) and not it.is_filled_by(bought),
     cut: figures.cut(),
     gap: figures.gap(),

@@ -79,7 +79,7 @@ spec fn Conversion.suits_quote(self, quote: Quote, uses: [Use], fuel: Fuel) -> B
 }
 
 pub spec fn Conversion.suits_switches(self, pot: Plan, uses: [Use], fuel: Fuel) -> Bool {
-  (every measure in pot.measures { @suits_quote(measure.quote, uses, fuel) })
+  (every measure in pot.measures { @suits_quote(measure.offer.quote, uses, fuel) })
     and every rival in pot.rivals { @suits_quote(rival.quote, uses, fuel) }
 }
 
@@ -101,10 +101,7 @@ spec fn Conversion.gives_measure(
   uses: [Use],
   fuel: Fuel,
 ) -> Bool {
-  now.id == was.id
-    and now.job_id == was.job_id
-    and now.money == was.money
-    and @gives_quote(now.quote, was.quote, uses, fuel)
+  now.money == was.money and @gives_rival(now.offer, was.offer, uses, fuel)
 }
 
 spec fn Conversion.gives_rival(self, now: Offer, was: Offer, uses: [Use], fuel: Fuel) -> Bool {
@@ -136,7 +133,7 @@ pub fn Conversion.of_switches(self, pot: Plan, uses: [Use], fuel: Fuel) -> Plan 
 }
 
 fn Conversion.of_chosen(self, pot: Plan, uses: [Use], fuel: Fuel) -> Plan {
-  claim succeeds == every measure in pot.measures { @suits_quote(measure.quote, uses, fuel) }
+  claim succeeds == every measure in pot.measures { @suits_quote(measure.offer.quote, uses, fuel) }
   claim if succeeds {
     result.budget == pot.budget
       and result.rivals == pot.rivals
@@ -146,7 +143,7 @@ fn Conversion.of_chosen(self, pot: Plan, uses: [Use], fuel: Fuel) -> Plan {
 
   var converted = copy pot
   for at, measure in pot.measures {
-    if @capacity(measure.quote, uses, fuel) is some(replaces) {
+    if @capacity(measure.offer.quote, uses, fuel) is some(replaces) {
       converted.set_capacity(at, replaces)
     }
   }

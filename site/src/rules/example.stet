@@ -28,7 +28,7 @@ pub fn example_project() -> Project {
 
 fn divide(edit example: Project, shares: [Money]) {
   example.buy([])
-  for at, share in shares { example.slide(example.plan.measures[at].id, share) }
+  for at, share in shares { example.slide(example.plan.measures[at].offer.id, share) }
 }
 
 fn quotes(heating: Int, water: Int, cars: Int, lighting: Int) -> List<Quote> {

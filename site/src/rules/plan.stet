@@ -24,12 +24,12 @@ pub type Plan {
   // An id names one measure, so an edit or an order can't land on another.
   // allow(slow-guard): an office has a few dozen quotes at most.
   claim every later in 0..@measures.size {
-    every earlier in 0..later { @measures[earlier].id != @measures[later].id }
+    every earlier in 0..later { @measures[earlier].offer.id != @measures[later].offer.id }
   }
   // No plan buys from two quotes of one job.
   // allow(slow-guard): an office has a few dozen quotes at most.
   claim every later in 0..@measures.size {
-    every earlier in 0..later { @measures[earlier].job() != @measures[later].job() }
+    every earlier in 0..later { @measures[earlier].offer.job != @measures[later].offer.job }
   }
   // A rival has an id of its own too.
   // allow(slow-guard): an office has a few dozen quotes at most.
@@ -38,7 +38,7 @@ pub type Plan {
   }
   // allow(slow-guard): an office has a few dozen quotes at most.
   claim every rival in @rivals {
-    every measure in @measures { measure.id != rival.id }
+    every measure in @measures { measure.offer.id != rival.id }
   }
   // Every job has a chosen quote, and none mixes stages.
   // allow(slow-guard): an office has a few dozen quotes at most.
@@ -50,28 +50,24 @@ pub Plan is Json { omits_defaults = true }
 pub fn Plan.new(budget: Funds) -> Plan { Plan { budget, measures: [] } }
 
 pub fn Plan.position_of(self, id: Int) -> Size? {
-  @measures.find_where(measure => measure.id == id)
+  @measures.find_where(measure => measure.offer.id == id)
 }
 
 // Every quote: the chosen ones in their order, and then the rivals.
-pub fn Plan.offers(self) -> List<Offer> { @measures.map(measure => measure.offer()) + @rivals }
+pub fn Plan.offers(self) -> List<Offer> { @measures.map(measure => measure.offer) + @rivals }
 
 pub fn Plan.holds(self, offer: Offer) -> Bool {
-  @rivals.has(offer) or @measures.any(measure => measure.offer() == offer)
+  @rivals.has(offer) or @measures.any(measure => measure.offer == offer)
 }
 
 pub fn has_job(measures: [Measure], job: Int, stage: Stage) -> Bool {
-  measures.any(measure => measure.job() == job and measure.quote.stage() == stage)
+  measures.any(measure => measure.offer.job == job and measure.offer.quote.stage() == stage)
 }
 
 // The rest of this file is how claims compare two measures, or two plans.
 
-pub spec fn has_same_quote(a: Measure, b: Measure) -> Bool {
-  a.id == b.id and a.job_id == b.job_id and a.quote == b.quote
-}
-
 pub spec fn buys_the_same(a: Measure, b: Measure) -> Bool {
-  has_same_quote(a, b) and a.units() == b.units()
+  a.offer == b.offer and a.units() == b.units()
 }
 
 // These plans differ only in how the money is divided.
@@ -79,7 +75,7 @@ pub spec fn has_same_terms(a: Plan, b: Plan) -> Bool {
   a.budget == b.budget
     and a.rivals == b.rivals
     and a.measures.size == b.measures.size
-    and every at, measure in a.measures { has_same_quote(measure, b.measures[at]) }
+    and every at, measure in a.measures { measure.offer == b.measures[at].offer }
 }
 
 // These plans have the same quotes in the same jobs, whichever are chosen.
@@ -89,5 +85,5 @@ pub spec fn has_same_offers(a: Plan, b: Plan) -> Bool {
 
 pub spec fn has_same_places(a: Plan, b: Plan) -> Bool {
   a.measures.size == b.measures.size
-    and every at, measure in a.measures { measure.job() == b.measures[at].job() }
+    and every at, measure in a.measures { measure.offer.job == b.measures[at].offer.job }
 }

@@ -64,10 +64,10 @@ test "a removed measure's money goes back in the pot" {
 test "a new quote joins its own stage, and can't be moved out of it" {
   var plan = two_measures(0, 0)
   plan.put_quote(3, Quote { ..supply(1, 1), effect: :use_less(Saving { use_id: 0, percent: 5 }) })
-  expect plan.measures.map(measure => measure.id) == [3, 1, 2]
+  expect plan.measures.map(measure => measure.offer.id) == [3, 1, 2]
   plan.reorder(2, 3)
   plan.reorder(3, none)
-  expect plan.measures.map(measure => measure.id) == [3, 2, 1]
+  expect plan.measures.map(measure => measure.offer.id) == [3, 2, 1]
 }
 
 test "a measure goes just before another, or last, and an edit leaves it there" {
@@ -75,9 +75,11 @@ test "a measure goes just before another, or last, and an edit leaves it there" 
   plan.put_quote(3, supply(1, 1))
   plan.reorder(1, 3)
   plan.put_quote(1, supply(200, 5))
-  expect plan.measures.map(measure => measure.id) == [2, 1, 3] and shares(plan) == [140, 600, 0]
+  expect plan.measures.map(measure => measure.offer.id) == [2, 1, 3]
+    and shares(plan) == [140, 600, 0]
 
   // Another tab may have removed the measure that it was dropped on.
   plan.reorder(2, each(none, some(99)))
-  expect plan.measures.map(measure => measure.id) == [1, 3, 2] and shares(plan) == [600, 0, 140]
+  expect plan.measures.map(measure => measure.offer.id) == [1, 3, 2]
+    and shares(plan) == [600, 0, 140]
 }

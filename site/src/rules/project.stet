@@ -31,14 +31,14 @@ pub type Project {
   claim @next_id >= 1 and has_sound_ids(@office.uses, @plan.measures, @saved_plans, @next_id)
   // No money can go to a measure that has nothing to work on.
   // allow(slow-guard): an office has a few dozen quotes at most.
-  claim every measure in @plan.measures { has_use_for(@office.uses, measure.quote) }
+  claim every measure in @plan.measures { has_use_for(@office.uses, measure.offer.quote) }
   // The same goes for the rivals, since any of them may be chosen.
   // allow(slow-guard): an office has a few dozen quotes at most.
   claim every rival in @plan.rivals {
     is_free_for_quote(rival.id, @office.uses, @saved_plans, @next_id)
       and has_use_for(@office.uses, rival.quote)
   }
-  claim every measure in @plan.measures { 1 <= measure.job() < @next_id }
+  claim every measure in @plan.measures { 1 <= measure.offer.job < @next_id }
   claim every saved in @saved_plans { has_sound_orders(saved.orders, @next_id) }
   // Switches and supplies are quoted in kWh, so electricity can't have another unit.
   claim if @office.rates.get(:electricity) is some(rate) { rate.unit == :kwh }
@@ -70,7 +70,7 @@ spec fn are_apart(ids: [Int], others: [Int]) -> Bool {
 
 spec fn has_sound_ids(uses: [Use], measures: [Measure], plans: [SavedPlan], next_id: Int) -> Bool {
   (of_uses, of_measures, of_plans) =
-    (uses.map(it => it.id), measures.map(it => it.id), plans.map(it => it.id))
+    (uses.map(it => it.id), measures.map(it => it.offer.id), plans.map(it => it.id))
   are_issued(of_uses, next_id)
     and are_issued(of_measures, next_id)
     and are_issued(of_plans, next_id)
@@ -153,7 +153,7 @@ pub fn Project.change_unit(edit self, fuel: Fuel, seen: Rate, rate: Rate, conver
   claim every use in old @office.uses {
     use.fuel == fuel
       or (@office.uses.has(use) and every at, was in old @plan.measures {
-        was.quote.use_id() != use.id or @plan.measures[at] == was
+        was.offer.quote.use_id() != use.id or @plan.measures[at] == was
       })
   }
 
@@ -161,7 +161,7 @@ pub fn Project.change_unit(edit self, fuel: Fuel, seen: Rate, rate: Rate, conver
   claim @plan.budget == old @plan.budget
   claim every at, was in old @plan.measures {
     now = @plan.measures[at]
-    now.id == was.id and now.money == was.money and now.units() == was.units()
+    now.offer.id == was.offer.id and now.money == was.money and now.units() == was.units()
   }
 
   if @office.rate(fuel) != seen { fail OutOfDate {} }
@@ -193,7 +193,7 @@ pub fn Project.remove_use(edit self, seen: Use, seen_quotes: [Quote]) {
   // Nothing is lost that the person wasn't shown.
   claim every use in old @office.uses { use == seen or @office.uses.has(use) }
   claim every other in old @plan.measures {
-    seen_quotes.has(other.quote) or @plan.measures.has(other)
+    seen_quotes.has(other.offer.quote) or @plan.measures.has(other)
   }
 
   claim every other in old @plan.rivals { seen_quotes.has(other.quote) or @plan.holds(other) }
@@ -215,7 +215,7 @@ pub fn Project.add_quote(edit self, quote: Quote) -> ignorable Int {
 
 // No measure or rival is lost or changed, but for the one that the person was shown.
 spec fn keeps_unseen(now: Plan, was: Plan, seen: Offer?) -> Bool {
-  (every measure in was.measures { now.measures.has(measure) or seen == measure.offer() })
+  (every measure in was.measures { now.measures.has(measure) or seen == measure.offer })
     and every rival in was.rivals { now.holds(rival) or seen == rival }
 }
 
@@ -247,10 +247,12 @@ pub fn Project.save_quote(edit self, seen: Offer?, quote: Quote, job: Int?, seen
   // An edited quote that stays in its job keeps the id by which saved plans know it. It keeps its
   // money too, or at a new price, its units.
   claim every was in old @plan.measures {
-    if succeeds and seen == was.offer() and stays_put(was.offer(), job, old @plan.rivals) {
-      if quote.price == was.quote.price {
+    if succeeds and seen == was.offer and stays_put(was.offer, job, old @plan.rivals) {
+      if quote.price == was.offer.quote.price {
         any now in @plan.measures {
-          now.id == was.id and now.quote == quote and now.money == min(was.money, quote.full_cost())
+          now.offer.id == was.offer.id
+            and now.offer.quote == quote
+            and now.money == min(was.money, quote.full_cost())
         }
       } else {
         plan.is_repriced(@plan, old @plan, was, quote)
@@ -260,14 +262,14 @@ pub fn Project.save_quote(edit self, seen: Offer?, quote: Quote, job: Int?, seen
 
   // No other save touches the rest of the plan, even its leftovers.
   claim keeps_unseen(@plan, old @plan, seen) or any was in old @plan.measures {
-    seen == was.offer()
-      and stays_put(was.offer(), job, old @plan.rivals)
-      and quote.price != was.quote.price
+    seen == was.offer
+      and stays_put(was.offer, job, old @plan.rivals)
+      and quote.price != was.offer.quote.price
   }
 
   // Whatever is saved, it never changes what another job buys, and no job buys more than it did.
   claim every was in old @plan.measures {
-    seen == was.offer() or any now in @plan.measures { plan.buys_the_same(now, was) }
+    seen == was.offer or any now in @plan.measures { plan.buys_the_same(now, was) }
   }
 
   claim plan.buys_no_more(@plan, old @plan)
@@ -321,7 +323,7 @@ fn has_new_unit(quote: Quote, now: Office, seen: Office) -> Bool {
 pub fn Project.repriced_by(self, seen: Offer?, quote: Quote, job: Int?) -> Measure? {
   shown = try seen
   if quote.price == shown.quote.price or not stays_put(shown, job, @plan.rivals) { return none }
-  @plan.measures.first_where(measure => measure.offer() == shown)
+  @plan.measures.first_where(measure => measure.offer == shown)
 }
 
 // A quote that has no rival already has a job of its own.

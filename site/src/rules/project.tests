@@ -47,7 +47,7 @@ test "removing a use removes its quotes, and frees their money" {
   var project = example_project()
   project.apply(:remove_use(project.office.uses[0].id))
   expect project.office.uses.size == 4
-  expect project.plan.measures.map(measure => measure.quote.name)
+  expect project.plan.measures.map(measure => measure.offer.quote.name)
     == ["LED lighting", "Electric water heater", "Electric cars", "Solar panels"]
   expect project.plan.unassigned() == 87_300
 }
@@ -57,10 +57,7 @@ test "a quote for a use that has gone is refused" {
   insulation = copy project.plan.measures[0]
   project.apply(:remove_use(project.office.uses[0].id))
   expect project.save_quote(
-    insulation.offer(),
-    insulation.quote,
-    none,
-    project.office,
+    insulation.offer, insulation.offer.quote, none, project.office,
   ) fails UnknownUse {}
 }
 
@@ -90,7 +87,7 @@ test "saving under a name that's taken replaces that plan" {
   var project = example_project()
   project.saved_plans.clear()
   project.save_plan("Board’s pick")
-  project.slide(project.plan.measures[0].id, 0)
+  project.slide(project.plan.measures[0].offer.id, 0)
   project.save_plan(" board’s PICK")
   expect project.saved_plans.map(saved => saved.orders.size) == [4]
 }
@@ -370,8 +367,8 @@ type Thousands = Int where 0 <= it <= 120
 // Each drag takes the measure at one place to just before another, or else last.
 fn Project.drag(edit self, drags: [(Place, Place)]) {
   for (from, to) in drags {
-    id = @plan.measures.get(from)?.id else continue
-    @reorder(id, @plan.measures.get(to)?.id)
+    id = @plan.measures.get(from)?.offer.id else continue
+    @reorder(id, @plan.measures.get(to)?.offer.id)
   }
 }
 
@@ -424,7 +421,7 @@ test "a choice gives what was shown, costs no other job a unit, and changes no s
       == (shown.cut, shown.running_cost, shown.spent)
     expect rows[1..] == comparison.rows(before)[1..]
     expect project.plan.measures.map(it => it.units())
-      == before.plan.measures.map(it => if it.job() == shown.rival.job {
+      == before.plan.measures.map(it => if it.offer.job == shown.rival.job {
         shown.units
       } else {
         it.units()
@@ -459,18 +456,18 @@ test "a new price moves money as a plain model does, and changes no other job's 
   count = project.plan.measures.size
   if count == 0 { return }
   for (place, sum) in slides {
-    project.slide(project.plan.measures[place % count].id, Money.units(sum * 10_000))
+    project.slide(project.plan.measures[place % count].offer.id, Money.units(sum * 10_000))
   }
 
   for (place, hundreds, room) in prices {
     before = copy project
     (at, price) = (place % count, Price(Money.units(hundreds * 10_000)))
     was = before.plan.measures[at]
-    if price == was.quote.price { continue }
+    if price == was.offer.quote.price { continue }
     project.save_quote(
-      was.offer(),
-      Quote { ..was.quote, price, max_units: room },
-      was.job(),
+      was.offer,
+      Quote { ..was.offer.quote, price, max_units: room },
+      was.offer.job,
       project.office,
     )
     expect project.shares() == shares_after(before.plan, at, price, room)

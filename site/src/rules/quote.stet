@@ -46,46 +46,51 @@ pub fn Quote.use_id(self) -> Int? {
 pub fn Quote.full_cost(self) -> Money { @price * @max_units }
 
 // A quote that has been entered, whether it's chosen or a rival, and the id of the job that it's
-// for. An older quote has a lower id.
+// for. An older quote has a lower id. A job starts with the id of its first quote, and keeps that
+// whichever is chosen.
 pub data Offer is Json { key id: Int, job: Int, quote: Quote }
 
-// A job's chosen quote, and the money that has been slid to it. A job starts with the id of its
-// first quote, and keeps that whichever is chosen, so `job_id` is only there when the two differ.
-pub data Measure is Json { key id: Int, quote: Quote, money: Funds = 0, job_id: Int? = none }
+// A job's chosen quote, and the money that has been slid to it.
+pub data Measure { offer: Offer, money: Funds = 0 } where money <= offer.quote.full_cost()
+
+// A measure as it's saved. It has `job_id` only if that differs from its own id.
+pub data SavedMeasure is Json { id: Int, quote: Quote, money: Funds = 0, job_id: Int? = none }
   where money <= quote.full_cost() and job_id != id
 
-pub fn Measure.job(self) -> Int { @job_id else @id }
+pub Measure is StandIn {
+  fn stand_in(self) -> SavedMeasure {
+    Offer { id, job, quote } = @offer
+    SavedMeasure { id, quote, money: @money, job_id: if job == id { none } else { job } }
+  }
 
-pub fn Measure.offer(self) -> Offer { Offer { id: @id, job: @job(), quote: @quote } }
-
-pub fn Offer.as_chosen(self) -> Measure {
-  claim result.offer() == self and result.money == 0
-
-  Measure { id: @id, quote: @quote, job_id: if @job == @id { none } else { @job } }
+  fn from_stand_in(take saved: SavedMeasure) -> Measure? {
+    SavedMeasure { id, quote, money, job_id } = take saved
+    Measure { offer: Offer { id, job: job_id else id, quote }, money }
+  }
 }
 
 pub fn Measure.units(self) -> Int {
   // The money covers the units that are bought, and wouldn't cover another.
-  claim @quote.price * result <= @money < @quote.price * (result + 1)
-  claim 0 <= result <= @quote.max_units
+  claim @offer.quote.price * result <= @money < @offer.quote.price * (result + 1)
+  claim 0 <= result <= @offer.quote.max_units
 
-  @money.units / @quote.price.units
+  @money.units / @offer.quote.price.units
 }
 
-pub fn Measure.spent(self) -> Money { @quote.price * @units() }
+pub fn Measure.spent(self) -> Money { @offer.quote.price * @units() }
 
 // The money that's too small for another unit.
 pub fn Measure.leftover(self) -> Money {
-  claim 0 <= result < @quote.price
+  claim 0 <= result < @offer.quote.price
   claim @spent() + result == @money
 
-  Money.units(@money.units % @quote.price.units)
+  Money.units(@money.units % @offer.quote.price.units)
 }
 
 pub fn Measure.give_up_leftover(edit self, wanted: Money) {
   require wanted >= 0
   claim @money == old @money - min(wanted, old @leftover())
-  claim @id == old @id and @quote == old @quote and @units() == old @units()
+  claim @offer == old @offer and @units() == old @units()
 
   @money -= min(wanted, @leftover())
 }

@@ -1,6 +1,7 @@
 fn panels(money: Funds) -> Measure {
   effect = Effect.clean_supply(Supply { supplies: 500 })
-  Measure { id: 1, quote: Quote { name: "Panels", price: 649.99, max_units: 4, effect }, money }
+  quote = Quote { name: "Panels", price: 649.99, max_units: 4, effect }
+  Measure { offer: Offer { id: 1, job: 1, quote }, money }
 }
 
 test "money buys whole units, and the rest is left over" {

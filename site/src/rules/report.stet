@@ -155,11 +155,11 @@ spec fn bill(office: Office, fuel: Fuel, amount: Int) -> Int {
 }
 
 spec fn upkeep(step: Step) -> Int {
-  step.measure.quote.upkeep.units * step.measure.units() * 1000
+  step.measure.offer.quote.upkeep.units * step.measure.units() * 1000
 }
 
 spec fn clean_power_bill(step: Step) -> Int {
-  match step.measure.quote.effect {
+  match step.measure.offer.quote.effect {
     :clean_supply(supply) => step.supplied * supply.tariff.units
     else => 0
   }
@@ -189,7 +189,7 @@ fn exact_cost(office: Office, outcome: Outcome) -> i128 {
   var total = outcome.left.sum(use => i128(use.amount) * office.rate(use.fuel).tariff.units)
   total += i128(outcome.drawn - outcome.supplied) * office.rate(:electricity).tariff.units
   for step in outcome.steps {
-    quote = step.measure.quote
+    quote = step.measure.offer.quote
     total += i128(quote.upkeep.units) * step.measure.units() * 1000
     if quote.effect is :clean_supply(supply) { total += i128(step.supplied) * supply.tariff.units }
   }

@@ -94,7 +94,7 @@ pub fn rival_project() -> Project {
 // Each job as its chosen quote, its whole money and then its rivals.
 pub fn jobs(sample: Project) -> List<Text> {
   sample.plan.measures.map(measure => {
-    rivals = sample.plan.rivals_for(measure.job()).map(rival => ", {rival.quote.name}")
-    "{measure.quote.name} {measure.money.units / 100}{rivals.join("")}"
+    rivals = sample.plan.rivals_for(measure.offer.job).map(rival => ", {rival.quote.name}")
+    "{measure.offer.quote.name} {measure.money.units / 100}{rivals.join("")}"
   })
 }

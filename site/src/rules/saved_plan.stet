@@ -2,7 +2,7 @@
 // measures act, so that every plan is judged by the same, current, figures.
 import json { Json }
 import ./amounts { Funds, Name, UnitLimit }
-import ./plan { Plan, follows, funded, has_same_quote, has_same_terms, total_money }
+import ./plan { Plan, follows, funded, has_same_terms, total_money }
 import ./quote { Measure }
 
 part proofs/saved_plan
@@ -11,23 +11,23 @@ pub data Order is Json { measure_id: Int, units: UnitLimit }
 pub data SavedPlan is Json { key id: Int, name: Name, orders: List<Order> }
 
 pub spec fn units_ordered(orders: [Order], measure: Measure) -> Int {
-  orders.first_where(order => order.measure_id == measure.id)?.units else 0
+  orders.first_where(order => order.measure_id == measure.offer.id)?.units else 0
 }
 
 pub spec fn is_bought(order: Order, bought: Plan) -> Bool {
   any measure in bought.measures {
-    measure.id == order.measure_id and measure.units() == order.units
+    measure.offer.id == order.measure_id and measure.units() == order.units
   }
 }
 
 // What the orders for these measures come to at today's prices, in cents.
 spec fn cost(orders: [Order], measures: [Measure]) -> Int {
-  measures.sum(measure => measure.quote.price.units * units_ordered(orders, measure))
+  measures.sum(measure => measure.offer.quote.price.units * units_ordered(orders, measure))
 }
 
 spec fn still_fits(orders: [Order], current: Plan) -> Bool {
   cost(orders, current.measures) <= current.budget.units and every measure in current.measures {
-    units_ordered(orders, measure) <= measure.quote.max_units
+    units_ordered(orders, measure) <= measure.offer.quote.max_units
   }
 }
 
@@ -38,7 +38,7 @@ pub fn orders_of(current: Plan) -> List<Order> {
   claim follows(current.measures, result.map(order => order.measure_id))
 
   current.measures.filter_map(measure => Order {
-    measure_id: measure.id,
+    measure_id: measure.offer.id,
     units: try UnitLimit.of(measure.units()),
   })
 }
@@ -51,8 +51,8 @@ spec fn is_within_order(measure: Measure, orders: [Order]) -> Bool {
 // An order is cut only for lack of room, or of money once the earlier ones are paid for.
 spec fn has_all_it_can(bought: Plan, at: Int, orders: [Order]) -> Bool {
   measure = bought.measures[at]
-  measure.units() == min(units_ordered(orders, measure), measure.quote.max_units)
-    or total_money(bought.measures[..at + 1]) + measure.quote.price > bought.budget
+  measure.units() == min(units_ordered(orders, measure), measure.offer.quote.max_units)
+    or total_money(bought.measures[..at + 1]) + measure.offer.quote.price > bought.budget
 }
 
 // Returns a plan with the current budget and quotes, which fills the orders as far as those allow.
@@ -82,7 +82,7 @@ pub fn filled(current: Plan, orders: [Order]) -> Plan {
     invariant every other in bought.measures { is_within_order(other, orders) }
     invariant every i in 0..at { has_all_it_can(bought, i, orders) }
 
-    order = orders.first_where(it => it.measure_id == measure.id) else continue
+    order = orders.first_where(it => it.measure_id == measure.offer.id) else continue
     spec earlier = bought.measures
     bought.slide_units(at, order.units)
 
@@ -110,7 +110,7 @@ pub fn ordered(current: Plan, orders: [Order]) -> Plan {
   claim plan.has_same_offers(result, current) and plan.has_same_places(result, current)
   claim plan.prefers(result, ids)
   claim every at, measure in result.measures {
-    ids.has(measure.id) or has_same_quote(measure, current.measures[at])
+    ids.has(measure.offer.id) or measure.offer == current.measures[at].offer
   }
 
   claim if still_fits(orders, result) {
@@ -132,9 +132,11 @@ pub fn SavedPlan.opened(self, current: Plan) -> Plan {
 
   // A job in which it ordered nothing keeps its choice and its place.
   claim every at, other in current.measures {
-    @measure_ids().has(other.id)
-      or (any rival in current.rivals { rival.job == other.job() and @measure_ids().has(rival.id) })
-      or result.measures[at].id == other.id
+    @measure_ids().has(other.offer.id)
+      or (any rival in current.rivals {
+        rival.job == other.offer.job and @measure_ids().has(rival.id)
+      })
+      or result.measures[at].offer.id == other.offer.id
   }
 
   claim every at, measure in result.measures {
@@ -148,9 +150,9 @@ pub fn SavedPlan.opened(self, current: Plan) -> Plan {
   var arranged = copy current
   arranged.prefer(@measure_ids())
   prove every at, other in current.measures {
-    arranged.measures[at].id == other.id
-      or (current.rivals.has(arranged.measures[at].offer())
-        and @measure_ids().has(arranged.measures[at].id))
+    arranged.measures[at].offer.id == other.offer.id
+      or (current.rivals.has(arranged.measures[at].offer)
+        and @measure_ids().has(arranged.measures[at].offer.id))
   }
 
   arranged.arrange(@measure_ids())

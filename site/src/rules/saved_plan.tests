@@ -55,7 +55,7 @@ fn saving(ids: [Int]) -> SavedPlan {
   SavedPlan { id: 9, name: "Saved", orders: ids.map(id => Order { measure_id: id, units: 1 }) }
 }
 
-fn ids_in(bought: Plan) -> List<Int> { bought.measures.map(measure => measure.id) }
+fn ids_in(bought: Plan) -> List<Int> { bought.measures.map(measure => measure.offer.id) }
 
 test "a plan's measures share out the places that they hold, and the others stay put" {
   current = buying([insulation, insulation, solar, solar, solar, solar, solar].map(it => (it, 1)))

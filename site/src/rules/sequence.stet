@@ -56,8 +56,8 @@ pub fn Outcome.emissions(self, office: Office) -> Carbon {
 // A step works on the use that its quote names, and on none only if there's no such use.
 spec fn has_quoted_use(step: Step, uses: [Use]) -> Bool {
   match step.use_at {
-    some(at) => at < uses.size and uses[at].id == step.measure.quote.use_id()
-    none => every use in uses { use.id != step.measure.quote.use_id() }
+    some(at) => at < uses.size and uses[at].id == step.measure.offer.quote.use_id()
+    none => every use in uses { use.id != step.measure.offer.quote.use_id() }
   }
 }
 
@@ -68,12 +68,12 @@ spec fn has_quoted_size(step: Step, left: Int) -> Bool {
 
   Step { measure, use_at, saved, drawn, supplied } = step
   units = measure.units()
-  match measure.quote.effect {
+  match measure.offer.quote.effect {
     :clean_supply(supply) =>
       supplied == min(left, supply.supplies * units) and saved == 0 and drawn == 0
     _ if use_at is none => saved == 0 and drawn == 0 and supplied == 0
     :use_less(saving) => saved
-        == left * saving.percent.units * units / (1000 * measure.quote.max_units)
+        == left * saving.percent.units * units / (1000 * measure.offer.quote.max_units)
       and drawn == 0
       and supplied == 0
     :switch_fuel(switch) => saved == min(left, switch.replaces * units)
@@ -93,17 +93,18 @@ fn Outcome.step_for(self, measure: Measure) -> Step {
   claim if result.use_at is some(at) { at < @left.size and result.saved <= @left[at].amount }
 
   // Money that buys no whole unit does nothing.
-  claim if measure.money < measure.quote.price {
+  claim if measure.money < measure.offer.quote.price {
     result.saved == 0 and result.drawn == 0 and result.supplied == 0
   }
 
   units = measure.units()
-  match measure.quote.effect {
+  match measure.offer.quote.effect {
     :use_less(saving) => {
       at = @left.find_where(use => use.id == saving.use_id) else return Step { measure }
 
       // A percentage has one decimal place, so its units are thousandths.
-      saved = @left[at].amount * saving.percent.units * units / (1000 * measure.quote.max_units)
+      saved =
+        @left[at].amount * saving.percent.units * units / (1000 * measure.offer.quote.max_units)
       Step { measure, use_at: at, saved }
     }
     :switch_fuel(switch) => {
@@ -193,8 +194,10 @@ pub fn run(office: Office, plan: Plan) -> Outcome {
     invariant 0 <= outcome.supplied <= outcome.left.sum(electric_part) + outcome.drawn
 
     // Once clean power has been counted, no measure is left that could lower the demand.
-    invariant outcome.supplied == 0
-      or every i in done..plan.measures.size { plan.measures[i].quote.stage() == :clean_supply }
+    invariant outcome.supplied == 0 or every i in done..plan.measures.size {
+      plan.measures[i].offer.quote.stage() == :clean_supply
+    }
+
     invariant total_cut(outcome.steps, office) + emitted(outcome, office)
       == office.uses.sum(use => carbon(office, use.fuel, use.amount))
     invariant every at, use in outcome.left { use.amount == use_after(outcome.steps, office, at) }

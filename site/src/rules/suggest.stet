@@ -57,7 +57,7 @@ pub fn better_plan(site: Office, start: Plan, target_cut: Percent, aim: Aim) -> 
 fn new_choices(pot: Plan, start: Plan) -> Int {
   var count = 0
   for at, measure in pot.measures {
-    if measure.id != start.measures[at].id { count += 1 }
+    if measure.offer.id != start.measures[at].offer.id { count += 1 }
   }
 
   count
@@ -104,14 +104,14 @@ fn shaken(take pot: Plan, edit dice: random.Rng, swaps_rivals: Bool) -> Plan {
 fn buy_some(edit pot: Plan, at: Size, edit dice: random.Rng) {
   claim has_same_offers(pot, old pot) and has_same_places(pot, old pot)
 
-  room = pot.reach(at).units / pot.measures[at].quote.price.units - pot.measures[at].units()
+  room = pot.reach(at).units / pot.measures[at].offer.quote.price.units - pot.measures[at].units()
   add_units(edit pot, at, some_of(room, edit dice))
 }
 
 fn add_units(edit pot: Plan, at: Size, count: Int) {
   claim has_same_offers(pot, old pot) and has_same_places(pot, old pot)
 
-  money = pot.measures[at].spent() + pot.measures[at].quote.price * count
+  money = pot.measures[at].spent() + pot.measures[at].offer.quote.price * count
   pot.slide(at, money)
 }
 

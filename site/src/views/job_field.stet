@@ -30,13 +30,13 @@ fn is_version_of(now: Offer, was: Offer) -> Bool {
 pub view JobField(stage: Stage, edited: Offer?, edit placement: Placement) {
   live current = state.current.plan
   live jobs = @current.measures.filter(
-    measure => measure.quote.stage() == stage
-      and (edited != measure.offer() or @current.rivals.any(rival => rival.job == measure.job()))
+    measure => measure.offer.quote.stage() == stage
+      and (edited != measure.offer or @current.rivals.any(rival => rival.job == measure.offer.job))
   )
 
   // No job has the id 0. The edited quote's job isn't listed if it has no other quote.
   live selected: Int? = match @placement {
-    :joins(job, _) if @jobs.any(measure => measure.job() == job) => job
+    :joins(job, _) if @jobs.any(measure => measure.offer.job == job) => job
     :lost_job => 0
     else => none
   }
@@ -57,8 +57,8 @@ pub view JobField(stage: Stage, edited: Offer?, edit placement: Placement) {
       on.change={@placement = Placement.of(value, @current)}
     >
       if @placement is :lost_job { <option value="0" disabled>"Choose another job"</option> }
-      for measure in @jobs {
-        <option value={measure.job()}>{measure.quote.name}</option>
+      for measure in @jobs key measure.offer.id {
+        <option value={measure.offer.job}>{measure.offer.quote.name}</option>
       }
       <option value="">"A job of its own"</option>
     </select>

@@ -102,7 +102,7 @@ test "a quote whose job goes at the very moment of saving is refused, and stays 
   tab = open_tab("/")
   tab.click("Add a rival: Insulation")
   var theirs = example_project()
-  theirs.remove_quote(example_project().plan.measures[0].offer())
+  theirs.remove_quote(example_project().plan.measures[0].offer)
   store_project(tab, theirs, is_heard: false)
   enter(tab, "Name", "Wool")
   expect tab.is_visible(refusal) and tab.value("Name") == "Wool"

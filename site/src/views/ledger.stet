@@ -46,19 +46,19 @@ view Account(title: Str, fuel: Fuel, whole: Int, parts: [Part], rest: Str) {
   <div class="account">
     <p><b>{title}</b><span class="muted">{wording.energy(whole, fuel)}</span></p>
     <div class="shares" aria-hidden="true">
-      for part in @credited key part.measure.id {
+      for part in @credited key part.measure.offer.id {
         <i
-          class="stage-{part.measure.quote.stage().name}"
+          class="stage-{part.measure.offer.quote.stage().name}"
           style.width="{scale.percent(part.amount, whole)}%"
-          data-tip={part.measure.quote.name}
+          data-tip={part.measure.offer.quote.name}
         ></i>
       }
     </div>
     <ul class="legend">
-      for part in @credited key part.measure.id {
+      for part in @credited key part.measure.offer.id {
         <li>
-          <i class="swatch stage-{part.measure.quote.stage().name}"></i>
-          "{part.measure.quote.name} {wording.energy(part.amount, fuel)}"
+          <i class="swatch stage-{part.measure.offer.quote.stage().name}"></i>
+          "{part.measure.offer.quote.name} {wording.energy(part.amount, fuel)}"
         </li>
       }
       <li><i class="swatch"></i>{rest}</li>

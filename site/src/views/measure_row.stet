@@ -13,19 +13,19 @@ import ./wording
 pub view MeasureRow(stair: Stair, on.edit: Offer, on.add_rival) {
   live measure = stair.step.measure
   live plan = state.current.plan
-  live reach = if @plan.position_of(@measure.id) is some(at) { @plan.reach(at) } else { 0 }
+  live reach = if @plan.position_of(@measure.offer.id) is some(at) { @plan.reach(at) } else { 0 }
 
-  <div class="measure" data-measure={@measure.id}>
+  <div class="measure" data-measure={@measure.offer.id}>
     <div class="line">
-      <h4 id="measure-{@measure.id}" tabindex="-1">{@measure.quote.name}</h4>
+      <h4 id="measure-{@measure.offer.id}" tabindex="-1">{@measure.offer.quote.name}</h4>
       <span class="buys">
-        "{@measure.units()} of {@measure.quote.max_units} at {wording.money(@measure.quote.price)}"
+        "{@measure.units()} of {@measure.offer.quote.max_units} at {wording.money(@measure.offer.quote.price)}"
       </span>
       <button
         class="icon ghost small"
-        aria-label="Edit {@measure.quote.name}"
+        aria-label="Edit {@measure.offer.quote.name}"
         data-tip="Edit the quote"
-        on.click={on.edit(@measure.offer())}
+        on.click={on.edit(@measure.offer)}
       >
         <Icon name={icons.pencil}/>
       </button>
@@ -37,11 +37,11 @@ pub view MeasureRow(stair: Stair, on.edit: Offer, on.add_rival) {
       <MoneySlider
         measure={@measure}
         reach={@reach}
-        on.step={state.slide(@measure.id, value)}
-        on.drag={state.drag(@measure.id, value)}
+        on.step={state.slide(@measure.offer.id, value)}
+        on.drag={state.drag(@measure.offer.id, value)}
         on.release={state.end_drag()}
       />
-      <SavedField field={:money(@measure.id)}/>
+      <SavedField field={:money(@measure.offer.id)}/>
     </div>
     <Notes stair={stair} reach={@reach}/>
     <Rivals chosen={@measure} on.edit={on.edit(value)} on.add={on.add_rival()}/>
@@ -50,7 +50,7 @@ pub view MeasureRow(stair: Stair, on.edit: Offer, on.add_rival) {
 
 view Notes(stair: Stair, reach: Money) {
   live measure = stair.step.measure
-  live missing = @measure.quote.price - reach
+  live missing = @measure.offer.quote.price - reach
 
   <p class="notes">
     if @measure.leftover() > 0 {
@@ -75,7 +75,7 @@ view Notes(stair: Stair, reach: Money) {
 
 // How much of the equipment that's bought has no energy left to work on.
 fn spare_percent(step: Step) -> Int {
-  (used, per_unit) = match step.measure.quote.effect {
+  (used, per_unit) = match step.measure.offer.quote.effect {
     :use_less(_) => return 0
     :switch_fuel(switch) => (step.saved, switch.replaces)
     :clean_supply(supply) => (step.supplied, supply.supplies)

@@ -24,7 +24,8 @@ pub view Measures() {
 }
 
 view StageList(stage: Stage, on.edit: Purpose) {
-  live stairs = state.figures.stairs.filter(stair => stair.step.measure.quote.stage() == stage)
+  live stairs =
+    state.figures.stairs.filter(stair => stair.step.measure.offer.quote.stage() == stage)
 
   <section class="stage stage-{stage.name}">
     <header>
@@ -42,8 +43,8 @@ view StageList(stage: Stage, on.edit: Purpose) {
     } else {
       <Sortable
         items={@stairs}
-        id={stair => stair.step.measure.id}
-        name={stair => stair.step.measure.quote.name}
+        id={stair => stair.step.measure.offer.id}
+        name={stair => stair.step.measure.offer.quote.name}
         label={wording.stage_title(stage)}
         by_handle_only
         on.move={state.reorder(value.id, value.before)}
@@ -52,7 +53,7 @@ view StageList(stage: Stage, on.edit: Purpose) {
           <MeasureRow
             stair={stair}
             on.edit={on.edit(:change(value))}
-            on.add_rival={on.edit(:rival_of(stair.step.measure.offer()))}
+            on.add_rival={on.edit(:rival_of(stair.step.measure.offer))}
           />
         }
       </Sortable>

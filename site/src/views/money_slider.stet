@@ -25,11 +25,11 @@ pub view MoneySlider(measure: Measure, reach: Money, on.step: Money, on.drag: Mo
   var finger: Finger? = none
   var track: HTMLElement? = none
 
-  live name = measure.quote.name
-  live price = measure.quote.price
+  live name = measure.offer.quote.name
+  live price = measure.offer.quote.price
 
   // This is read after a wait, when a parameter would still have the old budget.
-  live end = min(measure.quote.full_cost(), state.current.plan.budget)
+  live end = min(measure.offer.quote.full_cost(), state.current.plan.budget)
   live one_more = measure.spent() + @price
   live one_fewer = if measure.leftover() > 0 {
     measure.spent()

@@ -23,11 +23,11 @@ view Spending(plan: Plan) {
       <b>"{wording.money(plan.unspent())} unspent"</b>
     </p>
     <div class="shares" aria-hidden="true">
-      for measure in plan.measures if measure.units() > 0 {
+      for measure in plan.measures if measure.units() > 0 key measure.offer.id {
         <i
-          class="stage-{measure.quote.stage().name}"
+          class="stage-{measure.offer.quote.stage().name}"
           style.width="{width(measure.spent())}%"
-          data-tip="{measure.quote.name}: {wording.money(measure.spent())}"
+          data-tip="{measure.offer.quote.name}: {wording.money(measure.spent())}"
         ></i>
       }
       if plan.leftovers() > 0 {

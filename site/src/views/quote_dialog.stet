@@ -119,9 +119,9 @@ pub view QuoteDialog(stage: Stage, purpose: Purpose, on.close) {
 
 fn say_what_is_kept(was: Measure) {
   if was.units() == 0 { return }
-  now = state.current.plan.measures.first_where(measure => measure.id == was.id)
+  now = state.current.plan.measures.first_where(measure => measure.offer.id == was.offer.id)
     else panic("a quote with a new price is still chosen")
-  (name, units) = (now.quote.name, now.units())
+  (name, units) = (now.offer.quote.name, now.units())
   if units == 0 {
     toasts.show("Money ran short, so “{name}” no longer buys any units.", kind: :warning)
     return
@@ -129,7 +129,7 @@ fn say_what_is_kept(was: Measure) {
 
   cost = "{if units == 1 { "costs" } else { "cost" }} {wording.money(now.money)}"
   kept = "“{name}” keeps {units.with_noun("unit", "units")}, which now {cost}."
-  missing = min(was.units(), now.quote.max_units) - units
+  missing = min(was.units(), now.offer.quote.max_units) - units
   if missing == 0 {
     toasts.show(kept)
   } else {

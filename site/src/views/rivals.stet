@@ -8,11 +8,11 @@ import ../state
 import ./wording
 
 pub view Rivals(chosen: Measure, on.edit: Offer, on.add) {
-  live rivals = choice.prospects(state.current.office, state.current.plan, chosen.job())
+  live rivals = choice.prospects(state.current.office, state.current.plan, chosen.offer.job)
 
   <div class="rivals">
     if not @rivals.is_empty() {
-      <ul aria-label="Rivals of {chosen.quote.name}">
+      <ul aria-label="Rivals of {chosen.offer.quote.name}">
         for shown in @rivals key shown.rival.id {
           <Rival shown={shown} on.edit={on.edit(shown.rival)}/>
         }
@@ -20,7 +20,7 @@ pub view Rivals(chosen: Measure, on.edit: Offer, on.add) {
     }
     <button
       class="ghost small add"
-      aria-label="Add a rival: {chosen.quote.name}"
+      aria-label="Add a rival: {chosen.offer.quote.name}"
       on.click={on.add()}
     >
       <Icon name={icons.plus}/>"Add a rival"

@@ -37,8 +37,8 @@ fn Field.setting(self) -> Setting? {
     :target => Setting.of("Target cut", state.current.target_cut, "%")
     :budget => Setting.of("Budget", plan.budget, currency)
     :money(id) => {
-      measure = try plan.measures.first_where(it => it.id == id)
-      Setting.of("Money for {measure.quote.name}", measure.money, currency)
+      measure = try plan.measures.first_where(it => it.offer.id == id)
+      Setting.of("Money for {measure.offer.quote.name}", measure.money, currency)
     }
     :use_name(id) => {
       name = (try office.uses.first_where(it => it.id == id)).name
@@ -198,8 +198,9 @@ fn save_budget(entry: Funds) {
 
 fn save_money(id: Int, entry: Funds) {
   state.slide(id, entry)
-  if state.current.plan.measures.first_where(it => it.id == id) is some(now) and now.money < entry {
-    kept = "“{now.quote.name}” has {wording.money(now.money)}"
+  if state.current.plan.measures.first_where(it => it.offer.id == id) is some(now)
+      and now.money < entry {
+    kept = "“{now.offer.quote.name}” has {wording.money(now.money)}"
     toasts.show("{kept}, which is all that its room and the budget allow.", kind: :warning)
   }
 }

@@ -21,7 +21,9 @@ pub view StepChart(figures: Report) {
       <Axis top={@top}/>
       <ol aria-label="Yearly emissions, step by step">
         <Total name="Today" level={figures.today} top={@top}/>
-        for stair in figures.stairs key stair.step.measure.id { <Drop stair={stair} top={@top}/> }
+        for stair in figures.stairs key stair.step.measure.offer.id {
+          <Drop stair={stair} top={@top}/>
+        }
         <Total name="With this plan" level={figures.remaining} top={@top}/>
       </ol>
     </div>
@@ -64,14 +66,14 @@ view Total(name: Str, level: Tons, top: Tons) {
 
 view Drop(stair: Stair, top: Tons) {
   <li
-    class="stage-{stair.step.measure.quote.stage().name}"
+    class="stage-{stair.step.measure.offer.quote.stage().name}"
     class.rises={stair.cut() < 0}
     class.idle={stair.step.measure.units() == 0}
     style.--low="{height(min(stair.from, stair.to), top)}%"
     style.--high="{height(max(stair.from, stair.to), top)}%"
     style.--peak="{height(peak(stair), top)}%"
   >
-    <span class="name">{stair.step.measure.quote.name}</span>
+    <span class="name">{stair.step.measure.offer.quote.name}</span>
     <div class="plot">
       if stair.overlap > 0 { <div class="overlap"></div> }
       <div class="bar"></div>

@@ -4,38 +4,41 @@ part of plan
 // Changes the chosen quote that has this id, which keeps its money, up to the cost of all its
 // units. If there's none, this adds a job with no money yet, which may be given an id of its own.
 pub fn Plan.put_quote(edit self, id: Int, quote: Quote, job_id: Int? = none) {
-  proved require job_id != id and @rivals.all(rival => rival.id != id)
+  proved require @rivals.all(rival => rival.id != id)
   proved require match @position_of(id) {
     some(at) =>
-      @rivals.all(it => it.job != @measures[at].job() or it.quote.stage() == quote.stage())
-    none => @measures.all(measure => measure.job() != (job_id else id))
+      @rivals.all(it => it.job != @measures[at].offer.job or it.quote.stage() == quote.stage())
+    none => @measures.all(measure => measure.offer.job != (job_id else id))
   }
 
   claim @budget == old @budget and keeps_others(@measures, old @measures, id)
   claim @rivals == old @rivals
-  spec had = (old @measures).first_where(measure => measure.id == id)?.money else 0
+  spec had = (old @measures).first_where(measure => measure.offer.id == id)?.money else 0
   claim any measure in @measures {
-    measure.id == id and measure.quote == quote and measure.money == min(had, quote.full_cost())
+    measure.offer.id == id
+      and measure.offer.quote == quote
+      and measure.money == min(had, quote.full_cost())
   }
 
   claim total_money(@measures) == total_money(old @measures) - had + min(had, quote.full_cost())
 
   // A new quote comes last in its stage, and one that stays in its stage keeps its place.
   claim if old @position_of(id) is none {
-    @measures.has(Measure { id, quote, job_id }) and is_placed(@measures, id, none)
+    @measures.has(Measure { offer: Offer { id, job: job_id else id, quote } })
+      and is_placed(@measures, id, none)
   }
 
   claim every at, measure in old @measures {
-    if measure.id == id and measure.quote.stage() == quote.stage() {
-      @measures[at].id == id and has_same_places(self, old self)
+    if measure.offer.id == id and measure.offer.quote.stage() == quote.stage() {
+      @measures[at].offer.id == id and has_same_places(self, old self)
     }
   }
 
   if @position_of(id) is some(at) {
     money = min(@measures[at].money, quote.full_cost())
-    @measures[at] = Measure { ..@measures[at], quote, money }
+    @measures[at] = Measure { offer: Offer { ..@measures[at].offer, quote }, money }
   } else {
-    @measures.push(Measure { id, quote, job_id })
+    @measures.push(Measure { offer: Offer { id, job: job_id else id, quote } })
   }
 
   prove keeps_others(@measures, old @measures, id)
@@ -51,21 +54,21 @@ pub fn Plan.put_quote(edit self, id: Int, quote: Quote, job_id: Int? = none) {
 pub fn Plan.add(edit self, offer: Offer) {
   proved require @position_of(offer.id) is none and @rivals.all(rival => rival.id != offer.id)
   proved require @measures.all(
-    it => it.job() != offer.job or it.quote.stage() == offer.quote.stage()
+    it => it.offer.job != offer.job or it.offer.quote.stage() == offer.quote.stage()
   )
   claim has_taken(self, old self, offer) and keeps_others(@measures, old @measures, offer.id)
   claim if has_job(old @measures, offer.job, offer.quote.stage()) {
     @measures == old @measures and @rivals == old @rivals + [offer]
   } else {
     @rivals == old @rivals
-      and @measures.has(offer.as_chosen())
+      and @measures.has(Measure { offer })
       and is_placed(@measures, offer.id, none)
   }
 
   if has_job(@measures, offer.job, offer.quote.stage()) {
     @rivals.push(offer)
   } else {
-    @put_quote(offer.id, offer.quote, job_id: offer.as_chosen().job_id)
+    @put_quote(offer.id, offer.quote, job_id: offer.job)
   }
 }
 
@@ -76,8 +79,10 @@ pub fn Plan.change_quote(edit self, offer: Offer, quote: Quote) {
     or @rivals.all(rival => rival.job != offer.job)
   claim has_taken(self, old self, Offer { ..offer, quote })
   claim every was in old @measures {
-    was.id != offer.id
-      or @measures.has(Measure { ..was, quote, money: min(was.money, quote.full_cost()) })
+    was.offer.id != offer.id or @measures.has(Measure {
+      offer: Offer { ..was.offer, quote },
+      money: min(was.money, quote.full_cost()),
+    })
   }
 
   claim if (old @rivals).has(offer) { @measures == old @measures }
@@ -93,20 +98,21 @@ pub fn Plan.change_quote(edit self, offer: Offer, quote: Quote) {
 // and the money in reach allow.
 pub fn Plan.reprice(edit self, was: Measure, quote: Quote) {
   proved require @measures.has(was)
-  proved require quote.stage() == was.quote.stage() or @rivals.all(rival => rival.job != was.job())
+  proved require quote.stage() == was.offer.quote.stage()
+    or @rivals.all(rival => rival.job != was.offer.job)
   claim is_repriced(self, old self, was, quote)
   claim buys_no_more(self, old self)
   claim every offer: Offer {
     @holds(offer)
-      == if offer.id == was.id {
-        offer == Offer { ..was.offer(), quote }
+      == if offer.id == was.offer.id {
+        offer == Offer { ..was.offer, quote }
       } else {
         (old self).holds(offer)
       }
   }
 
-  @put_quote(was.id, quote)
-  at = @position_of(was.id) else panic("a changed quote is still chosen")
+  @put_quote(was.offer.id, quote)
+  at = @position_of(was.offer.id) else panic("a changed quote is still chosen")
   spec edited = self
   @slide_units(at, was.units())
   proof sliding_keeps_offers(self, edited)
@@ -115,23 +121,27 @@ pub fn Plan.reprice(edit self, was: Measure, quote: Quote) {
 // A quote leaves its job, and its money with it, as if it were removed and then added to another.
 pub fn Plan.move_quote(edit self, offer: Offer) {
   proved require @measures.all(
-    it => it.job() != offer.job or (it.id != offer.id and it.quote.stage() == offer.quote.stage())
+    it => it.offer.job != offer.job
+      or (it.offer.id != offer.id and it.offer.quote.stage() == offer.quote.stage())
   )
   claim has_taken(self, old self, offer)
   claim every measure in @measures {
-    measure.money == 0 or (measure.id != offer.id and (old @measures).has(measure))
+    measure.money == 0 or (measure.offer.id != offer.id and (old @measures).has(measure))
   }
 
   claim if has_job(old @measures, offer.job, offer.quote.stage()) {
     @rivals.has(offer)
   } else {
-    @measures.has(offer.as_chosen()) and is_placed(@measures, offer.id, none)
+    @measures.has(Measure { offer }) and is_placed(@measures, offer.id, none)
   }
 
   @remove(offer.id)
-  prove every measure in @measures { (old self).holds(measure.offer()) }
+  prove every measure in @measures { (old self).holds(measure.offer) }
   prove every rival in @rivals { @holds(rival) }
-  prove every measure in @measures { has_job(old @measures, measure.job(), measure.quote.stage()) }
+  prove every measure in @measures {
+    has_job(old @measures, measure.offer.job, measure.offer.quote.stage())
+  }
+
   @add(offer)
 }
 
@@ -139,7 +149,7 @@ pub fn Plan.move_quote(edit self, offer: Offer) {
 pub fn Plan.set_capacity(edit self, at: Size, replaces: Capacity) {
   require at < @measures.size
 
-  if edit @measures[at].quote.effect is :switch_fuel(switch) { switch.replaces = replaces }
+  if edit @measures[at].offer.quote.effect is :switch_fuel(switch) { switch.replaces = replaces }
 }
 
 pub fn Plan.set_rival_capacity(edit self, at: Size, replaces: Capacity) {
@@ -155,7 +165,9 @@ pub fn Plan.set_rival_capacity(edit self, at: Size, replaces: Capacity) {
 pub spec fn has_taken(now: Plan, was: Plan, offer: Offer) -> Bool {
   now.budget == was.budget
     and now.holds(offer)
-    and (every measure in was.measures { measure.id == offer.id or now.measures.has(measure) })
+    and (every measure in was.measures {
+      measure.offer.id == offer.id or now.measures.has(measure)
+    })
     and every other: Offer {
       now.holds(other) == if other.id == offer.id { other == offer } else { was.holds(other) }
     }
@@ -166,15 +178,15 @@ pub spec fn has_taken(now: Plan, was: Plan, offer: Offer) -> Bool {
 pub spec fn is_repriced(now: Plan, was: Plan, had: Measure, quote: Quote) -> Bool {
   now.budget == was.budget
     and now.rivals == was.rivals
-    and (quote.stage() != had.quote.stage() or has_same_places(now, was))
+    and (quote.stage() != had.offer.quote.stage() or has_same_places(now, was))
     and (any at, measure in now.measures {
-      has_same_quote(measure, Measure { ..had, quote, money: 0 })
+      measure.offer == Offer { ..had.offer, quote }
         and buys_up_to(now, at, min(had.units(), quote.max_units))
         and total_money(now.measures)
           == min(was.budget, total_money(was.measures) - had.money + measure.money)
     })
     and every other in was.measures {
-      other.id == had.id
+      other.offer.id == had.offer.id
         or any it in now.measures { buys_the_same(it, other) and it.money <= other.money }
     }
 }
@@ -182,7 +194,7 @@ pub spec fn is_repriced(now: Plan, was: Plan, had: Measure, quote: Quote) -> Boo
 pub spec fn buys_no_more(now: Plan, was: Plan) -> Bool {
   every measure in now.measures {
     measure.units() == 0 or any had in was.measures {
-      had.job() == measure.job() and measure.units() <= had.units()
+      had.offer.job == measure.offer.job and measure.units() <= had.units()
     }
   }
 }

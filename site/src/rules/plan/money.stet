@@ -13,7 +13,7 @@ pub fn Plan.leftovers(self) -> Money {
 pub fn Plan.spent(self) -> Money {
   // Spending never exceeds the budget.
   claim 0 <= result <= @budget
-  claim result == @measures.sum(measure => measure.quote.price * measure.units())
+  claim result == @measures.sum(measure => measure.offer.quote.price * measure.units())
 
   @measures.sum(measure => measure.spent())
 }
@@ -29,11 +29,11 @@ pub fn Plan.unspent(self) -> Money {
 pub fn Plan.reach(self, at: Size) -> Money {
   require at < @measures.size
   spec spent_by_others = total_spent(@measures) - @measures[at].spent()
-  spec offer = @measures[at].quote
+  spec offer = @measures[at].offer.quote
   claim result == min(offer.price * offer.max_units, @budget - spent_by_others)
 
   measure = @measures[at]
-  min(measure.quote.full_cost(), measure.spent() + @unspent())
+  min(measure.offer.quote.full_cost(), measure.spent() + @unspent())
 }
 
 // Gives a measure the sum that's wanted, or as much of it as is in reach. Unassigned money goes
@@ -42,7 +42,7 @@ pub fn Plan.slide(edit self, at: Size, wanted: Money) {
   require at < @measures.size and wanted >= 0
   claim @budget == old @budget and @measures.size == old @measures.size and @rivals == old @rivals
   claim @measures[at].money == min(wanted, old @reach(at))
-  claim has_same_quote(@measures[at], old @measures[at])
+  claim @measures[at].offer == old @measures[at].offer
   claim every i, other in old @measures { i == at or buys_the_same(@measures[i], other) }
 
   // No other measure gains money, and they lose only what the unassigned money doesn't cover.
@@ -60,13 +60,13 @@ pub fn Plan.slide(edit self, at: Size, wanted: Money) {
 pub fn Plan.slide_units(edit self, at: Size, units: Int) {
   require at < @measures.size and units >= 0
   claim has_same_terms(self, old self)
-  claim buys_up_to(self, at, min(units, @measures[at].quote.max_units))
+  claim buys_up_to(self, at, min(units, @measures[at].offer.quote.max_units))
   claim every i, other in old @measures { i == at or buys_the_same(@measures[i], other) }
   claim every i, other in old @measures { i == at or @measures[i].money <= other.money }
   claim total_money(@measures)
     == min(@budget, total_money(old @measures) - old @measures[at].money + @measures[at].money)
 
-  price = @measures[at].quote.price
+  price = @measures[at].offer.quote.price
   count = min(units, @reach(at).units / price.units)
   @slide(at, price * count)
   prove @measures[at].money == price * count
@@ -83,7 +83,7 @@ pub fn Plan.set_budget(edit self, budget: Funds) {
   // Not a cent more is taken back than the budget needs, and none is moved to another measure.
   claim total_money(@measures) == min(total_money(old @measures), budget)
   claim every i, measure in old @measures {
-    has_same_quote(@measures[i], measure) and @measures[i].money <= measure.money
+    @measures[i].offer == measure.offer and @measures[i].money <= measure.money
   }
 
   // Below what's spent, each measure keeps as much of its spending as those before it leave.
@@ -123,7 +123,7 @@ fn give_up_leftovers(edit measures: List<Measure>, limit: Money) {
 
 fn give_up_units(edit measures: List<Measure>, limit: Funds) {
   claim measures.size == old measures.size
-  claim every i, measure in old measures { has_same_quote(measures[i], measure) }
+  claim every i, measure in old measures { measures[i].offer == measure.offer }
   claim total_money(measures) == min(total_money(old measures), limit)
   claim every i, measure in old measures {
     measures[i].money == min(measure.money, limit - total_money(measures[..i]))
@@ -154,5 +154,6 @@ spec fn buys_up_to(pot: Plan, at: Size, units: Int) -> Bool {
   measure = pot.measures[at]
   measure.money == measure.spent()
     and measure.units() <= units
-    and (measure.units() == units or total_spent(pot.measures) + measure.quote.price > pot.budget)
+    and (measure.units() == units
+      or total_spent(pot.measures) + measure.offer.quote.price > pot.budget)
 }

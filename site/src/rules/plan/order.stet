@@ -9,7 +9,7 @@ pub fn Plan.reorder(edit self, id: Int, before: Int?) {
 
   from = @position_of(id) else return
   moved = @measures.remove(from)
-  to = @measures.find_where(measure => measure.id == before) else @measures.size
+  to = @measures.find_where(measure => measure.offer.id == before) else @measures.size
   @measures.insert(to, moved)
   prove keeps_others(@measures, old @measures, id)
   spec unsorted = @measures
@@ -23,7 +23,7 @@ pub fn Plan.arrange(edit self, ids: [Int]) {
   claim @budget == old @budget and is_permutation(@measures, old @measures)
   claim @rivals == old @rivals and has_same_offers(self, old self)
   claim follows(@measures, ids)
-  claim every at, other in old @measures { ids.has(other.id) or @measures[at] == other }
+  claim every at, other in old @measures { ids.has(other.offer.id) or @measures[at] == other }
 
   for later in 0..@measures.size {
     invariant is_arranged_up_to(@measures, later, ids)
@@ -42,8 +42,8 @@ pub fn Plan.arrange(edit self, ids: [Int]) {
 // Both are in the list and in one stage, and the list has `second` ahead of `first`.
 fn is_out_of_order(first: Measure, second: Measure, ids: [Int]) -> Bool {
   stage_rank(first) == stage_rank(second)
-    and ids.find(first.id) is some(first_at)
-    and ids.find(second.id) is some(second_at)
+    and ids.find(first.offer.id) is some(first_at)
+    and ids.find(second.offer.id) is some(second_at)
     and second_at < first_at
 }
 
@@ -54,7 +54,7 @@ fn sort_by_stage(edit measures: List<Measure>) {
   measures.sort_by(stage_rank)
 }
 
-fn stage_rank(measure: Measure) -> Int { Int(measure.quote.stage()) }
+fn stage_rank(measure: Measure) -> Int { Int(measure.offer.quote.stage()) }
 
 // The rest of this file is what the claims above are stated in.
 
@@ -77,10 +77,10 @@ spec fn is_sorted_from(now: [Measure], unsorted: [Measure]) -> Bool {
 spec fn is_placed(measures: [Measure], id: Int, before: Int?) -> Bool {
   every at, moved in measures {
     every other_at, other in measures {
-      if moved.id == id and other_at != at and stage_rank(other) == stage_rank(moved) {
+      if moved.offer.id == id and other_at != at and stage_rank(other) == stage_rank(moved) {
         if before is none {
           other_at < at
-        } else if other.id == before {
+        } else if other.offer.id == before {
           at < other_at
             and every i in at + 1..other_at { stage_rank(measures[i]) != stage_rank(moved) }
         }
@@ -91,11 +91,11 @@ spec fn is_placed(measures: [Measure], id: Int, before: Int?) -> Bool {
 
 // Apart from the one with this id, no measure has come, gone, changed or passed another.
 spec fn keeps_others(now: [Measure], was: [Measure], id: Int) -> Bool {
-  (every measure in was { measure.id == id or now.has(measure) })
-    and (every measure in now { measure.id == id or was.has(measure) })
+  (every measure in was { measure.offer.id == id or now.has(measure) })
+    and (every measure in now { measure.offer.id == id or was.has(measure) })
     and every j, later in now {
       every i in 0..j {
-        now[i].id == id or later.id == id or appears_before(was, now[i], later)
+        now[i].offer.id == id or later.offer.id == id or appears_before(was, now[i], later)
       }
     }
 }
@@ -105,9 +105,9 @@ pub spec fn follows(measures: [Measure], ids: [Int]) -> Bool {
   every j, later in measures {
     every i in 0..j {
       if stage_rank(measures[i]) == stage_rank(later)
-          and ids.has(measures[i].id)
-          and ids.has(later.id) {
-        appears_before(ids, measures[i].id, later.id)
+          and ids.has(measures[i].offer.id)
+          and ids.has(later.offer.id) {
+        appears_before(ids, measures[i].offer.id, later.offer.id)
       }
     }
   }

@@ -27,16 +27,16 @@ fn Plan.remove_all(edit self, ids: [Int]) {
   @choose_heirs(ids)
   spec passed_on = self
   @rivals.retain(rival => not ids.has(rival.id))
-  @measures.retain(measure => not ids.has(measure.id))
-  prove every measure in passed_on.measures { ids.has(measure.id) or @measures.has(measure) }
+  @measures.retain(measure => not ids.has(measure.offer.id))
+  prove every measure in passed_on.measures { ids.has(measure.offer.id) or @measures.has(measure) }
   prove keeps_job_order(@measures, passed_on.measures)
-  prove passed_on.measures.map(it => it.job()) == (old @measures).map(it => it.job())
+  prove passed_on.measures.map(it => it.offer.job) == (old @measures).map(it => it.offer.job)
 }
 
 fn Plan.choose_heirs(edit self, leaving: [Int]) {
   claim has_same_offers(self, old self) and has_same_places(self, old self)
   claim every at, was in old @measures {
-    if leaving.has(was.id) {
+    if leaving.has(was.offer.id) {
       is_passed_on(@measures[at], @rivals, leaving)
     } else {
       @measures[at] == was
@@ -46,15 +46,17 @@ fn Plan.choose_heirs(edit self, leaving: [Int]) {
   for at in 0..@measures.size {
     invariant has_same_offers(self, old self) and has_same_places(self, old self)
     invariant every i, was in old @measures {
-      if i < at and leaving.has(was.id) {
+      if i < at and leaving.has(was.offer.id) {
         is_passed_on(@measures[i], @rivals, leaving)
       } else {
         @measures[i] == was
       }
     }
 
-    if not leaving.has(@measures[at].id) { continue }
-    if oldest_staying(@rivals, @measures[at].job(), leaving) is some(heir) { @swap_in(at, heir) }
+    if not leaving.has(@measures[at].offer.id) { continue }
+    if oldest_staying(@rivals, @measures[at].offer.job, leaving) is some(heir) {
+      @swap_in(at, heir)
+    }
   }
 }
 
@@ -88,7 +90,7 @@ pub spec fn is_left_by_use(now: Plan, was: Plan, use_id: Int) -> Bool {
 // has its oldest quote instead, with no money.
 pub spec fn closes_ranks(now: Plan, was: Plan) -> Bool {
   now.budget == was.budget
-    and (every measure in was.measures { now.measures.has(measure) == now.holds(measure.offer()) })
+    and (every measure in was.measures { now.measures.has(measure) == now.holds(measure.offer) })
     and (every measure in now.measures {
       was.measures.has(measure) or is_heir(measure, now.rivals)
     })
@@ -96,23 +98,24 @@ pub spec fn closes_ranks(now: Plan, was: Plan) -> Bool {
 }
 
 spec fn is_heir(measure: Measure, rivals: [Offer]) -> Bool {
-  measure.money == 0
-    and every rival in rivals { rival.job != measure.job() or measure.id < rival.id }
+  measure.money == 0 and every rival in rivals {
+    rival.job != measure.offer.job or measure.offer.id < rival.id
+  }
 }
 
 spec fn keeps_job_order(now: [Measure], was: [Measure]) -> Bool {
   every j, later in now {
     every i in 0..j {
-      appears_before(was.map(it => it.job()), now[i].job(), later.job())
+      appears_before(was.map(it => it.offer.job), now[i].offer.job, later.offer.job)
     }
   }
 }
 
 // If any of the job's quotes is to stay, the oldest of those is chosen, and has no money.
 spec fn is_passed_on(measure: Measure, rivals: [Offer], leaving: [Int]) -> Bool {
-  (leaving.has(measure.id) or measure.money == 0) and every rival in rivals {
-    if is_staying(rival, measure.job(), leaving) {
-      not leaving.has(measure.id) and measure.id < rival.id
+  (leaving.has(measure.offer.id) or measure.money == 0) and every rival in rivals {
+    if is_staying(rival, measure.offer.job, leaving) {
+      not leaving.has(measure.offer.id) and measure.offer.id < rival.id
     }
   }
 }

@@ -5,8 +5,8 @@ part of plan
 pub proof fn acts_in_sequence(pot: Plan, earlier: Size, later: Size) {
   require earlier < later < pot.measures.size
 
-  spec first = pot.measures[earlier].quote.effect
-  spec second = pot.measures[later].quote.effect
+  spec first = pot.measures[earlier].offer.quote.effect
+  spec second = pot.measures[later].offer.quote.effect
   claim if second is :use_less(_) { first is :use_less(_) }
   claim if first is :clean_supply(_) { second is :clean_supply(_) }
 }
@@ -32,7 +32,7 @@ proof fn sorting_keeps_others(now: [Measure], unsorted: [Measure], was: [Measure
 }
 
 proof fn sorting_keeps_place(now: [Measure], unsorted: [Measure], id: Int, before: Int?) {
-  require unsorted.all_distinct(measure => measure.id)
+  require unsorted.all_distinct(measure => measure.offer.id)
   require is_placed(unsorted, id, before) and is_sorted_from(now, unsorted)
   claim is_placed(now, id, before)
 }

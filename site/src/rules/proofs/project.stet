@@ -25,8 +25,8 @@ proof fn sound_offers_suffice(now: Plan, uses: [Use], plans: [SavedPlan], next_i
   }
 
   claim has_sound_ids(uses, now.measures, plans, next_id)
-  claim every measure in now.measures { is_sound(measure.offer(), uses, plans, next_id) }
+  claim every measure in now.measures { is_sound(measure.offer, uses, plans, next_id) }
   claim every rival in now.rivals { is_sound(rival, uses, plans, next_id) }
 
-  prove every measure in now.measures { now.holds(measure.offer()) }
+  prove every measure in now.measures { now.holds(measure.offer) }
 }

@@ -8,23 +8,21 @@ pub proof fn reopens_as_saved(saved: Plan, current: Plan) {
   claim if ordered(current, orders_of(saved)) returns opened {
     every at, measure in saved.measures {
       opened.measures[at].units() == measure.units()
-        and has_same_quote(
-          opened.measures[at],
-          if measure.units() > 0 { measure } else { current.measures[at] },
-        )
+        and opened.measures[at].offer
+          == if measure.units() > 0 { measure.offer } else { current.measures[at].offer }
     }
   }
 
   if orders_of(saved) returns orders and ordered(current, orders) returns opened {
     spec ids = orders.map(order => order.measure_id)
-    prove every measure in saved.measures { ids.has(measure.id) == (measure.units() > 0) }
+    prove every measure in saved.measures { ids.has(measure.offer.id) == (measure.units() > 0) }
     choose_the_same(opened, saved, ids)
     choose_the_same(saved, opened, ids)
     prove every at, measure in saved.measures {
       if measure.units() > 0 {
-        has_same_quote(opened.measures[at], measure)
+        opened.measures[at].offer == measure.offer
       } else {
-        not ids.has(opened.measures[at].id)
+        not ids.has(opened.measures[at].offer.id)
       }
     }
 
@@ -74,15 +72,15 @@ proof fn costs_no_more(bought: Plan, orders: [Order], count: Int) {
 spec fn is_paid_in_turn(measure: Measure, orders: [Order], left: Int) -> Bool {
   is_within_order(measure, orders)
     and measure.money.units <= left
-    and (measure.units() == min(units_ordered(orders, measure), measure.quote.max_units)
-      or measure.money.units + measure.quote.price.units > left)
+    and (measure.units() == min(units_ordered(orders, measure), measure.offer.quote.max_units)
+      or measure.money.units + measure.offer.quote.price.units > left)
 }
 
 // This is what `opened` claims, in a form that's also true of the first few measures.
 spec fn is_filling(measures: [Measure], saved: SavedPlan, budget: Funds) -> Bool {
   plan.is_in_stages(measures)
     and follows(measures, saved.measure_ids())
-    and measures.all_distinct(measure => measure.id)
+    and measures.all_distinct(measure => measure.offer.id)
     and every at, measure in measures {
       is_paid_in_turn(measure, saved.orders, budget.units - total_money(measures[..at]).units)
     }
@@ -90,14 +88,14 @@ spec fn is_filling(measures: [Measure], saved: SavedPlan, budget: Funds) -> Bool
 
 spec fn has_ordered_quotes_of(a: [Measure], b: [Measure], saved: SavedPlan) -> Bool {
   every wanted in b {
-    if saved.measure_ids().has(wanted.id) {
-      any measure in a { has_same_quote(measure, wanted) }
+    if saved.measure_ids().has(wanted.offer.id) {
+      any measure in a { measure.offer == wanted.offer }
     }
   }
 }
 
 proof fn pay_the_same(a: Measure, b: Measure, orders: [Order], left: Int) {
-  require has_same_quote(a, b)
+  require a.offer == b.offer
     and is_paid_in_turn(a, orders, left)
     and is_paid_in_turn(b, orders, left)
   claim a == b
@@ -109,14 +107,14 @@ proof fn fund_the_same(a: [Measure], b: [Measure], saved: SavedPlan, budget: Fun
   require has_ordered_quotes_of(a, b, saved) and has_ordered_quotes_of(b, a, saved)
   claim funded(a) == funded(b) and total_money(a) == total_money(b)
 
-  if a.last() is some(last) and not saved.measure_ids().has(last.id) {
+  if a.last() is some(last) and not saved.measure_ids().has(last.offer.id) {
     prove last.money == 0
     fund_the_same(a[..a.size - 1], b, saved, budget)
-  } else if b.last() is some(last) and not saved.measure_ids().has(last.id) {
+  } else if b.last() is some(last) and not saved.measure_ids().has(last.offer.id) {
     prove last.money == 0
     fund_the_same(a, b[..b.size - 1], saved, budget)
   } else if a.last() is some(of_a) and b.last() is some(of_b) {
-    prove has_same_quote(of_a, of_b)
+    prove of_a.offer == of_b.offer
     fund_the_same(a[..a.size - 1], b[..b.size - 1], saved, budget)
     pay_the_same(of_a, of_b, saved.orders, budget.units - total_money(a[..a.size - 1]).units)
   }
@@ -126,23 +124,23 @@ proof fn fund_the_same(a: [Measure], b: [Measure], saved: SavedPlan, budget: Fun
 proof fn choose_the_same(a: Plan, b: Plan, ids: [Int]) {
   require plan.has_same_offers(a, b) and plan.prefers(a, ids) and plan.prefers(b, ids)
   claim every wanted in b.measures {
-    if ids.has(wanted.id) {
-      any measure in a.measures { has_same_quote(measure, wanted) }
+    if ids.has(wanted.offer.id) {
+      any measure in a.measures { measure.offer == wanted.offer }
     }
   }
 
-  prove every measure in a.measures { a.holds(measure.offer()) and b.holds(measure.offer()) }
-  prove every measure in b.measures { b.holds(measure.offer()) and a.holds(measure.offer()) }
+  prove every measure in a.measures { a.holds(measure.offer) and b.holds(measure.offer) }
+  prove every measure in b.measures { b.holds(measure.offer) and a.holds(measure.offer) }
 
   // If one plan's choice were a rival in the other, each would have to be listed before the other.
   prove every wanted in b.measures {
-    if ids.has(wanted.id) { not a.rivals.has(wanted.offer()) }
+    if ids.has(wanted.offer.id) { not a.rivals.has(wanted.offer) }
   }
 }
 
 proof fn is_covered(orders: [Order], wanted: [Measure], paid: [Measure]) {
   require wanted.size == paid.size and every at, measure in wanted {
-    measure.quote.price.units * units_ordered(orders, measure) <= paid[at].money.units
+    measure.offer.quote.price.units * units_ordered(orders, measure) <= paid[at].money.units
   }
 
   claim cost(orders, wanted) <= total_money(paid).units
