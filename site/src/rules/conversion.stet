@@ -1,7 +1,7 @@
 // Turns a fuel's numbers from one unit into another.
 import ./amounts { Capacity, Energy, Name }
 import ./office { Fuel, Unit, Use }
-import ./plan { Plan }
+import ./plan { Plan, all_offers }
 import ./quote { Measure, Offer, Quote, Switch }
 
 type Count = Int where 1 <= it <= 1_000_000
@@ -79,8 +79,7 @@ spec fn Conversion.suits_quote(self, quote: Quote, uses: [Use], fuel: Fuel) -> B
 }
 
 pub spec fn Conversion.suits_switches(self, pot: Plan, uses: [Use], fuel: Fuel) -> Bool {
-  (every measure in pot.measures { @suits_quote(measure.offer.quote, uses, fuel) })
-    and every rival in pot.rivals { @suits_quote(rival.quote, uses, fuel) }
+  every offer in all_offers(pot) { @suits_quote(offer.quote, uses, fuel) }
 }
 
 spec fn Conversion.gives_quote(self, now: Quote, was: Quote, uses: [Use], fuel: Fuel) -> Bool {
@@ -94,17 +93,7 @@ spec fn Conversion.gives_quote(self, now: Quote, was: Quote, uses: [Use], fuel: 
   }
 }
 
-spec fn Conversion.gives_measure(
-  self,
-  now: Measure,
-  was: Measure,
-  uses: [Use],
-  fuel: Fuel,
-) -> Bool {
-  now.money == was.money and @gives_rival(now.offer, was.offer, uses, fuel)
-}
-
-spec fn Conversion.gives_rival(self, now: Offer, was: Offer, uses: [Use], fuel: Fuel) -> Bool {
+spec fn Conversion.gives_offer(self, now: Offer, was: Offer, uses: [Use], fuel: Fuel) -> Bool {
   now.id == was.id and now.job == was.job and @gives_quote(now.quote, was.quote, uses, fuel)
 }
 
@@ -113,8 +102,8 @@ pub spec fn Conversion.gives_plan(self, now: Plan, was: Plan, uses: [Use], fuel:
   now.budget == was.budget
     and now.measures.size == was.measures.size
     and now.rivals.size == was.rivals.size
-    and (every at, it in was.measures { @gives_measure(now.measures[at], it, uses, fuel) })
-    and every at, it in was.rivals { @gives_rival(now.rivals[at], it, uses, fuel) }
+    and (every at, it in was.measures { now.measures[at].money == it.money })
+    and every at, it in all_offers(was) { @gives_offer(all_offers(now)[at], it, uses, fuel) }
 }
 
 // What a switch from this fuel replaces in the new unit. It's none for any other quote.
@@ -129,42 +118,14 @@ pub fn Conversion.of_switches(self, pot: Plan, uses: [Use], fuel: Fuel) -> Plan 
   claim succeeds == @suits_switches(pot, uses, fuel)
   claim if succeeds { @gives_plan(result, pot, uses, fuel) }
 
-  @of_rivals(@of_chosen(pot, uses, fuel), uses, fuel)
-}
-
-fn Conversion.of_chosen(self, pot: Plan, uses: [Use], fuel: Fuel) -> Plan {
-  claim succeeds == every measure in pot.measures { @suits_quote(measure.offer.quote, uses, fuel) }
-  claim if succeeds {
-    result.budget == pot.budget
-      and result.rivals == pot.rivals
-      and result.measures.size == pot.measures.size
-      and every at, it in pot.measures { @gives_measure(result.measures[at], it, uses, fuel) }
-  }
-
   var converted = copy pot
-  for at, measure in pot.measures {
-    if @capacity(measure.offer.quote, uses, fuel) is some(replaces) {
-      converted.set_capacity(at, replaces)
+  for at, offer in pot.offers() {
+    invariant every i, was in all_offers(pot) {
+      now = all_offers(converted)[i]
+      if i < at { @gives_offer(now, was, uses, fuel) } else { now == was }
     }
-  }
 
-  converted
-}
-
-fn Conversion.of_rivals(self, pot: Plan, uses: [Use], fuel: Fuel) -> Plan {
-  claim succeeds == every rival in pot.rivals { @suits_quote(rival.quote, uses, fuel) }
-  claim if succeeds {
-    result.budget == pot.budget
-      and result.measures == pot.measures
-      and result.rivals.size == pot.rivals.size
-      and every at, it in pot.rivals { @gives_rival(result.rivals[at], it, uses, fuel) }
-  }
-
-  var converted = copy pot
-  for at, rival in pot.rivals {
-    if @capacity(rival.quote, uses, fuel) is some(replaces) {
-      converted.set_rival_capacity(at, replaces)
-    }
+    if @capacity(offer.quote, uses, fuel) is some(replaces) { converted.set_capacity(at, replaces) }
   }
 
   converted

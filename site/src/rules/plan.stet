@@ -54,7 +54,7 @@ pub fn Plan.position_of(self, id: Int) -> Size? {
 }
 
 // Every quote: the chosen ones in their order, and then the rivals.
-pub fn Plan.offers(self) -> List<Offer> { @measures.map(measure => measure.offer) + @rivals }
+pub fn Plan.offers(self) -> List<Offer> { @measures.map(measure => measure.offer) + copy @rivals }
 
 pub fn Plan.holds(self, offer: Offer) -> Bool {
   @rivals.has(offer) or @measures.any(measure => measure.offer == offer)
@@ -68,6 +68,11 @@ pub fn has_job(measures: [Measure], job: Int, stage: Stage) -> Bool {
 
 pub spec fn buys_the_same(a: Measure, b: Measure) -> Bool {
   a.offer == b.offer and a.units() == b.units()
+}
+
+// This is what `offers` lists, for a claim that mustn't depend on there being room for the list.
+pub spec fn all_offers(pot: Plan) -> [Offer] {
+  pot.measures.map(measure => measure.offer) + pot.rivals
 }
 
 // These plans differ only in how the money is divided.

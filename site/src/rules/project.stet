@@ -10,8 +10,6 @@ import ./plan { Plan, has_job }
 import ./quote { Measure, Offer, Quote }
 import ./saved_plan { Order, SavedPlan }
 
-part proofs/project
-
 pub type Currency = usd | eur | gbp | cad | aud | nzd | chf | sek | inr | zar
 pub Currency is Json
 
@@ -24,21 +22,17 @@ pub type Project {
   pub readonly saved_plans: List<SavedPlan> = [],
   next_id: Int,
 }
-  // Uses, measures and saved plans get their ids from `next_id`, so no two of them share one. But
+  // Uses, quotes and saved plans get their ids from `next_id`, so no two of them share one. But
   // Undo or another project gives the same ids out again, so a change that waits in a dialog takes
   // the record that was `seen`, and not just its id.
   // allow(slow-guard): an office has a few dozen of each at most.
-  claim @next_id >= 1 and has_sound_ids(@office.uses, @plan.measures, @saved_plans, @next_id)
-  // No money can go to a measure that has nothing to work on.
+  claim @next_id >= 1 and has_sound_ids(@office.uses, @saved_plans, @next_id)
+  // That goes for every quote and its job too, whether it's chosen or not. And no quote is left
+  // with nothing to work on, so no money can go to one that is.
   // allow(slow-guard): an office has a few dozen quotes at most.
-  claim every measure in @plan.measures { has_use_for(@office.uses, measure.offer.quote) }
-  // The same goes for the rivals, since any of them may be chosen.
-  // allow(slow-guard): an office has a few dozen quotes at most.
-  claim every rival in @plan.rivals {
-    is_free_for_quote(rival.id, @office.uses, @saved_plans, @next_id)
-      and has_use_for(@office.uses, rival.quote)
+  claim every offer in plan.all_offers(@plan) {
+    is_sound(offer, @office.uses, @saved_plans, @next_id)
   }
-  claim every measure in @plan.measures { 1 <= measure.offer.job < @next_id }
   claim every saved in @saved_plans { has_sound_orders(saved.orders, @next_id) }
   // Switches and supplies are quoted in kWh, so electricity can't have another unit.
   claim if @office.rates.get(:electricity) is some(rate) { rate.unit == :kwh }
@@ -68,19 +62,18 @@ spec fn are_apart(ids: [Int], others: [Int]) -> Bool {
   every id in ids { not others.has(id) }
 }
 
-spec fn has_sound_ids(uses: [Use], measures: [Measure], plans: [SavedPlan], next_id: Int) -> Bool {
-  (of_uses, of_measures, of_plans) =
-    (uses.map(it => it.id), measures.map(it => it.offer.id), plans.map(it => it.id))
-  are_issued(of_uses, next_id)
-    and are_issued(of_measures, next_id)
-    and are_issued(of_plans, next_id)
-    and are_apart(of_uses, of_measures)
-    and are_apart(of_uses, of_plans)
-    and are_apart(of_measures, of_plans)
+spec fn has_sound_ids(uses: [Use], plans: [SavedPlan], next_id: Int) -> Bool {
+  (of_uses, of_plans) = (uses.map(it => it.id), plans.map(it => it.id))
+  are_issued(of_uses, next_id) and are_issued(of_plans, next_id) and are_apart(of_uses, of_plans)
 }
 
-spec fn is_free_for_quote(id: Int, uses: [Use], plans: [SavedPlan], next_id: Int) -> Bool {
-  1 <= id < next_id and (every use in uses { use.id != id }) and every it in plans { it.id != id }
+// It's a claim of Plan that no two quotes share an id.
+spec fn is_sound(offer: Offer, uses: [Use], plans: [SavedPlan], next_id: Int) -> Bool {
+  1 <= offer.id < next_id
+    and 1 <= offer.job < next_id
+    and (every use in uses { use.id != offer.id })
+    and (every saved in plans { saved.id != offer.id })
+    and has_use_for(uses, offer.quote)
 }
 
 fn has_use_for(uses: [Use], quote: Quote) -> Bool {
@@ -201,8 +194,6 @@ pub fn Project.remove_use(edit self, seen: Use, seen_quotes: [Quote]) {
   if not @office.uses.has(seen) or @quotes_for(seen) != seen_quotes { fail OutOfDate {} }
   @office.uses.retain(use => use.id != seen.id)
   @plan.remove_quotes_for(seen.id)
-  proof has_sound_offers(old self)
-  proof sound_offers_suffice(@plan, @office.uses, @saved_plans, @next_id)
 }
 
 pub fn Project.add_quote(edit self, quote: Quote) -> ignorable Int {
@@ -292,9 +283,6 @@ pub fn Project.save_quote(edit self, seen: Offer?, quote: Quote, job: Int?, seen
     id = @new_id()
     @plan.add(Offer { id, job: job else id, quote })
   }
-
-  proof has_sound_offers(old self)
-  proof sound_offers_suffice(@plan, @office.uses, @saved_plans, @next_id)
 }
 
 // Whether a switch's fuel has another unit than it had. Another project may have given its use's
@@ -346,7 +334,6 @@ pub fn Project.remove_quote(edit self, seen: Offer) {
 
   if not @plan.holds(seen) { fail OutOfDate {} }
   @plan.remove(seen.id)
-  proof sound_offers_suffice(@plan, @office.uses, @saved_plans, @next_id)
 }
 
 pub fn Project.reorder(edit self, id: Int, before: Int?) {
@@ -379,8 +366,6 @@ pub fn Project.choose(edit self, seen: Prospect) {
   rival_at = @plan.rivals.find(seen.rival) else fail OutOfDate {}
   if choice.prospect(@office, @plan, rival_at) != seen { fail OutOfDate {} }
   @plan = @plan.choosing(rival_at)
-  proof has_sound_offers(old self)
-  proof sound_offers_suffice(@plan, @office.uses, @saved_plans, @next_id)
 }
 
 // Sets the sliders to buy just these, and leaves the jobs where they are.
@@ -388,8 +373,6 @@ pub fn Project.buy(edit self, orders: [Order]) {
   claim identical(self, Project { ..old self, plan: saved_plan.ordered(old @plan, orders) })
 
   @plan = saved_plan.ordered(@plan, orders)
-  proof has_sound_offers(old self)
-  proof sound_offers_suffice(@plan, @office.uses, @saved_plans, @next_id)
 }
 
 pub fn Project.open_plan(edit self, saved: SavedPlan) {
@@ -397,8 +380,6 @@ pub fn Project.open_plan(edit self, saved: SavedPlan) {
   claim identical(self, Project { ..old self, plan: saved.opened(old @plan) })
 
   @plan = saved.opened(@plan)
-  proof has_sound_offers(old self)
-  proof sound_offers_suffice(@plan, @office.uses, @saved_plans, @next_id)
 }
 
 pub fn Project.position_of_saved(self, name: Str) -> Size? {

@@ -50,6 +50,13 @@ pub fn Quote.full_cost(self) -> Money { @price * @max_units }
 // whichever is chosen.
 pub data Offer is Json { key id: Int, job: Int, quote: Quote }
 
+// An offer is replaced whole, and never edited in place, so that a page's copies of a plan can
+// share it. Suggest makes thousands of those.
+pub fn Offer.with_capacity(self, replaces: Capacity) -> Offer {
+  :switch_fuel(switch) = @quote.effect else return self
+  Offer { ..self, quote: Quote { ..@quote, effect: :switch_fuel(Switch { ..switch, replaces }) } }
+}
+
 // A job's chosen quote, and the money that has been slid to it.
 pub data Measure { offer: Offer, money: Funds = 0 } where money <= offer.quote.full_cost()
 

@@ -88,7 +88,7 @@ pub fn Plan.change_quote(edit self, offer: Offer, quote: Quote) {
   claim if (old @rivals).has(offer) { @measures == old @measures }
 
   if @rivals.find(offer) is some(at) {
-    @rivals[at].quote = quote
+    @rivals[at] = Offer { ..offer, quote }
   } else {
     @put_quote(offer.id, quote)
   }
@@ -145,17 +145,15 @@ pub fn Plan.move_quote(edit self, offer: Offer) {
   @add(offer)
 }
 
-// Sets how much fuel each unit of a switch replaces.
+// Sets how much fuel each unit of a switch replaces. `at` is its position in `offers`.
 pub fn Plan.set_capacity(edit self, at: Size, replaces: Capacity) {
-  require at < @measures.size
+  require at < @measures.size + @rivals.size
 
-  if edit @measures[at].offer.quote.effect is :switch_fuel(switch) { switch.replaces = replaces }
-}
-
-pub fn Plan.set_rival_capacity(edit self, at: Size, replaces: Capacity) {
-  require at < @rivals.size
-
-  if edit @rivals[at].quote.effect is :switch_fuel(switch) { switch.replaces = replaces }
+  if at < @measures.size {
+    @measures[at].offer = @measures[at].offer.with_capacity(replaces)
+  } else {
+    @rivals[at - @measures.size] = @rivals[at - @measures.size].with_capacity(replaces)
+  }
 }
 
 // The rest of this file is what the claims above are stated in.
