@@ -15,8 +15,12 @@ pub fn example_project() -> Project {
   lighting = example.add_use("Lighting", :electricity, 48_000)
   example.add_use("Cooling and computers", :electricity, 92_000)
 
-  // allow(slow-guard): each quote is checked against five uses.
-  for offer in quotes(heating, water, cars, lighting) { example.add_quote(offer) }
+  office = copy example.office
+  for quote in quotes(heating, water, cars, lighting) {
+    example.save_quote(none, quote, none, office) catch _ {
+      panic("the example's quotes suit its office")
+    }
+  }
 
   divide(edit example, [0, 0, 14_400, 0, 0, 0, 102_000])
   example.save_plan("Solar first")

@@ -1,5 +1,6 @@
 import ./amounts { Price, UnitLimit }
 import ./quote { Saving, Supply }
+import ./samples { add_job }
 
 fn supply(price: Price, max_units: UnitLimit) -> Quote {
   Quote { name: "Supply", price, max_units, effect: :clean_supply(Supply { supplies: 1 }) }
@@ -8,8 +9,8 @@ fn supply(price: Price, max_units: UnitLimit) -> Quote {
 // A budget of 1,000, for up to five units at 300 and up to ten at 70.
 fn two_measures(first: Money, second: Money) -> Plan {
   var plan = Plan(1000)
-  plan.put_quote(1, supply(300, 5))
-  plan.put_quote(2, supply(70, 10))
+  add_job(edit plan, 1, supply(300, 5))
+  add_job(edit plan, 2, supply(70, 10))
   plan.slide(0, first)
   plan.slide(1, second)
   plan
@@ -48,9 +49,9 @@ test "a smaller budget takes leftovers first, and then from the last measure" {
 
 test "a changed quote keeps its money, up to its full cost" {
   var plan = two_measures(600, 400)
-  plan.put_quote(1, supply(301, 5))
+  plan.change_quote(plan.measures[0].offer, supply(301, 5))
   expect shares(plan) == [600, 400] and plan.measures[0].units() == 1
-  plan.put_quote(2, supply(70, 2))
+  plan.change_quote(plan.measures[1].offer, supply(70, 2))
   expect shares(plan) == [600, 140]
 }
 
@@ -63,7 +64,11 @@ test "a removed measure's money goes back in the pot" {
 
 test "a new quote joins its own stage, and can't be moved out of it" {
   var plan = two_measures(0, 0)
-  plan.put_quote(3, Quote { ..supply(1, 1), effect: :use_less(Saving { use_id: 0, percent: 5 }) })
+  add_job(edit plan, 3, Quote {
+    ..supply(1, 1),
+    effect: :use_less(Saving { use_id: 0, percent: 5 }),
+  })
+
   expect plan.measures.map(measure => measure.offer.id) == [3, 1, 2]
   plan.reorder(2, 3)
   plan.reorder(3, none)
@@ -72,9 +77,9 @@ test "a new quote joins its own stage, and can't be moved out of it" {
 
 test "a measure goes just before another, or last, and an edit leaves it there" {
   var plan = two_measures(600, 140)
-  plan.put_quote(3, supply(1, 1))
+  add_job(edit plan, 3, supply(1, 1))
   plan.reorder(1, 3)
-  plan.put_quote(1, supply(200, 5))
+  plan.change_quote(plan.measures[1].offer, supply(200, 5))
   expect plan.measures.map(measure => measure.offer.id) == [2, 1, 3]
     and shares(plan) == [140, 600, 0]
 

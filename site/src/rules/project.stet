@@ -196,14 +196,6 @@ pub fn Project.remove_use(edit self, seen: Use, seen_quotes: [Quote]) {
   @plan.remove_quotes_for(seen.id)
 }
 
-pub fn Project.add_quote(edit self, quote: Quote) -> ignorable Int {
-  require has_use_for(@office.uses, quote)
-
-  id = @new_id()
-  @plan.put_quote(id, quote)
-  id
-}
-
 // No measure or rival is lost or changed, but for the one that the person was shown.
 spec fn keeps_unseen(now: Plan, was: Plan, seen: Offer?) -> Bool {
   (every measure in was.measures { now.measures.has(measure) or seen == measure.offer })

@@ -5,7 +5,7 @@ import ./example { example_project }
 import ./office { Rate }
 import ./quote { Effect, Switch }
 import ./report { Report }
-import ./samples { add_rival, jobs, offer_named, rival_project }
+import ./samples { add_and_fund, add_rival, jobs, offer_named, rival_project }
 
 test "a project reads back as it was written" {
   expect read_project(json.encode(example_project())) == example_project()
@@ -300,19 +300,14 @@ type Edit =
   | open_plan(Id)
   | delete_plan(Id)
 
-fn Project.add_and_fund(edit self, offer: Quote) {
-  @save_quote(none, offer, none, @office) catch UnknownUse(_) { return }
-  @slide(@next_id - 1, offer.full_cost())
-}
-
 fn Project.apply(edit self, change: Edit) {
   match change {
     :slide(id, money) => @slide(id, money)
     :set_budget(budget) => @set_budget(budget)
-    :add_quote(offer) => @add_and_fund(offer)
+    :add_quote(quote) => add_and_fund(edit self, quote) catch UnknownUse(_) { return }
     :add_switch(use_id, replaces, draws) => {
       effect = Effect.switch_fuel(Switch { use_id, replaces, draws })
-      @add_and_fund(Quote { name: "Switch", price: 1, max_units: 99, effect })
+      @apply(:add_quote(Quote { name: "Switch", price: 1, max_units: 99, effect }))
     }
     :add_use(fuel, amount) => _ = @add_use("Use", fuel, amount)
     :remove_use(id) => for use in @office.uses.filter(it => it.id == id) {

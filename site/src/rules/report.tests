@@ -1,6 +1,6 @@
 import ./office { Rate, Use }
 import ./quote { Effect, Quote, Supply, Switch }
-import ./samples { buying, heat_pump, insulation, lamps, small_office, solar }
+import ./samples { add_job, buying, heat_pump, insulation, lamps, small_office, solar }
 
 test "a plan's figures match those worked out by hand" {
   plan = buying([(insulation, 4), (lamps, 2), (heat_pump, 2), (solar, 1)])
@@ -29,7 +29,7 @@ test "the largest entries don't overflow" {
   for id in 0..50 {
     office.uses.push(Use { id, name: "Vast", fuel: :electricity, amount: 100_000_000 })
     effect = Effect.switch_fuel(Switch { use_id: id, replaces: 1, draws: 100_000_000 })
-    plan.put_quote(id, Quote {
+    add_job(edit plan, id, Quote {
       name: "Vast",
       price: 0.01,
       max_units: 10_000,

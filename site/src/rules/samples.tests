@@ -44,11 +44,15 @@ pub const solar = Quote {
   effect: :clean_supply(Supply { supplies: 12_000, tariff: 0.02 }),
 }
 
+pub fn add_job(edit sample: Plan, id: Int, quote: Quote) {
+  sample.add(Offer { id, job: id, quote })
+}
+
 // Returns a plan that buys this many units of each quote.
 pub fn buying(orders: [(Quote, Int)]) -> Plan {
   var sample = Plan(10_000)
   for id, (wanted, units) in orders {
-    sample.put_quote(id, wanted)
+    add_job(edit sample, id, wanted)
     sample.slide(sample.position_of(id) else panic("it was just added"), wanted.price * units)
   }
 
@@ -57,6 +61,13 @@ pub fn buying(orders: [(Quote, Int)]) -> Plan {
 
 pub fn offer_named(sample: Project, name: Str) -> Offer {
   sample.plan.offers().first_where(offer => offer.quote.name == name) else panic("no such quote")
+}
+
+// Adds a job for this quote, with as much of the money for all its units as is in reach.
+pub fn add_and_fund(edit sample: Project, quote: Quote) {
+  sample.save_quote(none, quote, none, sample.office)
+  newest = sample.plan.offers().map(offer => offer.id).max() else panic("it was just added")
+  sample.slide(newest, quote.full_cost())
 }
 
 pub fn add_rival(edit sample: Project, to: Str, rival: Quote) {

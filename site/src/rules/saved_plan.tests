@@ -45,8 +45,8 @@ test "a saved plan that fits to the cent comes back whole, and a cent less costs
 test "a saved plan buys no more at a lower price, and no more than there's room for" {
   saved = SavedPlan { id: 9, name: "Saved", orders: orders_of(sample()) }
   var current = sample()
-  current.put_quote(0, Quote { ..insulation, price: 1 })
-  current.put_quote(1, Quote { ..heat_pump, max_units: 2 })
+  current.change_quote(current.measures[0].offer, Quote { ..insulation, price: 1 })
+  current.change_quote(current.measures[1].offer, Quote { ..heat_pump, max_units: 2 })
   bought = filled(current, saved.orders)
   expect units_in(bought) == [2, 2, 1] and not saved.is_filled_by(bought)
 }

@@ -2,6 +2,7 @@ import random
 import test_tabs { BrowserTab, css, open_tab, role }
 import ../rules/project { Project }
 import ../rules/quote { Effect, Quote, Supply, Switch }
+import ../rules/samples { add_and_fund }
 import ./helpers { enter, store_project }
 
 with test_tabs
@@ -55,7 +56,7 @@ fn office_with(today: Int, change: Int) -> Project {
     Effect.switch_fuel(Switch { use_id, replaces: 1, draws: change + 1 })
   }
 
-  made.slide(made.add_quote(Quote { name: "Measure", price: 1, max_units: 1, effect }), 1)
+  add_and_fund(edit made, Quote { name: "Measure", price: 1, max_units: 1, effect })
   made
 }
 

@@ -1,6 +1,7 @@
 import test_tabs { css, open_tab }
 import ../rules/project { Project }
 import ../rules/quote { Effect, Quote, Switch }
+import ../rules/samples { add_and_fund }
 import ./helpers { enter, headline, store_project }
 
 with test_tabs
@@ -71,8 +72,7 @@ test "the largest entries are exact in the page too" {
   vast.set_tariff(:electricity, 9999.99999)
   use_id = vast.add_use("Vast", :electricity, 100_000_000)
   effect = Effect.switch_fuel(Switch { use_id, replaces: 1, draws: 100_000_000 })
-  id = vast.add_quote(Quote { name: "Vast", price: 0.01, max_units: 10_000, effect })
-  vast.slide(id, 100)
+  add_and_fund(edit vast, Quote { name: "Vast", price: 0.01, max_units: 10_000, effect })
 
   tab = open_tab("/")
   store_project(tab, vast)

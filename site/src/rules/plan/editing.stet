@@ -1,55 +1,6 @@
 // Adding a quote, changing one, giving it a new price, and moving it to another job.
 part of plan
 
-// Changes the chosen quote that has this id, which keeps its money, up to the cost of all its
-// units. If there's none, this adds a job with no money yet, which may be given an id of its own.
-pub fn Plan.put_quote(edit self, id: Int, quote: Quote, job_id: Int? = none) {
-  proved require @rivals.all(rival => rival.id != id)
-  proved require match @position_of(id) {
-    some(at) =>
-      @rivals.all(it => it.job != @measures[at].offer.job or it.quote.stage() == quote.stage())
-    none => @measures.all(measure => measure.offer.job != (job_id else id))
-  }
-
-  claim @budget == old @budget and keeps_others(@measures, old @measures, id)
-  claim @rivals == old @rivals
-  spec had = (old @measures).first_where(measure => measure.offer.id == id)?.money else 0
-  claim any measure in @measures {
-    measure.offer.id == id
-      and measure.offer.quote == quote
-      and measure.money == min(had, quote.full_cost())
-  }
-
-  claim total_money(@measures) == total_money(old @measures) - had + min(had, quote.full_cost())
-
-  // A new quote comes last in its stage, and one that stays in its stage keeps its place.
-  claim if old @position_of(id) is none {
-    @measures.has(Measure { offer: Offer { id, job: job_id else id, quote } })
-      and is_placed(@measures, id, none)
-  }
-
-  claim every at, measure in old @measures {
-    if measure.offer.id == id and measure.offer.quote.stage() == quote.stage() {
-      @measures[at].offer.id == id and has_same_places(self, old self)
-    }
-  }
-
-  if @position_of(id) is some(at) {
-    money = min(@measures[at].money, quote.full_cost())
-    @measures[at] = Measure { offer: Offer { ..@measures[at].offer, quote }, money }
-  } else {
-    @measures.push(Measure { offer: Offer { id, job: job_id else id, quote } })
-  }
-
-  prove keeps_others(@measures, old @measures, id)
-  spec unsorted = @measures
-  sort_by_stage(edit @measures)
-  proof sorting_keeps_others(@measures, unsorted, old @measures, id)
-  prove if old @position_of(id) is none { is_placed(@measures, id, none) } by {
-    sorting_keeps_place(@measures, unsorted, id, none)
-  }
-}
-
 // Adds a rival, or if there's no such job, a job at the end of its stage.
 pub fn Plan.add(edit self, offer: Offer) {
   proved require @position_of(offer.id) is none and @rivals.all(rival => rival.id != offer.id)
@@ -57,6 +8,7 @@ pub fn Plan.add(edit self, offer: Offer) {
     it => it.offer.job != offer.job or it.offer.quote.stage() == offer.quote.stage()
   )
   claim has_taken(self, old self, offer) and keeps_others(@measures, old @measures, offer.id)
+  claim total_money(@measures) == total_money(old @measures)
   claim if has_job(old @measures, offer.job, offer.quote.stage()) {
     @measures == old @measures and @rivals == old @rivals + [offer]
   } else {
@@ -67,31 +19,58 @@ pub fn Plan.add(edit self, offer: Offer) {
 
   if has_job(@measures, offer.job, offer.quote.stage()) {
     @rivals.push(offer)
-  } else {
-    @put_quote(offer.id, offer.quote, job_id: offer.job)
+    return
   }
+
+  @measures.push(Measure { offer })
+  prove keeps_others(@measures, old @measures, offer.id)
+  spec unsorted = @measures
+  sort_by_stage(edit @measures)
+  proof sorting_keeps_others(@measures, unsorted, old @measures, offer.id)
+  proof sorting_keeps_place(@measures, unsorted, offer.id, none)
 }
 
-// Changes a quote where it is, whether it's chosen or a rival.
+// Changes a quote in the job that it has, whether it's chosen or a rival.
 pub fn Plan.change_quote(edit self, offer: Offer, quote: Quote) {
   proved require @holds(offer)
   proved require quote.stage() == offer.quote.stage()
     or @rivals.all(rival => rival.job != offer.job)
   claim has_taken(self, old self, Offer { ..offer, quote })
+  claim keeps_others(@measures, old @measures, offer.id)
+  claim if (old @rivals).has(offer) { @measures == old @measures } else { @rivals == old @rivals }
+
+  // A chosen quote keeps its money, up to the cost of all its units.
   claim every was in old @measures {
-    was.offer.id != offer.id or @measures.has(Measure {
-      offer: Offer { ..was.offer, quote },
-      money: min(was.money, quote.full_cost()),
-    })
+    if was.offer.id == offer.id {
+      money = min(was.money, quote.full_cost())
+      @measures.has(Measure { offer: Offer { ..offer, quote }, money })
+        and total_money(@measures) == total_money(old @measures) - was.money + money
+    }
   }
 
-  claim if (old @rivals).has(offer) { @measures == old @measures }
-
-  if @rivals.find(offer) is some(at) {
-    @rivals[at] = Offer { ..offer, quote }
-  } else {
-    @put_quote(offer.id, quote)
+  // One that stays in its stage keeps its place.
+  claim every at, was in old @measures {
+    if was.offer.id == offer.id and quote.stage() == offer.quote.stage() {
+      @measures[at].offer.id == offer.id and has_same_places(self, old self)
+    }
   }
+
+  changed = Offer { ..offer, quote }
+  if @rivals.find(offer) is some(rival_at) {
+    @rivals[rival_at] = changed
+    return
+  }
+
+  place = @position_of(offer.id) else panic("a quote that isn't a rival is chosen")
+  @measures[place] = Measure {
+    offer: changed,
+    money: min(@measures[place].money, quote.full_cost()),
+  }
+
+  prove keeps_others(@measures, old @measures, offer.id)
+  spec unsorted = @measures
+  sort_by_stage(edit @measures)
+  proof sorting_keeps_others(@measures, unsorted, old @measures, offer.id)
 }
 
 // Changes a chosen quote, and gives it just the money for the units that it had, as far as its room
@@ -111,7 +90,7 @@ pub fn Plan.reprice(edit self, was: Measure, quote: Quote) {
       }
   }
 
-  @put_quote(was.offer.id, quote)
+  @change_quote(was.offer, quote)
   at = @position_of(was.offer.id) else panic("a changed quote is still chosen")
   spec edited = self
   @slide_units(at, was.units())
