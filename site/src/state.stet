@@ -6,7 +6,7 @@ import ./rules/amounts { Energy, Factor, Funds, Money, Name, Percent, Tariff }
 import ./rules/choice { Prospect }
 import ./rules/example { example_project }
 import ./rules/office { Fuel, Office, Rate, Use }
-import ./rules/project { Currency, Project, read_project }
+import ./rules/project { Currency, Project, WayToSave, read_project }
 import ./rules/quote { Offer, Quote }
 import ./rules/report { Report }
 import ./rules/saved_plan { Order, SavedPlan }
@@ -54,13 +54,15 @@ task find_unreadable_texts {
   @unreadable_texts = keys.filter_map(key => Storage.get(:local, key))
 }
 
-fn change<E>(make_change: pure fn(edit Project) fails E, drags: Int? = none) fails E {
+fn change<R: Owned, E>(make_change: pure fn(edit Project) -> R fails E, drags: Int? = none) -> R
+    fails E {
   catch_up()
   before = copy @slot.value
-  @slot.change(make_change)
-  if @slot.value == before { return }
+  answer = @slot.change(make_change)
+  if @slot.value == before { return answer }
   if drags is none or drags != @dragged_id { @history.record(before) }
   @dragged_id = drags
+  answer
 }
 
 // Otherwise Undo would erase what another tab has done.
@@ -100,7 +102,7 @@ pub fn set_target(cut: Percent) { change(it => it.target_cut = cut) }
 pub fn set_currency(currency: Currency) { change(it => it.currency = currency) }
 
 pub fn add_use(name: Name, fuel: Fuel, amount: Energy) {
-  change(it => it.add_use(name, fuel, amount))
+  _ = change(it => it.add_use(name, fuel, amount))
 }
 
 pub fn rename_use(id: Int, name: Name) { change(it => it.rename_use(id, name)) }
@@ -119,7 +121,7 @@ pub fn change_unit(fuel: Fuel, seen: Rate, rate: Rate, converts_amounts: Bool) {
   change(it => it.change_unit(fuel, seen, rate, converts_amounts))
 }
 
-pub fn save_quote(seen: Offer?, quote: Quote, job: Int?, seen_office: Office) {
+pub fn save_quote(seen: Offer?, quote: Quote, job: Int?, seen_office: Office) -> WayToSave {
   change(it => it.save_quote(seen, quote, job, seen_office))
 }
 

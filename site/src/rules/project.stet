@@ -202,10 +202,27 @@ spec fn keeps_unseen(now: Plan, was: Plan, seen: Offer?) -> Bool {
     and every rival in was.rivals { now.holds(rival) or seen == rival }
 }
 
-// Replaces the quote that was seen. If there's none, or another tab has changed, moved or removed
-// it meanwhile, this one is added. That tab may have removed its use or its job too. `job` is none
-// for a job of its own, and `seen_office` gives the units that the quote was entered in.
-pub fn Project.save_quote(edit self, seen: Offer?, quote: Quote, job: Int?, seen_office: Office) {
+// What saving a quote does. The last three hold that quote as it was.
+pub type WayToSave =
+  | add
+  // Another tab has changed, moved or removed the quote that this was to replace.
+  | add_instead
+  // It stays in its job, and is a rival or has the same price.
+  | change(Offer)
+  // It's chosen and stays in its job, so it's to keep its units.
+  | reprice(Measure)
+  | move(Offer)
+
+// Replaces the quote that was seen, or adds this one, and returns the way that it took. Another tab
+// may have removed its use or its job meanwhile. `job` is none for a job of its own, and
+// `seen_office` gives the units that the quote was entered in.
+pub fn Project.save_quote(
+  edit self,
+  seen: Offer?,
+  quote: Quote,
+  job: Int?,
+  seen_office: Office,
+) -> ignorable WayToSave {
   claim succeeds
     == (has_use_for(old @office.uses, quote)
       and not has_new_unit(quote, old @office, seen_office)
@@ -243,6 +260,15 @@ pub fn Project.save_quote(edit self, seen: Offer?, quote: Quote, job: Int?, seen
     }
   }
 
+  // The page chooses its message by the result, which is true to what has happened.
+  claim if succeeds {
+    (result is :add_instead) == (seen is some(shown) and not (old @plan).holds(shown))
+  }
+
+  claim if succeeds and result is :reprice(was) {
+    (old @plan.measures).has(was) and plan.is_repriced(@plan, old @plan, was, quote)
+  }
+
   // No other save touches the rest of the plan, even its leftovers.
   claim keeps_unseen(@plan, old @plan, seen) or any was in old @plan.measures {
     seen == was.offer
@@ -260,20 +286,45 @@ pub fn Project.save_quote(edit self, seen: Offer?, quote: Quote, job: Int?, seen
   if not has_use_for(@office.uses, quote) { fail UnknownUse {} }
   if has_new_unit(quote, @office, seen_office) { fail UnitChanged {} }
   if job is some(named) and not has_job(@plan.measures, named, quote.stage()) { fail UnknownJob {} }
-  if @repriced_by(seen, quote, job) is some(was) {
-    @plan.reprice(was, quote)
-  } else if seen is some(shown) and @plan.holds(shown) {
-    if stays_put(shown, job, @plan.rivals) {
-      @plan.change_quote(shown, quote)
-      prove stays_put(Offer { ..shown, quote }, job, @plan.rivals)
-    } else {
-      destination = job else @new_id()
-      @plan.move_quote(Offer { id: shown.id, job: destination, quote })
-      prove stays_put(Offer { id: shown.id, job: destination, quote }, job, @plan.rivals)
+
+  way = way_to_save(@plan, seen, quote, job)
+  match way {
+    :add | :add_instead => {
+      id = @new_id()
+      @plan.add(Offer { id, job: job else id, quote })
     }
-  } else {
-    id = @new_id()
-    @plan.add(Offer { id, job: job else id, quote })
+    :change(was) => {
+      @plan.change_quote(was, quote)
+      prove stays_put(Offer { ..was, quote }, job, @plan.rivals)
+    }
+    :reprice(was) => @plan.reprice(was, quote)
+    :move(was) => {
+      moved = Offer { id: was.id, job: job else @new_id(), quote }
+      @plan.move_quote(moved)
+      prove stays_put(moved, job, @plan.rivals)
+    }
+  }
+
+  way
+}
+
+fn way_to_save(current: Plan, seen: Offer?, quote: Quote, job: Int?) -> WayToSave {
+  shown = seen else return :add
+  if not current.holds(shown) { return :add_instead }
+  if not stays_put(shown, job, current.rivals) { return :move(shown) }
+  if quote.price == shown.quote.price { return :change(shown) }
+
+  // A rival has no units to keep.
+  chosen =
+    current.measures.first_where(measure => measure.offer == shown) else return :change(shown)
+  :reprice(chosen)
+}
+
+// A quote that has no rival already has a job of its own.
+fn stays_put(offer: Offer, job: Int?, rivals: [Offer]) -> Bool {
+  match job {
+    some(named) => named == offer.job
+    none => rivals.all(rival => rival.job != offer.job)
   }
 }
 
@@ -296,22 +347,6 @@ fn has_new_unit(quote: Quote, now: Office, seen: Office) -> Bool {
       and (seen.rate(use.fuel).unit != unit
         or seen.uses.any(was => was.id == use.id and seen.rate(was.fuel).unit != unit))
   })
-}
-
-// The measure that's to keep its units, if saving this gives a new price to a chosen quote that
-// stays in its job.
-pub fn Project.repriced_by(self, seen: Offer?, quote: Quote, job: Int?) -> Measure? {
-  shown = try seen
-  if quote.price == shown.quote.price or not stays_put(shown, job, @plan.rivals) { return none }
-  @plan.measures.first_where(measure => measure.offer == shown)
-}
-
-// A quote that has no rival already has a job of its own.
-fn stays_put(offer: Offer, job: Int?, rivals: [Offer]) -> Bool {
-  match job {
-    some(named) => named == offer.job
-    none => rivals.all(rival => rival.job != offer.job)
-  }
 }
 
 pub fn Project.remove_quote(edit self, seen: Offer) {

@@ -233,6 +233,21 @@ test "a new price moves no other money if its quote is a rival, moves or is out 
   expect jobs(project)[4] == "Heat pumps 53000, Ground source, Late"
 }
 
+test "saving a quote says which way it took" {
+  var project = rival_project()
+  (chosen, rival) = (copy project.plan.measures[0], offer_named(project, "Aerogel"))
+  (offer, dearer) = (chosen.offer, Quote { ..chosen.offer.quote, price: 7100 })
+  (seen, quote, job, way): (Offer?, Quote, Int?, WayToSave) = each(
+    (none, dearer, offer.job, :add),
+    (Offer { ..offer, quote: dearer }, dearer, offer.job, :add_instead),
+    (offer, Quote { ..offer.quote, name: "Loft" }, offer.job, :change(offer)),
+    (rival, dearer, offer.job, :change(rival)),
+    (offer, dearer, offer.job, :reprice(chosen)),
+    (offer, dearer, none, :move(offer)),
+  )
+  expect project.save_quote(seen, quote, job, project.office) == way
+}
+
 test "a quote can't join a job that has gone, or one in another stage" {
   var project = rival_project()
   seen = offer_named(project, "Aerogel")

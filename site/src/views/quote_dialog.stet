@@ -48,9 +48,7 @@ pub view QuoteDialog(stage: Stage, purpose: Purpose, on.close) {
       :lost_job => return ask_for_another("job")
     }
 
-    is_out_of_date = @edited is some(seen) and not state.current.plan.holds(seen)
-    repriced = state.current.repriced_by(@edited, entered, job)
-    state.save_quote(@edited, entered, job, @seen_office) catch problem {
+    way = state.save_quote(@edited, entered, job, @seen_office) catch problem {
       match problem {
         project.UnknownUse(_) => ask_for_another("use")
         project.UnknownJob(_) => ask_for_another("job")
@@ -66,11 +64,13 @@ pub view QuoteDialog(stage: Stage, purpose: Purpose, on.close) {
       return
     }
 
-    if is_out_of_date {
-      toasts.show("Another tab changed this quote, so yours was added as a new one.")
+    match way {
+      :add_instead =>
+        toasts.show("Another tab changed this quote, so yours was added as a new one.")
+      :reprice(was) => say_what_is_kept(was)
+      :add | :change(_) | :move(_) => {}
     }
 
-    if repriced is some(was) { say_what_is_kept(was) }
     on.close()
   }
 
