@@ -5,11 +5,12 @@ import extra/undo { History }
 import ./rules/amounts { Energy, Factor, Funds, Money, Name, Percent, Tariff }
 import ./rules/choice { Prospect }
 import ./rules/example { example_project }
-import ./rules/office { Fuel, Office, Rate, Use }
+import ./rules/office { Fuel, Rate, Use }
 import ./rules/project { Currency, Project, WayToSave, read_project }
 import ./rules/quote { Offer, Quote }
 import ./rules/report { Report }
 import ./rules/saved_plan { Order, SavedPlan }
+import ./rules/units { Quantity, Units }
 
 const storage_key = "project"
 
@@ -41,6 +42,10 @@ task catch_up_on_return {
     await Window.wait_for(["pageshow", "visibilitychange"])
     catch_up()
   }
+}
+
+pub fn has_changed_unit(quantity: Quantity, seen: Units) -> Bool {
+  units.has_changed(quantity, seen, @current.units())
 }
 
 // Every stored text that didn't read as a project. The slot sets one aside before saving over it.
@@ -121,8 +126,8 @@ pub fn change_unit(fuel: Fuel, seen: Rate, rate: Rate, converts_amounts: Bool) {
   change(it => it.change_unit(fuel, seen, rate, converts_amounts))
 }
 
-pub fn save_quote(seen: Offer?, quote: Quote, job: Int?, seen_office: Office) -> WayToSave {
-  change(it => it.save_quote(seen, quote, job, seen_office))
+pub fn save_quote(seen: Offer?, quote: Quote, job: Int?, seen_units: Units) -> WayToSave {
+  change(it => it.save_quote(seen, quote, job, seen_units))
 }
 
 pub fn remove_quote(seen: Offer) { change(it => it.remove_quote(seen)) }

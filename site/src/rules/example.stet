@@ -15,9 +15,9 @@ pub fn example_project() -> Project {
   lighting = example.add_use("Lighting", :electricity, 48_000)
   example.add_use("Cooling and computers", :electricity, 92_000)
 
-  office = copy example.office
+  units = example.units()
   for quote in quotes(heating, water, cars, lighting) {
-    example.save_quote(none, quote, none, office) catch _ {
+    example.save_quote(none, quote, none, units) catch _ {
       panic("the example's quotes suit its office")
     }
   }

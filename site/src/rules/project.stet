@@ -9,6 +9,7 @@ import ./office { Fuel, Office, Rate, Use }
 import ./plan { Plan, has_job }
 import ./quote { Measure, Offer, Quote }
 import ./saved_plan { Order, SavedPlan }
+import ./units { Units }
 
 pub type Currency = usd | eur | gbp | cad | aud | nzd | chf | sek | inr | zar
 pub Currency is Json
@@ -89,6 +90,8 @@ spec fn has_sound_orders(orders: [Order], next_id: Int) -> Bool {
 pub fn Project.blank() -> Project {
   Project { target_cut: 30, office: Office {}, plan: Plan(50_000), next_id: 1 }
 }
+
+pub fn Project.units(self) -> Units { Units { currency: @currency, office: @office } }
 
 fn Project.new_id(edit self) -> Int {
   @next_id += 1
@@ -215,17 +218,17 @@ pub type WayToSave =
 
 // Replaces the quote that was seen, or adds this one, and returns the way that it took. Another tab
 // may have removed its use or its job meanwhile. `job` is none for a job of its own, and
-// `seen_office` gives the units that the quote was entered in.
+// `seen_units` are those that the quote was entered in.
 pub fn Project.save_quote(
   edit self,
   seen: Offer?,
   quote: Quote,
   job: Int?,
-  seen_office: Office,
+  seen_units: Units,
 ) -> ignorable WayToSave {
   claim succeeds
     == (has_use_for(old @office.uses, quote)
-      and not has_new_unit(quote, old @office, seen_office)
+      and not has_new_unit(quote, seen_units, old @units())
       and if job is some(named) { has_job(old @plan.measures, named, quote.stage()) })
   claim if fails { identical(self, old self) } else { @plan.offers().any(it => it.quote == quote) }
   claim @office == old @office and @saved_plans == old @saved_plans
@@ -233,7 +236,8 @@ pub fn Project.save_quote(
   // What a switch replaces is never taken into another unit.
   claim if succeeds and quote.effect is :switch_fuel(switch) {
     every use in @office.uses {
-      use.id != switch.use_id or @office.rate(use.fuel).unit == seen_office.rate(use.fuel).unit
+      use.id != switch.use_id
+        or @office.rate(use.fuel).unit == seen_units.office.rate(use.fuel).unit
     }
   }
 
@@ -284,7 +288,7 @@ pub fn Project.save_quote(
   claim plan.buys_no_more(@plan, old @plan)
 
   if not has_use_for(@office.uses, quote) { fail UnknownUse {} }
-  if has_new_unit(quote, @office, seen_office) { fail UnitChanged {} }
+  if has_new_unit(quote, seen_units, @units()) { fail UnitChanged {} }
   if job is some(named) and not has_job(@plan.measures, named, quote.stage()) { fail UnknownJob {} }
 
   way = way_to_save(@plan, seen, quote, job)
@@ -328,25 +332,19 @@ fn stays_put(offer: Offer, job: Int?, rivals: [Offer]) -> Bool {
   }
 }
 
-// Whether a switch's fuel has another unit than it had. Another project may have given its use's
-// id to a use of another fuel, so the fuel that was seen there counts too.
-fn has_new_unit(quote: Quote, now: Office, seen: Office) -> Bool {
+// Whether what a switch replaces has another unit than it was entered in.
+fn has_new_unit(quote: Quote, seen: Units, now: Units) -> Bool {
   claim if result { quote.stage() == :switch_fuel }
   claim if result {
-    any use in now.uses {
+    any use in now.office.uses {
       quote.use_id() == use.id
-        and (seen.rate(use.fuel).unit != now.rate(use.fuel).unit
-          or any was in seen.uses { was.id == use.id and was.fuel != use.fuel })
+        and (seen.office.rate(use.fuel).unit != now.office.rate(use.fuel).unit
+          or any was in seen.office.uses { was.id == use.id and was.fuel != use.fuel })
     }
   }
 
   :switch_fuel(switch) = quote.effect else return false
-  now.uses.any(use => {
-    unit = now.rate(use.fuel).unit
-    use.id == switch.use_id
-      and (seen.rate(use.fuel).unit != unit
-        or seen.uses.any(was => was.id == use.id and seen.rate(was.fuel).unit != unit))
-  })
+  units.has_changed(:replaced_by_switch(switch.use_id), seen, now)
 }
 
 pub fn Project.remove_quote(edit self, seen: Offer) {

@@ -57,7 +57,10 @@ test "a quote for a use that has gone is refused" {
   insulation = copy project.plan.measures[0]
   project.apply(:remove_use(project.office.uses[0].id))
   expect project.save_quote(
-    insulation.offer, insulation.offer.quote, none, project.office,
+    insulation.offer,
+    insulation.offer.quote,
+    none,
+    project.units(),
   ) fails UnknownUse {}
 }
 
@@ -65,7 +68,7 @@ test "a switch is refused if its use's id has gone to a fuel in another unit" {
   var project = example_project()
   pumps = offer_named(project, "Heat pumps")
   project.office.uses[0].fuel = :electricity
-  expect project.save_quote(none, pumps.quote, none, example_project().office) fails UnitChanged {}
+  expect project.save_quote(none, pumps.quote, none, example_project().units()) fails UnitChanged {}
 }
 
 test "a switch is saved if only its fuel's factor, price or amounts have changed" {
@@ -74,7 +77,7 @@ test "a switch is saved if only its fuel's factor, price or amounts have changed
   project.set_factor(:natural_gas, 6)
   project.set_tariff(:natural_gas, 2)
   project.set_amount(project.office.uses[0].id, 5)
-  expect project.save_quote(none, pumps.quote, none, example_project().office) succeeds
+  expect project.save_quote(none, pumps.quote, none, example_project().units()) succeeds
 }
 
 test "a saved plan whose quotes have gone still reads back" {
@@ -146,13 +149,13 @@ test "a quote that moves gives back its money, and leaves its job to the oldest 
     insulation,
     insulation.quote,
     offer_named(project, "LED tubes").job,
-    project.office,
+    project.units(),
   )
   expect jobs(project)[..3]
     == ["Aerogel 0, Wool", "Smart controls 2250", "LED lighting 7200, Insulation, LED tubes"]
 
   lamps = offer_named(project, "LED lighting")
-  project.save_quote(lamps, lamps.quote, none, project.office)
+  project.save_quote(lamps, lamps.quote, none, project.units())
   expect jobs(project)[2..5]
     == ["Insulation 0, LED tubes", "LED lighting 0", "Heat pumps 53000, Ground source"]
   expect read_project(json.encode(project)) == project
@@ -161,17 +164,17 @@ test "a quote that moves gives back its money, and leaves its job to the oldest 
 test "saving a quote in the job that it has moves nothing" {
   var project = rival_project()
   for seen in rival_project().plan.offers() {
-    project.save_quote(seen, seen.quote, seen.job, project.office)
+    project.save_quote(seen, seen.quote, seen.job, project.units())
   }
 
   alone = offer_named(project, "Smart controls")
-  project.save_quote(alone, alone.quote, none, project.office)
+  project.save_quote(alone, alone.quote, none, project.units())
   expect project == rival_project()
 }
 
 fn Project.revise(edit self, name: Str, price: Price, room: UnitLimit) {
   seen = offer_named(self, name)
-  @save_quote(seen, Quote { ..seen.quote, price, max_units: room }, seen.job, @office)
+  @save_quote(seen, Quote { ..seen.quote, price, max_units: room }, seen.job, @units())
 }
 
 fn Project.shares(self) -> List<Money> { @plan.measures.map(measure => measure.money) }
@@ -213,7 +216,7 @@ test "a new price moves no other money if its quote is a rival, moves or is out 
   expect project.plan.measures == rival_project().plan.measures
 
   seen = offer_named(project, "Insulation")
-  project.save_quote(seen, Quote { ..seen.quote, price: 9000 }, none, project.office)
+  project.save_quote(seen, Quote { ..seen.quote, price: 9000 }, none, project.units())
   expect jobs(project)[..5] == [
     "Aerogel 0",
     "Smart controls 2250",
@@ -228,7 +231,7 @@ test "a new price moves no other money if its quote is a rival, moves or is out 
     pumps,
     Quote { ..pumps.quote, name: "Late", price: 1 },
     pumps.job,
-    project.office,
+    project.units(),
   )
   expect jobs(project)[4] == "Heat pumps 53000, Ground source, Late"
 }
@@ -245,14 +248,14 @@ test "saving a quote says which way it took" {
     (offer, dearer, offer.job, :reprice(chosen)),
     (offer, dearer, none, :move(offer)),
   )
-  expect project.save_quote(seen, quote, job, project.office) == way
+  expect project.save_quote(seen, quote, job, project.units()) == way
 }
 
 test "a quote can't join a job that has gone, or one in another stage" {
   var project = rival_project()
   seen = offer_named(project, "Aerogel")
   job = each(99, offer_named(project, "Heat pumps").job)
-  expect project.save_quote(seen, seen.quote, job, project.office) fails UnknownJob {}
+  expect project.save_quote(seen, seen.quote, job, project.units()) fails UnknownJob {}
 }
 
 test "removing a use leaves a job to its oldest rival that works on another" {
@@ -337,14 +340,14 @@ fn Project.apply(edit self, change: Edit) {
     }
     :reorder(id, before) => @reorder(id, before)
     :reprice(id, price, max_units) => for seen in @plan.offers().filter(it => it.id == id) {
-      @save_quote(seen, Quote { ..seen.quote, price, max_units }, seen.job, @office)
+      @save_quote(seen, Quote { ..seen.quote, price, max_units }, seen.job, @units())
     }
     :add_rival(id, price, max_units) => for seen in @plan.offers().filter(it => it.id == id) {
-      @save_quote(none, Quote { ..seen.quote, price, max_units }, seen.job, @office)
+      @save_quote(none, Quote { ..seen.quote, price, max_units }, seen.job, @units())
     }
     :move_quote(id, to) => for seen in @plan.offers().filter(it => it.id == id) {
       job = @plan.offers().first_where(it => it.id == to)?.job
-      @save_quote(seen, seen.quote, job, @office) catch UnknownJob(_) { return }
+      @save_quote(seen, seen.quote, job, @units()) catch UnknownJob(_) { return }
     }
     :choose(at) => if not @plan.rivals.is_empty() {
       @choose(choice.prospect(@office, @plan, at % @plan.rivals.size))
@@ -478,7 +481,7 @@ test "a new price moves money as a plain model does, and changes no other job's 
       was.offer,
       Quote { ..was.offer.quote, price, max_units: room },
       was.offer.job,
-      project.office,
+      project.units(),
     )
     expect project.shares() == shares_after(before.plan, at, price, room)
     expect project.saved_plans == before.saved_plans and project.plan.rivals == before.plan.rivals

@@ -65,13 +65,13 @@ pub fn offer_named(sample: Project, name: Str) -> Offer {
 
 // Adds a job for this quote, with as much of the money for all its units as is in reach.
 pub fn add_and_fund(edit sample: Project, quote: Quote) {
-  sample.save_quote(none, quote, none, sample.office)
+  sample.save_quote(none, quote, none, sample.units())
   newest = sample.plan.offers().map(offer => offer.id).max() else panic("it was just added")
   sample.slide(newest, quote.full_cost())
 }
 
 pub fn add_rival(edit sample: Project, to: Str, rival: Quote) {
-  sample.save_quote(none, rival, offer_named(sample, to).job, sample.office)
+  sample.save_quote(none, rival, offer_named(sample, to).job, sample.units())
 }
 
 // The page's example, with rivals for three of its jobs.

@@ -1,13 +1,14 @@
 // The fields of a quote's form that say what it does, which differ from stage to stage.
 import unicode
-import ../rules/office { Office, Use }
+import ../rules/office { Use }
 import ../rules/quote { Effect, Quote, Stage }
+import ../rules/units { Units }
 import ../state
 import ./number_field { NumberField }
 import ./wording
 
-// The form keeps the units of `seen_office`, the office as it was when the form opened.
-pub view EffectFields(stage: Stage, given: Quote?, seen_office: Office) {
+// The form keeps `seen_units`, which are those that it opened with.
+pub view EffectFields(stage: Stage, given: Quote?, seen_units: Units) {
   var use_id: Int? = if given is some(existing) {
     existing.use_id()
   } else {
@@ -26,7 +27,7 @@ pub view EffectFields(stage: Stage, given: Quote?, seen_office: Office) {
   }
   match stage {
     :use_less => <SavingFields given={given?.effect}/>
-    :switch_fuel => <SwitchFields given={given?.effect} use={@chosen} seen_office={seen_office}/>
+    :switch_fuel => <SwitchFields given={given?.effect} use={@chosen} seen_units={seen_units}/>
     :clean_supply => <SupplyFields given={given?.effect}/>
   }
 }
@@ -50,14 +51,14 @@ view SavingFields(given: Effect?) {
   </small>
 }
 
-view SwitchFields(given: Effect?, use: Use?, seen_office: Office) {
+view SwitchFields(given: Effect?, use: Use?, seen_units: Units) {
   (replaces, draws) = if given is some(:switch_fuel(switch)) {
     ("{switch.replaces}", "{switch.draws}")
   } else {
     ("", "")
   }
 
-  unit = seen_office.rate(use?.fuel else :electricity).unit
+  unit = seen_units.office.rate(use?.fuel else :electricity).unit
 
   <div class="entries">
     <NumberField

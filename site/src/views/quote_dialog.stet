@@ -32,7 +32,7 @@ fn Purpose.source(self) -> Offer? {
 // A click outside doesn't close this, so no typing is lost.
 pub view QuoteDialog(stage: Stage, purpose: Purpose, on.close) {
   var placement = Placement.of(purpose.source()?.job, state.current.plan)
-  var seen_office = state.current.office
+  var seen_units = state.current.units()
 
   live title = title_for(purpose)
   live given = purpose.source()?.quote
@@ -48,7 +48,7 @@ pub view QuoteDialog(stage: Stage, purpose: Purpose, on.close) {
       :lost_job => return ask_for_another("job")
     }
 
-    way = state.save_quote(@edited, entered, job, @seen_office) catch problem {
+    way = state.save_quote(@edited, entered, job, @seen_units) catch problem {
       match problem {
         project.UnknownUse(_) => ask_for_another("use")
         project.UnknownJob(_) => ask_for_another("job")
@@ -102,7 +102,7 @@ pub view QuoteDialog(stage: Stage, purpose: Purpose, on.close) {
     >
       <hgroup><h2>{@title}</h2><p>{examples(stage)}</p></hgroup>
       <TermsFields name={@edited?.quote.name else ""} given={@given}/>
-      <EffectFields stage={stage} given={@given} seen_office={@seen_office}/>
+      <EffectFields stage={stage} given={@given} seen_units={@seen_units}/>
       <JobField stage={stage} edited={@edited} placement={edit @placement}/>
       <footer>
         if @edited is some(existing) {

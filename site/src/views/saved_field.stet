@@ -8,6 +8,7 @@ import router
 import widgets/toasts
 import ../rules/amounts { Energy, Factor, Funds, Name, Percent, Tariff }
 import ../rules/office { Fuel }
+import ../rules/units { Quantity, Units }
 import ../state
 import ./number_field { NumberField }
 import ./wording
@@ -20,6 +21,16 @@ pub type Field =
   | amount(use_id: Int)
   | factor(Fuel)
   | tariff(Fuel)
+
+fn Field.quantity(self) -> Quantity? {
+  match self {
+    :target | :use_name(_) => none
+    :budget | :money(_) => :money
+    :amount(use_id) => :yearly_use(use_id)
+    :factor(fuel) => :of_fuel(fuel)
+    :tariff(fuel) => :tariff(fuel)
+  }
+}
 
 // What a field stands for now. `plain` is its value as it would be typed, and `in_words` as a
 // message gives it.
@@ -64,8 +75,8 @@ fn Field.setting(self) -> Setting? {
   }
 }
 
-// Something that has been typed and not saved, and what its field stood for when it was begun.
-data Entry { begun_on: Setting, is_refused: Bool = false }
+// Something that has been typed and not saved, and the label and the units when it was begun.
+data Entry { label: Text, units: Units, is_refused: Bool = false }
 
 pub view SavedField(field: Field, hides_label: Bool = false) {
   var id: HtmlName = "field-{page.uuid()}"
@@ -105,23 +116,26 @@ pub view SavedField(field: Field, hides_label: Bool = false) {
   <form
     id={@id}
     key={@entries_dropped}
-    on.input={@entry = Entry { begun_on: @entry?.begun_on else shown }}
+    on.input={@entry = Entry {
+      label: @entry?.label else shown.label,
+      units: @entry?.units else state.current.units(),
+    }}
     on.change={if has_moved_on() { form.submit() }}
     // After a look away, there's no second change unless more is typed.
     on.focusout={if has_moved_on() { form.submit() }}
     on.submit={
       state.catch_up()
-      begun_on = @entry?.begun_on else return
-      unit = @setting?.unit else return
-      if unit != begun_on.unit {
-        explain(field, begun_on.label, "Its unit has changed since you began to type.")
+      begun = @entry else return
+      if @setting is none { return }
+      if field.quantity() is some(quantity) and state.has_changed_unit(quantity, begun.units) {
+        explain(field, begun.label, "Its unit has changed since you began to type.")
         @entry = none
         form.reset()
         return
       }
 
       // If the entry doesn't fit its type, the handler ends at the call.
-      @entry = Entry { begun_on, is_refused: true }
+      @entry = Entry { ..begun, is_refused: true }
       match field {
         :target => save_target(form)
         :budget => save_budget(form)
@@ -170,10 +184,10 @@ pub fn move_on_to(control: HTMLElement) {
 // `notice` is the message that was beside the field, which begins with its label.
 fn explain_loss(field: Field, entry: Entry, notice: Notice?) {
   if not entry.is_refused {
-    explain(field, entry.begun_on.label, "It left the screen before your entry was saved.")
+    explain(field, entry.label, "It left the screen before your entry was saved.")
   } else if field.setting() is not none {
     reason = notice.map(it => Text(it.text.strip_prefix("{it.label}: ") else it.text))
-    explain(field, entry.begun_on.label, reason else "That entry wasn’t valid.")
+    explain(field, entry.label, reason else "That entry wasn’t valid.")
   }
 }
 

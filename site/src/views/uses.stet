@@ -5,8 +5,9 @@ import extra/data_table { column }
 import widgets/dialog
 import widgets/toasts
 import ../rules/amounts { Energy, Name }
-import ../rules/office { Fuel, Unit, Use }
+import ../rules/office { Fuel, Use }
 import ../rules/project
+import ../rules/units { Units }
 import ../state
 import ./number_field { NumberField }
 import ./saved_field { SavedField }
@@ -83,25 +84,25 @@ action remove(use: Use) {
 view NewUse() {
   var fuel = Fuel.electricity
 
-  // The unit that was beside the amount when it was begun, or when its fuel was chosen.
-  var seen_unit: Unit? = none
+  // The units when the amount was begun, or when its fuel was chosen.
+  var seen_units: Units? = none
 
   live unit = state.current.office.rate(@fuel).unit
 
   // Returns false if the person has to look at the amount again.
   fn add(name: Name, amount: Energy) -> Bool {
     state.catch_up()
-    if @seen_unit is some(seen) and seen != @unit {
+    if @seen_units is some(seen) and state.has_changed_unit(:of_fuel(@fuel), seen) {
       toasts.show(
         "This fuel’s unit has changed to {@unit.plural}, so nothing was added. Check the yearly use, and add it again.",
         kind: :error,
       )
-      @seen_unit = @unit
+      @seen_units = state.current.units()
       return false
     }
 
     state.add_use(name, @fuel, amount)
-    @seen_unit = none
+    @seen_units = none
     true
   }
 
@@ -113,7 +114,10 @@ view NewUse() {
     </div>
     <label>
       "Its fuel"
-      <select value={edit @fuel} on.change={if @seen_unit is not none { @seen_unit = @unit }}>
+      <select
+        value={edit @fuel}
+        on.change={if @seen_units is not none { @seen_units = state.current.units() }}
+      >
         for choice in Fuel.all { <option value={choice.name}>{choice.label}</option> }
       </select>
     </label>
@@ -122,7 +126,9 @@ view NewUse() {
       label="Its yearly use"
       shown=""
       unit={@unit.plural}
-      on.input={@seen_unit = if value.is_empty() { none } else { @seen_unit else @unit }}
+      on.input={
+        @seen_units = if value.is_empty() { none } else { @seen_units else state.current.units() }
+      }
     />
     <button><Icon name={icons.plus}/>"Add use"</button>
   </form>
