@@ -1,5 +1,4 @@
-// A form's field for a number, with its unit beside it. A message about it appears below. Even a
-// lone field gets a form, since only there does a bad entry show the message of its type.
+// A form's field for a number, with its unit beside it. A message about it appears below.
 pub view NumberField(
   name: HtmlName,
   label: Str,

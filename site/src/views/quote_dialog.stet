@@ -7,6 +7,7 @@ import ../rules/quote { Effect, Measure, Offer, Quote, Saving, Stage, Supply, Sw
 import ../state
 import ./effect_fields { EffectFields }
 import ./job_field { JobField, Placement }
+import ./leaving { AskBeforeLosing }
 import ./number_field { NumberField }
 import ./wording
 
@@ -114,6 +115,7 @@ pub view QuoteDialog(stage: Stage, purpose: Purpose, on.close) {
         <button class="primary">"Save quote"</button>
       </footer>
     </form>
+    <AskBeforeLosing form_id="quote"/>
   </AlertDialog>
 }
 

@@ -1,15 +1,14 @@
 // The fields that save without a button, at Enter or when the person moves on.
 import browser
-import form_state
 import locale
 import notices { Notice }
 import page
-import router
 import widgets/toasts
 import ../rules/amounts { Energy, Factor, Funds, Name, Percent, Tariff }
 import ../rules/office { Fuel }
 import ../rules/units { Quantity, Units }
 import ../state
+import ./leaving { AskBeforeLosing }
 import ./number_field { NumberField }
 import ./wording
 
@@ -96,12 +95,6 @@ pub view SavedField(field: Field, hides_label: Bool = false) {
     }
   }
 
-  task ask_before_losing_entry {
-    run while form_state.is_dirty(@id)
-
-    await router.ask_before_leaving("Leave without saving?")
-  }
-
   task explain_when_gone {
     _exit = on_exit(() => if @entry is some(entry) { explain_loss(field, entry, @notice) })
     await until false
@@ -112,6 +105,7 @@ pub view SavedField(field: Field, hides_label: Bool = false) {
 
   shown = @setting else return
 
+  // Even a lone field gets a form, since only there does a bad entry show the message of its type.
   // allow(form-timing): this form has just one field.
   <form
     id={@id}
@@ -170,6 +164,7 @@ pub view SavedField(field: Field, hides_label: Bool = false) {
       />
     }
   </form>
+  <AskBeforeLosing form_id={@id}/>
 }
 
 // Gives a control the focus, and waits until any entry has been saved or refused. A blur wouldn't

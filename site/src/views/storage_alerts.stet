@@ -1,13 +1,12 @@
 // Warns of work that the browser hasn't kept.
-import form_state
-import router
 import ../state
+import ./leaving { ask_before_leaving }
 
 pub view StorageAlerts() {
   task ask_before_losing_work {
-    run while state.is_unsaved or ["quote", "new-use", "unit"].any(id => form_state.is_dirty(id))
+    run while state.is_unsaved
 
-    await router.ask_before_leaving("Leave without saving?")
+    await ask_before_leaving()
   }
 
   if state.is_unsaved {

@@ -7,6 +7,7 @@ import ../rules/conversion { OutOfRange }
 import ../rules/office { Fuel, Rate, Unit }
 import ../rules/project { OutOfDate }
 import ../state
+import ./leaving { AskBeforeLosing }
 import ./number_field { NumberField }
 import ./wording
 
@@ -83,6 +84,7 @@ pub view UnitDialog(fuel: Fuel, seen: Rate, unit: Unit, on.close) {
         <button class="primary">"Change unit"</button>
       </footer>
     </form>
+    <AskBeforeLosing form_id="unit"/>
   </AlertDialog>
 }
 

@@ -9,6 +9,7 @@ import ../rules/office { Fuel, Use }
 import ../rules/project
 import ../rules/units { Units }
 import ../state
+import ./leaving { AskBeforeLosing }
 import ./number_field { NumberField }
 import ./saved_field { SavedField }
 import ./wording
@@ -132,4 +133,5 @@ view NewUse() {
     />
     <button><Icon name={icons.plus}/>"Add use"</button>
   </form>
+  <AskBeforeLosing form_id="new-use"/>
 }
