@@ -41,7 +41,7 @@ pub view MeasureRow(stair: Stair, on.edit: Offer, on.add_rival) {
         on.drag={state.drag(@measure.offer.id, value)}
         on.release={state.end_drag()}
       />
-      <SavedField field={:money(@measure.offer.id)}/>
+      <SavedField field={:money(@measure.offer.id)} gives_way/>
     </div>
     <Notes stair={stair} reach={@reach}/>
     <Rivals chosen={@measure} on.edit={on.edit(value)} on.add={on.add_rival()}/>

@@ -36,6 +36,16 @@ test "an entry is explained on the next screen, whether or not Enter has refused
   expect tab.is_disabled("Undo")
 }
 
+test "an entry that's refused twice is explained by the later reason" {
+  tab = open_tab("/")
+  enter(tab, "Budget", each("90k", "-1"))
+  if tab.value("Budget") == "90k" { tab.type("Budget", "-1") }
+  tab.press(each("enter", "tab"))
+  tab.click("Compare")
+  expect notices(tab)
+    == ["Budget wasn’t changed. Enter a sum from 0 to 1,000,000,000. It’s still 120,000 USD."]
+}
+
 test "the reason outlasts other work on the screen, and the message waits to be read" {
   tab = open_tab("/")
   enter(tab, "Target cut", "140")
