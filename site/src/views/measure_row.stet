@@ -37,6 +37,7 @@ pub view MeasureRow(stair: Stair, on.edit: Offer, on.add_rival) {
       <MoneySlider
         measure={@measure}
         reach={@reach}
+        budget={() => @plan.budget}
         on.step={state.slide(@measure.offer.id, value)}
         on.drag={state.drag(@measure.offer.id, value)}
         on.release={state.end_drag()}

@@ -3,33 +3,30 @@ import browser
 import icons { Icon }
 import ../rules/amounts { Money }
 import ../rules/quote { Measure }
-import ../state
-import ./saved_field { move_on_to }
+import ./gesture { gesture_on }
 import ./scale
 import ./wording
 
 // More marks than this would run together.
 const most_marks = 40
 
-// A browser has chosen whether to scroll by the time that a finger has gone this many pixels.
-const deciding_distance = 16.0
-
 const thumb_rems = 1.15
 
-// The browser moves the thumb as soon as a finger lands, even one that goes on to scroll. So it's
-// ignored until the finger goes sideways or is lifted.
-type Finger = undecided(landing: PointerEvent) | scrolling
-
-// `reach` is the most money that the measure can be given.
-pub view MoneySlider(measure: Measure, reach: Money, on.step: Money, on.drag: Money, on.release) {
-  var finger: Finger? = none
+// `reach` is the most money that the measure can be given. `budget` is a function because a press
+// may save a new budget, and a handler's parameters keep the values that it began with.
+pub view MoneySlider(
+  measure: Measure,
+  reach: Money,
+  budget: fn() -> Money,
+  on.step: Money,
+  on.drag: Money,
+  on.release,
+) {
   var track: HTMLElement? = none
 
   live name = measure.offer.quote.name
   live price = measure.offer.quote.price
-
-  // This is read after a wait, when a parameter would still have the old budget.
-  live end = min(measure.offer.quote.full_cost(), state.current.plan.budget)
+  live end = min(measure.offer.quote.full_cost(), budget())
   live one_more = measure.spent() + @price
   live one_fewer = if measure.leftover() > 0 {
     measure.spent()
@@ -37,53 +34,20 @@ pub view MoneySlider(measure: Measure, reach: Money, on.step: Money, on.drag: Mo
     max(measure.money - @price, 0)
   }
 
+  live press =
+    gesture_on(@track, on.accept: move_thumb(position_under(value, @end)), on.release: on.release())
+
   fn add_unit() {
     if @one_more <= reach { on.step(@one_more) }
   }
 
-  fn take_focus() {
-    if @track is some(track) { await move_on_to(track) }
-  }
-
-  fn press(pointer: PointerEvent) {
-    if pointer.touch or pointer.pen {
-      @finger = :undecided(pointer)
-      return
-    }
-
-    // The browser moves the thumb before the focus, and a waiting entry has to be saved first.
-    @finger = none
-    await take_focus()
-  }
-
-  fn move_thumb(position: Int) {
-    if @finger is none { on.drag(round_sum(position, @end)) }
-  }
-
-  // The browser doesn't move the focus for a finger, so an entry may still be waiting. Saving it
-  // can change the track's range or move the thumb, so the position is only worked out afterward.
-  fn accept_finger(pointer: PointerEvent) {
-    @finger = none
-    await take_focus()
-    move_thumb(position_under(pointer, @end))
-  }
-
-  fn accept_if_sideways(now: PointerEvent) {
-    some(:undecided(landing)) = @finger else return
-    (across, down) = (now.client_x - landing.client_x, now.client_y - landing.client_y)
-    if across.abs() > max(down.abs(), deciding_distance) { await accept_finger(landing) }
-  }
-
-  fn release() {
-    @finger = none
-    on.release()
-  }
+  fn move_thumb(position: Int) { on.drag(round_sum(position, @end)) }
 
   // If the input had both this handler and one for pointerdown, it would capture the mouse.
   <div
     class="slider"
     style.--thumb="{thumb_rems}rem"
-    on.pointermove={await accept_if_sideways(event)}
+    on.pointermove={await @press.hear(:pointer_move(event))}
   >
     <button
       class="icon small"
@@ -106,26 +70,13 @@ pub view MoneySlider(measure: Measure, reach: Money, on.step: Money, on.drag: Mo
       style.--money="{scale.percent(measure.money.units, @end.units)}%"
       style.--reach="{scale.percent(reach.units, @end.units)}%"
       on.mount={@track = element}
-      on.input={move_thumb(value)}
+      on.input={if @press.is_meant { move_thumb(value) }}
       on.change={on.release()}
-      on.pointerdown={await press(event)}
-      // A touch has no pointerdown while another finger scrolls, and isn't cancelable while the
-      // page glides.
-      on.touchstart={
-        is_gliding = browser.event_of(event.handle)?.cancelable == false
-        if @finger is none or is_gliding { @finger = :scrolling }
-      }
-      // A finger that scrolls has no pointerup, and may move the thumb until its touch ends.
-      on.pointerup={
-        // A finger may roll a little in a tap, but a pen means every move.
-        if @finger is some(:undecided(landing)) {
-          await accept_finger(if event.pen { event } else { landing })
-        }
-
-        release()
-      }
-      on.touchend={release()}
-      on.touchcancel={release()}
+      on.pointerdown={await @press.hear(:pointer_down(event))}
+      on.touchstart={await @press.hear(:touch_start(event))}
+      on.pointerup={await @press.hear(:pointer_up(event))}
+      on.touchend={await @press.hear(:touch_end)}
+      on.touchcancel={await @press.hear(:touch_end)}
       on.keydown.right.prevent={add_unit()}
       on.keydown.up.prevent={add_unit()}
       on.keydown.left.prevent={on.step(@one_fewer)}
