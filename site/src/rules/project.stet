@@ -292,6 +292,10 @@ pub fn Project.save_quote(
   if job is some(named) and not has_job(@plan.measures, named, quote.stage()) { fail UnknownJob {} }
 
   way = way_to_save(@plan, seen, quote, job)
+  prove every offer: Offer {
+    if @plan.holds(offer) { is_sound(offer, @office.uses, @saved_plans, @next_id) }
+  }
+
   match way {
     :add | :add_instead => {
       id = @new_id()
@@ -307,6 +311,10 @@ pub fn Project.save_quote(
       @plan.move_quote(moved)
       prove stays_put(moved, job, @plan.rivals)
     }
+  }
+
+  prove every offer: Offer {
+    if @plan.holds(offer) { is_sound(offer, @office.uses, @saved_plans, @next_id) }
   }
 
   way

@@ -94,6 +94,11 @@ pub fn Plan.reprice(edit self, was: Measure, quote: Quote) {
   at = @position_of(was.offer.id) else panic("a changed quote is still chosen")
   spec edited = self
   @slide_units(at, was.units())
+  prove every other in edited.measures {
+    other.offer.id == was.offer.id
+      or any it in @measures { buys_the_same(it, other) and it.money <= other.money }
+  }
+
   proof sliding_keeps_offers(self, edited)
 }
 
