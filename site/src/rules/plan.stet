@@ -64,7 +64,7 @@ pub fn has_job(measures: [Measure], job: Int, stage: Stage) -> Bool {
   measures.any(measure => measure.offer.job == job and measure.offer.quote.stage() == stage)
 }
 
-// The rest of this file is how claims compare two measures, or two plans.
+// The spec functions below define the terms that claims on every subject use.
 
 pub spec fn buys_the_same(a: Measure, b: Measure) -> Bool {
   a.offer == b.offer and a.units() == b.units()

@@ -2,6 +2,8 @@
 import json { Json }
 import ./amounts { Capacity, Energy, Funds, Money, Name, Percent, Price, Tariff, UnitLimit }
 
+part proofs/quote
+
 // Measures act in this order.
 pub type Stage = use_less | switch_fuel | clean_supply
 

@@ -12,18 +12,20 @@ import ./wording
 
 pub view MeasureRow(stair: Stair, on.edit: Offer, on.add_rival) {
   live measure = stair.step.measure
+  live id = @measure.offer.id
+  live quote = @measure.offer.quote
   live plan = state.current.plan
-  live reach = if @plan.position_of(@measure.offer.id) is some(at) { @plan.reach(at) } else { 0 }
+  live reach = if @plan.position_of(@id) is some(at) { @plan.reach(at) } else { 0 }
 
-  <div class="measure" data-measure={@measure.offer.id}>
+  <div class="measure" data-measure={@id}>
     <div class="line">
-      <h4 id="measure-{@measure.offer.id}" tabindex="-1">{@measure.offer.quote.name}</h4>
+      <h4 id="measure-{@id}" tabindex="-1">{@quote.name}</h4>
       <span class="buys">
-        "{@measure.units()} of {@measure.offer.quote.max_units} at {wording.money(@measure.offer.quote.price)}"
+        "{@measure.units()} of {@quote.max_units} at {wording.money(@quote.price)}"
       </span>
       <button
         class="icon ghost small"
-        aria-label="Edit {@measure.offer.quote.name}"
+        aria-label="Edit {@quote.name}"
         data-tip="Edit the quote"
         on.click={on.edit(@measure.offer)}
       >
@@ -38,11 +40,11 @@ pub view MeasureRow(stair: Stair, on.edit: Offer, on.add_rival) {
         measure={@measure}
         reach={@reach}
         budget={() => @plan.budget}
-        on.step={state.slide(@measure.offer.id, value)}
-        on.drag={state.drag(@measure.offer.id, value)}
+        on.step={state.slide(@id, value)}
+        on.drag={state.drag(@id, value)}
         on.release={state.end_drag()}
       />
-      <SavedField field={:money(@measure.offer.id)} gives_way/>
+      <SavedField field={:money(@id)} gives_way/>
     </div>
     <Notes stair={stair} reach={@reach}/>
     <Rivals chosen={@measure} on.edit={on.edit(value)} on.add={on.add_rival()}/>

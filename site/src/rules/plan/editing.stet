@@ -140,7 +140,7 @@ pub fn Plan.set_capacity(edit self, at: Size, replaces: Capacity) {
   }
 }
 
-// The rest of this file is what the claims above are stated in.
+// The spec functions below define the terms that the claims use.
 
 // The plan has this quote in place of any with its id. It has gained and lost no other, and the
 // other chosen quotes are still chosen, with their money.

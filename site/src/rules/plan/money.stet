@@ -139,7 +139,7 @@ fn give_up_units(edit measures: List<Measure>, limit: Funds) {
   }
 }
 
-// The rest of this file is what the claims above are stated in.
+// The spec functions below define the terms that the claims use.
 
 pub spec fn total_money(measures: [Measure]) -> Money { measures.sum(measure => measure.money) }
 

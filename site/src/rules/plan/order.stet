@@ -56,7 +56,7 @@ fn sort_by_stage(edit measures: List<Measure>) {
 
 fn stage_rank(measure: Measure) -> Int { Int(measure.offer.quote.stage()) }
 
-// The rest of this file is what the claims above are stated in.
+// The spec functions below define the terms that the claims use.
 
 pub spec fn is_in_stages(measures: [Measure]) -> Bool {
   every j, later in measures {

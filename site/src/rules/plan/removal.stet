@@ -78,7 +78,7 @@ fn is_staying(rival: Offer, job: Int, leaving: [Int]) -> Bool {
   rival.job == job and not leaving.has(rival.id)
 }
 
-// The rest of this file is what the claims above are stated in.
+// The spec functions below define the terms that the claims use.
 
 pub spec fn is_left_by_use(now: Plan, was: Plan, use_id: Int) -> Bool {
   closes_ranks(now, was) and every offer: Offer {

@@ -92,7 +92,7 @@ pub fn Plan.prefer(edit self, ids: [Int]) {
 // An id that isn't in the list comes after all that are.
 fn rank(id: Int, ids: [Int]) -> Size { ids.find(id) else ids.size }
 
-// The rest of this file is what the claims above are stated in.
+// The spec functions below define the terms that the claims use.
 
 // Each job that has any of these quotes has chosen the first of them.
 pub spec fn prefers(pot: Plan, ids: [Int]) -> Bool {
