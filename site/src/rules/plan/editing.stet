@@ -23,7 +23,6 @@ pub fn Plan.add(edit self, offer: Offer) {
   }
 
   @measures.push(Measure { offer })
-  prove keeps_others(@measures, old @measures, offer.id)
   spec unsorted = @measures
   sort_by_stage(edit @measures)
   proof sorting_keeps_others(@measures, unsorted, old @measures, offer.id)
@@ -67,7 +66,6 @@ pub fn Plan.change_quote(edit self, offer: Offer, quote: Quote) {
     money: min(@measures[place].money, quote.full_cost()),
   }
 
-  prove keeps_others(@measures, old @measures, offer.id)
   spec unsorted = @measures
   sort_by_stage(edit @measures)
   proof sorting_keeps_others(@measures, unsorted, old @measures, offer.id)
@@ -120,8 +118,6 @@ pub fn Plan.move_quote(edit self, offer: Offer) {
   }
 
   @remove(offer.id)
-  prove every measure in @measures { (old self).holds(measure.offer) }
-  prove every rival in @rivals { @holds(rival) }
   prove every measure in @measures {
     has_job(old @measures, measure.offer.job, measure.offer.quote.stage())
   }

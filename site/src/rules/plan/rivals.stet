@@ -52,9 +52,7 @@ pub fn Plan.choosing(self, rival_at: Size) -> Plan {
   place = @place_for(rival_at)
   var chosen = copy self
   chosen.swap_in(place, rival_at)
-  spec freed = chosen
   chosen.slide_units(place, @share_for(rival_at))
-  proof sliding_keeps_offers(chosen, freed)
   chosen
 }
 

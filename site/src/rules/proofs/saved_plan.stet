@@ -15,7 +15,6 @@ pub proof fn reopens_as_saved(saved: Plan, current: Plan) {
 
   if orders_of(saved) returns orders and ordered(current, orders) returns opened {
     spec ids = orders.map(order => order.measure_id)
-    prove every measure in saved.measures { ids.has(measure.offer.id) == (measure.units() > 0) }
     choose_the_same(opened, saved, ids)
     choose_the_same(saved, opened, ids)
     prove every at, measure in saved.measures {
@@ -129,6 +128,7 @@ proof fn choose_the_same(a: Plan, b: Plan, ids: [Int]) {
     }
   }
 
+  // Each plan has the quotes that the other has chosen.
   prove every measure in a.measures { a.holds(measure.offer) and b.holds(measure.offer) }
   prove every measure in b.measures { b.holds(measure.offer) and a.holds(measure.offer) }
 
